@@ -1,0 +1,93 @@
+// Matches a sentence against the word list.
+import ./entry { EntryId, WordList, is_spelled, meanings }
+import ./spelling { Key }
+import ./word { Word }
+
+// Whether each word that has a link is spelled just as its entry is.
+pub fn are_links_true(words: [Word], entries: WordList) -> Bool {
+  words.all(word => is_link_true(word, entries))
+}
+
+pub fn is_link_true(word: Word, entries: WordList) -> Bool {
+  if word.entry is some(id) { is_spelled(entries, id, word.text) } else { true }
+}
+
+// Reads a text from left to right, taking the longest phrase that fits at each place.
+pub fn match_text(text: Str, entries: WordList) -> List<Word> {
+  claim every word in result { is_matched(word, entries) }
+  tested claim result.is_empty() or word.written(result) == text
+
+  known = Set.of(entries.map((_, entry) => spelling.key(entry.spelling)))
+  join_phrases(word.split(text), known).map(found => linked(found, entries))
+}
+
+// A word is linked if, and only if, just one entry is spelled that way. So the page never guesses.
+spec fn is_matched(word: Word, entries: WordList) -> Bool {
+  every id: EntryId {
+    (word.entry == id)
+      == (is_spelled(entries, id, word.text)
+        and every other, _ in entries { other == id or not is_spelled(entries, other, word.text) })
+  }
+}
+
+// Links a word to its entry, unless that leaves a choice for a person to make.
+pub fn linked(word: Word, entries: WordList) -> Word {
+  claim is_matched(result, entries) and is_link_true(result, entries)
+  claim result == Word { ..word, entry: result.entry }
+
+  found = meanings(entries, word.text)
+  first = found.first() else return Word { ..word, entry: none }
+  Word { ..word, entry: if found.all(id => id == first) { first } else { none } }
+}
+
+// Makes one word, with no link, of each run of words that spells one of the `known` phrases.
+pub fn join_phrases(words: [Word], known: Set<Key>) -> List<Word> {
+  claim every found in result { found.entry is none or words.has(found) }
+
+  var joined = List<Word>(), start = 0
+  while start < words.size {
+    end = end_of_longest_phrase(words, start, known)
+    joined.push(if end == start + 1 { words[start] } else { word.joined(words[start..end]) })
+    start = end
+  }
+
+  joined
+}
+
+// Where no phrase begins at `start`, the word there stands alone.
+fn end_of_longest_phrase(words: [Word], start: Int, known: Set<Key>) -> Int {
+  require 0 <= start < words.size
+  claim start < result <= words.size
+  claim result == start + 1 or spells_one_of(words[start..result], known)
+  claim every end in result + 1..=words.size { not spells_one_of(words[start..end], known) }
+
+  for end in reverse start + 2..words.size + 1 {
+    if spells_one_of(words[start..end], known) { return end }
+  }
+
+  start + 1
+}
+
+fn spells_one_of(words: [Word], known: Set<Key>) -> Bool {
+  words.size > 0 and known.has(spelling.key(word.joined(words).text))
+}
+
+// Matches a sentence that has been retyped. The words before the first change and after the last
+// one stay as they were, so a person isn't asked about them again.
+pub fn rematch_text(earlier: [Word], text: Str, entries: WordList) -> List<Word> {
+  require are_links_true(earlier, entries)
+  claim are_links_true(result, entries)
+
+  if word.written(earlier) == text { return earlier.list() }
+  var words = match_text(text, entries)
+  old_keys = earlier.map(each => spelling.key(each.text))
+  new_keys = words.map(each => spelling.key(each.text))
+  same_start = new_keys.common_prefix(old_keys).size
+  same_end = new_keys[same_start..].common_suffix(old_keys[same_start..]).size
+  for at in 0..same_start { words[at].entry = earlier[at].entry }
+  for back in 1..=same_end {
+    words[words.size - back].entry = earlier[earlier.size - back].entry
+  }
+
+  words
+}
