@@ -91,3 +91,22 @@ pub fn rematch_text(earlier: [Word], text: Str, entries: WordList) -> List<Word>
 
   words
 }
+
+// Finds one spelling among words that are matched already, and leaves the others alone. A word that
+// has that spelling and a link is only matched afresh if `asks_again`.
+pub fn find_spelling(
+  words: [Word],
+  wanted: Str,
+  entries: WordList,
+  asks_again: Bool,
+) -> List<Word> {
+  proved require are_links_true(words, entries)
+  claim are_links_true(result, entries)
+  tested claim word.written(result) == word.written(words)
+
+  key = spelling.key(wanted)
+  join_phrases(words, Set.of([key])).map(found => {
+    is_open = asks_again or found.entry is none
+    if is_open and spelling.key(found.text) == key { linked(found, entries) } else { found }
+  })
+}

@@ -1,0 +1,80 @@
+import ./helpers { gloss, teach, write }
+
+test "words that differ only by a mark are separate entries, even with one meaning" {
+  var book = Book()
+  for typed in ["ai", "āi", "'ai", "a'i"] { _ = teach(edit book, typed, "eat") }
+  expect book.entries.values().map(each => each.spelling) == ["ai", "āi", "ʻai", "aʻi"]
+}
+
+test "an entry that repeats another's spelling and meaning is refused" {
+  var book = Book()
+  _ = teach(edit book, "faʻi", "banana")
+  expect teach(edit book, " Fa'i ", "Banana") fails :already_listed("faʻi", "banana")
+}
+
+test "a spelling is kept without its final punctuation, and never loses an apostrophe" {
+  expect headword("'O ā mai 'oe?") == "ʻO ā mai ʻoe"
+  expect headword("fa'") fails :stray_sign
+  expect headword("fale2") fails :stray_sign
+  expect headword(" ?") fails :no_spelling
+}
+
+test "a new entry is found in the sentences that were missing it" {
+  var book = Book()
+  id = write(edit book, "Le vai, le fale.")
+  _ = teach(edit book, "le", "the")
+  expect gloss(book, id) == "the | ? | the | ?"
+}
+
+test "a new phrase takes over from its words, and can be read word by word again" {
+  var book = Book()
+  _ = teach(edit book, "faʻafetai", "thanks")
+  _ = teach(edit book, "lava", "very")
+  id = write(edit book, "Faʻafetai lava, Sina.")
+  _ = teach(edit book, "faʻafetai lava", "many thanks")
+  expect gloss(book, id) == "many thanks | ?"
+
+  book.split_phrase(id, 0)
+  _ = teach(edit book, "Sina", "a name")
+  expect gloss(book, id) == "thanks | very | a name"
+
+  book.join_phrase(id, "faʻafetai lava")
+  expect gloss(book, id) == "many thanks | a name"
+  expect book.sentences[id].text() == "Faʻafetai lava, Sina."
+}
+
+test "a second meaning makes the sentences ask, and a third leaves their answers alone" {
+  var book = Book()
+  _ = teach(edit book, "lava", "very")
+  id = write(edit book, "Lava lava")
+  enough = teach(edit book, "lava", "enough")
+  expect gloss(book, id) == "? | ?"
+
+  book.choose_meaning(id, 1, enough)
+  _ = teach(edit book, "lava", "self")
+  expect gloss(book, id) == "? | enough"
+}
+
+test "the sentences needn't ask, if whoever adds the second meaning answers for them" {
+  var book = Book()
+  _ = teach(edit book, "lava", "very")
+  id = write(edit book, "Lava")
+  _ = book.add_entry(NewEntry { spelling: "lava", meaning: "enough" }, keeps_links: true)
+  expect gloss(book, id) == "very"
+}
+
+test "a word can't be linked to one that differs by a mark" {
+  var book = Book()
+  father = teach(edit book, "tamā", "father")
+  id = write(edit book, "tama")
+  expect book.choose_meaning(id, 0, father) fails :changed_meanwhile
+}
+
+test "a sentence needs words and a translation" {
+  var book = Book()
+  expect book.add_sentence(each("", "12!"), "Twelve!", none) fails :no_words
+  expect book.add_sentence("Tālofa", " ", none) fails :no_translation
+  expect book.add_sentence("ā".repeat(401), "Long", none) fails :too_long
+  expect book.add_sentence("Tālofa", "Hello", LessonId(9)) fails :gone
+  expect book == Book()
+}

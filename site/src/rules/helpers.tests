@@ -1,0 +1,21 @@
+// Shorthand for building a book in a test, and for reading it back.
+import ./book { Book, NewEntry }
+import ./entry { EntryId, LessonId }
+import ./sentence { SentenceId }
+
+pub fn teach(edit book: Book, spelling: Str, meaning: Str, lesson: LessonId? = none) -> EntryId {
+  book.add_entry(NewEntry { spelling, meaning, lesson })
+}
+
+pub fn write(edit book: Book, text: Str, lesson: LessonId? = none) -> SentenceId {
+  book.add_sentence(text, "A translation.", lesson)
+}
+
+// Each word's meaning, or a question mark.
+pub fn gloss(book: Book, id: SentenceId) -> Text {
+  meanings = book.sentences[id].words.map(word => {
+    if word.entry is some(entry) { "{book.entries[entry].meaning}" } else { "?" }
+  })
+
+  meanings.join(" | ")
+}
