@@ -4,11 +4,11 @@ import unicode
 import ./entry { Entry, EntryId, Lesson, LessonId, Register, WordList }
 import ./matching
 import ./refusal { Refusal, longest_sentence }
-import ./sentence { Sentence, SentenceId }
+import ./sentence { Reason, Sentence, SentenceId }
 import ./spelling
 import ./word { Word }
 
-part book/entries, book/lessons, book/sentences
+part book/approval, book/entries, book/lessons, book/sentences
 
 pub type Book {
   pub readonly lessons: List<Lesson> = [],
@@ -18,6 +18,11 @@ pub type Book {
 }
   // A word in a sentence is always spelled just as the entry that it's linked to, marks and all.
   claim every _, sentence in @sentences { matching.are_links_true(sentence.words, @entries) }
+  // Only a speaker approves, and their approval doesn't outlast a change to what they approved.
+  claim every _, sentence in @sentences {
+    if sentence.is_approved() { sentence.is_all_linked() }
+  }
+  claim every method except [approve] { keeps_approvals_honest(old self, self) }
   // Nothing that's added can take the place of something that's there.
   claim every id, entry in @entries { entry.id == id and Int(id) < @next_id }
   claim every id, sentence in @sentences { sentence.id == id and Int(id) < @next_id }

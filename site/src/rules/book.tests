@@ -1,4 +1,4 @@
-import ./helpers { gloss, teach, write }
+import ./helpers { approve_all, gloss, teach, write }
 
 test "words that differ only by a mark are separate entries, even with one meaning" {
   var book = Book()
@@ -77,4 +77,44 @@ test "a sentence needs words and a translation" {
   expect book.add_sentence("ā".repeat(401), "Long", none) fails :too_long
   expect book.add_sentence("Tālofa", "Hello", LessonId(9)) fails :gone
   expect book == Book()
+}
+
+test "a sentence is approved by a named speaker, as they saw it, once its words have meanings" {
+  var book = Book()
+  id = write(edit book, "Tālofa")
+  unmatched = copy book.sentences[id]
+  expect book.approve(unmatched, "Mele") fails :not_all_linked
+
+  _ = teach(edit book, "tālofa", "hello")
+  expect book.approve(unmatched, "Mele") fails :changed_meanwhile
+  matched = copy book.sentences[id]
+  expect book.approve(matched, " ") fails :no_speaker
+  book.approve(matched, " Mele ")
+  expect book.sentences[id].review == :approved("Mele")
+}
+
+test "editing a sentence or its meanings sends it back, and saving it unchanged doesn't" {
+  var book = Book()
+  _ = teach(edit book, "lava", "very")
+  (edited, relinked) = (write(edit book, "Lava."), write(edit book, "Lava!"))
+  approve_all(edit book)
+  book.edit_sentence(edited, " Lava. ", "A translation.")
+  book.place_sentence(edited, book.add_lesson("Greetings"))
+  expect book.sentences[edited].is_approved()
+
+  book.edit_sentence(edited, "Lava.", "Very.")
+  _ = teach(edit book, "lava", "enough")
+  expect book.sentences[edited].reasons() == [:edited("Lava.", "A translation.")]
+  expect book.sentences[relinked].reasons() == [:relinked("lava")]
+}
+
+test "a speaker's comment waits for a change, and is still there after it" {
+  var book = Book()
+  id = write(edit book, "Talofa")
+  book.ask_for_change(id, "Mele", "Long ā.")
+  expect book.sentences[id].needs_a_change()
+
+  book.edit_sentence(id, "Tālofa", "Hello")
+  expect not book.sentences[id].needs_a_change()
+  expect book.sentences[id].reasons().has(:comment("Mele", "Long ā."))
 }

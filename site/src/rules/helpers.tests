@@ -11,6 +11,10 @@ pub fn write(edit book: Book, text: Str, lesson: LessonId? = none) -> SentenceId
   book.add_sentence(text, "A translation.", lesson)
 }
 
+pub fn approve_all(edit book: Book) {
+  for sentence in book.sentences.values() { book.approve(sentence, "Mele") }
+}
+
 // Each word's meaning, or a question mark.
 pub fn gloss(book: Book, id: SentenceId) -> Text {
   meanings = book.sentences[id].words.map(word => {

@@ -25,7 +25,7 @@ pub fn Book.add_sentence(edit self, typed: Str, translation: Str, lesson: Lesson
 pub fn Book.edit_sentence(edit self, id: SentenceId, typed: Str, translation: Str) {
   was = @sentences.get(id) else fail Refusal.gone
   words = @read(typed, earlier: was.words)
-  var now = Sentence { ..was, words, translation: required(translation, :no_translation) }
+  var now = Sentence { ..copy was, words, translation: required(translation, :no_translation) }
   if now == was { return }
   now.send_back(:edited(was.text(), was.translation))
   @sentences[id] = now

@@ -1,0 +1,42 @@
+part of book
+
+// Whether every sentence that's approved `after` a change was approved `before` it, with the same
+// words and translation, and with each of its words spelled and taught as it was.
+pub spec fn keeps_approvals_honest(before: Book, after: Book) -> Bool {
+  every id, now in after.sentences {
+    if now.is_approved() {
+      before.sentences.get(id) is some(was)
+        and was == Sentence { ..now, lesson: was.lesson }
+        and every word in now.words { stands_still(word.entry, before.entries, after.entries) }
+    }
+  }
+}
+
+pub spec fn stands_still(id: EntryId?, before: WordList, after: WordList) -> Bool {
+  id is some(linked)
+    and before.get(linked) is some(was)
+    and after.get(linked) is some(now)
+    and was.spelling == now.spelling
+    and was.lesson == now.lesson
+}
+
+// Takes the whole sentence that the speaker saw, so that they never approve one that has changed.
+pub fn Book.approve(edit self, seen: Sentence, speaker: Str) {
+  claim if succeeds {
+    (old @sentences).get(seen.id) == seen and @sentences[seen.id].is_approved()
+  }
+
+  claim every id, was in old @sentences { id == seen.id or @sentences.get(id) == was }
+
+  name = required(speaker, :no_speaker)
+  edit sentence = @sentences.get(seen.id) else fail Refusal.gone
+  if sentence != seen { fail Refusal.changed_meanwhile }
+  if not sentence.is_all_linked() { fail Refusal.not_all_linked }
+  sentence.review = :approved(name)
+}
+
+pub fn Book.ask_for_change(edit self, id: SentenceId, speaker: Str, comment: Str) {
+  reason = Reason.comment(required(speaker, :no_speaker), required(comment, :no_comment))
+  edit sentence = @sentences.get(id) else fail Refusal.gone
+  sentence.send_back(reason)
+}
