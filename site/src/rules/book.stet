@@ -8,7 +8,7 @@ import ./sentence { Reason, Sentence, SentenceId }
 import ./spelling
 import ./word { Word }
 
-part book/approval, book/entries, book/lessons, book/sentences
+part book/approval, book/corrections, book/entries, book/lessons, book/sentences
 
 pub type Book {
   pub readonly lessons: List<Lesson> = [],

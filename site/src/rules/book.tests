@@ -118,3 +118,54 @@ test "a speaker's comment waits for a change, and is still there after it" {
   expect not book.sentences[id].needs_a_change()
   expect book.sentences[id].reasons().has(:comment("Mele", "Long ā."))
 }
+
+test "a correction touches only the words that are linked to that entry" {
+  var book = Book()
+  boy = teach(edit book, "tama", "boy")
+  father = teach(edit book, "tama", "father")
+  (both, only_boy) = (write(edit book, "Tama, tama, tama."), write(edit book, "tama"))
+  book.choose_meaning(both, 0, father)
+  book.choose_meaning(both, 1, boy)
+  book.choose_meaning(only_boy, 0, boy)
+  book.approve(copy book.sentences[only_boy], "Mele")
+
+  book.respell(father, "tamā")
+  expect book.sentences[both].text() == "Tamā, tama, tama."
+  expect book.sentences[only_boy].text() == "tama" and book.sentences[only_boy].is_approved()
+
+  // The third word may have meant either, so it isn't given to the meaning that's left.
+  expect gloss(book, both) == "father | boy | ?"
+}
+
+test "a word that's corrected to another's spelling isn't merged with it" {
+  var book = Book()
+  _ = teach(edit book, "tōfā", "goodbye")
+  sleep = teach(edit book, "tofa", "sleep")
+  id = write(edit book, "Tofa, tōfā.")
+  book.respell(sleep, "tōfā")
+  expect book.sentences[id].text() == "Tōfā, tōfā." and gloss(book, id) == "sleep | goodbye"
+}
+
+test "a correction can't make two entries the same" {
+  var book = Book()
+  _ = teach(edit book, "tinā", "mother")
+  misspelled = teach(edit book, "tina", "mother")
+  expect book.respell(misspelled, "tinā") fails :already_listed("tinā", "mother")
+}
+
+test "moving a word or correcting it sends back its sentences, and doing neither doesn't" {
+  var book = Book()
+  lesson = book.add_lesson("Family")
+  mother = teach(edit book, "tina", "mother")
+  _ = teach(edit book, "teine", "girl")
+  (using, other) = (write(edit book, "Tina"), write(edit book, "Teine"))
+  approve_all(edit book)
+  book.move_entry(mother, none)
+  book.respell(mother, " tina ")
+  expect book.sentences[using].is_approved()
+
+  book.move_entry(mother, lesson)
+  book.respell(mother, "tinā")
+  expect book.sentences[using].reasons() == [:moved("tina", "Family"), :respelled("tina", "tinā")]
+  expect book.sentences[other].is_approved()
+}

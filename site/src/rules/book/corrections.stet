@@ -1,0 +1,91 @@
+part of book
+
+// Corrects an entry's spelling, in the word list and wherever a sentence is linked to it.
+pub fn Book.respell(edit self, id: EntryId, typed: Str) {
+  claim if fails { identical(self, old self) }
+  claim if succeeds {
+    @entries.get(id) == Entry { ..(old @entries)[id], spelling: headword(typed) }
+  }
+
+  // No other entry changes, even one that now has the same spelling.
+  claim every other, was in old @entries { other == id or @entries.get(other) == was }
+  claim every key, was in old @sentences {
+    @sentences.get(key) is some(now) and differs_only_at(id, was, now)
+  }
+
+  was = copy (@entries.get(id) else fail Refusal.gone)
+  now = Entry { ..copy was, spelling: headword(typed) }
+  check_is_distinct(now, @entries)
+  if now == was { return }
+
+  @entries[id] = now
+  for _, edit sentence in @sentences {
+    invariant @sentences.keys() == (old @sentences).keys()
+    invariant every key, before in old @sentences {
+      @sentences.get(key) is some(after)
+        and if _rest.has(key) {
+          after == before
+        } else {
+          differs_only_at(id, before, after)
+            and matching.are_links_true(after.words, @entries)
+            and not (before.uses(id) and after.is_approved())
+        }
+    }
+
+    if sentence.uses(id) {
+      sentence.words = respelled(sentence.words, id, now.spelling)
+      sentence.send_back(:respelled(was.spelling, now.spelling))
+    }
+  }
+}
+
+// Only the letters of words that are linked to this entry may differ. A sentence that has none of
+// those keeps its approval too.
+pub spec fn differs_only_at(id: EntryId, was: Sentence, now: Sentence) -> Bool {
+  (was.uses(id) or now == was)
+    and now == Sentence { ..was, words: now.words, review: now.review }
+    and now.words.size == was.words.size
+    and every at, word in was.words {
+      now.words[at]
+        == if word.entry == id { Word { ..word, text: now.words[at].text } } else { word }
+    }
+}
+
+fn respelled(words: [Word], id: EntryId, correct: Str) -> List<Word> {
+  claim result.size == words.size
+  claim every at, word in words {
+    if word.entry == id {
+      result[at] == Word { ..word, text: result[at].text }
+        and spelling.same(correct, result[at].text)
+    } else {
+      result[at] == word
+    }
+  }
+
+  words.map(word => {
+    if word.entry != id { return word }
+    Word { ..word, text: spelling.with_capitals_of(word.text, correct) }
+  })
+}
+
+// Has an entry taught in another lesson, or in none. The sentences stay in their lessons.
+pub fn Book.move_entry(edit self, id: EntryId, lesson: LessonId?) {
+  claim if fails { identical(self, old self) }
+  claim if succeeds { @entries.get(id) == Entry { ..(old @entries)[id], lesson } }
+  claim every other, was in old @entries { other == id or @entries.get(other) == was }
+  claim every key, was in old @sentences {
+    @sentences.get(key) is some(now)
+      and now == Sentence { ..was, review: now.review }
+      and (was.uses(id) or now == was)
+  }
+
+  @check_lesson(lesson)
+  moved = @entries.get(id) else fail Refusal.gone
+  if moved.lesson == lesson { return }
+  reason = Reason.moved(moved.spelling, @lesson(lesson)?.title)
+
+  @entries[id].lesson = lesson
+  for _, edit sentence in @sentences {
+    if sentence.uses(id) { sentence.send_back(reason) }
+  }
+}
