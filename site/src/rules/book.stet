@@ -8,12 +8,13 @@ import ./sentence { Reason, Sentence, SentenceId }
 import ./spelling
 import ./word { Word }
 
-part book/approval, book/corrections, book/entries, book/lessons, book/sentences
+part book/approval, book/corrections, book/counterparts, book/entries, book/lessons, book/sentences
 
 pub type Book {
   pub readonly lessons: List<Lesson> = [],
   pub readonly entries: WordList = Map(),
   pub readonly sentences: Map<SentenceId, Sentence> = Map(),
+  pairs: List<Pair> = [],
   next_id: Int = 1,
 }
   // A word in a sentence is always spelled just as the entry that it's linked to, marks and all.
@@ -23,10 +24,15 @@ pub type Book {
     if sentence.is_approved() { sentence.is_all_linked() }
   }
   claim every method except [approve] { keeps_approvals_honest(old self, self) }
+  // A link between counterparts always joins an everyday entry to a respectful one.
+  claim every pair in @pairs { joins_registers(pair, @entries) }
   // Nothing that's added can take the place of something that's there.
   claim every id, entry in @entries { entry.id == id and Int(id) < @next_id }
   claim every id, sentence in @sentences { sentence.id == id and Int(id) < @next_id }
   claim every lesson in @lessons { Int(lesson.id) < @next_id }
+  claim every later, lesson in @lessons {
+    every earlier in 0..later { @lessons[earlier].id != lesson.id }
+  }
 
 pub fn Book.new() -> Book { Book {} }
 

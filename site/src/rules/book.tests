@@ -169,3 +169,52 @@ test "moving a word or correcting it sends back its sentences, and doing neither
   expect book.sentences[using].reasons() == [:moved("tina", "Family"), :respelled("tina", "tinā")]
   expect book.sentences[other].is_approved()
 }
+
+test "an everyday word is linked to respectful ones, both ways and only once" {
+  var book = Book()
+  (house, sleep) = (teach(edit book, "fale", "house"), teach(edit book, "moe", "sleep"))
+  polite = book.add_entry(NewEntry { spelling: "maota", meaning: "house", register: :respectful })
+  book.pair(polite, house)
+  book.pair(house, polite)
+  expect book.counterparts(house).map(each => each.spelling) == ["maota"]
+  expect book.counterparts(polite).map(each => each.spelling) == ["fale"]
+  expect book.pair(house, each(house, sleep)) fails :not_counterparts
+  expect book.describe_entry(polite, "house", :everyday, "") fails :still_paired
+
+  book.remove_entry(polite)
+  expect book.counterparts(house).is_empty()
+}
+
+test "removing an entry leaves its sentences asking, and doesn't give them another meaning" {
+  var book = Book()
+  very = teach(edit book, "lava", "very")
+  id = write(edit book, "Lava!")
+  _ = book.add_entry(NewEntry { spelling: "lava", meaning: "enough" }, keeps_links: true)
+  approve_all(edit book)
+  book.remove_entry(very)
+  expect gloss(book, id) == "?" and book.sentences[id].text() == "Lava!"
+  expect not book.sentences[id].is_approved()
+}
+
+test "lessons can be put in any order" {
+  var book = Book()
+  ids = ["A", "B", "C"].map(title => book.add_lesson(title))
+  book.move_lesson(ids[0], ids[2])
+  expect book.lessons.map(lesson => lesson.title) == ["B", "A", "C"]
+  book.move_lesson(ids[1], none)
+  book.move_lesson(ids[2], ids[0])
+  expect book.lessons.map(lesson => lesson.title) == ["C", "A", "B"]
+}
+
+test "removing a lesson keeps its words and sentences, and counts as moving the words" {
+  var book = Book()
+  (first, second) = (book.add_lesson("One"), book.add_lesson("Two"))
+  water = teach(edit book, "vai", "water", first)
+  _ = teach(edit book, "le", "the", second)
+  (using, other) = (write(edit book, "Vai", second), write(edit book, "Le", first))
+  approve_all(edit book)
+  book.remove_lesson(first)
+  expect book.lesson_number(second) == 1 and book.entries[water].lesson is none
+  expect book.sentences[using].reasons() == [:moved("vai", none)]
+  expect book.sentences[other].lesson is none and book.sentences[other].is_approved()
+}

@@ -69,3 +69,29 @@ fn check_is_distinct(entry: Entry, entries: WordList) {
 fn is_repeat(a: Entry, b: Entry) -> Bool {
   spelling.same(a.spelling, b.spelling) and unicode.equals_no_case(a.meaning, b.meaning)
 }
+
+// Rewords what's said about an entry. No sentence changes, so none goes back to a speaker.
+pub fn Book.describe_entry(edit self, id: EntryId, meaning: Str, register: Register, note: Str) {
+  was = @entries.get(id) else fail Refusal.gone
+  now = Entry {
+    ..copy was,
+    meaning: required(meaning, :no_meaning),
+    register,
+    note: unicode.trim(note),
+  }
+
+  check_is_distinct(now, @entries)
+  if register != was.register and @pairs.any(pair => pair.has(id)) { fail Refusal.still_paired }
+  @entries[id] = now
+}
+
+// The sentences keep their text. Where they used the entry, they're left asking what was meant.
+pub fn Book.remove_entry(edit self, id: EntryId) {
+  removed = @entries.swap_remove(id) else fail Refusal.gone
+  @pairs.retain(pair => not pair.has(id))
+  for _, edit sentence in @sentences {
+    words =
+      sentence.words.map(each => if each.entry == id { Word { ..each, entry: none } } else { each })
+    sentence.relink(words, removed.spelling)
+  }
+}

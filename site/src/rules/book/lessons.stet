@@ -31,3 +31,28 @@ pub fn Book.rename_lesson(edit self, id: LessonId, title: Str) {
   number = @lesson_number(id) else fail Refusal.gone
   @lessons[number - 1].title = required(title, :no_title)
 }
+
+// Puts a lesson just before another, or last. Its words and sentences go with it.
+pub fn Book.move_lesson(edit self, id: LessonId, before: LessonId?) {
+  @check_lesson(before)
+  from = @lesson_number(id) else fail Refusal.gone
+  if before == id { return }
+  lesson = @lessons.remove(from - 1)
+  @lessons.insert(@lessons.find_where(each => before == each.id) else @lessons.size, lesson)
+}
+
+// The lesson's words and sentences stay in the book, in no lesson. That counts as moving the words.
+pub fn Book.remove_lesson(edit self, id: LessonId) {
+  @check_lesson(id)
+  for taught in @entries.values().filter(each => each.lesson == id) {
+    invariant keeps_approvals_honest(old self, self)
+
+    @move_entry(taught.id, none)
+  }
+
+  for _, edit sentence in @sentences {
+    if sentence.lesson == id { sentence.lesson = none }
+  }
+
+  @lessons.retain(lesson => lesson.id != id)
+}
