@@ -40,12 +40,10 @@ pub fn Sentence.reasons(self) -> List<Reason> {
 pub fn Sentence.needs_a_change(self) -> Bool { @reasons().last() is some(:comment(_, _)) }
 
 pub fn Sentence.send_back(edit self, reason: Reason) {
-  claim not @is_approved()
+  claim not @is_approved() and self != old self
   claim self == Sentence { ..old self, review: @review }
 
-  var reasons = @reasons()
-  if reasons.last() != reason { reasons.push(reason) }
-  @review = :waiting(reasons)
+  @review = :waiting(@reasons() + [reason])
 }
 
 // A speaker approves a sentence with its meanings, so it goes back if they change. One that's

@@ -13,6 +13,8 @@ pub fn Book.respell(edit self, id: EntryId, typed: Str) {
     @sentences.get(key) is some(now) and differs_only_at(id, was, now)
   }
 
+  claim if succeeds and @entries[id] != (old @entries)[id] { is_sent_back(id, old self, self) }
+
   was = copy (@entries.get(id) else fail Refusal.gone)
   now = Entry { ..copy was, spelling: headword(typed) }
   check_is_distinct(now, @entries)
@@ -28,7 +30,7 @@ pub fn Book.respell(edit self, id: EntryId, typed: Str) {
         } else {
           differs_only_at(id, before, after)
             and matching.are_links_true(after.words, @entries)
-            and not (before.uses(id) and after.is_approved())
+            and if before.uses(id) { after != before and not after.is_approved() }
         }
     }
 
@@ -36,6 +38,11 @@ pub fn Book.respell(edit self, id: EntryId, typed: Str) {
       sentence.words = respelled(sentence.words, id, now.spelling)
       sentence.send_back(:respelled(was.spelling, now.spelling))
     }
+  }
+
+  // The approvals that are left have nothing to do with this entry.
+  prove every key, after in @sentences {
+    if after.is_approved() { (old @sentences).get(key) == after and not after.uses(id) }
   }
 }
 
@@ -79,6 +86,8 @@ pub fn Book.move_entry(edit self, id: EntryId, lesson: LessonId?) {
       and (was.uses(id) or now == was)
   }
 
+  claim if succeeds and (old @entries)[id].lesson != lesson { is_sent_back(id, old self, self) }
+
   @check_lesson(lesson)
   moved = @entries.get(id) else fail Refusal.gone
   if moved.lesson == lesson { return }
@@ -87,5 +96,14 @@ pub fn Book.move_entry(edit self, id: EntryId, lesson: LessonId?) {
   @entries[id].lesson = lesson
   for _, edit sentence in @sentences {
     if sentence.uses(id) { sentence.send_back(reason) }
+  }
+}
+
+// Each sentence that uses this entry has changed, which puts it in the preview, and isn't approved.
+pub spec fn is_sent_back(id: EntryId, before: Book, after: Book) -> Bool {
+  every key, was in before.sentences {
+    if was.uses(id) {
+      after.sentences.get(key) is some(now) and now != was and not now.is_approved()
+    }
   }
 }

@@ -1,0 +1,41 @@
+// What a change would do, found by comparing the book before it with the book after it.
+import ./book { Book }
+import ./entry { Entry, Lesson }
+import ./readiness { standing, uses_untaught }
+import ./sentence { Sentence, SentenceId }
+import ./spelling
+
+// The sentences that differ in any way, or that begin or cease to use an untaught word.
+pub fn affected(before: Book, after: Book) -> List<SentenceId> {
+  claim every id in result { before.sentences.has(id) and after.sentences.has(id) }
+  claim every id, was in before.sentences {
+    if after.sentences.get(id) is some(now) {
+      result.has(id) == (now != was or uses_untaught(before, was) != uses_untaught(after, now))
+    }
+  }
+
+  var found = List<SentenceId>()
+  for id, was in before.sentences {
+    now = after.sentences.get(id) else continue
+    if now != was or uses_untaught(before, was) != uses_untaught(after, now) { found.push(id) }
+  }
+
+  found
+}
+
+// The lessons that are ready in one book, and are there but not ready in the other.
+pub fn ready_only_in(book: Book, other: Book) -> List<Lesson> {
+  book.lessons.filter(lesson => {
+    other.lesson_number(lesson.id) is not none
+      and standing(book, lesson.id).is_ready()
+      and not standing(other, lesson.id).is_ready()
+  })
+}
+
+// The sentences with a word that's spelled like this entry but isn't linked to it. A correction
+// leaves that word alone.
+pub fn with_namesakes(book: Book, entry: Entry) -> List<Sentence> {
+  book.sentences.values().filter(sentence => {
+    sentence.words.any(word => word.entry != entry.id and spelling.same(word.text, entry.spelling))
+  })
+}
