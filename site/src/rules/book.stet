@@ -1,5 +1,6 @@
 // The word book. Other modules can read it, but only the methods in its parts can change it, and
 // each of those has to keep the claims below.
+import json { Json }
 import unicode
 import ./entry { Entry, EntryId, Lesson, LessonId, Register, WordList }
 import ./matching
@@ -11,11 +12,11 @@ import ./word { Word }
 part book/approval, book/corrections, book/counterparts, book/entries, book/lessons, book/sentences
 
 pub type Book {
-  pub readonly lessons: List<Lesson> = [],
-  pub readonly entries: WordList = Map(),
-  pub readonly sentences: Map<SentenceId, Sentence> = Map(),
-  pairs: List<Pair> = [],
-  next_id: Int = 1,
+  pub readonly lessons: List<Lesson>,
+  pub readonly entries: WordList,
+  pub readonly sentences: Map<SentenceId, Sentence>,
+  pairs: List<Pair>,
+  next_id: Int,
 }
   // A word in a sentence is always spelled just as the entry that it's linked to, marks and all.
   claim every _, sentence in @sentences { matching.are_links_true(sentence.words, @entries) }
@@ -30,11 +31,18 @@ pub type Book {
   claim every id, entry in @entries { entry.id == id and Int(id) < @next_id }
   claim every id, sentence in @sentences { sentence.id == id and Int(id) < @next_id }
   claim every lesson in @lessons { Int(lesson.id) < @next_id }
+  // allow(slow-guard): A course has tens of lessons, and not thousands.
   claim every later, lesson in @lessons {
     every earlier in 0..later { @lessons[earlier].id != lesson.id }
   }
 
-pub fn Book.new() -> Book { Book {} }
+// A book that's read is tested against the claims above. No field has a default, so that another
+// program's JSON isn't taken for an empty book.
+pub Book is Json
+
+pub fn Book.new() -> Book {
+  Book { lessons: [], entries: Map(), sentences: Map(), pairs: [], next_id: 1 }
+}
 
 // Text that isn't Samoan is kept as it's typed, apart from the spaces around it.
 fn required(typed: Str, refusal: Refusal) -> Text {

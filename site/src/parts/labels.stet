@@ -1,0 +1,54 @@
+// Small pieces that name a word or a lesson in the same way on every screen.
+import icons { Icon }
+import ../rules/entry { Entry }
+import ../rules/readiness { Standing }
+
+// Each lesson has a color, which its words carry wherever they appear.
+pub fn hue(lesson: Int?) -> Int {
+  if lesson is some(number) { (number - 1) % 6 + 1 } else { 0 }
+}
+
+pub view LessonNumber(number: Int) {
+  <span class="lesson-number tint-{hue(number)}">"{number}"</span>
+}
+
+pub view EntryLabel(entry: Entry) {
+  <b lang="sm">{entry.spelling}</b>
+  " "
+  <span class="meaning">{entry.meaning}</span>
+  if entry.register == :respectful { <RespectfulMark/> }
+}
+
+pub view RespectfulMark() {
+  <span class="respectful-mark" role="img" aria-label="respectful" data-tip="Respectful word">
+    <Icon name={icons.flower}/>
+  </span>
+}
+
+pub view ReadyBadge(standing: Standing) {
+  if standing.is_ready() {
+    <span class="badge success"><Icon name={icons.check}/>"Ready"</span>
+  } else {
+    <span class="badge warning">"Not ready"</span>
+  }
+}
+
+pub fn explain(standing: Standing) -> Text {
+  if standing.sentences == 0 { return "No sentences yet." }
+  if standing.is_ready() {
+    return "{standing.sentences.with_noun("approved sentence", "approved sentences")}."
+  }
+
+  var troubles = List<Text>()
+  if standing.untaught > 0 {
+    troubles.push(
+      "{standing.untaught.with_noun("sentence uses", "sentences use")} an untaught word."
+    )
+  }
+
+  if standing.unapproved > 0 {
+    troubles.push("{standing.unapproved.with_noun("sentence needs", "sentences need")} approval.")
+  }
+
+  troubles.join(" ")
+}
