@@ -106,3 +106,67 @@ h1 { font-size: 2.1rem }
 @media (max-width: 60rem) {
   .lesson { grid-template-columns: minmax(0, 1fr) }
 }
+
+/* Sentences */
+
+.sentence {
+  display: grid;
+  gap: 0.5rem;
+  margin: 0 0 0.75rem;
+  padding: 0.9rem 1.1rem 0.7rem;
+  border: 1px solid var(--border);
+  border-radius: var(--radius);
+  background: var(--sheet);
+}
+
+.sentence > * { margin: 0; min-width: 0 }
+.sentences:focus { outline: none }
+.sentence > footer { display: flex; flex-wrap: wrap; align-items: center; gap: 0.4rem 0.8rem }
+.sentence .controls { display: flex; align-items: center; gap: 0.15rem; margin-inline-start: auto; min-width: 0 }
+.sentence .controls select { width: 11.5rem; min-width: 0; font-size: 0.87rem; text-overflow: ellipsis }
+.earliest { color: var(--muted-foreground); font-size: 0.87rem }
+.translation { font-style: italic; overflow-wrap: anywhere }
+
+.gloss { display: flex; flex-wrap: wrap; align-items: start; gap: 0.2rem 0.1rem; margin-inline: -0.35rem !important }
+
+.word {
+  display: grid;
+  justify-items: start;
+  gap: 0.2rem;
+  width: auto;
+  max-width: 100%;
+  padding: 0.1rem 0.35rem 0.2rem;
+  border-radius: 6px;
+  text-align: start;
+  white-space: normal;
+  overflow-wrap: anywhere;
+}
+
+.word:hover, .word[aria-expanded="true"] { background: color-mix(in srgb, var(--tint) 11%, transparent) }
+.word > [lang] { font-size: 1.55rem; line-height: 1.35 }
+.word .letters { border-bottom: 2px solid var(--tint) }
+.word small { max-width: 11rem; color: var(--muted-foreground); font-size: 0.8rem; line-height: 1.2 }
+.word sup { margin-inline-start: 0.2em; color: var(--tint); font-weight: 700; line-height: 0 }
+.word.too-soon { --tint: var(--trouble) }
+.word.unlinked { --tint: var(--query) }
+.word.unlinked .letters { border-bottom-style: dashed }
+.word:is(.too-soon, .unlinked) { background: color-mix(in srgb, var(--tint) 10%, transparent) }
+.word:is(.too-soon, .unlinked) :is(.letters, small) { color: var(--tint) }
+
+.note {
+  --tint: var(--muted-foreground);
+  display: flex;
+  flex-wrap: wrap;
+  align-items: center;
+  gap: 0.35rem 0.5rem;
+  min-height: 2.5rem;
+  padding: 0.35rem 0.75rem;
+  border-radius: 7px;
+  background: color-mix(in srgb, var(--tint) 9%, transparent);
+  font-size: 0.93rem;
+  overflow-wrap: anywhere;
+}
+
+.note:is(.too-soon, .comment) { --tint: var(--trouble) }
+.note.unlinked { --tint: var(--query) }
+.note button { white-space: normal }

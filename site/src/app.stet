@@ -3,7 +3,11 @@
 import calls { CallError }
 import icons { Icon }
 import router
+import widgets/toasts
+import widgets/tooltips
 import ./screens/course
+import ./screens/lesson
+import ./store
 
 pub view Layout(children: view()) {
   live section = router.segments().first() else ""
@@ -19,13 +23,39 @@ pub view Layout(children: view()) {
           <Icon name={icons.route}/>"Course"
         </a>
       </nav>
+      <History/>
     </header>
     <main class="flow">children()</main>
+    <toasts.ToastList/>
+    <tooltips.Tooltips/>
   </div>
 }
 
-view NotFound(_error: CallError) at else in Layout {
+view History() {
+  <div class="row history">
+    <button
+      class="ghost"
+      aria-label="Undo"
+      disabled={not store.can_undo}
+      on.click={store.undo_change()}
+    >
+      <Icon name={icons.undo_2}/><span class="wide-only">"Undo"</span>
+    </button>
+    <button
+      class="ghost"
+      aria-label="Redo"
+      disabled={not store.can_redo}
+      on.click={store.redo_change()}
+    >
+      <Icon name={icons.redo_2}/><span class="wide-only">"Redo"</span>
+    </button>
+  </div>
+}
+
+view NotFound(_error: CallError) at else in Layout { <Missing what="page"/> }
+
+pub view Missing(what: Str) {
   <title>"Not found · Word Book"</title>
-  <h1>"There’s no such page"</h1>
+  <h1>"There’s no such {what}"</h1>
   <p><a href="/">"Back to the course"</a></p>
 }

@@ -1,7 +1,58 @@
-// The book that this browser keeps.
+// The book that this browser keeps, and the only ways in which the page changes it.
 import storage
+import extra/undo
+import widgets/toasts
+import ./rules/book { Book }
+import ./rules/change { Change, changed }
 import ./rules/sample
 
-live saved = storage.slot("book", sample.course(), area: :unsent)
+// Undo would erase another tab's work, so that work ends the history here.
+live saved =
+  storage.slot("book", sample.course(), area: :unsent, on.outside_change: forget_history())
+
+var history = undo.History<Book>.new(max_steps: 50)
 
 pub live book = @saved.value
+pub live can_undo = @history.can_undo()
+pub live can_redo = @history.can_redo()
+
+// Saves a change and announces it as `done`, or else fails with the book's refusal.
+pub fn save(change: Change, done: Str) {
+  before = @saved.change(newest => replace(edit newest, changed(copy newest, change)))
+  if before == @book { return }
+  @history.record(before)
+  offer_undo(done)
+}
+
+// The same for a control that has no place of its own to show a refusal.
+pub fn attempt(change: Change, done: Str) {
+  save(change, done) catch refusal { toasts.show(refusal.message(), kind: :error) }
+}
+
+// A toast only lasts while its change is the latest, so its button can't undo another.
+action offer_undo(done: Text) {
+  restart if running
+
+  if await toasts.show_with_button(done, "Undo that", duration: 6s) { step_back() }
+}
+
+pub fn undo_change() {
+  offer_undo.stop()
+  step_back()
+}
+
+fn step_back() {
+  var earlier = copy @book
+  if @history.undo(edit earlier) { @saved.set(earlier) }
+}
+
+pub fn redo_change() {
+  offer_undo.stop()
+  var later = copy @book
+  if @history.redo(edit later) { @saved.set(later) }
+}
+
+fn forget_history() {
+  offer_undo.stop()
+  @history.clear()
+}

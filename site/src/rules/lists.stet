@@ -1,7 +1,11 @@
 // The lists that the screens show, in the order that they show them.
 import ./book { Book }
 import ./entry { Entry, LessonId }
+import ./matching
+import ./readiness
+import ./sentence { Sentence }
 import ./spelling
+import ./word { Word }
 
 // The words that a lesson teaches, or those that no lesson does.
 pub fn words_in(book: Book, lesson: LessonId?) -> List<Entry> {
@@ -11,4 +15,42 @@ pub fn words_in(book: Book, lesson: LessonId?) -> List<Entry> {
 // Words that differ only by their marks come side by side.
 pub fn alphabetical(entries: [Entry]) -> List<Entry> {
   entries.sorted_by(entry => (spelling.loose(entry.spelling), entry.spelling[..], entry.id))
+}
+
+// The entries that differ from this spelling only by long vowels or glottal stops.
+pub fn look_alikes(book: Book, text: Str) -> List<Entry> {
+  bare = spelling.loose(text)
+  alphabetical(book.entries.values().filter(entry => {
+    spelling.loose(entry.spelling) == bare and not spelling.same(entry.spelling, text)
+  }))
+}
+
+// The listed phrases that the word at `at` spells together with its neighbors.
+pub fn phrases_over(book: Book, words: [Word], at: Int) -> List<Text> {
+  known = matching.spellings(book.entries)
+  var phrases = Set<Text>()
+  for start in 0..=at {
+    for end in max(at + 1, start + 2)..=words.size {
+      text = word.joined(words[start..end]).text
+      if known.has(spelling.key(text)) { phrases.add(text) }
+    }
+  }
+
+  phrases.keys()
+}
+
+pub fn newest_first(book: Book) -> List<Sentence> {
+  book.sentences.values().sorted_by(sentence => -Int(sentence.id))
+}
+
+pub fn sentences_in(book: Book, lesson: LessonId) -> List<Sentence> {
+  newest_first(book).filter(sentence => sentence.lesson == lesson).reversed()
+}
+
+// The sentences that are in no lesson, and for which this is the earliest that fits.
+pub fn spare_sentences_for(book: Book, number: Int) -> List<Sentence> {
+  newest_first(book).filter(sentence => {
+    book.lesson(sentence.lesson) is none
+      and readiness.earliest_lesson(book, sentence.words) == number
+  })
 }

@@ -17,8 +17,11 @@ pub fn match_text(text: Str, entries: WordList) -> List<Word> {
   claim every word in result { is_matched(word, entries) }
   tested claim result.is_empty() or word.written(result) == text
 
-  known = Set.of(entries.map((_, entry) => spelling.key(entry.spelling)))
-  join_phrases(word.split(text), known).map(found => linked(found, entries))
+  join_phrases(word.split(text), spellings(entries)).map(found => linked(found, entries))
+}
+
+pub fn spellings(entries: WordList) -> Set<Key> {
+  Set.of(entries.map((_, entry) => spelling.key(entry.spelling)))
 }
 
 // A word is linked if, and only if, just one entry is spelled that way. So the page never guesses.

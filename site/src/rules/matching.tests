@@ -1,9 +1,9 @@
 import ./entry { Entry }
 
-// An entry's id is its position in `spellings`.
-fn list_of(spellings: [Str]) -> WordList {
+// An entry's id is its position in `texts`.
+fn list_of(texts: [Str]) -> WordList {
   var entries = Map<EntryId, Entry>()
-  for at, text in spellings {
+  for at, text in texts {
     entries[EntryId(at)] = Entry { id: EntryId(at), spelling: text, meaning: "meaning {at}" }
   }
 
@@ -62,7 +62,7 @@ test "phrases are found as a plain search finds them" (
     start += size
   }
 
-  spellings = phrases.map(phrase => spelled(phrase))
-  found = match_text(spelled(sentence), list_of(spellings.map(text => text[..])))
+  texts = phrases.map(phrase => spelled(phrase))
+  found = match_text(spelled(sentence), list_of(texts.map(text => text[..])))
   expect found.map(each => each.text) == expected
 }

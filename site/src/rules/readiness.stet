@@ -42,13 +42,13 @@ pub fn earliest_lesson(book: Book, words: [Word]) -> Int? {
   earliest
 }
 
-// Whether this word would be new to a learner in the lesson that its sentence is in.
-pub fn is_untaught(book: Book, sentence: Sentence, word: Word) -> Bool {
-  book.lesson_number(sentence.lesson) is some(number) and not is_taught_by(book, word, number)
+// Whether this word would be new to a learner in this lesson.
+pub fn is_untaught(book: Book, lesson: LessonId?, word: Word) -> Bool {
+  book.lesson_number(lesson) is some(number) and not is_taught_by(book, word, number)
 }
 
 pub fn uses_untaught(book: Book, sentence: Sentence) -> Bool {
-  sentence.words.any(word => is_untaught(book, sentence, word))
+  sentence.words.any(word => is_untaught(book, sentence.lesson, word))
 }
 
 // A lesson's sentences, counted by what holds them up. One sentence may be held up both ways.

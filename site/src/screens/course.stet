@@ -40,7 +40,7 @@ view LessonHeading(lesson: Lesson, number: Int) {
 
   <div class="lesson-heading">
     <LessonNumber number={number}/>
-    <h2>{lesson.title}</h2>
+    <h2><a href="/lessons/{Int(lesson.id)}">{lesson.title}</a></h2>
     <ReadyBadge standing={@standing}/>
     <p class="muted">{labels.explain(@standing)}</p>
   </div>

@@ -1,0 +1,64 @@
+// The line under a sentence that asks about one of its words, or says when it's taught.
+import ../rules/change { Change }
+import ../rules/entry { Entry }
+import ../rules/lists
+import ../rules/readiness
+import ../rules/sentence { Sentence }
+import ../rules/word { Word }
+import ../store
+import ./gloss { MeaningButtons }
+
+pub view WordNote(sentence: Sentence, at: Int, is_selected: Bool) {
+  word = sentence.words.get(at) else return
+
+  if word.entry is some(id) and store.book.entries.get(id) is some(linked) {
+    is_untaught = readiness.is_untaught(store.book, sentence.lesson, word)
+    <div class="note" class.too-soon={is_untaught}>
+      <span>{when_taught(linked, is_untaught)}</span>
+      if is_selected { <Readings sentence={sentence} at={at} word={word}/> }
+    </div>
+  } else {
+    <div class="note unlinked">
+      <span>{gloss.question(sentence.words, at)}</span>
+      <Readings sentence={sentence} at={at} word={word}/>
+    </div>
+  }
+}
+
+fn when_taught(entry: Entry, is_untaught: Bool) -> Text {
+  name = "“{entry.spelling}” ({entry.meaning})"
+  number = store.book.lesson_number(entry.lesson) else return "{name} isn’t taught in any lesson."
+  if is_untaught {
+    "{name} isn’t taught until lesson {number}."
+  } else {
+    "{name} is taught in lesson {number}."
+  }
+}
+
+// The other ways in which a word could be read.
+view Readings(sentence: Sentence, at: Int, word: Word) {
+  fn relink(change: Change) {
+    store.attempt(
+      change,
+      if sentence.is_approved() {
+        "Meaning changed, and sent back for approval."
+      } else {
+        "Meaning saved."
+      },
+    )
+  }
+
+  if word.entry is none or entry.meanings(store.book.entries, word.text).size > 1 {
+    <MeaningButtons word={word} on.choose={relink(:choose_meaning(sentence.id, at, value))}/>
+  }
+  if word.is_phrase() {
+    <button class="small" on.click={relink(:split_phrase(sentence.id, at))}>
+      "Read word by word"
+    </button>
+  }
+  for phrase in lists.phrases_over(store.book, sentence.words, at) {
+    <button class="small" on.click={relink(:join_phrase(sentence.id, phrase))}>
+      "Read “{phrase}” as a phrase"
+    </button>
+  }
+}
