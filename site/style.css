@@ -75,6 +75,10 @@ h1 { font-size: 2.1rem }
   background: var(--sheet);
 }
 
+.lesson.unplaced { margin-top: 0.75rem; border-style: dashed; background: none }
+.lesson.unplaced p { margin: 0; font-size: 0.87rem }
+.lesson.unplaced h2 { margin: 0; font: 700 1.3rem/1.4 var(--font-heading) }
+
 .lesson-heading {
   display: grid;
   grid-template-columns: 1.8rem minmax(0, 1fr);
@@ -170,3 +174,17 @@ h1 { font-size: 2.1rem }
 .note:is(.too-soon, .comment) { --tint: var(--trouble) }
 .note.unlinked { --tint: var(--query) }
 .note button { white-space: normal }
+
+/* Forms and their previews */
+
+dialog.change { width: min(44rem, 100vw - 1.5rem); max-width: none; margin-top: min(8vh, 4rem); max-height: 88dvh }
+dialog.change form { max-width: none }
+dialog.change h2 { font: 700 1.4rem/1.25 var(--font-heading); overflow-wrap: anywhere }
+.effects { display: grid; gap: 0.5rem }
+.effects:empty { display: none }
+.effects > * { margin: 0 }
+.effects .list { max-height: 36dvh; overflow-y: auto }
+.effects li { flex-wrap: wrap; align-items: start; justify-content: space-between }
+.effects li [lang] { margin: 0; font-size: 1.2rem; overflow-wrap: anywhere }
+.effects del { color: var(--muted-foreground); background: none }
+.effects li .outcomes { display: grid; flex: none; justify-items: end; gap: 0.2rem }

@@ -5,6 +5,7 @@ import icons { Icon }
 import router
 import widgets/toasts
 import widgets/tooltips
+import ./forms/forms { OpenForm }
 import ./screens/course
 import ./screens/lesson
 import ./store
@@ -26,6 +27,7 @@ pub view Layout(children: view()) {
       <History/>
     </header>
     <main class="flow">children()</main>
+    <OpenForm/>
     <toasts.ToastList/>
     <tooltips.Tooltips/>
   </div>

@@ -1,4 +1,5 @@
 // The line under a sentence that asks about one of its words, or says when it's taught.
+import ../forms/forms
 import ../rules/change { Change }
 import ../rules/entry { Entry }
 import ../rules/lists
@@ -15,6 +16,11 @@ pub view WordNote(sentence: Sentence, at: Int, is_selected: Bool) {
     is_untaught = readiness.is_untaught(store.book, sentence.lesson, word)
     <div class="note" class.too-soon={is_untaught}>
       <span>{when_taught(linked, is_untaught)}</span>
+      if is_untaught and store.book.lesson_number(sentence.lesson) is some(number) {
+        <button class="small" on.click={forms.open(:move_entry(id, sentence.lesson))}>
+          "Teach it in lesson {number}…"
+        </button>
+      }
       if is_selected { <Readings sentence={sentence} at={at} word={word}/> }
     </div>
   } else {

@@ -1,7 +1,9 @@
 // The whole course at a glance: each lesson, whether it's ready, and the words that it teaches.
+import extra/sortable
 import ../app { Layout }
+import ../forms/forms
 import ../parts/labels { EntryLabel, LessonNumber, ReadyBadge }
-import ../rules/entry { Lesson }
+import ../rules/entry { Entry, EntryId, Lesson }
 import ../rules/lists
 import ../rules/readiness
 import ../store
@@ -21,19 +23,57 @@ view Course() at "/" in Layout {
       </p>
     </hgroup>
   </header>
+  <Board/>
+}
+
+// A word that's dropped in another lesson isn't moved until its preview has been accepted.
+view Board() {
+  live lessons = store.book.lessons
+  live rows = @lessons.map(lesson => lists.words_in(store.book, lesson.id))
+    + [lists.words_in(store.book, none)]
+  live board = sortable.board(
+    @rows,
+    entry => entry.id,
+    entry => "{entry.spelling}, {entry.meaning}",
+    flow: :across,
+    on.move: propose(value),
+  )
+
+  fn propose(move: sortable.Move<EntryId>) {
+    if move.to.list == move.from.list { return }
+    forms.open(:move_entry(move.id, @lessons.get(move.to.list)?.id))
+  }
+
   <ol class="lessons">
     for at, lesson in @lessons key lesson.id {
       <li class="lesson tint-{labels.hue(at + 1)}">
         <LessonHeading lesson={lesson} number={at + 1}/>
-        <ul class="chips">
-          for entry in lists.words_in(store.book, lesson.id) {
-            <li><EntryLabel entry={entry}/></li>
-          }
-        </ul>
+        <sortable.Column
+          board={@board}
+          index={at}
+          label="Words in {lesson.title}"
+          class="chips"
+          row={Chip}
+        />
       </li>
     }
   </ol>
+  <div class="lesson unplaced tint-0">
+    <div>
+      <h2>"Not taught yet"</h2>
+      <p class="muted">"Words that are waiting for a lesson."</p>
+    </div>
+    <sortable.Column
+      board={@board}
+      index={@lessons.size}
+      label="Words not taught yet"
+      class="chips"
+      row={Chip}
+    />
+  </div>
 }
+
+view Chip(entry: Entry) { <span><EntryLabel entry={entry}/></span> }
 
 view LessonHeading(lesson: Lesson, number: Int) {
   live standing = readiness.standing(store.book, lesson.id)

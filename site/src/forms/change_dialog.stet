@@ -1,0 +1,53 @@
+// The dialog that every form is in. It shows what the form's change would do as that's being typed,
+// and saves nothing until it's submitted.
+import widgets/dialog
+import ../rules/book { Book }
+import ../rules/change { Change, changed }
+import ../store
+import ./effects { Effects }
+import ./forms
+
+// `unaffected` is what it says when the change would touch no sentence. `done` announces the
+// change.
+pub view ChangeDialog(
+  title: Str,
+  change: Change,
+  accept: Str,
+  done: Str,
+  unaffected: Str = "",
+  is_destructive: Bool = false,
+  children: view(),
+) {
+  var has_tried = false
+  live after = outcome(store.book, change)
+
+  fn submit() {
+    @has_tried = true
+    store.save(change, done) catch _ { return }
+    forms.close()
+  }
+
+  // A stray click outside doesn't close this kind of dialog, so it can't lose what was typed.
+  <dialog.AlertDialog class="change" aria-label={title} on.close={forms.close()}>
+    <form on.submit={submit()}>
+      <h2>{title}</h2>
+      children()
+      match @after {
+        :book(after) => if after != store.book { <Effects after={after} unaffected={unaffected}/> }
+        :refused(message) => if @has_tried { <p class="alert danger" role="alert">{message}</p> }
+      }
+      <footer>
+        <button type="button" on.click={forms.close()}>"Cancel"</button>
+        <button class={if is_destructive { "danger" } else { "primary" }}>
+          {accept}
+        </button>
+      </footer>
+    </form>
+  </dialog.AlertDialog>
+}
+
+type Outcome = book(Book) | refused(message: Text)
+
+fn outcome(before: Book, change: Change) -> Outcome {
+  Outcome.book(changed(before, change)) catch refusal { Outcome.refused(refusal.message()) }
+}
