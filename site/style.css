@@ -188,3 +188,15 @@ dialog.change h2 { font: 700 1.4rem/1.25 var(--font-heading); overflow-wrap: any
 .effects li [lang] { margin: 0; font-size: 1.2rem; overflow-wrap: anywhere }
 .effects del { color: var(--muted-foreground); background: none }
 .effects li .outcomes { display: grid; flex: none; justify-items: end; gap: 0.2rem }
+
+.samoan-field { display: grid; grid-template-columns: 1fr auto; align-items: end; gap: 0.35rem }
+.samoan-field label { margin: 0 }
+.samoan-field input { grid-column: 1 / -1; width: 100%; max-width: none; height: auto; padding-block: 0.4rem; font-size: 1.35rem }
+.extra-keys { display: flex; gap: 0.2rem }
+.extra-keys button { min-width: 2rem; padding-inline: 0; font-size: 1.1rem }
+
+/* The word list */
+
+.word-list { display: grid; gap: 0.75rem; grid-template-columns: minmax(0, 1fr) }
+input[type="search"] { flex: 1 1 14rem; max-width: 24rem }
+.word-list td [lang] { font-size: 1.1rem }

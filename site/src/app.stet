@@ -8,6 +8,7 @@ import widgets/tooltips
 import ./forms/forms { OpenForm }
 import ./screens/course
 import ./screens/lesson
+import ./screens/words
 import ./store
 
 pub view Layout(children: view()) {
@@ -22,6 +23,9 @@ pub view Layout(children: view()) {
       <nav>
         <a href="/" aria-current={if @section is "" | "lessons" { "page" }}>
           <Icon name={icons.route}/>"Course"
+        </a>
+        <a href="/words" aria-current={if @section == "words" { "page" }}>
+          <Icon name={icons.book_a}/>"Words"
         </a>
       </nav>
       <History/>

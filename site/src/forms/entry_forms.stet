@@ -1,6 +1,11 @@
 // The forms that add and change the entries of the word list.
+import ../parts/labels
 import ../parts/lesson_select { LessonSelect }
-import ../rules/entry { Entry, LessonId }
+import ../parts/samoan_field { SamoanField }
+import ../rules/book { NewEntry }
+import ../rules/entry { Entry, EntryId, LessonId, Register }
+import ../rules/lists
+import ../store
 import ./change_dialog { ChangeDialog }
 
 pub view MoveEntry(moved: Entry, to: LessonId?) {
@@ -15,4 +20,77 @@ pub view MoveEntry(moved: Entry, to: LessonId?) {
   >
     <label>"Teach it in" <LessonSelect lesson={@lesson} on.choose={@lesson = value}/></label>
   </ChangeDialog>
+}
+
+pub view AddEntry(start: NewEntry) {
+  var new = start
+  var vouched_for: EntryId? = none  // The meaning that the sentences so far are said to have.
+  live spelling = book.headword(@new.spelling) catch _ { "" }
+  live namesakes = entry.meanings(store.book.entries, @spelling).map(id => store.book.entries[id])
+  live keeps_links = @namesakes.any(each => @vouched_for == each.id)
+
+  <ChangeDialog
+    title="Add a word or phrase"
+    change={:add_entry(@new, @keeps_links)}
+    accept="Add it"
+    done="Added “{@spelling}”."
+  >
+    <SamoanField
+      id="spelling"
+      label="Samoan"
+      text={edit @new.spelling}
+      autofocus={start.spelling == ""}
+    />
+    <Similar spelling={@spelling}/>
+    <label>
+      "Meaning"
+      <input autocomplete="off" autofocus={start.spelling != ""} value={edit @new.meaning}/>
+    </label>
+    <div class="columns">
+      <RegisterField register={edit @new.register}/>
+      <label>
+        "Teach it in" <LessonSelect lesson={@new.lesson} on.choose={@new.lesson = value}/>
+      </label>
+    </div>
+    <label>"Note (optional)" <input autocomplete="off" value={edit @new.note}/></label>
+    if @namesakes is [only] and store.book.sentences.any((_, each) => each.uses(only.id)) {
+      <label>
+        <input
+          type="checkbox"
+          checked={@keeps_links}
+          on.change={@vouched_for = if checked { only.id } else { none }}
+        />
+        "In the sentences so far, it always means “{only.meaning}”"
+      </label>
+    }
+  </ChangeDialog>
+}
+
+view RegisterField(edit register: Register) {
+  <label>
+    "Used as"
+    <select value={edit @register}>
+      for choice in Register.all { <option value={choice.name}>{choice.label}</option> }
+    </select>
+  </label>
+}
+
+// Points out the entries that a spelling could be mistaken for, apart from the one that's being
+// edited.
+view Similar(spelling: Str, except: EntryId? = none) {
+  live namesakes = entry.meanings(store.book.entries, spelling)
+    .filter(id => except != id)
+    .map(id => store.book.entries[id])
+  live look_alikes = lists.look_alikes(store.book, spelling).filter(each => except != each.id)
+
+  if not @namesakes.is_empty() {
+    <p class="note similar">
+      "Already listed: {labels.names(@namesakes, " and ")}. This will be a separate meaning."
+    </p>
+  }
+  if not @look_alikes.is_empty() {
+    <p class="note similar">
+      "Looks like {labels.names(@look_alikes, " and ")}. The marks make it a different word."
+    </p>
+  }
 }

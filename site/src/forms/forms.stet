@@ -1,11 +1,12 @@
 // Which form is open. There's at most one, in a dialog over the screen.
 import router
 import widgets/dialog
+import ../rules/book { NewEntry }
 import ../rules/entry { EntryId, LessonId }
 import ../store
-import ./entry_forms { MoveEntry }
+import ./entry_forms { AddEntry, MoveEntry }
 
-pub type Form = move_entry(id: EntryId, to: LessonId?)
+pub type Form = add_entry(start: NewEntry) | move_entry(id: EntryId, to: LessonId?)
 
 var current: Form? = none
 
@@ -23,6 +24,7 @@ pub view OpenForm() {
   shown = @current else return
 
   match shown {
+    :add_entry(start) => <AddEntry start={start}/>
     :move_entry(id, to) if store.book.entries.get(id) is some(entry) => <MoveEntry
       moved={entry}
       to={to}

@@ -65,8 +65,8 @@ pub fn question(words: [Word], at: Int) -> Text {
 }
 
 fn hint(text: Str) -> Text {
-  similar = lists.look_alikes(store.book, text).map(each => "{each.spelling} ({each.meaning})")
-  if similar.is_empty() { "" } else { " Did you mean {similar.join(" or ")}?" }
+  similar = lists.look_alikes(store.book, text)
+  if similar.is_empty() { "" } else { " Did you mean {labels.names(similar, " or ")}?" }
 }
 
 // Where a sentence could first be used, or why it can't be yet.

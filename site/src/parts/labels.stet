@@ -1,6 +1,7 @@
 // Small pieces that name a word or a lesson in the same way on every screen.
 import icons { Icon }
-import ../rules/entry { Entry }
+import ../rules/book { Book }
+import ../rules/entry { Entry, LessonId }
 import ../rules/readiness { Standing }
 
 // Each lesson has a color, which its words carry wherever they appear.
@@ -51,4 +52,13 @@ pub fn explain(standing: Standing) -> Text {
   }
 
   troubles.join(" ")
+}
+
+pub fn names(entries: [Entry], between: Str) -> Text {
+  entries.map(entry => "{entry.spelling} ({entry.meaning})").join(between)
+}
+
+pub fn lesson_name(book: Book, lesson: LessonId?) -> Text {
+  number = book.lesson_number(lesson) else return "Not in a lesson"
+  "{number}. {book.lessons[number - 1].title}"
 }

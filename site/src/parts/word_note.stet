@@ -1,7 +1,8 @@
 // The line under a sentence that asks about one of its words, or says when it's taught.
 import ../forms/forms
+import ../rules/book { NewEntry }
 import ../rules/change { Change }
-import ../rules/entry { Entry }
+import ../rules/entry { Entry, LessonId }
 import ../rules/lists
 import ../rules/readiness
 import ../rules/sentence { Sentence }
@@ -27,8 +28,24 @@ pub view WordNote(sentence: Sentence, at: Int, is_selected: Bool) {
     <div class="note unlinked">
       <span>{gloss.question(sentence.words, at)}</span>
       <Readings sentence={sentence} at={at} word={word}/>
+      <AddButton text={word.text} lesson={sentence.lesson}/>
     </div>
   }
+}
+
+// Opens the form for a word that's missing, or that has a meaning that's missing.
+pub view AddButton(text: Str, lesson: LessonId?) {
+  <button
+    type="button"
+    class="small"
+    on.click={forms.open(:add_entry(NewEntry { spelling: text, meaning: "", lesson }))}
+  >
+    if entry.meanings(store.book.entries, text).is_empty() {
+      "Add “{text}”…"
+    } else {
+      "Another meaning…"
+    }
+  </button>
 }
 
 fn when_taught(entry: Entry, is_untaught: Bool) -> Text {

@@ -1,6 +1,6 @@
 // The lists that the screens show, in the order that they show them.
 import ./book { Book }
-import ./entry { Entry, LessonId }
+import ./entry { Entry, EntryId, LessonId }
 import ./matching
 import ./readiness
 import ./sentence { Sentence }
@@ -53,4 +53,14 @@ pub fn spare_sentences_for(book: Book, number: Int) -> List<Sentence> {
     book.lesson(sentence.lesson) is none
       and readiness.earliest_lesson(book, sentence.words) == number
   })
+}
+
+// How many sentences use each entry. One that uses it twice counts once.
+pub fn sentence_counts(book: Book) -> Map<EntryId, Int> {
+  var counts = Map<EntryId, Int>()
+  for _, sentence in book.sentences {
+    for id in Set.of(sentence.words.filter_map(word => word.entry)) { counts.increment(id) }
+  }
+
+  counts
 }

@@ -1,8 +1,10 @@
 // One lesson: what holds it up, the words that it teaches, and its sentences.
 import icons { Icon }
 import ../app { Layout, Missing }
+import ../forms/forms
 import ../parts/labels { EntryLabel, LessonNumber, ReadyBadge }
 import ../parts/sentence_card { SentenceList }
+import ../rules/book { NewEntry }
 import ../rules/entry { Lesson, LessonId }
 import ../rules/lists
 import ../rules/readiness
@@ -36,7 +38,14 @@ view NewWords(lesson: Lesson, number: Int) {
   live words = lists.words_in(store.book, lesson.id)
 
   <section>
-    <header><h2>"New words"</h2></header>
+    <header>
+      <h2>"New words"</h2>
+      <button
+        on.click={forms.open(:add_entry(NewEntry { spelling: "", meaning: "", lesson: lesson.id }))}
+      >
+        <Icon name={icons.plus}/>"Add a word"
+      </button>
+    </header>
     if @words.is_empty() { <p class="muted">"This lesson teaches no words yet."</p> }
     <ul class="chips tint-{labels.hue(number)}">
       for entry in @words { <li><EntryLabel entry={entry}/></li> }

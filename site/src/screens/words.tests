@@ -1,0 +1,76 @@
+import test_tabs { css, open_tab }
+
+with test_tabs
+
+test "a search finds the words that differ by a mark, with the exact one first" {
+  tab = open_tab("/words")
+  tab.type("Search words", "tamā")
+  expect tab.texts(css("tbody b")) == ["tamā", "tama"]
+  tab.type("Search words", "'ai")
+  expect tab.texts(css("tbody b"))
+    == ["ʻai", "ai", "faʻafetai", "faʻafetai lava", "meaʻai", "ʻo ā mai ʻoe", "vai"]
+  tab.type("Search words", "zzz")
+  expect tab.is_visible("No word matches that.")
+}
+
+test "each row has the word's counterparts, its lesson and how many sentences use it" {
+  tab = open_tab("/words?find=house")
+  expect tab.texts(css("tbody td")) == [
+    "fale", "house", "Everyday", "maota", "3. At home", "1",
+    "maota", "house", "Respectful", "fale", "3. At home", "1",
+  ]
+
+  // Two sentences use "le" twice.
+  tab.type("Search words", "le")
+  expect tab.texts(css("tbody tr:first-child td"))
+    == ["le", "the", "Everyday", "", "2. Family", "8"]
+}
+
+test "a half-filled form says what's missing, and keeps what was typed" {
+  tab = open_tab("/words?find=la")
+  tab.click("Add a word")
+  tab.type(css("#spelling"), "la'au")
+  tab.click("Add it")
+  expect tab.texts(css("dialog [role=alert]")) == ["Say what it means in English."]
+
+  tab.type("Meaning", "tree")
+  tab.press("enter")
+  expect tab.count(css("dialog")) == 0 and tab.texts(css("tbody b")).has("laʻau")
+}
+
+test "the extra keys type at the caret" {
+  tab = open_tab("/words")
+  tab.click("Add a word")
+  tab.type(css("#spelling"), "lau")
+  tab.press("left")
+  tab.press("left")
+  tab.click("Long a")
+  tab.click("Glottal stop")
+  expect tab.value(css("#spelling")) == "lāʻau" and tab.is_focused(css("#spelling"))
+}
+
+test "a look-alike is pointed out, and added as a word of its own" {
+  tab = open_tab("/words?find=tina")
+  tab.click("Add a word")
+  tab.type(css("#spelling"), "tinā")
+  expect tab.texts(css(".similar"))
+    == ["Looks like tina (mother). The marks make it a different word."]
+  tab.type("Meaning", "mother")
+  tab.click("Add it")
+  expect tab.texts(css("tbody b")) == ["tina", "tinā"]
+}
+
+test "a second meaning previews the sentences that will ask, unless it's answered for them" {
+  tab = open_tab("/words")
+  tab.click("Add a word")
+  tab.type(css("#spelling"), "tama")
+  tab.type("Meaning", "child")
+  expect tab.texts(css(".effects li p")) == ["ʻO loʻo moe le tama i le fale."]
+  expect tab.texts(css(".effects mark")) == ["tama"]
+  tab.click("In the sentences so far, it always means “boy”")
+  expect tab.count(css(".effects li")) == 0
+
+  // The answer was about "tama", so it doesn't carry over to another spelling.
+  tab.type(css("#spelling"), "teine")
+  expect tab.texts(css(".effects li p")) == ["ʻO loʻo ʻai le teine."]
+}
