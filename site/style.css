@@ -200,3 +200,11 @@ dialog.change h2 { font: 700 1.4rem/1.25 var(--font-heading); overflow-wrap: any
 .word-list { display: grid; gap: 0.75rem; grid-template-columns: minmax(0, 1fr) }
 input[type="search"] { flex: 1 1 14rem; max-width: 24rem }
 .word-list td [lang] { font-size: 1.1rem }
+.word-list td a { color: inherit }
+.headword { font-size: 3rem; line-height: 1.15; overflow-wrap: anywhere }
+hgroup .definition { color: var(--foreground); font-size: 1.25rem; overflow-wrap: anywhere }
+.entry-link { color: inherit; text-decoration: none }
+.entry-link:hover b { text-decoration: underline }
+#counterparts li { display: flex; align-items: center; gap: 0.2rem; padding-inline-end: 0.2rem }
+#counterparts input { width: 100% }
+.left-alone summary { font-size: 0.93rem; font-weight: 400 }

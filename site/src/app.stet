@@ -8,6 +8,7 @@ import widgets/tooltips
 import ./forms/forms { OpenForm }
 import ./screens/course
 import ./screens/lesson
+import ./screens/word
 import ./screens/words
 import ./store
 

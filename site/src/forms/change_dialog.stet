@@ -16,6 +16,7 @@ pub view ChangeDialog(
   done: Str,
   unaffected: Str = "",
   is_destructive: Bool = false,
+  on.saved,
   children: view(),
 ) {
   var has_tried = false
@@ -24,6 +25,7 @@ pub view ChangeDialog(
   fn submit() {
     @has_tried = true
     store.save(change, done) catch _ { return }
+    on.saved()
     forms.close()
   }
 

@@ -1,10 +1,12 @@
 // The forms that add and change the entries of the word list.
+import router
 import ../parts/labels
 import ../parts/lesson_select { LessonSelect }
 import ../parts/samoan_field { SamoanField }
 import ../rules/book { NewEntry }
 import ../rules/entry { Entry, EntryId, LessonId, Register }
 import ../rules/lists
+import ../rules/preview
 import ../store
 import ./change_dialog { ChangeDialog }
 
@@ -26,7 +28,7 @@ pub view AddEntry(start: NewEntry) {
   var new = start
   var vouched_for: EntryId? = none  // The meaning that the sentences so far are said to have.
   live spelling = book.headword(@new.spelling) catch _ { "" }
-  live namesakes = entry.meanings(store.book.entries, @spelling).map(id => store.book.entries[id])
+  live namesakes = lists.namesakes(store.book, @spelling)
   live keeps_links = @namesakes.any(each => @vouched_for == each.id)
 
   <ChangeDialog
@@ -78,9 +80,7 @@ view RegisterField(edit register: Register) {
 // Points out the entries that a spelling could be mistaken for, apart from the one that's being
 // edited.
 view Similar(spelling: Str, except: EntryId? = none) {
-  live namesakes = entry.meanings(store.book.entries, spelling)
-    .filter(id => except != id)
-    .map(id => store.book.entries[id])
+  live namesakes = lists.namesakes(store.book, spelling).filter(each => except != each.id)
   live look_alikes = lists.look_alikes(store.book, spelling).filter(each => except != each.id)
 
   if not @namesakes.is_empty() {
@@ -93,4 +93,63 @@ view Similar(spelling: Str, except: EntryId? = none) {
       "Looks like {labels.names(@look_alikes, " and ")}. The marks make it a different word."
     </p>
   }
+}
+
+pub view Respell(corrected: Entry) {
+  var typed = corrected.spelling
+  live spelling = book.headword(@typed) catch _ { "" }
+  live left_alone = preview.with_namesakes(store.book, corrected)
+
+  <ChangeDialog
+    title="Correct “{corrected.spelling}” ({corrected.meaning})"
+    change={:respell(corrected.id, @typed)}
+    accept="Correct it"
+    done="Corrected “{corrected.spelling}” to “{@spelling}”."
+    unaffected="No sentence uses this word."
+  >
+    <SamoanField id="spelling" label="Correct spelling" text={edit @typed} autofocus/>
+    <Similar spelling={@spelling} except={corrected.id}/>
+    if not @left_alone.is_empty() {
+      <details class="left-alone">
+        <summary>
+          "In {@left_alone.size.with_noun("sentence", "sentences")}, “{corrected.spelling}” isn’t linked to this meaning, and is left alone."
+        </summary>
+        for sentence in @left_alone { <p lang="sm">{sentence.text()}</p> }
+      </details>
+    }
+  </ChangeDialog>
+}
+
+pub view DescribeEntry(described: Entry) {
+  var meaning = described.meaning
+  var register = described.register
+  var note = described.note
+
+  <ChangeDialog
+    title="Edit “{described.spelling}”"
+    change={:describe_entry(described.id, @meaning, @register, @note)}
+    accept="Save"
+    done="Saved “{described.spelling}”."
+  >
+    <label>"Meaning" <input autocomplete="off" value={edit @meaning}/></label>
+    <p class="muted">
+      "This rewords the meaning in every sentence. For a different meaning, add another word."
+    </p>
+    <RegisterField register={edit @register}/>
+    <label>"Note (optional)" <input autocomplete="off" value={edit @note}/></label>
+  </ChangeDialog>
+}
+
+pub view RemoveEntry(removed: Entry) {
+  <ChangeDialog
+    title="Remove “{removed.spelling}” ({removed.meaning})?"
+    change={:remove_entry(removed.id)}
+    accept="Remove it"
+    done="Removed “{removed.spelling}”."
+    unaffected="No sentence uses this word."
+    is_destructive={true}
+    on.saved={router.replace("/words")}
+  >
+    <p>"Sentences that use it keep their text, but the word there loses its meaning."</p>
+  </ChangeDialog>
 }

@@ -4,9 +4,14 @@ import widgets/dialog
 import ../rules/book { NewEntry }
 import ../rules/entry { EntryId, LessonId }
 import ../store
-import ./entry_forms { AddEntry, MoveEntry }
+import ./entry_forms { AddEntry, DescribeEntry, MoveEntry, RemoveEntry, Respell }
 
-pub type Form = add_entry(start: NewEntry) | move_entry(id: EntryId, to: LessonId?)
+pub type Form =
+  | add_entry(start: NewEntry)
+  | describe_entry(id: EntryId)
+  | respell(id: EntryId)
+  | move_entry(id: EntryId, to: LessonId?)
+  | remove_entry(id: EntryId)
 
 var current: Form? = none
 
@@ -22,13 +27,14 @@ task close_on_leaving {
 
 pub view OpenForm() {
   shown = @current else return
+  entries = store.book.entries
 
   match shown {
     :add_entry(start) => <AddEntry start={start}/>
-    :move_entry(id, to) if store.book.entries.get(id) is some(entry) => <MoveEntry
-      moved={entry}
-      to={to}
-    />
+    :describe_entry(id) if entries.has(id) => <DescribeEntry key={id} described={entries[id]}/>
+    :respell(id) if entries.has(id) => <Respell key={id} corrected={entries[id]}/>
+    :move_entry(id, to) if entries.has(id) => <MoveEntry moved={entries[id]} to={to}/>
+    :remove_entry(id) if entries.has(id) => <RemoveEntry removed={entries[id]}/>
     else => <Gone/>
   }
 }

@@ -3,6 +3,7 @@ import icons { Icon }
 import ../rules/book { Book }
 import ../rules/entry { Entry, LessonId }
 import ../rules/readiness { Standing }
+import ../store
 
 // Each lesson has a color, which its words carry wherever they appear.
 pub fn hue(lesson: Int?) -> Int {
@@ -61,4 +62,18 @@ pub fn names(entries: [Entry], between: Str) -> Text {
 pub fn lesson_name(book: Book, lesson: LessonId?) -> Text {
   number = book.lesson_number(lesson) else return "Not in a lesson"
   "{number}. {book.lessons[number - 1].title}"
+}
+
+pub view EntryLink(entry: Entry) {
+  <a class="entry-link" href="/words/{Int(entry.id)}" draggable="false">
+    <EntryLabel entry={entry}/>
+  </a>
+}
+
+pub view EntryChips(entries: [Entry]) {
+  <ul class="chips">
+    for entry in entries {
+      <li class="tint-{hue(store.book.lesson_number(entry.lesson))}"><EntryLink entry={entry}/></li>
+    }
+  </ul>
 }

@@ -22,7 +22,10 @@ pub view WordNote(sentence: Sentence, at: Int, is_selected: Bool) {
           "Teach it in lesson {number}…"
         </button>
       }
-      if is_selected { <Readings sentence={sentence} at={at} word={word}/> }
+      if is_selected {
+        <Readings sentence={sentence} at={at} word={word}/>
+        <a href="/words/{Int(id)}">"Open this word"</a>
+      }
     </div>
   } else {
     <div class="note unlinked">

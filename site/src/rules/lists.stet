@@ -17,6 +17,11 @@ pub fn alphabetical(entries: [Entry]) -> List<Entry> {
   entries.sorted_by(entry => (spelling.loose(entry.spelling), entry.spelling[..], entry.id))
 }
 
+// The entries that have just this spelling.
+pub fn namesakes(book: Book, text: Str) -> List<Entry> {
+  alphabetical(entry.meanings(book.entries, text).map(id => book.entries[id]))
+}
+
 // The entries that differ from this spelling only by long vowels or glottal stops.
 pub fn look_alikes(book: Book, text: Str) -> List<Entry> {
   bare = spelling.loose(text)

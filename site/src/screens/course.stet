@@ -2,8 +2,8 @@
 import extra/sortable
 import ../app { Layout }
 import ../forms/forms
-import ../parts/labels { EntryLabel, LessonNumber, ReadyBadge }
-import ../rules/entry { Entry, EntryId, Lesson }
+import ../parts/labels { EntryLink, LessonNumber, ReadyBadge }
+import ../rules/entry { EntryId, Lesson }
 import ../rules/lists
 import ../rules/readiness
 import ../store
@@ -53,7 +53,7 @@ view Board() {
           index={at}
           label="Words in {lesson.title}"
           class="chips"
-          row={Chip}
+          row={EntryLink}
         />
       </li>
     }
@@ -68,12 +68,10 @@ view Board() {
       index={@lessons.size}
       label="Words not taught yet"
       class="chips"
-      row={Chip}
+      row={EntryLink}
     />
   </div>
 }
-
-view Chip(entry: Entry) { <span><EntryLabel entry={entry}/></span> }
 
 view LessonHeading(lesson: Lesson, number: Int) {
   live standing = readiness.standing(store.book, lesson.id)

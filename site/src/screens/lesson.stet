@@ -2,7 +2,7 @@
 import icons { Icon }
 import ../app { Layout, Missing }
 import ../forms/forms
-import ../parts/labels { EntryLabel, LessonNumber, ReadyBadge }
+import ../parts/labels { EntryChips, LessonNumber, ReadyBadge }
 import ../parts/sentence_card { SentenceList }
 import ../rules/book { NewEntry }
 import ../rules/entry { Lesson, LessonId }
@@ -15,7 +15,7 @@ view LessonScreen(id: Int) at "/lessons/{id}" in Layout {
     lesson = store.book.lessons[number - 1]
     <title>"{lesson.title} · Word Book"</title>
     <Heading lesson={lesson} number={number}/>
-    <NewWords lesson={lesson} number={number}/>
+    <NewWords lesson={lesson}/>
     <Sentences lesson={lesson} number={number}/>
     <Neighbors number={number}/>
   } else {
@@ -34,7 +34,7 @@ view Heading(lesson: Lesson, number: Int) {
   </header>
 }
 
-view NewWords(lesson: Lesson, number: Int) {
+view NewWords(lesson: Lesson) {
   live words = lists.words_in(store.book, lesson.id)
 
   <section>
@@ -47,9 +47,7 @@ view NewWords(lesson: Lesson, number: Int) {
       </button>
     </header>
     if @words.is_empty() { <p class="muted">"This lesson teaches no words yet."</p> }
-    <ul class="chips tint-{labels.hue(number)}">
-      for entry in @words { <li><EntryLabel entry={entry}/></li> }
-    </ul>
+    <EntryChips entries={@words}/>
   </section>
 }
 

@@ -22,7 +22,7 @@ test "a spelling with two meanings is asked about, and the answer decides where 
   expect tab.is_visible("Which meaning does “lava” have here?")
   expect tab.texts(css("{card} .earliest")) == ["No lesson fits until each word has a meaning"]
 
-  tab.click("lava enough")
+  tab.click(css(".note button", text: "lava enough"))
   expect tab.texts(css("{card} .caption")) == ["is now", "enough", "the", "water"]
   expect tab.texts(css("{card} sup")) == [", lesson 4", ", lesson 4", ", lesson 2", ", lesson 4"]
   expect tab.texts(css("{card} .earliest")) == ["Fits from lesson 4"]

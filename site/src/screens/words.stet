@@ -82,7 +82,9 @@ view Words(edit find: Text = "") at "/words" in Layout {
     >
       view cell(row, field) {
         match field {
-          "unmarked" => <b lang="sm">{row.spelling}</b>
+          "unmarked" => <a class="row-link" href="/words/{row.id}">
+            <b lang="sm">{row.spelling}</b>
+          </a>
           "counterparts" => <span lang="sm">{row.counterparts}</span>
           else => "{@table.cell_text(row, field)}"
         }

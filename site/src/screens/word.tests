@@ -1,0 +1,80 @@
+import test_tabs { BrowserTab, css, open_tab }
+
+with test_tabs
+
+// Opens the page of the first word that a search finds.
+fn open_word(typed: Str) -> BrowserTab {
+  tab = open_tab("/words")
+  tab.type("Search words", typed)
+  tab.click(css("tbody tr:first-child a"))
+  tab
+}
+
+test "a correction is previewed, and then made in every sentence that uses the word" {
+  tab = open_word("tina")
+  tab.click("Correct spelling")
+  tab.type(css("#spelling"), "tinā")
+  expect tab.texts(css(".effects del")) == ["ʻO Sina lou tina.", "ʻO loʻu tina lenei."]
+  expect tab.texts(css(".effects li p")) == ["ʻO Sina lou tinā.", "ʻO loʻu tinā lenei."]
+  expect tab.texts(css(".outcomes .badge")) == ["Goes back for approval", "Still needs approval"]
+  expect tab.texts(css("h1")) == ["tina"]
+
+  tab.click("Correct it")
+  expect tab.texts(css("h1")) == ["tinā"] and tab.is_visible("Corrected “tina” to “tinā”.")
+  expect tab.texts(css(".letters")) == ["ʻO", "loʻu", "tinā", "lenei", "ʻO", "Sina", "lou", "tinā"]
+  expect tab.texts(css(".sentence .badge")) == ["Waiting for a speaker", "Waiting for a speaker"]
+}
+
+test "a correction leaves another meaning of the same spelling alone" {
+  tab = open_word("tōfā")
+  expect tab.texts(css("#confusable li")) == ["tōfā sleep"]
+  tab.click("Correct spelling")
+  tab.type(css("#spelling"), "tofā")
+  expect tab.texts(css(".effects li p")) == ["Tofā soifua."]
+  expect tab.texts(css("summary"))
+    == ["In 1 sentence, “tōfā” isn’t linked to this meaning, and is left alone."]
+
+  tab.click("Correct it")
+  tab.click(css("#confusable a"))
+  expect tab.texts(css(".letters")) == ["ʻO loʻo", "tōfā", "le", "aliʻi", "i", "le", "maota"]
+  expect tab.texts(css(".sentence .badge")) == ["Approved by Sample speaker"]
+}
+
+test "a blank correction is refused" {
+  tab = open_word("tina")
+  tab.click("Correct spelling")
+  tab.type(css("#spelling"), " ")
+  tab.click("Correct it")
+  expect tab.texts(css("dialog [role=alert]")) == ["Type the Samoan word or phrase."]
+}
+
+test "a counterpart is linked from one word, and can be unlinked from the other" {
+  tab = open_word("inu")
+  tab.type("Link a counterpart", "tau")
+  tab.press("enter")
+  expect tab.texts(css("#counterparts li b")) == ["taumafa"]
+
+  tab.click(css("#counterparts li a"))
+  expect tab.texts(css("#counterparts li b")) == ["ʻai", "inu"]
+  tab.click("Unlink ʻai")
+  expect tab.texts(css("#counterparts li b")) == ["inu"]
+}
+
+test "rewording a meaning shows in the sentences, which stay approved" {
+  tab = open_word("teine")
+  tab.click("Edit")
+  tab.type("Meaning", "young woman")
+  tab.click("Save")
+  expect tab.texts(css(".caption")) == ["is …-ing", "eat", "the", "young woman"]
+  expect tab.texts(css(".sentence .badge")) == ["Approved by Sample speaker"]
+}
+
+test "removing a word is previewed, and closes a form that another tab has open for it" {
+  (one, other) = (open_word("manuia"), open_word("manuia"))
+  other.click("Correct spelling")
+  one.click("Remove")
+  expect one.texts(css(".effects .alert")) == ["“Greetings” will no longer be ready."]
+  one.click("Remove it")
+  expect one.texts(css("h1")) == ["Words"]
+  expect other.is_visible("That is no longer in the book.")
+}
