@@ -208,3 +208,31 @@ hgroup .definition { color: var(--foreground); font-size: 1.25rem; overflow-wrap
 #counterparts li { display: flex; align-items: center; gap: 0.2rem; padding-inline-end: 0.2rem }
 #counterparts input { width: 100% }
 .left-alone summary { font-size: 0.93rem; font-weight: 400 }
+
+/* A sentence that's being typed */
+
+.reading { display: grid; gap: 0.5rem; grid-template-columns: minmax(0, 1fr) }
+.track { display: flex; flex-wrap: wrap; align-items: center; gap: 0.4rem 0.8rem; margin-top: 0.25rem }
+.track ol { display: flex; flex-wrap: wrap; gap: 0.3rem; margin: 0; padding: 0 }
+.track ol:empty { display: none }
+.track li { margin: 0; transition: background-color 0.2s, color 0.2s }
+.track .too-early { background: transparent; color: var(--muted-foreground); box-shadow: inset 0 0 0 1px var(--border) }
+
+.trial {
+  display: grid;
+  grid-template-columns: minmax(0, 1fr);
+  gap: 0.75rem;
+  max-width: none;
+  padding: 1rem 1.1rem;
+  border: 1px solid color-mix(in srgb, var(--bark) 35%, transparent);
+  border-radius: var(--radius);
+  background: color-mix(in srgb, var(--bark) 5%, var(--sheet));
+}
+
+.trial label { font: 700 1.3rem/1.3 var(--font-heading) }
+.trial > button { justify-self: end }
+
+@media (min-width: 60rem) {
+  .trial > .reading + button { margin-top: -2.6rem }
+  .trial .track { padding-inline-end: 11rem }
+}

@@ -8,6 +8,7 @@ import widgets/tooltips
 import ./forms/forms { OpenForm }
 import ./screens/course
 import ./screens/lesson
+import ./screens/sentences
 import ./screens/word
 import ./screens/words
 import ./store
@@ -27,6 +28,9 @@ pub view Layout(children: view()) {
         </a>
         <a href="/words" aria-current={if @section == "words" { "page" }}>
           <Icon name={icons.book_a}/>"Words"
+        </a>
+        <a href="/sentences" aria-current={if @section == "sentences" { "page" }}>
+          <Icon name={icons.message_square_text}/>"Sentences"
         </a>
       </nav>
       <History/>

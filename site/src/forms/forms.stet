@@ -3,8 +3,10 @@ import router
 import widgets/dialog
 import ../rules/book { NewEntry }
 import ../rules/entry { EntryId, LessonId }
+import ../rules/sentence { SentenceId }
 import ../store
 import ./entry_forms { AddEntry, DescribeEntry, MoveEntry, RemoveEntry, Respell }
+import ./sentence_forms { AddSentence, EditSentence, SentenceDraft }
 
 pub type Form =
   | add_entry(start: NewEntry)
@@ -12,6 +14,8 @@ pub type Form =
   | respell(id: EntryId)
   | move_entry(id: EntryId, to: LessonId?)
   | remove_entry(id: EntryId)
+  | add_sentence(start: SentenceDraft)
+  | edit_sentence(id: SentenceId)
 
 var current: Form? = none
 
@@ -28,6 +32,7 @@ task close_on_leaving {
 pub view OpenForm() {
   shown = @current else return
   entries = store.book.entries
+  sentences = store.book.sentences
 
   match shown {
     :add_entry(start) => <AddEntry start={start}/>
@@ -35,6 +40,8 @@ pub view OpenForm() {
     :respell(id) if entries.has(id) => <Respell key={id} corrected={entries[id]}/>
     :move_entry(id, to) if entries.has(id) => <MoveEntry moved={entries[id]} to={to}/>
     :remove_entry(id) if entries.has(id) => <RemoveEntry removed={entries[id]}/>
+    :add_sentence(start) => <AddSentence start={start}/>
+    :edit_sentence(id) if sentences.has(id) => <EditSentence key={id} edited={sentences[id]}/>
     else => <Gone/>
   }
 }

@@ -42,18 +42,36 @@ view Caption(word: Word) {
   </small>
 }
 
-// A button for each meaning that a word's spelling has.
+// A button for each meaning that a word's spelling has, unless there's nothing to choose.
 pub view MeaningButtons(word: Word, on.choose: EntryId) {
-  for id in entry.meanings(store.book.entries, word.text) key id {
-    choice = store.book.entries[id]
-    <button type="button" class="small" aria-pressed={word.entry == id} on.click={on.choose(id)}>
+  choices = lists.namesakes(store.book, word.text)
+
+  if word.entry is not none and choices.size == 1 { return }
+  for choice in choices {
+    <button
+      type="button"
+      class="small"
+      aria-pressed={word.entry == choice.id}
+      on.click={on.choose(choice.id)}
+    >
       <EntryLabel entry={choice}/>
     </button>
   }
 }
 
-// What's asked or said about a word that has no link. `at` tells a repeated word from the others.
-pub fn question(words: [Word], at: Int) -> Text {
+// What's said about the word at `at`, in a sentence that's in `lesson`.
+pub fn remark(words: [Word], at: Int, lesson: LessonId?) -> Text {
+  linked = store.book.entries[words[at].entry else return question(words, at)]
+  name = "“{linked.spelling}” ({linked.meaning})"
+  number = store.book.lesson_number(linked.lesson) else return "{name} isn’t taught in any lesson."
+  if readiness.is_untaught(store.book, lesson, words[at]) {
+    "{name} isn’t taught until lesson {number}."
+  } else {
+    "{name} is taught in lesson {number}."
+  }
+}
+
+fn question(words: [Word], at: Int) -> Text {
   text = words[at].text
   is_repeated = words.count(other => spelling.same(other.text, text)) > 1
   place = if is_repeated { " (word {at + 1})" } else { "" }

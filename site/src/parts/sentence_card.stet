@@ -1,5 +1,6 @@
 // A sentence as it's shown on every screen, with whatever it still needs and the means to give it.
 import icons { Icon }
+import ../forms/forms
 import ../rules/entry { LessonId }
 import ../rules/readiness
 import ../rules/sentence { Sentence }
@@ -62,6 +63,14 @@ view CardFooter(sentence: Sentence) {
         lesson={sentence.lesson}
         on.choose={place(value)}
       />
+      <button
+        class="ghost icon"
+        aria-label="Edit {sentence.text()}"
+        data-tip="Edit"
+        on.click={forms.open(:edit_sentence(sentence.id))}
+      >
+        <Icon name={icons.pencil}/>
+      </button>
       <button
         class="ghost icon"
         aria-label="Delete {sentence.text()}"

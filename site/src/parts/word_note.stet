@@ -2,7 +2,7 @@
 import ../forms/forms
 import ../rules/book { NewEntry }
 import ../rules/change { Change }
-import ../rules/entry { Entry, LessonId }
+import ../rules/entry { LessonId }
 import ../rules/lists
 import ../rules/readiness
 import ../rules/sentence { Sentence }
@@ -13,10 +13,10 @@ import ./gloss { MeaningButtons }
 pub view WordNote(sentence: Sentence, at: Int, is_selected: Bool) {
   word = sentence.words.get(at) else return
 
-  if word.entry is some(id) and store.book.entries.get(id) is some(linked) {
+  if word.entry is some(id) {
     is_untaught = readiness.is_untaught(store.book, sentence.lesson, word)
     <div class="note" class.too-soon={is_untaught}>
-      <span>{when_taught(linked, is_untaught)}</span>
+      <span>{gloss.remark(sentence.words, at, sentence.lesson)}</span>
       if is_untaught and store.book.lesson_number(sentence.lesson) is some(number) {
         <button class="small" on.click={forms.open(:move_entry(id, sentence.lesson))}>
           "Teach it in lesson {number}…"
@@ -29,7 +29,7 @@ pub view WordNote(sentence: Sentence, at: Int, is_selected: Bool) {
     </div>
   } else {
     <div class="note unlinked">
-      <span>{gloss.question(sentence.words, at)}</span>
+      <span>{gloss.remark(sentence.words, at, sentence.lesson)}</span>
       <Readings sentence={sentence} at={at} word={word}/>
       <AddButton text={word.text} lesson={sentence.lesson}/>
     </div>
@@ -51,16 +51,6 @@ pub view AddButton(text: Str, lesson: LessonId?) {
   </button>
 }
 
-fn when_taught(entry: Entry, is_untaught: Bool) -> Text {
-  name = "“{entry.spelling}” ({entry.meaning})"
-  number = store.book.lesson_number(entry.lesson) else return "{name} isn’t taught in any lesson."
-  if is_untaught {
-    "{name} isn’t taught until lesson {number}."
-  } else {
-    "{name} is taught in lesson {number}."
-  }
-}
-
 // The other ways in which a word could be read.
 view Readings(sentence: Sentence, at: Int, word: Word) {
   fn relink(change: Change) {
@@ -74,9 +64,7 @@ view Readings(sentence: Sentence, at: Int, word: Word) {
     )
   }
 
-  if word.entry is none or entry.meanings(store.book.entries, word.text).size > 1 {
-    <MeaningButtons word={word} on.choose={relink(:choose_meaning(sentence.id, at, value))}/>
-  }
+  <MeaningButtons word={word} on.choose={relink(:choose_meaning(sentence.id, at, value))}/>
   if word.is_phrase() {
     <button class="small" on.click={relink(:split_phrase(sentence.id, at))}>
       "Read word by word"

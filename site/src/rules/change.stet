@@ -3,6 +3,7 @@
 import ./book { Book, NewEntry }
 import ./entry { EntryId, LessonId, Register }
 import ./sentence { Sentence, SentenceId }
+import ./word { Word }
 
 pub type Change =
   | add_lesson(title: Text)
@@ -16,8 +17,8 @@ pub type Change =
   | remove_entry(id: EntryId)
   | pair(one: EntryId, other: EntryId)
   | unpair(one: EntryId, other: EntryId)
-  | add_sentence(text: Text, translation: Text, lesson: LessonId?)
-  | edit_sentence(id: SentenceId, text: Text, translation: Text)
+  | add_sentence(text: Text, earlier: List<Word>, translation: Text, lesson: LessonId?)
+  | edit_sentence(id: SentenceId, text: Text, earlier: List<Word>, translation: Text)
   | place_sentence(id: SentenceId, lesson: LessonId?)
   | remove_sentence(id: SentenceId)
   | choose_meaning(id: SentenceId, at: Int, meaning: EntryId)
@@ -40,8 +41,10 @@ pub fn changed(take book: Book, change: Change) -> Book {
     :remove_entry(id) => book.remove_entry(id)
     :pair(one, other) => book.pair(one, other)
     :unpair(one, other) => book.unpair(one, other)
-    :add_sentence(text, translation, lesson) => _ = book.add_sentence(text, translation, lesson)
-    :edit_sentence(id, text, translation) => book.edit_sentence(id, text, translation)
+    :add_sentence(text, earlier, translation, lesson) =>
+      _ = book.add_sentence(text, translation, lesson, earlier)
+    :edit_sentence(id, text, earlier, translation) =>
+      book.edit_sentence(id, text, translation, earlier)
     :place_sentence(id, lesson) => book.place_sentence(id, lesson)
     :remove_sentence(id) => book.remove_sentence(id)
     :choose_meaning(id, at, meaning) => book.choose_meaning(id, at, meaning)

@@ -78,9 +78,10 @@ fn spells_one_of(words: [Word], known: Set<Key>) -> Bool {
 // Matches a sentence that has been retyped. The words before the first change and after the last
 // one stay as they were, so a person isn't asked about them again.
 pub fn rematch_text(earlier: [Word], text: Str, entries: WordList) -> List<Word> {
-  require are_links_true(earlier, entries)
   claim are_links_true(result, entries)
 
+  // The word list may have changed while the sentence was being typed.
+  if not are_links_true(earlier, entries) { return match_text(text, entries) }
   if word.written(earlier) == text { return earlier.list() }
   var words = match_text(text, entries)
   old_keys = earlier.map(each => spelling.key(each.text))

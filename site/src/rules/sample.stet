@@ -2,9 +2,19 @@
 // catches: a misspelled word, a word that's used too soon, an open question and a missing word.
 import ./book { Book, NewEntry }
 import ./entry { EntryId, LessonId, Register }
-import ./sentence { SentenceId }
+import ./matching
 
 const speaker = "Sample speaker"
+
+// This is blank for a book that doesn't have the sample's words.
+pub fn sentence_to_try(book: Book) -> Text {
+  text = "ʻO loʻo moe loʻu tamā i le fale."
+  if matching.match_text(text, book.entries).all(word => word.entry is not none) {
+    text
+  } else {
+    ""
+  }
+}
 
 pub fn course() -> Book {
   var book = Book()

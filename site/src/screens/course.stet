@@ -3,6 +3,7 @@ import extra/sortable
 import ../app { Layout }
 import ../forms/forms
 import ../parts/labels { EntryLink, LessonNumber, ReadyBadge }
+import ../parts/trial { Trial }
 import ../rules/entry { EntryId, Lesson }
 import ../rules/lists
 import ../rules/readiness
@@ -23,6 +24,7 @@ view Course() at "/" in Layout {
       </p>
     </hgroup>
   </header>
+  <Trial/>
   <Board/>
 }
 

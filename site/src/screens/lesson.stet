@@ -2,6 +2,7 @@
 import icons { Icon }
 import ../app { Layout, Missing }
 import ../forms/forms
+import ../forms/sentence_forms { SentenceDraft }
 import ../parts/labels { EntryChips, LessonNumber, ReadyBadge }
 import ../parts/sentence_card { SentenceList }
 import ../rules/book { NewEntry }
@@ -55,7 +56,12 @@ view Sentences(lesson: Lesson, number: Int) {
   live spare = lists.spare_sentences_for(store.book, number)
 
   <section id="in-lesson">
-    <header><h2>"Sentences"</h2></header>
+    <header>
+      <h2>"Sentences"</h2>
+      <button on.click={forms.open(:add_sentence(SentenceDraft { lesson: lesson.id }))}>
+        <Icon name={icons.plus}/>"Add a sentence"
+      </button>
+    </header>
     <SentenceList
       sentences={lists.sentences_in(store.book, lesson.id)}
       empty="This lesson has no sentences yet."

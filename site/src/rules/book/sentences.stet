@@ -1,9 +1,8 @@
 part of book
 
 // Matches a sentence that someone is typing, without adding it. `earlier` is how it was matched
-// before, if it's being edited.
+// before, with the meanings that have been chosen.
 pub fn Book.read(self, typed: Str, earlier: [Word] = []) -> List<Word> {
-  require matching.are_links_true(earlier, @entries)
   claim if succeeds { matching.are_links_true(result, @entries) }
 
   if typed.char_count() > longest_sentence { fail Refusal.too_long }
@@ -12,9 +11,15 @@ pub fn Book.read(self, typed: Str, earlier: [Word] = []) -> List<Word> {
   words
 }
 
-pub fn Book.add_sentence(edit self, typed: Str, translation: Str, lesson: LessonId?) -> SentenceId {
+pub fn Book.add_sentence(
+  edit self,
+  typed: Str,
+  translation: Str,
+  lesson: LessonId?,
+  earlier: [Word] = [],
+) -> SentenceId {
   id = SentenceId(@next_id)
-  words = @read(typed)
+  words = @read(typed, earlier)
   added = Sentence { id, words, translation: required(translation, :no_translation), lesson }
   @check_lesson(lesson)
   @next_id += 1
@@ -22,9 +27,15 @@ pub fn Book.add_sentence(edit self, typed: Str, translation: Str, lesson: Lesson
   id
 }
 
-pub fn Book.edit_sentence(edit self, id: SentenceId, typed: Str, translation: Str) {
+pub fn Book.edit_sentence(
+  edit self,
+  id: SentenceId,
+  typed: Str,
+  translation: Str,
+  earlier: [Word] = [],
+) {
   was = @sentences.get(id) else fail Refusal.gone
-  words = @read(typed, earlier: was.words)
+  words = @read(typed, earlier)
   var now = Sentence { ..copy was, words, translation: required(translation, :no_translation) }
   if now == was { return }
   now.send_back(:edited(was.text(), was.translation))

@@ -1,0 +1,60 @@
+// The forms that add and edit sentences.
+import ../parts/draft_reading { DraftReading }
+import ../parts/lesson_select { LessonSelect }
+import ../parts/samoan_field { SamoanField }
+import ../rules/entry { LessonId }
+import ../rules/sentence { Sentence }
+import ../rules/word { Word }
+import ./change_dialog { ChangeDialog }
+
+pub data SentenceDraft {
+  text: Text = "",
+  answered: List<Word> = [],
+  translation: Text = "",
+  lesson: LessonId? = none,
+}
+
+pub view AddSentence(start: SentenceDraft) {
+  var draft = start
+
+  <ChangeDialog
+    title="Add a sentence"
+    change={:add_sentence(@draft.text, @draft.answered, @draft.translation, @draft.lesson)}
+    accept="Add it"
+    done="Sentence added. It’s waiting for a fluent speaker."
+  >
+    <SentenceFields draft={edit @draft}/>
+    <label>
+      "Use it in" <LessonSelect lesson={@draft.lesson} on.choose={@draft.lesson = value}/>
+    </label>
+  </ChangeDialog>
+}
+
+pub view EditSentence(edited: Sentence) {
+  var draft = SentenceDraft {
+    text: edited.text(),
+    answered: edited.words,
+    translation: edited.translation,
+    lesson: edited.lesson,
+  }
+
+  <ChangeDialog
+    title="Edit the sentence"
+    change={:edit_sentence(edited.id, @draft.text, @draft.answered, @draft.translation)}
+    accept="Save"
+    done="Sentence saved, and sent for approval."
+  >
+    <SentenceFields draft={edit @draft}/>
+  </ChangeDialog>
+}
+
+view SentenceFields(edit draft: SentenceDraft) {
+  <SamoanField id="sentence" label="Samoan" text={edit @draft.text} autofocus/>
+  <DraftReading
+    text={@draft.text}
+    answered={edit @draft.answered}
+    lesson={@draft.lesson}
+    can_add={false}
+  />
+  <label>"English" <input autocomplete="off" value={edit @draft.translation}/></label>
+}

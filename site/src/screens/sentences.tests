@@ -1,0 +1,76 @@
+import test_tabs { css, open_tab }
+
+with test_tabs
+
+test "the tabs count the sentences that need something, among those that a search finds" {
+  tab = open_tab("/sentences")
+  expect tab.texts(css("[role=tab]"))
+    == ["All (17)", "Words to match (2)", "Untaught words (2)", "Not in a lesson (2)"]
+  tab.click("Untaught words (2)")
+  expect tab.texts(css(".translation")) == ["There is enough water.", "The girl is eating."]
+
+  tab.click("All (17)")
+  tab.type("Search sentences", "lou tama")
+  expect tab.texts(css(".translation")) == ["This is my father."]
+  expect tab.texts(css("[role=tab]"))
+    == ["All (1)", "Words to match (0)", "Untaught words (0)", "Not in a lesson (0)"]
+}
+
+test "a sentence is matched as it's typed, and keeps the meaning that was chosen" {
+  tab = open_tab("/sentences?find=sina+is+sl")
+  tab.click("Add a sentence")
+  tab.type(css("#sentence"), "'O lo'o tōfā")
+  expect tab.texts(css("dialog .caption")) == ["is …-ing", "which?"]
+  tab.click(css("dialog .note button", showing: "sleep"))
+  tab.type(css("#sentence"), "'O lo'o tōfā Sina.")
+  expect tab.texts(css(".track b")) == ["Fits from lesson 3"]
+  expect tab.texts(css(".track .too-early")) == ["1", "2"]
+
+  tab.type("Use it in", "2. Family")
+  expect tab.texts(css("dialog .too-soon .letters")) == ["ʻO loʻo", "tōfā"]
+  tab.click("Add it")
+  expect tab.texts(css("dialog [role=alert]")) == ["Give the English translation."]
+
+  tab.type("English", "Sina is sleeping.")
+  tab.click("Add it")
+  expect tab.texts(css(".caption")) == ["is …-ing", "sleep", "a woman’s name"]
+  expect tab.value("Lesson for ʻO loʻo tōfā Sina.") == "2"
+}
+
+test "a missing word is added from its sentence" {
+  tab = open_tab("/sentences?find=cat")
+  tab.click("Add “pusi”…")
+  tab.type("Meaning", "cat")
+  tab.type("Teach it in", "4. Food and drink")
+  expect tab.texts(css(".outcomes small")) == ["Earliest lesson: none → 4"]
+  tab.click("Add it")
+  expect tab.texts(css(".earliest")) == ["Fits from lesson 4"]
+}
+
+test "editing keeps the chosen meanings and ends the approval, unless nothing was changed" {
+  tab = open_tab("/sentences?find=hello")
+  tab.click("Edit Tālofa lava, Sina!")
+  tab.click("Save")
+  expect tab.texts(css(".sentence .badge")) == ["Approved by Sample speaker"]
+
+  tab.click("Edit Tālofa lava, Sina!")
+  tab.type(css("#sentence"), "Tālofa lava, teine!")
+  tab.click("Save")
+  expect tab.texts(css(".caption")) == ["hello", "very", "girl"]
+  expect tab.texts(css(".sentence .badge")) == ["Waiting for a speaker"]
+}
+
+test "a sentence that's tried on the first screen gets hints, and can be added" {
+  tab = open_tab("/")
+  tab.type(css("#trial"), "Talofa, Sina")
+  expect tab.texts(css(".note > span"))
+    == ["“Talofa” isn’t in the word list. Did you mean tālofa (hello)?"]
+  tab.type(css("#trial"), "Tālofa, Sina")
+  expect tab.texts(css(".track b")) == ["Fits from lesson 1"]
+
+  tab.click("Add to the book…")
+  expect tab.value("Use it in") == "1"
+  tab.type("English", "Hello, Sina")
+  tab.click("Add it")
+  expect tab.texts(css("#summary")) == ["0 of 4 lessons ready · 39 words · 18 sentences"]
+}
