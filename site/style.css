@@ -236,3 +236,12 @@ hgroup .definition { color: var(--foreground); font-size: 1.25rem; overflow-wrap
   .trial > .reading + button { margin-top: -2.6rem }
   .trial .track { padding-inline-end: 11rem }
 }
+
+/* Review */
+
+nav .badge { margin-inline-start: auto }
+.verdict { display: flex; flex-wrap: wrap; align-items: center; gap: 0.5rem 1rem; padding-top: 0.65rem; border-top: 1px solid var(--border) }
+.verdict .row { margin-inline-start: auto }
+.reasons { flex: 1 1 16rem; margin: 0; padding: 0; list-style: none; font-size: 0.93rem; overflow-wrap: anywhere }
+.reasons li { margin: 0 }
+.quoted { margin: 0; font-size: 1.4rem }

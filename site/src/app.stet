@@ -8,31 +8,20 @@ import widgets/tooltips
 import ./forms/forms { OpenForm }
 import ./screens/course
 import ./screens/lesson
+import ./screens/review
 import ./screens/sentences
 import ./screens/word
 import ./screens/words
 import ./store
 
 pub view Layout(children: view()) {
-  live section = router.segments().first() else ""
-
   <div class="shell side">
     <header>
       <a class="brand" href="/">
         <img src="/flower.svg" alt="" width="36" height="36"/>
         <span>"Word Book" <small>"Samoan course"</small></span>
       </a>
-      <nav>
-        <a href="/" aria-current={if @section is "" | "lessons" { "page" }}>
-          <Icon name={icons.route}/>"Course"
-        </a>
-        <a href="/words" aria-current={if @section == "words" { "page" }}>
-          <Icon name={icons.book_a}/>"Words"
-        </a>
-        <a href="/sentences" aria-current={if @section == "sentences" { "page" }}>
-          <Icon name={icons.message_square_text}/>"Sentences"
-        </a>
-      </nav>
+      <Navigation/>
       <History/>
     </header>
     <main class="flow">children()</main>
@@ -40,6 +29,28 @@ pub view Layout(children: view()) {
     <toasts.ToastList/>
     <tooltips.Tooltips/>
   </div>
+}
+
+view Navigation() {
+  live section = router.segments().first() else ""
+  live waiting =
+    store.book.sentences.count((_, each) => not each.is_approved() and not each.needs_a_change())
+
+  <nav>
+    <a href="/" aria-current={if @section is "" | "lessons" { "page" }}>
+      <Icon name={icons.route}/>"Course"
+    </a>
+    <a href="/words" aria-current={if @section == "words" { "page" }}>
+      <Icon name={icons.book_a}/>"Words"
+    </a>
+    <a href="/sentences" aria-current={if @section == "sentences" { "page" }}>
+      <Icon name={icons.message_square_text}/>"Sentences"
+    </a>
+    <a href="/review" aria-current={if @section == "review" { "page" }}>
+      <Icon name={icons.badge_check}/>"Review"
+      if @waiting > 0 { <span class="badge warning">"{@waiting}"</span> }
+    </a>
+  </nav>
 }
 
 view History() {

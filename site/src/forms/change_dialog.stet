@@ -15,6 +15,7 @@ pub view ChangeDialog(
   accept: Str,
   done: Str,
   unaffected: Str = "",
+  shows_effects: Bool = true,
   is_destructive: Bool = false,
   on.saved,
   children: view(),
@@ -35,7 +36,9 @@ pub view ChangeDialog(
       <h2>{title}</h2>
       children()
       match @after {
-        :book(after) => if after != store.book { <Effects after={after} unaffected={unaffected}/> }
+        :book(after) => if shows_effects and after != store.book {
+          <Effects after={after} unaffected={unaffected}/>
+        }
         :refused(message) => if @has_tried { <p class="alert danger" role="alert">{message}</p> }
       }
       <footer>

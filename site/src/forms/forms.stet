@@ -6,7 +6,7 @@ import ../rules/entry { EntryId, LessonId }
 import ../rules/sentence { SentenceId }
 import ../store
 import ./entry_forms { AddEntry, DescribeEntry, MoveEntry, RemoveEntry, Respell }
-import ./sentence_forms { AddSentence, EditSentence, SentenceDraft }
+import ./sentence_forms { AddSentence, AskForChange, EditSentence, SentenceDraft }
 
 pub type Form =
   | add_entry(start: NewEntry)
@@ -16,6 +16,7 @@ pub type Form =
   | remove_entry(id: EntryId)
   | add_sentence(start: SentenceDraft)
   | edit_sentence(id: SentenceId)
+  | ask_for_change(id: SentenceId, speaker: Text)
 
 var current: Form? = none
 
@@ -42,6 +43,11 @@ pub view OpenForm() {
     :remove_entry(id) if entries.has(id) => <RemoveEntry removed={entries[id]}/>
     :add_sentence(start) => <AddSentence start={start}/>
     :edit_sentence(id) if sentences.has(id) => <EditSentence key={id} edited={sentences[id]}/>
+    :ask_for_change(id, speaker) if sentences.has(id) => <AskForChange
+      key={id}
+      sentence={sentences[id]}
+      speaker={speaker}
+    />
     else => <Gone/>
   }
 }

@@ -58,3 +58,18 @@ view SentenceFields(edit draft: SentenceDraft) {
   />
   <label>"English" <input autocomplete="off" value={edit @draft.translation}/></label>
 }
+
+pub view AskForChange(sentence: Sentence, speaker: Str) {
+  var comment = ""
+
+  <ChangeDialog
+    title="Ask for a change"
+    change={:ask_for_change(sentence.id, speaker, @comment)}
+    accept="Send it back"
+    done="Your comment is on the sentence."
+    shows_effects={false}
+  >
+    <p class="quoted" lang="sm">{sentence.text()}</p>
+    <SamoanField id="comment" label="What should change?" text={edit @comment} autofocus/>
+  </ChangeDialog>
+}

@@ -69,3 +69,10 @@ pub fn sentence_counts(book: Book) -> Map<EntryId, Int> {
 
   counts
 }
+
+// The sentences that aren't approved, with those of the earliest lessons first.
+pub fn unapproved(book: Book) -> List<Sentence> {
+  book.sentences.values()
+    .filter(sentence => not sentence.is_approved())
+    .sorted_by(sentence => (book.lesson_number(sentence.lesson) else Int.max_value(), sentence.id))
+}

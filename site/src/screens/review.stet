@@ -1,0 +1,112 @@
+// Where a fluent speaker goes through the sentences that are new or have changed.
+import icons { Icon }
+import storage
+import widgets/toasts
+import ../app { Layout }
+import ../forms/forms
+import ../parts/sentence_card { SentenceCard }
+import ../rules/lists
+import ../rules/refusal { Refusal }
+import ../rules/sentence { Reason, Sentence }
+import ../store
+
+live speaker = storage.slot<Text>("speaker", "")
+
+view ReviewScreen() at "/review" in Layout {
+  live waiting = lists.unapproved(store.book).filter(sentence => not sentence.needs_a_change())
+  live returned = lists.unapproved(store.book).filter(sentence => sentence.needs_a_change())
+
+  <title>"Review · Word Book"</title>
+  <header>
+    <hgroup>
+      <h1>"Review"</h1>
+      <p>
+        "For a fluent speaker: is each sentence good Samoan, and does it mean what it says here?"
+      </p>
+    </hgroup>
+    <label>
+      "Your name"
+      <input
+        id="speaker"
+        autocomplete="name"
+        value={@speaker.value}
+        on.input={@speaker.set(value)}
+      />
+    </label>
+  </header>
+  <section id="waiting">
+    <h2>"Waiting for a speaker ({@waiting.size})"</h2>
+    if @waiting.is_empty() { <p class="empty">"Mālō! Nothing is waiting for you."</p> }
+    <Queue sentences={@waiting}/>
+  </section>
+  if not @returned.is_empty() {
+    <section id="returned">
+      <h2>"Waiting for a change ({@returned.size})"</h2>
+      <Queue sentences={@returned}/>
+    </section>
+  }
+}
+
+view Queue(sentences: [Sentence]) {
+  <div class="sentences" tabindex="-1">
+    for sentence in sentences row_height 260 {
+      <SentenceCard sentence={sentence}><Verdict sentence={sentence}/></SentenceCard>
+    }
+  </div>
+}
+
+view Verdict(sentence: Sentence) {
+  // The card itself shows a comment that hasn't been acted on.
+  live history = sentence.reasons()
+    .first_items(sentence.reasons().size - if sentence.needs_a_change() { 1 } else { 0 })
+    .list()
+
+  fn approve(clicks: Int) {
+    // The second half of a double click lands on the next sentence, which nobody has read.
+    if clicks > 1 or not has_name() { return }
+    store.attempt(:approve(sentence, @speaker.value), "Approved “{sentence.text()}”")
+  }
+
+  <div class="verdict">
+    <ul class="reasons">
+      for at, reason in @history key at { <li>{describe(reason)}</li> }
+      if not sentence.is_all_linked() { <li>{Refusal.not_all_linked.message()}</li> }
+    </ul>
+    <div class="row">
+      <button
+        aria-label="Ask for a change to {sentence.text()}"
+        on.click={if has_name() { forms.open(:ask_for_change(sentence.id, @speaker.value)) }}
+      >
+        "Ask for a change"
+      </button>
+      <button
+        class="primary"
+        aria-label="Approve {sentence.text()}"
+        disabled={not sentence.is_all_linked()}
+        on.click={approve(event.click_count)}
+      >
+        <Icon name={icons.check}/>"Approve"
+      </button>
+    </div>
+  </div>
+}
+
+// Sends the speaker to the field for their name, if that's blank.
+fn has_name() -> Bool {
+  if not @speaker.value.is_blank() { return true }
+  toasts.show(Refusal.no_speaker.message(), kind: :warning)
+  Window.focus("speaker")
+  false
+}
+
+fn describe(reason: Reason) -> Text {
+  match reason {
+    :added => "New sentence."
+    :edited(was, meant) => "Edited. It was “{was}” ({meant})"
+    :relinked(word) => "The meaning of “{word}” changed."
+    :respelled(was, now) => "“{was}” was corrected to “{now}”."
+    :moved(word, some(lesson)) => "“{word}” moved to the lesson “{lesson}”."
+    :moved(word, none) => "“{word}” is no longer in a lesson."
+    :comment(name, text) => "{name} said: {text}"
+  }
+}

@@ -1,0 +1,58 @@
+import test_tabs { css, open_tab }
+
+with test_tabs
+
+test "a speaker gives their name, and approves a sentence in it" {
+  tab = open_tab("/review")
+  expect tab.texts(css("nav .badge")) == ["3"]
+  expect tab.texts(css("#waiting .translation"))
+    == ["The chief is eating.", "There is enough water.", "The cat is sleeping."]
+  tab.click("Approve ʻO loʻo taumafa le aliʻi.")
+  expect tab.is_focused("Your name") and tab.texts(css("nav .badge")) == ["3"]
+
+  tab.type("Your name", "Mele")
+  tab.click("Approve ʻO loʻo taumafa le aliʻi.")
+  expect tab.texts(css("nav .badge")) == ["2"]
+  tab.visit("/sentences?find=taumafa")
+  expect tab.texts(css(".sentence .badge")) == ["Approved by Mele"]
+}
+
+test "a sentence can't be approved until its words have meanings, and then its lesson is ready" {
+  tab = open_tab("/review")
+  tab.type("Your name", "Mele")
+  expect tab.is_disabled("Approve ʻUa lava le vai.")
+  tab.click("lava enough")
+  tab.click("Approve ʻUa lava le vai.")
+  tab.click("Approve ʻO loʻo taumafa le aliʻi.")
+  tab.visit("/lessons/4")
+  expect tab.texts(css("#standing")) == ["Ready 3 approved sentences."]
+}
+
+test "a comment sends a sentence to the volunteers" {
+  tab = open_tab("/review")
+  tab.type("Your name", "Mele")
+  tab.click("Ask for a change to ʻO loʻo taumafa le aliʻi.")
+  tab.click("Send it back")
+  expect tab.texts(css("dialog [role=alert]")) == ["Say what should change."]
+  tab.type("What should change?", "Say what he eats.")
+  tab.click("Send it back")
+  expect tab.texts(css("h2")) == ["Waiting for a speaker (2)", "Waiting for a change (2)"]
+  expect tab.texts(css("#returned .comment")).last() == "Mele: Say what he eats."
+}
+
+test "a correction brings its sentences to the speaker with the reason, and a double click approves one" {
+  tab = open_tab("/review")
+  tab.type("Your name", "Mele")
+  tab.click(css(".word", showing: "tina"))
+  tab.click("Open this word")
+  tab.click("Correct spelling")
+  tab.type(css("#spelling"), "tinā")
+  tab.click("Correct it")
+  tab.visit("/review")
+  expect tab.texts(css(`[aria-label="ʻO Sina lou tinā."] .reasons li`))
+    == ["“tina” was corrected to “tinā”."]
+  expect tab.texts(css("h2")) == ["Waiting for a speaker (5)"]
+
+  tab.double_click("Approve ʻO Sina lou tinā.")
+  expect tab.texts(css("h2")) == ["Waiting for a speaker (4)"]
+}
