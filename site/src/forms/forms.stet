@@ -6,9 +6,14 @@ import ../rules/entry { EntryId, LessonId }
 import ../rules/sentence { SentenceId }
 import ../store
 import ./entry_forms { AddEntry, DescribeEntry, MoveEntry, RemoveEntry, Respell }
+import ./lesson_forms { AddLesson, OrderLessons, RemoveLesson, RenameLesson }
 import ./sentence_forms { AddSentence, AskForChange, EditSentence, SentenceDraft }
 
 pub type Form =
+  | add_lesson
+  | rename_lesson(id: LessonId)
+  | order_lessons
+  | remove_lesson(id: LessonId)
   | add_entry(start: NewEntry)
   | describe_entry(id: EntryId)
   | respell(id: EntryId)
@@ -36,6 +41,13 @@ pub view OpenForm() {
   sentences = store.book.sentences
 
   match shown {
+    :add_lesson => <AddLesson/>
+    :rename_lesson(id) if store.book.lesson(id) is some(lesson) => <RenameLesson
+      key={id}
+      renamed={lesson}
+    />
+    :order_lessons => <OrderLessons key={store.book.lessons.size}/>
+    :remove_lesson(id) if store.book.lesson(id) is some(lesson) => <RemoveLesson removed={lesson}/>
     :add_entry(start) => <AddEntry start={start}/>
     :describe_entry(id) if entries.has(id) => <DescribeEntry key={id} described={entries[id]}/>
     :respell(id) if entries.has(id) => <Respell key={id} corrected={entries[id]}/>

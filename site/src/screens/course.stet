@@ -1,4 +1,5 @@
 // The whole course at a glance: each lesson, whether it's ready, and the words that it teaches.
+import icons { Icon }
 import extra/sortable
 import ../app { Layout }
 import ../forms/forms
@@ -25,7 +26,24 @@ view Course() at "/" in Layout {
     </hgroup>
   </header>
   <Trial/>
-  <Board/>
+  <section>
+    <header>
+      <hgroup>
+        <h2>"Lessons"</h2>
+        <p>"Drag a word to another lesson, and you’ll see what that would do before it’s moved."</p>
+      </hgroup>
+      <div class="row">
+        <button disabled={@lessons.size < 2} on.click={forms.open(:order_lessons)}>
+          "Reorder"
+        </button>
+        <button on.click={forms.open(:add_lesson)}><Icon name={icons.plus}/>"Add a lesson"</button>
+      </div>
+    </header>
+    if @lessons.is_empty() {
+      <p class="empty">"Begin by adding a lesson, and then the words that it teaches."</p>
+    }
+    <Board/>
+  </section>
 }
 
 // A word that's dropped in another lesson isn't moved until its preview has been accepted.

@@ -32,6 +32,10 @@ view Heading(lesson: Lesson, number: Int) {
       <h1 class="row"><LessonNumber number={number}/>{lesson.title}</h1>
       <p id="standing"><ReadyBadge standing={@standing}/>" {labels.explain(@standing)}"</p>
     </hgroup>
+    <div class="row">
+      <button on.click={forms.open(:rename_lesson(lesson.id))}>"Rename"</button>
+      <button class="ghost" on.click={forms.open(:remove_lesson(lesson.id))}>"Remove"</button>
+    </div>
   </header>
 }
 
