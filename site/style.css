@@ -12,6 +12,7 @@
   --bark: light-dark(#8a4a22, #e2a96d);
   --trouble: light-dark(#b3261e, #ff9a8f);
   --query: light-dark(#8a5a00, #f0c05a);
+  --query-wash: light-dark(#fdf2d2, #3a2f18);
 }
 
 body { background: var(--paper) }
@@ -31,6 +32,11 @@ h1 { font-size: 2.1rem }
 
 .shell { background: var(--paper) }
 .shell > main { max-width: 66rem }
+.shell > header { background: light-dark(#f2e8d5, #1f1915) }
+.shell nav a:is(:hover, [aria-current]) { background: color-mix(in srgb, var(--bark) 14%, transparent) }
+.shell > main section { padding-top: 0; border-top: 0 }
+.shell > main :is(section, .card) h2 { font: 700 1.35rem/1.3 var(--font-heading) }
+.card { background: var(--sheet) }
 .brand span { display: grid; font: 700 1.2rem/1.15 var(--font-heading) }
 .brand small { font: 400 0.78rem var(--font-sans); color: var(--muted-foreground) }
 
@@ -57,7 +63,10 @@ h1 { font-size: 2.1rem }
   font: 700 0.9em/1 var(--font-sans);
 }
 
+.quoted { font-family: var(--font-heading); font-size: 1.15em }
+h2 .quoted { color: var(--bark); font-size: 1em }
 .meaning { color: var(--muted-foreground); font-size: 0.87rem; font-weight: 400 }
+.neighbors a { text-decoration: none }
 .respectful-mark { color: var(--bark); margin-inline-start: 0.25em; font-size: 0.85rem }
 
 /* The course */
@@ -105,6 +114,9 @@ h1 { font-size: 2.1rem }
   overflow-wrap: anywhere;
 }
 
+.chips > li:has(> button:first-child) { gap: 0; min-height: 0; padding: 0.1rem 0.6rem 0.1rem 0 }
+.chips > li > button:first-child { box-sizing: border-box; width: 24px; min-width: 0; height: 28px; min-height: 0; padding: 5px 6px; opacity: 0.6 }
+.lesson .chips { min-height: 2.5rem }
 .chips b { font-size: 1.08rem }
 
 @media (max-width: 60rem) {
@@ -172,8 +184,11 @@ h1 { font-size: 2.1rem }
 }
 
 .note:is(.too-soon, .comment) { --tint: var(--trouble) }
-.note.unlinked { --tint: var(--query) }
-.note button { white-space: normal }
+.note.unlinked, .word.unlinked { background: var(--query-wash) }
+.note button { height: auto; padding-block: 0.15rem; border: 1px solid var(--border); background: var(--sheet); white-space: normal }
+.note button:hover { border-color: var(--primary) }
+.note button[aria-pressed="true"] { border-color: var(--primary); box-shadow: 0 0 0 1px var(--primary) }
+.note button [lang] { font-size: 1.05rem }
 
 /* Forms and their previews */
 
@@ -186,7 +201,9 @@ dialog.change h2 { font: 700 1.4rem/1.25 var(--font-heading); overflow-wrap: any
 .effects .list { max-height: 36dvh; overflow-y: auto }
 .effects li { flex-wrap: wrap; align-items: start; justify-content: space-between }
 .effects li [lang] { margin: 0; font-size: 1.2rem; overflow-wrap: anywhere }
-.effects del { color: var(--muted-foreground); background: none }
+/* A line through the old text would hide the very marks that are being corrected. */
+.effects del { color: var(--muted-foreground); background: none; text-decoration: none }
+.effects del::after { content: " →" }
 .effects li .outcomes { display: grid; flex: none; justify-items: end; gap: 0.2rem }
 
 .samoan-field { display: grid; grid-template-columns: 1fr auto; align-items: end; gap: 0.35rem }
@@ -200,6 +217,9 @@ dialog.change h2 { font: 700 1.4rem/1.25 var(--font-heading); overflow-wrap: any
 .word-list { display: grid; gap: 0.75rem; grid-template-columns: minmax(0, 1fr) }
 input[type="search"] { flex: 1 1 14rem; max-width: 24rem }
 .word-list td [lang] { font-size: 1.1rem }
+.word-list table { border: 1px solid var(--border); border-radius: var(--radius); --row-background: var(--sheet); background: var(--sheet) }
+.word-list :is(th, td):first-child { padding-inline-start: 1rem }
+.word-list :is(th, td):last-child { padding-inline-end: 1rem }
 .word-list td a { color: inherit }
 .headword { font-size: 3rem; line-height: 1.15; overflow-wrap: anywhere }
 hgroup .definition { color: var(--foreground); font-size: 1.25rem; overflow-wrap: anywhere }
@@ -207,6 +227,8 @@ hgroup .definition { color: var(--foreground); font-size: 1.25rem; overflow-wrap
 .entry-link:hover b { text-decoration: underline }
 #counterparts li { display: flex; align-items: center; gap: 0.2rem; padding-inline-end: 0.2rem }
 #counterparts input { width: 100% }
+#counterparts .chips { margin-bottom: 0.6rem }
+.left-alone { margin: 0 }
 .left-alone summary { font-size: 0.93rem; font-weight: 400 }
 
 /* A sentence that's being typed */
@@ -239,9 +261,24 @@ hgroup .definition { color: var(--foreground); font-size: 1.25rem; overflow-wrap
 
 /* Review */
 
-nav .badge { margin-inline-start: auto }
+.shell nav .badge { padding-inline: 0.5em; border-radius: 1em; background: var(--bark); color: var(--sheet) }
 .verdict { display: flex; flex-wrap: wrap; align-items: center; gap: 0.5rem 1rem; padding-top: 0.65rem; border-top: 1px solid var(--border) }
 .verdict .row { margin-inline-start: auto }
 .reasons { flex: 1 1 16rem; margin: 0; padding: 0; list-style: none; font-size: 0.93rem; overflow-wrap: anywhere }
 .reasons li { margin: 0 }
-.quoted { margin: 0; font-size: 1.4rem }
+.commented { margin: 0; font-size: 1.4rem }
+
+.sample-notice small { max-width: 14.5rem; color: var(--muted-foreground); line-height: 1.3 }
+
+/* On a phone, the word list keeps the spelling, the meaning and the lesson. */
+@media (max-width: 40rem) {
+  .word-list :is(th, td):is(:nth-child(3), :nth-child(4), :nth-child(6)) { display: none }
+  .word-list td { white-space: normal }
+  .word-list input[type="search"] { flex-basis: 100%; max-width: none }
+  .trial label { font-size: 1.05rem }
+  .extra-keys { gap: 0.1rem }
+  .extra-keys button { min-width: 1.85rem }
+  .sample-notice small { flex: 1 }
+  .effects li { flex-direction: column; gap: 0.3rem }
+  .effects li .outcomes { display: flex; flex-wrap: wrap; align-items: center; gap: 0.3rem 0.5rem; max-width: 100% }
+}

@@ -3,9 +3,11 @@
 import calls { CallError }
 import icons { Icon }
 import router
+import widgets/dialog
 import widgets/toasts
 import widgets/tooltips
 import ./forms/forms { OpenForm }
+import ./screens/backup { UnreadableNotice }
 import ./screens/course
 import ./screens/lesson
 import ./screens/review
@@ -24,8 +26,9 @@ pub view Layout(children: view()) {
       <Navigation/>
       <History/>
     </header>
-    <main class="flow">children()</main>
+    <main class="flow"><UnreadableNotice/>children()</main>
     <OpenForm/>
+    <dialog.ConfirmDialog/>
     <toasts.ToastList/>
     <tooltips.Tooltips/>
   </div>
@@ -49,6 +52,9 @@ view Navigation() {
     <a href="/review" aria-current={if @section == "review" { "page" }}>
       <Icon name={icons.badge_check}/>"Review"
       if @waiting > 0 { <span class="badge warning">"{@waiting}"</span> }
+    </a>
+    <a href="/backup" aria-current={if @section == "backup" { "page" }}>
+      <Icon name={icons.archive}/>"Backup"
     </a>
   </nav>
 }

@@ -1,18 +1,22 @@
 // The book that this browser keeps, and the only ways in which the page changes it.
 import storage
 import extra/undo
+import widgets/dialog
 import widgets/toasts
 import ./rules/book { Book }
 import ./rules/change { Change, changed }
 import ./rules/sample
 
+const storage_key = "book"
+
 // Undo would erase another tab's work, so that work ends the history here.
 live saved =
-  storage.slot("book", sample.course(), area: :unsent, on.outside_change: forget_history())
+  storage.slot(storage_key, sample.course(), area: :unsent, on.outside_change: forget_history())
 
 var history = undo.History<Book>.new(max_steps: 50)
 
 pub live book = @saved.value
+pub live is_unreadable = @saved.is_unreadable
 pub live can_undo = @history.can_undo()
 pub live can_redo = @history.can_redo()
 
@@ -28,6 +32,22 @@ pub fn save(change: Change, done: Str) {
 pub fn attempt(change: Change, done: Str) {
   save(change, done) catch refusal { toasts.show(refusal.message(), kind: :error) }
 }
+
+// Puts another book in this one's place, if the person agrees to `question`.
+pub fn replace_book(take other: Book, question: Str) {
+  words = @book.entries.size.with_noun("word", "words")
+  sentences = @book.sentences.size.with_noun("sentence", "sentences")
+  detail = "This replaces the book that’s here, which has {words} and {sentences}."
+  if not await dialog.confirm(question, detail, accept: "Replace it", is_destructive: true) {
+    return
+  }
+
+  @history.record(@book)
+  @saved.set(other)
+  offer_undo("The book was replaced.")
+}
+
+pub fn saved_text() -> Text { Storage.get(:unsent, storage_key) else "" }
 
 // A toast only lasts while its change is the latest, so its button can't undo another.
 action offer_undo(done: Text) {

@@ -1,6 +1,7 @@
 // The dialog that every form is in. It shows what the form's change would do as that's being typed,
 // and saves nothing until it's submitted.
 import widgets/dialog
+import ../parts/labels { Message }
 import ../rules/book { Book }
 import ../rules/change { Change, changed }
 import ../store
@@ -33,13 +34,15 @@ pub view ChangeDialog(
   // A stray click outside doesn't close this kind of dialog, so it can't lose what was typed.
   <dialog.AlertDialog class="change" aria-label={title} on.close={forms.close()}>
     <form on.submit={submit()}>
-      <h2>{title}</h2>
+      <h2><Message text={title}/></h2>
       children()
       match @after {
         :book(after) => if shows_effects and after != store.book {
           <Effects after={after} unaffected={unaffected}/>
         }
-        :refused(message) => if @has_tried { <p class="alert danger" role="alert">{message}</p> }
+        :refused(message) => if @has_tried {
+          <p class="alert danger" role="alert"><span><Message text={message}/></span></p>
+        }
       }
       <footer>
         <button type="button" on.click={forms.close()}>"Cancel"</button>

@@ -69,7 +69,7 @@ pub view AskForChange(sentence: Sentence, speaker: Str) {
     done="Your comment is on the sentence."
     shows_effects={false}
   >
-    <p class="quoted" lang="sm">{sentence.text()}</p>
+    <p class="commented" lang="sm">{sentence.text()}</p>
     <SamoanField id="comment" label="What should change?" text={edit @comment} autofocus/>
   </ChangeDialog>
 }

@@ -4,7 +4,7 @@ import ../rules/readiness
 import ../rules/word { Word }
 import ../store
 import ./gloss { Gloss, MeaningButtons }
-import ./labels
+import ./labels { Message }
 import ./word_note { AddButton }
 
 // `answered` is the sentence as it stood when a meaning was last chosen. Only a draft that isn't in
@@ -35,7 +35,7 @@ pub view DraftReading(text: Str, edit answered: List<Word>, lesson: LessonId?, c
         class.unlinked={word.entry is none}
         class.too-soon={word.entry is not none and is_untaught}
       >
-        <span>{gloss.remark(@words, at, lesson)}</span>
+        <span><Message text={gloss.remark(@words, at, lesson)}/></span>
         <MeaningButtons word={word} on.choose={choose(at, value)}/>
         if can_add and word.entry is none { <AddButton text={word.text} lesson={lesson}/> }
       </div>

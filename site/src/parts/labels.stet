@@ -77,3 +77,16 @@ pub view EntryChips(entries: [Entry]) {
     }
   </ul>
 }
+
+// Draws a message with its “quoted” parts in bold. Beside a quotation mark, a glottal stop is too
+// easy to miss.
+pub view Message(text: Str) {
+  for at, part in text.split_text("“") key at {
+    if at > 0 and part.cut_text("”") is (quoted, some(rest)) {
+      <b class="quoted">{quoted}</b>
+      {rest}
+    } else {
+      {part}
+    }
+  }
+}

@@ -9,6 +9,7 @@ import ../rules/sentence { Sentence }
 import ../rules/word { Word }
 import ../store
 import ./gloss { MeaningButtons }
+import ./labels { Message }
 
 pub view WordNote(sentence: Sentence, at: Int, is_selected: Bool) {
   word = sentence.words.get(at) else return
@@ -16,7 +17,7 @@ pub view WordNote(sentence: Sentence, at: Int, is_selected: Bool) {
   if word.entry is some(id) {
     is_untaught = readiness.is_untaught(store.book, sentence.lesson, word)
     <div class="note" class.too-soon={is_untaught}>
-      <span>{gloss.remark(sentence.words, at, sentence.lesson)}</span>
+      <span><Message text={gloss.remark(sentence.words, at, sentence.lesson)}/></span>
       if is_untaught and store.book.lesson_number(sentence.lesson) is some(number) {
         <button class="small" on.click={forms.open(:move_entry(id, sentence.lesson))}>
           "Teach it in lesson {number}…"
@@ -29,7 +30,7 @@ pub view WordNote(sentence: Sentence, at: Int, is_selected: Bool) {
     </div>
   } else {
     <div class="note unlinked">
-      <span>{gloss.remark(sentence.words, at, sentence.lesson)}</span>
+      <span><Message text={gloss.remark(sentence.words, at, sentence.lesson)}/></span>
       <Readings sentence={sentence} at={at} word={word}/>
       <AddButton text={word.text} lesson={sentence.lesson}/>
     </div>
@@ -44,7 +45,7 @@ pub view AddButton(text: Str, lesson: LessonId?) {
     on.click={forms.open(:add_entry(NewEntry { spelling: text, meaning: "", lesson }))}
   >
     if entry.meanings(store.book.entries, text).is_empty() {
-      "Add “{text}”…"
+      "Add it to the word list…"
     } else {
       "Another meaning…"
     }
@@ -72,7 +73,7 @@ view Readings(sentence: Sentence, at: Int, word: Word) {
   }
   for phrase in lists.phrases_over(store.book, sentence.words, at) {
     <button class="small" on.click={relink(:join_phrase(sentence.id, phrase))}>
-      "Read “{phrase}” as a phrase"
+      <span><Message text="Read “{phrase}” as a phrase"/></span>
     </button>
   }
 }

@@ -6,6 +6,11 @@ import ./matching
 
 const speaker = "Sample speaker"
 
+// Whether a book still has approvals that no real speaker gave.
+pub fn is_in(book: Book) -> Bool {
+  book.sentences.any((_, each) => each.review == :approved(speaker))
+}
+
 // This is blank for a book that doesn't have the sample's words.
 pub fn sentence_to_try(book: Book) -> Text {
   text = "ʻO loʻo moe loʻu tamā i le fale."

@@ -3,12 +3,14 @@ import icons { Icon }
 import extra/sortable
 import ../app { Layout }
 import ../forms/forms
-import ../parts/labels { EntryLink, LessonNumber, ReadyBadge }
+import ../parts/labels { EntryLink, LessonNumber, ReadyBadge, RespectfulMark }
 import ../parts/trial { Trial }
 import ../rules/entry { EntryId, Lesson }
 import ../rules/lists
 import ../rules/readiness
+import ../rules/sample
 import ../store
+import ./backup { EmptyBookButton }
 
 view Course() at "/" in Layout {
   live lessons = store.book.lessons
@@ -24,13 +26,23 @@ view Course() at "/" in Layout {
         {store.book.sentences.size.with_noun("sentence", "sentences")}
       </p>
     </hgroup>
+    if sample.is_in(store.book) {
+      <div class="row sample-notice">
+        <small>"This is a sample to practice on. No real speaker has checked it."</small>
+        <EmptyBookButton/>
+      </div>
+    }
   </header>
-  <Trial/>
+  <Trial key={sample.is_in(store.book)}/>
   <section>
     <header>
       <hgroup>
         <h2>"Lessons"</h2>
-        <p>"Drag a word to another lesson, and you’ll see what that would do before it’s moved."</p>
+        <p>
+          "Drag a word to another lesson to preview the move."
+          <RespectfulMark/>
+          " marks a respectful word."
+        </p>
       </hgroup>
       <div class="row">
         <button disabled={@lessons.size < 2} on.click={forms.open(:order_lessons)}>

@@ -5,7 +5,7 @@ with test_tabs
 test "a lesson names the word that it uses too soon, and is ready once that sentence has moved" {
   tab = open_tab("/")
   tab.click("At home")
-  expect tab.texts(css(".note span")) == ["“ʻai” (eat) isn’t taught until lesson 4."]
+  expect tab.texts(css(".note span")) == ["ʻai (eat) isn’t taught until lesson 4."]
   expect tab.texts(css(".word.too-soon .letters")) == ["ʻai"]
   expect tab.texts(css(".earliest"))
     == ["Fits from lesson 3", "Fits from lesson 3", "Fits from lesson 4"]
@@ -19,7 +19,7 @@ test "a lesson names the word that it uses too soon, and is ready once that sent
 test "a spelling with two meanings is asked about, and the answer decides where it fits" {
   tab = open_tab("/lessons/4")
   card = `[aria-label="ʻUa lava le vai."]`
-  expect tab.is_visible("Which meaning does “lava” have here?")
+  expect tab.is_visible("Which meaning does lava have here?")
   expect tab.texts(css("{card} .earliest")) == ["No lesson fits until each word has a meaning"]
 
   tab.click(css(".note button", text: "lava enough"))
@@ -37,7 +37,7 @@ test "a phrase can be read word by word, and as a phrase again" {
   expect tab.texts(css("{card} .caption")) == ["well", "thank you", "which?"]
   expect tab.texts(css("{card} .badge")) == ["Waiting for a speaker"]
 
-  tab.click(css("{card} .note.unlinked button", text: "Read “faʻafetai lava” as a phrase"))
+  tab.click(css("{card} .note.unlinked button", text: "Read faʻafetai lava as a phrase"))
   expect tab.texts(css("{card} .caption")) == ["well", "thank you very much"]
 }
 

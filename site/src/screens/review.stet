@@ -4,6 +4,7 @@ import storage
 import widgets/toasts
 import ../app { Layout }
 import ../forms/forms
+import ../parts/labels { Message }
 import ../parts/sentence_card { SentenceCard }
 import ../rules/lists
 import ../rules/refusal { Refusal }
@@ -69,7 +70,7 @@ view Verdict(sentence: Sentence) {
 
   <div class="verdict">
     <ul class="reasons">
-      for at, reason in @history key at { <li>{describe(reason)}</li> }
+      for at, reason in @history key at { <li><Message text={describe(reason)}/></li> }
       if not sentence.is_all_linked() { <li>{Refusal.not_all_linked.message()}</li> }
     </ul>
     <div class="row">

@@ -50,7 +50,7 @@ test "a correction brings its sentences to the speaker with the reason, and a do
   tab.click("Correct it")
   tab.visit("/review")
   expect tab.texts(css(`[aria-label="ʻO Sina lou tinā."] .reasons li`))
-    == ["“tina” was corrected to “tinā”."]
+    == ["tina was corrected to tinā."]
   expect tab.texts(css("h2")) == ["Waiting for a speaker (5)"]
 
   tab.double_click("Approve ʻO Sina lou tinā.")

@@ -39,7 +39,7 @@ test "a sentence is matched as it's typed, and keeps the meaning that was chosen
 
 test "a missing word is added from its sentence" {
   tab = open_tab("/sentences?find=cat")
-  tab.click("Add “pusi”…")
+  tab.click("Add it to the word list…")
   tab.type("Meaning", "cat")
   tab.type("Teach it in", "4. Food and drink")
   expect tab.texts(css(".outcomes small")) == ["Earliest lesson: none → 4"]
@@ -64,7 +64,7 @@ test "a sentence that's tried on the first screen gets hints, and can be added" 
   tab = open_tab("/")
   tab.type(css("#trial"), "Talofa, Sina")
   expect tab.texts(css(".note > span"))
-    == ["“Talofa” isn’t in the word list. Did you mean tālofa (hello)?"]
+    == ["Talofa isn’t in the word list. Did you mean tālofa (hello)?"]
   tab.type(css("#trial"), "Tālofa, Sina")
   expect tab.texts(css(".track b")) == ["Fits from lesson 1"]
 

@@ -4,8 +4,9 @@ import icons { Icon }
 import extra/data_table
 import ../app { Layout }
 import ../forms/forms
-import ../parts/labels
+import ../parts/labels { RespectfulMark }
 import ../rules/book { Book, NewEntry }
+import ../rules/entry { Register }
 import ../rules/lists
 import ../rules/search
 import ../rules/spelling
@@ -78,6 +79,7 @@ view Words(edit find: Text = "") at "/words" in Layout {
     <data_table.Table
       table={@table}
       label="Words"
+      cards={false}
       empty={if @find.is_blank() { "There are no words yet." } else { "No word matches that." }}
     >
       view cell(row, field) {
@@ -85,6 +87,9 @@ view Words(edit find: Text = "") at "/words" in Layout {
           "unmarked" => <a class="row-link" href="/words/{row.id}">
             <b lang="sm">{row.spelling}</b>
           </a>
+          "register" => <span>
+            {row.register} if row.register == Register.respectful.label { <RespectfulMark/> }
+          </span>
           "counterparts" => <span lang="sm">{row.counterparts}</span>
           else => "{@table.cell_text(row, field)}"
         }

@@ -1,0 +1,98 @@
+// Saving the book to a file, and putting another in its place.
+import browser
+import icons { Icon }
+import time
+import uploads
+import ../app { Layout }
+import ../rules/book { Book }
+import ../rules/export
+import ../rules/sample
+import ../store
+
+view Backup() at "/backup" in Layout {
+  var problem = ""
+
+  action open_file(file: File) {
+    skip if running
+
+    @problem = ""
+    text = await Files.read_text(file)
+    opened = export.from_file(text else "") else {
+      @problem =
+        "“{Files.name(file)}” isn’t a word book, or it has been damaged. Nothing was changed."
+      return
+    }
+
+    await store.replace_book(opened, "Open “{Files.name(file)}”?")
+  }
+
+  <title>"Backup · Word Book"</title>
+  <header>
+    <hgroup>
+      <h1>"Backup"</h1>
+      <p>"The book is kept in this browser and nowhere else, so download a copy often."</p>
+    </hgroup>
+  </header>
+  <div class="columns">
+    <div class="card stack">
+      <h2>"Save a copy"</h2>
+      <p>"The file has the whole book. Keep it safe, or send it to a fluent speaker to review."</p>
+      <div class="row">
+        <button class="primary" on.click={download(export.to_file(store.book), "json")}>
+          <Icon name={icons.download}/>"Download the book"
+        </button>
+        <button on.click={download(export.word_list(store.book), "csv")}>
+          "Word list as a spreadsheet"
+        </button>
+      </div>
+    </div>
+    <uploads.DropZone
+      class="card stack"
+      on.files={if value.first() is some(file) { open_file(file) }}
+    >
+      <h2>"Open a copy"</h2>
+      <p>"It takes the place of the book that’s here. Two copies aren’t merged, so take turns."</p>
+      if @problem != "" { <p class="alert danger" role="alert">{@problem}</p> }
+      <div class="row">
+        <uploads.FileButton
+          accept=".json,application/json"
+          multiple={false}
+          on.files={if value.first() is some(file) { open_file(file) }}
+        >
+          <Icon name={icons.folder_open}/>"Open a file"
+        </uploads.FileButton>
+      </div>
+    </uploads.DropZone>
+  </div>
+  <div class="card stack">
+    <h2>"Start again"</h2>
+    <p>"Begin your own course from nothing, or bring back the sample to practice on."</p>
+    <div class="row">
+      <EmptyBookButton/>
+      <button on.click={await store.replace_book(sample.course(), "Bring back the sample course?")}>
+        "Bring back the sample"
+      </button>
+    </div>
+  </div>
+}
+
+pub view EmptyBookButton() {
+  <button on.click={await store.replace_book(Book(), "Start an empty book?")}>
+    "Start an empty book"
+  </button>
+}
+
+fn download(text: Str, extension: Str) {
+  today = time.date(Clock.now() + 1m * Window.utc_offset_minutes())
+  Files.download(File([text], "samoan-word-book-{today}.{extension}"))
+}
+
+// The page opens with the sample if what's saved can't be read, so it has to say so.
+pub view UnreadableNotice() {
+  if store.is_unreadable {
+    <div class="alert danger row" role="alert">
+      "The book that’s saved in this browser couldn’t be read, so this is the sample. "
+      <button on.click={download(store.saved_text(), "txt")}>"Download what was saved"</button>
+    </div>
+  }
+}

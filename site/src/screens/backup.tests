@@ -1,0 +1,57 @@
+import test_tabs { css, open_tab }
+
+with test_tabs
+
+test "a downloaded book opens in another browser, once that's confirmed" {
+  mine = open_tab("/lessons/1")
+  mine.click("Delete Tōfā soifua.")
+  mine.click("Backup")
+  mine.click("Download the book")
+  saved = mine.downloads()[0]
+  expect saved.name == "samoan-word-book-2027-03-01.json"
+
+  theirs = open_tab("/backup", browser: "speaker")
+  theirs.add_file("book.json", "application/json", saved.body)
+  theirs.drop_files("Open a file", ["book.json"])
+  theirs.click("Replace it")
+  theirs.click("Course")
+  expect theirs.texts(css("#summary")) == ["1 of 4 lessons ready · 39 words · 16 sentences"]
+}
+
+test "a file that isn't a book changes nothing" {
+  tab = open_tab("/backup")
+  tab.add_file("other.json", "application/json", "\{}".bytes)
+  tab.drop_files("Open a file", ["other.json"])
+  expect tab.texts(css(".card [role=alert]"))
+    == ["“other.json” isn’t a word book, or it has been damaged. Nothing was changed."]
+  expect tab.is_disabled("Undo")
+}
+
+test "starting an empty book can be declined or undone, and each screen then says what's missing" {
+  tab = open_tab("/")
+  tab.click("Start an empty book")
+  tab.click("Cancel")
+  expect tab.count(css(".sample-notice")) == 1
+
+  tab.click("Start an empty book")
+  tab.click("Replace it")
+  expect tab.texts(css("#summary")) == ["0 of 0 lessons ready · 0 words · 0 sentences"]
+  expect tab.count(css(".sample-notice")) == 0 and tab.value(css("#trial")) == ""
+  tab.click("Words")
+  expect tab.is_visible("There are no words yet.")
+  tab.click(css("nav a", text: "Sentences"))
+  expect tab.is_visible("There are no sentences yet.")
+  tab.click(css("nav a", showing: "Review"))
+  expect tab.is_visible("Mālō! Nothing is waiting for you.")
+
+  tab.click("Undo")
+  expect tab.texts(css("nav .badge")) == ["3"]
+}
+
+test "a saved book that can't be read is reported, and can be downloaded" {
+  tab = open_tab("/")
+  tab.store(:unsent, "book", "damaged", is_heard: false)
+  tab.reload()
+  tab.click("Download what was saved")
+  expect tab.downloads()[0].text() == "damaged"
+}
