@@ -214,12 +214,19 @@ dialog.change h2 { font: 700 1.4rem/1.25 var(--font-heading); overflow-wrap: any
 
 /* The word list */
 
-.word-list { display: grid; gap: 0.75rem; grid-template-columns: minmax(0, 1fr) }
+.word-list {
+  --background: var(--sheet);
+  display: grid;
+  grid-template-columns: minmax(0, 1fr);
+  gap: 0.75rem;
+  padding: 1rem 1.1rem;
+  border: 1px solid var(--border);
+  border-radius: var(--radius);
+  background: var(--sheet);
+}
+
 input[type="search"] { flex: 1 1 14rem; max-width: 24rem }
 .word-list td [lang] { font-size: 1.1rem }
-.word-list table { border: 1px solid var(--border); border-radius: var(--radius); --row-background: var(--sheet); background: var(--sheet) }
-.word-list :is(th, td):first-child { padding-inline-start: 1rem }
-.word-list :is(th, td):last-child { padding-inline-end: 1rem }
 .word-list td a { color: inherit }
 .headword { font-size: 3rem; line-height: 1.15; overflow-wrap: anywhere }
 hgroup .definition { color: var(--foreground); font-size: 1.25rem; overflow-wrap: anywhere }

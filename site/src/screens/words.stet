@@ -71,6 +71,7 @@ view Words(edit find: Text = "") at "/words" in Layout {
         aria-label="Search words"
         placeholder="Search in Samoan or English"
         value={edit @find}
+        on.input={@table.show(@table.shown_query.with_page(1))}
       />
       for column in @columns if column.filter key column.field {
         <data_table.Filter table={@table} field={column.field}/>

@@ -74,3 +74,11 @@ test "a second meaning previews the sentences that will ask, unless it's answere
   tab.type(css("#spelling"), "teine")
   expect tab.texts(css(".effects li p")) == ["ʻO loʻo ʻai le teine."]
 }
+
+test "a new search begins at the first page" {
+  tab = open_tab("/words")
+  tab.click("Next page")
+  expect tab.count(css("tbody tr")) == 14
+  tab.type("Search words", "e")
+  expect tab.texts(css("tbody b")).first() == "e"
+}
