@@ -19,7 +19,7 @@ pub view Effects(after: Book, unaffected: Str) {
     if not @affected.is_empty() {
       <h3>"This affects {@affected.size.with_noun("sentence", "sentences")}"</h3>
       <ul class="list">
-        for id in @affected key id {
+        for id in @affected key id row_height 85 {
           <Effect was={store.book.sentences[id]} now={after.sentences[id]} after={after}/>
         }
       </ul>
