@@ -86,35 +86,38 @@ fn stands_for_glottal_stop(letters: [Char], at: Size) -> Bool {
   is_vowel(next) or (at > 0 and unicode.is_letter(letters[at - 1]) and unicode.is_letter(next))
 }
 
-// Writes `spelling` with the capitals that `model` has, word by word, so that a corrected word
-// still begins its sentence with one.
-pub fn with_capitals_of(model: Str, spelling: Str) -> Text {
-  claim same(result, spelling)
+// How a word that's `written` in a sentence is written once its entry goes from `was` to `now`. It
+// keeps its own capitals, word by word, and gains any that the correction adds.
+pub fn corrected(written: Str, was: Str, now: Str) -> Text {
+  claim same(result, now)
 
-  models = unicode.words(model)
+  (models, earlier) = (unicode.words(written), unicode.words(was))
   var words = List<Text>()
-  for at, word in unicode.words(spelling) {
-    words.push(word_with_capitals_of(models.get(at) else "", word))
+  for at, word in unicode.words(now) {
+    plain = if has_capital(earlier.get(at) else "") { unicode.lower(word) } else { "{word}" }
+    words.push(with_capitals_of(models.get(at) else "", plain))
   }
 
   styled = words.join(" ")
 
   // A letter from another alphabet may have a capital that `key` doesn't know.
-  if same(styled, spelling) { styled } else { spelling }
+  if same(styled, now) { styled } else { now }
 }
 
-fn word_with_capitals_of(model: Str, word: Str) -> Text {
+fn has_capital(word: Str) -> Bool { word.char_list().any(unicode.is_upper) }
+
+fn with_capitals_of(model: Str, word: Str) -> Text {
   letters = model.char_list().filter(letter => letter != glottal_stop)
   if letters.size > 1 and letters.all(unicode.is_upper) { return unicode.upper(word) }
-  if letters.first() is some(first) and unicode.is_upper(first) { capitalized(word) } else { word }
+  if has_capital(model) { capitalized(word) } else { word }
 }
 
 // A glottal stop has no capital, so the vowel after it takes one, as in ʻO.
 fn capitalized(word: Str) -> Text {
-  var written = "", has_capital = false
+  var written = "", is_done = false
   for letter in word.chars {
-    written.push_char(if has_capital { letter } else { unicode.upper_char(letter) })
-    if letter != glottal_stop { has_capital = true }
+    written.push_char(if is_done { letter } else { unicode.upper_char(letter) })
+    if letter != glottal_stop { is_done = true }
   }
 
   written

@@ -25,12 +25,17 @@ test "tidying keeps the marks, and drops stray spaces and invisible signs" {
 }
 
 test "a correction keeps the capitals of the word that it replaces" {
-  expect with_capitals_of("Tina", "tinā") == "Tinā"
-  expect with_capitals_of("tina", "tinā") == "tinā"
-  expect with_capitals_of("Ai", "ʻai") == "ʻAi"
-  expect with_capitals_of("ʻO", "ʻua") == "ʻUa"
-  expect with_capitals_of("TINA", "tinā") == "TINĀ"
-  expect with_capitals_of("samoa", "Sāmoa") == "Sāmoa"
-  expect with_capitals_of("Faafetai Lava", "faʻafetai lava") == "Faʻafetai Lava"
-  expect with_capitals_of("Eva", "éva") == "éva"
+  expect corrected("Tina", was: "tina", now: "tinā") == "Tinā"
+  expect corrected("tina", was: "tina", now: "tinā") == "tinā"
+  expect corrected("Ai", was: "ai", now: "ʻai") == "ʻAi"
+  expect corrected("ʻO", was: "ʻo", now: "ʻua") == "ʻUa"
+  expect corrected("TINA", was: "tina", now: "tinā") == "TINĀ"
+  expect corrected("samoa", was: "samoa", now: "Sāmoa") == "Sāmoa"
+  expect corrected("Faafetai Lava", was: "faafetai lava", now: "faʻafetai lava") == "Faʻafetai Lava"
+  expect corrected("Eva", was: "eva", now: "éva") == "éva"
+}
+
+test "an entry's own capital isn't spread to the sentences that don't have it" {
+  expect corrected("talofa", was: "Talofa", now: "Tālofa") == "tālofa"
+  expect corrected("Talofa", was: "Talofa", now: "Tālofa") == "Tālofa"
 }

@@ -35,7 +35,7 @@ pub fn Book.respell(edit self, id: EntryId, typed: Str) {
     }
 
     if sentence.uses(id) {
-      sentence.words = respelled(sentence.words, id, now.spelling)
+      sentence.words = respelled(sentence.words, id, was.spelling, now.spelling)
       sentence.send_back(:respelled(was.spelling, now.spelling))
     }
   }
@@ -58,7 +58,7 @@ pub spec fn differs_only_at(id: EntryId, was: Sentence, now: Sentence) -> Bool {
     }
 }
 
-fn respelled(words: [Word], id: EntryId, correct: Str) -> List<Word> {
+fn respelled(words: [Word], id: EntryId, wrong: Str, correct: Str) -> List<Word> {
   claim result.size == words.size
   claim every at, word in words {
     if word.entry == id {
@@ -71,7 +71,7 @@ fn respelled(words: [Word], id: EntryId, correct: Str) -> List<Word> {
 
   words.map(word => {
     if word.entry != id { return word }
-    Word { ..word, text: spelling.with_capitals_of(word.text, correct) }
+    Word { ..word, text: spelling.corrected(word.text, was: wrong, now: correct) }
   })
 }
 
