@@ -11,7 +11,7 @@ test "the course says which lessons are ready, and what holds up the others" {
     "4 approved sentences.",
     "1 sentence needs approval.",
     "1 sentence uses an untaught word.",
-    "1 sentence uses an untaught word. 2 sentences need approval.",
+    "1 sentence has a word to match. 2 sentences need approval.",
   ]
   expect tab.texts(css("li.lesson:nth-child(3) .chips b"))
     == ["aliʻi", "fale", "i", "maota", "moe", "ʻo loʻo", "tōfā"]

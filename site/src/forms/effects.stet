@@ -43,9 +43,9 @@ view Effect(was: Sentence, now: Sentence, after: Book) {
         <span class="badge">"Still needs approval"</span>
       }
       if after.lesson_number(now.lesson) is some(number) {
-        if readiness.uses_untaught(after, now) {
+        if readiness.uses_untaught(after, now) or not now.is_all_linked() {
           <span class="badge danger">"Holds up lesson {number}"</span>
-        } else if readiness.uses_untaught(store.book, was) {
+        } else if readiness.uses_untaught(store.book, was) or not was.is_all_linked() {
           <span class="badge success">"Now fits lesson {number}"</span>
         }
       }

@@ -30,11 +30,7 @@ pub view DraftReading(text: Str, edit answered: List<Word>, lesson: LessonId?, c
     for at, word in @words key at {
       is_untaught = readiness.is_untaught(store.book, lesson, word)
       if word.entry is not none and not is_untaught and @selected != at { continue }
-      <div
-        class="note"
-        class.unlinked={word.entry is none}
-        class.too-soon={word.entry is not none and is_untaught}
-      >
+      <div class="note" class.unlinked={word.entry is none} class.too-soon={is_untaught}>
         <span><Message text={gloss.remark(@words, at, lesson)}/></span>
         <MeaningButtons word={word} on.choose={choose(at, value)}/>
         if can_add and word.entry is none { <AddButton text={word.text} lesson={lesson}/> }

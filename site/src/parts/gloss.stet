@@ -14,7 +14,7 @@ pub view Gloss(words: [Word], lesson: LessonId?, selected: Int?, on.select: Int)
       <button
         type="button"
         class="plain word tint-{labels.hue(readiness.taught_in(store.book, word))}"
-        class.too-soon={word.entry is not none and readiness.is_untaught(store.book, lesson, word)}
+        class.too-soon={readiness.is_untaught(store.book, lesson, word)}
         class.unlinked={word.entry is none}
         aria-expanded={selected == at}
         on.click={on.select(at)}

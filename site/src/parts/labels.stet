@@ -48,6 +48,12 @@ pub fn explain(standing: Standing) -> Text {
     )
   }
 
+  if standing.unmatched > 0 {
+    troubles.push(
+      "{standing.unmatched.with_noun("sentence has", "sentences have")} a word to match."
+    )
+  }
+
   if standing.unapproved > 0 {
     troubles.push("{standing.unapproved.with_noun("sentence needs", "sentences need")} approval.")
   }

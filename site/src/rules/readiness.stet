@@ -42,19 +42,23 @@ pub fn earliest_lesson(book: Book, words: [Word]) -> Int? {
   earliest
 }
 
-// Whether this word would be new to a learner in this lesson.
+// Whether this word would be new to a learner in this lesson. That can't be told until it's linked.
 pub fn is_untaught(book: Book, lesson: LessonId?, word: Word) -> Bool {
-  book.lesson_number(lesson) is some(number) and not is_taught_by(book, word, number)
+  word.entry is not none
+    and book.lesson_number(lesson) is some(number)
+    and not is_taught_by(book, word, number)
 }
 
 pub fn uses_untaught(book: Book, sentence: Sentence) -> Bool {
   sentence.words.any(word => is_untaught(book, sentence.lesson, word))
 }
 
-// A lesson's sentences, counted by what holds them up. One sentence may be held up both ways.
-pub data Standing { sentences: Int, untaught: Int, unapproved: Int }
+// A lesson's sentences, counted by what holds them up. One sentence may be held up in several ways.
+pub data Standing { sentences: Int, untaught: Int, unmatched: Int, unapproved: Int }
 
-pub fn Standing.is_ready(self) -> Bool { @sentences > 0 and @untaught == 0 and @unapproved == 0 }
+pub fn Standing.is_ready(self) -> Bool {
+  @sentences > 0 and @untaught == 0 and @unmatched == 0 and @unapproved == 0
+}
 
 pub fn standing(book: Book, lesson: LessonId) -> Standing {
   // No learner meets a word before it's taught, or a sentence that no speaker has approved. Only
@@ -73,6 +77,9 @@ pub fn standing(book: Book, lesson: LessonId) -> Standing {
     sentences: book.sentences.count((_, each) => each.lesson == lesson),
     untaught: book.sentences.count(
       (_, each) => each.lesson == lesson and uses_untaught(book, each)
+    ),
+    unmatched: book.sentences.count(
+      (_, each) => each.lesson == lesson and not each.is_all_linked()
     ),
     unapproved: book.sentences.count((_, each) => each.lesson == lesson and not each.is_approved()),
   }

@@ -34,11 +34,21 @@ test "a lesson is ready once it has sentences, all approved and made of taught w
 
   _ = write(edit book, "Vai", first)
   approve_all(edit book)
-  expect standing(book, first) == Standing { sentences: 1, untaught: 1, unapproved: 0 }
+  expect standing(book, first)
+    == Standing { sentences: 1, untaught: 1, unmatched: 0, unapproved: 0 }
 
   book.move_entry(water, first)
-  expect standing(book, first) == Standing { sentences: 1, untaught: 0, unapproved: 1 }
+  expect standing(book, first)
+    == Standing { sentences: 1, untaught: 0, unmatched: 0, unapproved: 1 }
 
   approve_all(edit book)
   expect standing(book, first).is_ready()
+}
+
+test "a word that isn't listed holds up its lesson" {
+  var book = Book()
+  lesson = book.add_lesson("One")
+  _ = write(edit book, "Pusi", lesson)
+  expect standing(book, lesson)
+    == Standing { sentences: 1, untaught: 0, unmatched: 1, unapproved: 1 }
 }

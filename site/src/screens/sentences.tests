@@ -5,9 +5,9 @@ with test_tabs
 test "the tabs count the sentences that need something, among those that a search finds" {
   tab = open_tab("/sentences")
   expect tab.texts(css("[role=tab]"))
-    == ["All (17)", "Words to match (2)", "Untaught words (2)", "Not in a lesson (2)"]
-  tab.click("Untaught words (2)")
-  expect tab.texts(css(".translation")) == ["There is enough water.", "The girl is eating."]
+    == ["All (17)", "Words to match (2)", "Untaught words (1)", "Not in a lesson (2)"]
+  tab.click("Untaught words (1)")
+  expect tab.texts(css(".translation")) == ["The girl is eating."]
 
   tab.click("All (17)")
   tab.type("Search sentences", "lou tama")
