@@ -218,3 +218,11 @@ test "removing a lesson keeps its words and sentences, and counts as moving the 
   expect book.sentences[using].reasons() == [:moved("vai", none)]
   expect book.sentences[other].lesson is none and book.sentences[other].is_approved()
 }
+
+test "a sentence can't be added twice, except to another lesson" {
+  var book = Book()
+  _ = write(edit book, "'O ai?")
+  expect write(edit book, "ʻO ai?") fails :already_written
+  lesson = book.add_lesson("Names")
+  _ = write(edit book, "ʻO ai?", lesson)
+}

@@ -14,6 +14,7 @@ pub type Refusal =
   | no_words
   | too_long
   | no_translation
+  | already_written
   | not_all_linked
   | no_speaker
   | no_comment
@@ -33,6 +34,7 @@ pub fn Refusal.message(self) -> Text {
     :no_words => "Type a sentence in Samoan."
     :too_long => "A sentence can have up to {longest_sentence} characters. Enter this one in parts."
     :no_translation => "Give the English translation."
+    :already_written => "That sentence is there already, with the same translation."
     :not_all_linked => "Every word needs its meaning before the sentence can be approved."
     :no_speaker => "Type your name first, so that the others know who to ask."
     :no_comment => "Say what should change."

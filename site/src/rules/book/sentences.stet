@@ -22,9 +22,15 @@ pub fn Book.add_sentence(
   words = @read(typed, earlier)
   added = Sentence { id, words, translation: required(translation, :no_translation), lesson }
   @check_lesson(lesson)
+  if @sentences.any((_, other) => is_copy(other, added)) { fail Refusal.already_written }
   @next_id += 1
   @sentences[id] = added
   id
+}
+
+// A later lesson may repeat a sentence, for practice.
+fn is_copy(a: Sentence, b: Sentence) -> Bool {
+  a.lesson == b.lesson and a.translation == b.translation and a.text() == b.text()
 }
 
 pub fn Book.edit_sentence(
