@@ -7,7 +7,7 @@ import widgets/dialog
 import widgets/toasts
 import widgets/tooltips
 import ./forms/forms { OpenForm }
-import ./screens/backup { UnreadableNotice }
+import ./screens/backup { StorageNotice }
 import ./screens/course
 import ./screens/lesson
 import ./screens/review
@@ -26,7 +26,7 @@ pub view Layout(children: view()) {
       <Navigation/>
       <History/>
     </header>
-    <main class="flow"><UnreadableNotice/>children()</main>
+    <main class="flow"><StorageNotice/>children()</main>
     <OpenForm/>
     <dialog.ConfirmDialog/>
     <toasts.ToastList/>

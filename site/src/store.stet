@@ -10,13 +10,19 @@ import ./rules/sample
 const storage_key = "book"
 
 // Undo would erase another tab's work, so that work ends the history here.
-live saved =
-  storage.slot(storage_key, sample.course(), area: :unsent, on.outside_change: forget_history())
+live saved = storage.slot(
+  storage_key,
+  sample.course(),
+  area: :unsent,
+  shows_notice: false,
+  on.outside_change: forget_history(),
+)
 
 var history = undo.History<Book>.new(max_steps: 50)
 
 pub live book = @saved.value
 pub live is_unreadable = @saved.is_unreadable
+pub live has_save_failed = @saved.has_failed
 pub live can_undo = @history.can_undo()
 pub live can_redo = @history.can_redo()
 

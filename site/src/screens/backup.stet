@@ -87,8 +87,16 @@ fn download(text: Str, extension: Str) {
   Files.download(File([text], "samoan-word-book-{today}.{extension}"))
 }
 
-// The page opens with the sample if what's saved can't be read, so it has to say so.
-pub view UnreadableNotice() {
+// Says when the book on the screen isn't the one in storage, and offers a way to keep the work.
+pub view StorageNotice() {
+  if store.has_save_failed {
+    <div class="alert danger row" role="alert">
+      "This browser couldn’t save your changes. They’ll be lost when you close the page. "
+      <button on.click={download(export.to_file(store.book), "json")}>
+        "Download the book now"
+      </button>
+    </div>
+  }
   if store.is_unreadable {
     <div class="alert danger row" role="alert">
       "The book that’s saved in this browser couldn’t be read, so this is the sample. "
