@@ -22,3 +22,30 @@ test "an address that isn't the page's leads back to the course" {
   tab.click("Back to the course")
   expect tab.is_visible("The course")
 }
+
+test "every screen fits a phone" {
+  set_time_limit(120s)
+  tab = open_tab("/")
+  tab.resize(360, 740)
+  for address in ["/", "/lessons/3", "/words", "/words/6", "/sentences", "/review", "/backup"] {
+    tab.visit(address)
+    expect not tab.overflows_horizontally(css("html"))
+  }
+}
+
+test "a drag that's given up opens no preview" {
+  set_time_limit(120s)
+  tab = open_tab("/")
+  tab.hover(css(".chips b", text: "Sina"))
+  tab.pointer_down()
+  tab.hover(css(".chips b", text: "tamā"))
+  tab.press("escape")
+  tab.pointer_up()
+  expect tab.count(css("dialog")) == 0 and tab.address() == "/"
+  expect tab.texts(css("li.lesson:first-child .chips b")).has("Sina")
+}
+
+test "clicking and typing at random breaks nothing" {
+  set_time_limit(180s)
+  open_tab(each("/", "/lessons/4", "/words/6", "/review")).run_random_steps(40)
+}
