@@ -27,6 +27,10 @@ pub type Book {
   claim every method except [approve] { keeps_approvals_honest(old self, self) }
   // A link between counterparts always joins an everyday entry to a respectful one.
   claim every pair in @pairs { joins_registers(pair, @entries) }
+  // No entry is ever merged into another. Only removing it takes it out of the book.
+  claim every method except [remove_entry] {
+    every id, _ in old @entries { @entries.has(id) }
+  }
   // Nothing that's added can take the place of something that's there.
   claim every id, entry in @entries { entry.id == id and Int(id) < @next_id }
   claim every id, sentence in @sentences { sentence.id == id and Int(id) < @next_id }

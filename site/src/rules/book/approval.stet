@@ -27,6 +27,7 @@ pub fn Book.approve(edit self, seen: Sentence, speaker: Str) {
   }
 
   claim every id, was in old @sentences { id == seen.id or @sentences.get(id) == was }
+  claim identical(@entries, old @entries)
 
   name = required(speaker, :no_speaker)
   edit sentence = @sentences.get(seen.id) else fail Refusal.gone

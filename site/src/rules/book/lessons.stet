@@ -46,6 +46,7 @@ pub fn Book.remove_lesson(edit self, id: LessonId) {
   @check_lesson(id)
   for taught in @entries.values().filter(each => each.lesson == id) {
     invariant keeps_approvals_honest(old self, self)
+    invariant every kept, _ in old @entries { @entries.has(kept) }
 
     @move_entry(taught.id, none)
   }
