@@ -25,6 +25,7 @@ pub view WordNote(sentence: Sentence, at: Int, is_selected: Bool) {
       }
       if is_selected {
         <Readings sentence={sentence} at={at} word={word}/>
+        <AddButton text={word.text} lesson={sentence.lesson}/>
         <a href="/words/{Int(id)}">"Open this word"</a>
       }
     </div>

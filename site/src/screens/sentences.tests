@@ -74,3 +74,14 @@ test "a sentence that's tried on the first screen gets hints, and can be added" 
   tab.click("Add it")
   expect tab.texts(css("#summary")) == ["0 of 4 lessons ready · 39 words · 18 sentences"]
 }
+
+test "a word that was matched to the wrong meaning is given a new one, and asked about" {
+  tab = open_tab("/sentences?find=boy")
+  tab.click(css(".word", showing: "tama"))
+  tab.click("Another meaning…")
+  tab.type("Meaning", "child")
+  tab.click("Add it")
+  tab.click("tama child")
+  expect tab.texts(css(".caption")) == ["is …-ing", "sleep", "the", "child", "in", "the", "house"]
+  expect tab.texts(css(".sentence .badge")) == ["Waiting for a speaker"]
+}
