@@ -54,13 +54,6 @@ view CardFooter(sentence: Sentence) {
     store.attempt(:place_sentence(sentence.id, lesson), done)
   }
 
-  fn delete(clicks: Int) {
-    // The second half of a double click lands on the next sentence.
-    if clicks <= 1 {
-      store.attempt(:remove_sentence(sentence.id), "Sentence deleted.")
-    }
-  }
-
   <footer>
     <ReviewBadge sentence={sentence}/>
     <span class="earliest">{gloss.earliest_text(sentence.words)}</span>
@@ -82,7 +75,7 @@ view CardFooter(sentence: Sentence) {
         class="ghost icon"
         aria-label="Delete {sentence.text()}"
         data-tip="Delete"
-        on.click={delete(event.click_count)}
+        on.click={store.attempt(:remove_sentence(sentence.id), "Sentence deleted.")}
       >
         <Icon name={icons.trash}/>
       </button>

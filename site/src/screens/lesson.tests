@@ -69,3 +69,9 @@ test "two tabs keep each other's work, and Undo in one can't erase the other's" 
   expect one.is_disabled("Undo") and not one.is_visible("Undo that")
   expect other.is_visible("Undo that")
 }
+
+test "a double click deletes one sentence, and not the one that takes its place" {
+  tab = open_tab("/lessons/1")
+  tab.double_click("Delete Tālofa lava, Sina!")
+  expect tab.count(css(".sentence")) == 3
+}

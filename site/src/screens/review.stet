@@ -62,9 +62,8 @@ view Verdict(sentence: Sentence) {
     .first_items(sentence.reasons().size - if sentence.needs_a_change() { 1 } else { 0 })
     .list()
 
-  fn approve(clicks: Int) {
-    // The second half of a double click lands on the next sentence, which nobody has read.
-    if clicks > 1 or not has_name() { return }
+  fn approve() {
+    if not has_name() { return }
     store.attempt(:approve(sentence, @speaker.value), "Approved “{sentence.text()}”")
   }
 
@@ -84,7 +83,7 @@ view Verdict(sentence: Sentence) {
         class="primary"
         aria-label="Approve {sentence.text()}"
         disabled={not sentence.is_all_linked()}
-        on.click={approve(event.click_count)}
+        on.click={approve()}
       >
         <Icon name={icons.check}/>"Approve"
       </button>

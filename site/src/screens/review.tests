@@ -56,3 +56,18 @@ test "a correction brings its sentences to the speaker with the reason, and a do
   tab.double_click("Approve ʻO Sina lou tinā.")
   expect tab.texts(css("h2")) == ["Waiting for a speaker (4)"]
 }
+
+// These cards are all the same height, so the next one's button comes under the pointer.
+test "a move brings its sentences to the speaker, and a double click approves only the first" {
+  tab = open_tab("/")
+  tab.click("Sina a woman’s name")
+  tab.click("Move")
+  tab.type("Teach it in", "2. Family")
+  tab.click("Move it")
+  tab.visit("/review")
+  tab.type("Your name", "Mele")
+  expect tab.texts(css(".reasons li")).first() == "Sina moved to the lesson Family."
+  expect tab.texts(css("nav .badge")) == ["6"]
+  tab.double_click("Approve ʻO Sina loʻu igoa.")
+  expect tab.texts(css("nav .badge")) == ["5"]
+}
