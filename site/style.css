@@ -195,6 +195,9 @@ h2 .quoted { color: var(--bark); font-size: 1em }
 dialog.change { width: min(44rem, 100vw - 1.5rem); max-width: none; margin-top: min(8vh, 4rem); max-height: 88dvh }
 dialog.change form { max-width: none }
 dialog.change h2 { font: 700 1.4rem/1.25 var(--font-heading); overflow-wrap: anywhere }
+dialog.change form > p { margin: 0 }
+dialog.change form > .similar { margin-top: -0.6rem }
+dialog.change form:has(.effects li) > footer { padding-top: 0; border-top: 0 }
 .effects { display: grid; gap: 0.5rem }
 .effects:empty { display: none }
 .effects > * { margin: 0 }
@@ -215,7 +218,6 @@ dialog.change h2 { font: 700 1.4rem/1.25 var(--font-heading); overflow-wrap: any
 /* The word list */
 
 .word-list {
-  --background: var(--sheet);
   display: grid;
   grid-template-columns: minmax(0, 1fr);
   gap: 0.75rem;
@@ -227,6 +229,8 @@ dialog.change h2 { font: 700 1.4rem/1.25 var(--font-heading); overflow-wrap: any
 
 input[type="search"] { flex: 1 1 14rem; max-width: 24rem }
 .word-list td [lang] { font-size: 1.1rem }
+.word-list table { --row-background: var(--sheet); background: var(--sheet) }
+.word-list tbody tr:hover { --row-background: var(--paper) }
 .word-list td a { color: inherit }
 .headword { font-size: 3rem; line-height: 1.15; overflow-wrap: anywhere }
 hgroup .definition { color: var(--foreground); font-size: 1.25rem; overflow-wrap: anywhere }
