@@ -79,6 +79,9 @@ fn spells_one_of(words: [Word], known: Set<Key>) -> Bool {
 // one stay as they were, so a person isn't asked about them again.
 pub fn rematch_text(earlier: [Word], text: Str, entries: WordList) -> List<Word> {
   claim are_links_true(result, entries)
+  claim if earlier.is_empty() {
+    every word in result { is_matched(word, entries) }
+  }
 
   // The word list may have changed while the sentence was being typed.
   if not are_links_true(earlier, entries) { return match_text(text, entries) }

@@ -28,7 +28,12 @@ pub fn Sentence.text(self) -> Text { word.written(@words) }
 
 pub fn Sentence.is_approved(self) -> Bool { @review is :approved(_) }
 
-pub fn Sentence.uses(self, id: EntryId) -> Bool { @words.any(each => each.entry == id) }
+pub fn Sentence.uses(self, id: EntryId) -> Bool {
+  // The claims about corrections and moves rest on this.
+  claim result == any each in @words { each.entry == id }
+
+  @words.any(each => each.entry == id)
+}
 
 pub fn Sentence.is_all_linked(self) -> Bool { @words.all(each => each.entry is not none) }
 

@@ -38,6 +38,9 @@ pub fn Book.respell(edit self, id: EntryId, typed: Str) {
       sentence.words = respelled(sentence.words, id, was.spelling, now.spelling)
       sentence.send_back(:respelled(was.spelling, now.spelling))
     }
+
+    // Without this step, the proof is several times slower.
+    prove every each in sentence.words { matching.is_link_true(each, @entries) }
   }
 
   // The approvals that are left have nothing to do with this entry.
