@@ -1,4 +1,6 @@
 import ./helpers { approve_all, gloss, teach, write }
+import ./readiness
+import ./sample
 
 test "words that differ only by a mark are separate entries, even with one meaning" {
   var book = Book()
@@ -106,6 +108,39 @@ test "editing a sentence or its meanings sends it back, and saving it unchanged 
   _ = teach(edit book, "lava", "enough")
   expect book.sentences[edited].reasons() == [:edited("Lava.", "A translation.")]
   expect book.sentences[relinked].reasons() == [:relinked("lava")]
+}
+
+// Edits a sentence as its form does, starting from how it's read now.
+fn retype(edit book: Book, id: SentenceId, text: Str) {
+  was = copy book.sentences[id]
+  book.edit_sentence(id, text, was.translation, was.words)
+}
+
+test "an edit keeps a phrase word by word, so its untaught word still holds up the lesson" {
+  var book = Book()
+  (first, second) = (book.add_lesson("One"), book.add_lesson("Two"))
+  _ = teach(edit book, "ʻo le ā", "will", first)
+  _ = teach(edit book, "ʻo", "marker", first)
+  _ = teach(edit book, "le", "the", first)
+  _ = teach(edit book, "lenei", "this", first)
+  _ = teach(edit book, "lenā", "that", first)
+  _ = teach(edit book, "ā", "what", second)
+  id = write(edit book, "ʻO le ā lenei?", first)
+  book.split_phrase(id, 0)
+  expect readiness.earliest_lesson(book, book.sentences[id].words) == 2
+
+  retype(edit book, id, "ʻO le ā lenā?")
+  expect gloss(book, id) == "marker | the | what | that"
+  expect readiness.earliest_lesson(book, book.sentences[id].words) == 2
+  approve_all(edit book)
+  expect not readiness.standing(book, first).is_ready()
+}
+
+test "a phrase that an edit makes, by a word or by taking out a comma, is preferred" {
+  var book = sample.course()
+  id = write(edit book, each("Manuia, faʻafetai.", "Manuia, faʻafetai, lava."))
+  retype(edit book, id, "Manuia, faʻafetai lava.")
+  expect gloss(book, id) == "well | thank you very much"
 }
 
 test "a speaker's comment waits for a change, and is still there after it" {

@@ -60,6 +60,22 @@ test "editing keeps the chosen meanings and ends the approval, unless nothing wa
   expect tab.texts(css(".sentence .badge")) == ["Waiting for a speaker"]
 }
 
+test "a phrase that's read word by word stays so in the form, and when the edit is saved" {
+  tab = open_tab("/sentences?find=manuia")
+  tab.click(css(".word", showing: "faʻafetai lava"))
+  tab.click("Read word by word")
+  tab.click("lava very")
+  tab.click("Edit Manuia, faʻafetai lava.")
+  tab.type(css("#sentence"), "Manuia, faʻafetai lava!")
+  expect tab.texts(css("dialog .caption")) == ["well", "thank you", "very"]
+  expect tab.count(css("dialog .note")) == 0
+
+  tab.click("Save")
+  expect tab.is_visible("Edit Manuia, faʻafetai lava!")
+  expect tab.texts(css(".caption")) == ["well", "thank you", "very"]
+  expect tab.count(css(".note.unlinked")) == 0
+}
+
 test "a sentence that's tried on the first screen gets hints, and can be added" {
   tab = open_tab("/")
   tab.type(css("#trial"), "Talofa, Sina")
