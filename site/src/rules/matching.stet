@@ -1,5 +1,6 @@
 // Matches a sentence against the word list.
 import ./entry { EntryId, WordList, is_spelled, meanings }
+import ./retyping { Retyping }
 import ./spelling { Key }
 import ./word { Word }
 
@@ -58,7 +59,7 @@ pub fn join_phrases(words: [Word], known: Set<Key>) -> List<Word> {
 }
 
 // Where no phrase begins at `start`, the word there stands alone.
-fn end_of_longest_phrase(words: [Word], start: Int, known: Set<Key>) -> Int {
+pub fn end_of_longest_phrase(words: [Word], start: Int, known: Set<Key>) -> Int {
   require 0 <= start < words.size
   claim start < result <= words.size
   claim result == start + 1 or spells_one_of(words[start..result], known)
@@ -76,24 +77,41 @@ fn spells_one_of(words: [Word], known: Set<Key>) -> Bool {
 }
 
 // Matches a sentence that has been retyped. The words before the first change and after the last
-// one stay as they were, so a person isn't asked about them again.
+// one keep their meanings, and stay in a phrase or apart, unless the edit makes a new phrase of
+// them.
 pub fn rematch_text(earlier: [Word], text: Str, entries: WordList) -> List<Word> {
   claim are_links_true(result, entries)
   claim if earlier.is_empty() {
     every word in result { is_matched(word, entries) }
   }
 
-  // The word list may have changed while the sentence was being typed.
-  if not are_links_true(earlier, entries) { return match_text(text, entries) }
-  if word.written(earlier) == text { return earlier.list() }
-  var words = match_text(text, entries)
-  old_keys = earlier.map(each => spelling.key(each.text))
-  new_keys = words.map(each => spelling.key(each.text))
-  same_start = new_keys.common_prefix(old_keys).size
-  same_end = new_keys[same_start..].common_suffix(old_keys[same_start..]).size
-  for at in 0..same_start { words[at].entry = earlier[at].entry }
-  for back in 1..=same_end {
-    words[words.size - back].entry = earlier[earlier.size - back].entry
+  tested claim word.written(result) == word.written(word.split(text))
+
+  if earlier.is_empty() { return match_text(text, entries) }
+  if word.written(earlier) == text and are_links_true(earlier, entries) { return earlier.list() }
+  (singles, known) = (word.split(text), spellings(entries))
+  retyping = Retyping(earlier, singles, known)
+  var words = List<Word>(), start = 0
+  while start < singles.size {
+    longest = end_of_longest_phrase(singles, start, known)
+    is_new = retyping.origin(start, longest) is none
+    if not is_new and retyping.kept(start) is some(reading) {
+      kept = Word { ..word.joined(singles[start..start + reading.size]), entry: reading.entry }
+
+      // The word list may have changed while the sentence was being typed.
+      words.push(if is_link_true(kept, entries) { kept } else { linked(kept, entries) })
+      start += reading.size
+    } else {
+      // What's left of a phrase that the edit broke can't take in a word that's kept.
+      end = if is_new {
+        longest
+      } else {
+        end_of_longest_phrase(singles[..retyping.next_kept(start)], start, known)
+      }
+
+      words.push(linked(word.joined(singles[start..end]), entries))
+      start = end
+    }
   }
 
   words

@@ -46,6 +46,29 @@ test "retyping keeps the meanings that were chosen on either side of the change"
     == "Lava=1 | vai=3 | lava=? | vai=3 | lava=0"
 }
 
+test "a phrase is kept word by word when the words put before it begin as it does" {
+  entries = list_of(["ʻo le ā", "ʻo", "le", "ā", "fale"])
+  earlier = word.split("ʻO le ā?").map(each => linked(each, entries))
+  expect shown(rematch_text(earlier, "ʻO le fale ʻo le ā?", entries))
+    == "ʻO=1 | le=2 | fale=4 | ʻo=1 | le=2 | ā=3"
+}
+
+test "what's left of a phrase that an edit breaks is matched afresh, and its neighbors aren't" {
+  entries = list_of(["a b c", "a b", "c d", "c", "d", "d"])
+  var earlier = match_text("a b c d", entries)
+  earlier[1].entry = EntryId(5)
+  expect shown(rematch_text(earlier, "a b, c d", entries)) == "a b=1 | c=3 | d=5"
+}
+
+test "an entry that goes while a sentence is being retyped costs only its own word's meaning" {
+  var entries = list_of(["lava", "lava", "le", "vai"])
+  var earlier = match_text("lava le vai", entries)
+  earlier[0].entry = EntryId(1)
+  entries.swap_remove(EntryId(3))
+  expect shown(rematch_text(earlier, each("lava le vai", "lava le vai!"), entries))
+    == "lava=1 | le=2 | vai=?"
+}
+
 type Letter = a | b | c
 
 fn spelled(letters: [Letter]) -> Text { letters.map(letter => "{letter.name}").join(" ") }
