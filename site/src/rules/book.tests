@@ -172,6 +172,15 @@ test "a correction touches only the words that are linked to that entry" {
   expect gloss(book, both) == "father | boy | ?"
 }
 
+test "a correction doesn't move a capital from inside a word to its start" {
+  (wrong, correct) = each(("faʻa-Samoa", "faʻa-Sāmoa"), ("faʻaSamoa", "faʻaSāmoa"))
+  var book = Book()
+  custom = teach(edit book, wrong, "the Samoan way")
+  id = write(edit book, "E lelei le {wrong}.")
+  book.respell(custom, correct)
+  expect book.sentences[id].text() == "E lelei le {correct}."
+}
+
 test "a word that's corrected to another's spelling isn't merged with it" {
   var book = Book()
   _ = teach(edit book, "tōfā", "goodbye")

@@ -39,3 +39,27 @@ test "an entry's own capital isn't spread to the sentences that don't have it" {
   expect corrected("talofa", was: "Talofa", now: "Tālofa") == "tālofa"
   expect corrected("Talofa", was: "Talofa", now: "Tālofa") == "Tālofa"
 }
+
+test "a correction leaves a capital inside a word where the corrected spelling has it" {
+  (written, expected) = each(
+    ("faʻa-Samoa", "faʻa-Sāmoa"),
+    ("faʻa-samoa", "faʻa-Sāmoa"),
+    ("Faʻa-Samoa", "Faʻa-Sāmoa"),
+    ("FAʻA-SAMOA", "FAʻA-SĀMOA"),
+  )
+  expect corrected(written, was: "faʻa-Samoa", now: "faʻa-Sāmoa") == expected
+}
+
+test "a capital doesn't move to another word when a phrase gains or loses one" {
+  expect corrected("le Atua", was: "le Atua", now: "ʻo le Atua") == "ʻo le Atua"
+  expect corrected("Le Atua", was: "le Atua", now: "ʻo le Atua") == "ʻO le Atua"
+  expect corrected("i Samoa nei", was: "i Samoa nei", now: "Sāmoa nei") == "Sāmoa nei"
+  expect corrected("ʻO le fale", was: "ʻo le fale", now: "le fale") == "Le fale"
+}
+
+test "words that a correction parts or joins count as one word" {
+  expect corrected("Ole", was: "ole", now: "ʻo le") == "ʻO le"
+  expect corrected("FAʻASAMOA", was: "faʻaSamoa", now: "faʻa Sāmoa") == "FAʻA SĀMOA"
+  expect corrected("Faʻa Fetai lava", was: "faʻa fetai lava", now: "faʻafetai lava")
+    == "Faʻafetai lava"
+}
