@@ -63,3 +63,83 @@ test "words that a correction parts or joins count as one word" {
   expect corrected("Faʻa Fetai lava", was: "faʻa fetai lava", now: "faʻafetai lava")
     == "Faʻafetai lava"
 }
+
+table Stem | wrong: Str   | correct: Str {
+  hyphen   | "faʻa-samoa" | "faʻa-sāmoa"
+  stop     | "ai"         | "ʻai"
+  single   | "ʻo"         | "ʻua"
+  initial  | "kina"       | "tinā"
+}
+
+// Says which of a word's letters are capitals. A glottal stop and a hyphen aren't counted.
+data Capitals { first: Bool, others: [Bool; 8] }
+
+fn with_capitals(stem: Str, capitals: Capitals) -> Text {
+  var written = "", letters = 0
+  for sign in stem.chars {
+    is_capital = if letters == 0 { capitals.first } else { capitals.others[letters - 1] }
+    written.push_char(if is_capital { unicode.upper_char(sign) } else { sign })
+    if sign is not 'ʻ' | '-' { letters += 1 }
+  }
+
+  written
+}
+
+data DrawnWord { stem: Stem, written: Capitals, is_shouted: Bool, was: Capitals, now: Capitals }
+
+test "each letter of a corrected word or phrase is a capital just when the rule says so" (
+  drawn: [DrawnWord; 3],
+  is_phrase: Bool,
+) {
+  var written = List<Text>(), was = List<Text>(), now = List<Text>(), expected = List<Text>()
+  for each in drawn.first_items(if is_phrase { 3 } else { 1 }) {
+    (wrong, correct) = (each.stem.wrong, each.stem.correct)
+    typed = if each.is_shouted { unicode.upper(wrong) } else { with_capitals(wrong, each.written) }
+    first = each.is_shouted or each.written.first or (each.now.first and not each.was.first)
+    expected.push(
+      if each.stem != :single and typed == unicode.upper(wrong) {
+        unicode.upper(correct)
+      } else {
+        with_capitals(correct, Capitals { first, others: each.now.others })
+      }
+    )
+
+    written.push(typed)
+    was.push(with_capitals(wrong, each.was))
+    now.push(with_capitals(correct, each.now))
+  }
+
+  expect corrected(written.join(" "), was: was.join(" "), now: now.join(" ")) == expected.join(" ")
+}
+
+// Whether a word begins with a capital in each place, and whether it's the one that comes or goes.
+data Initials { written: Bool, was: Bool, now: Bool, is_extra: Bool }
+
+test "when a phrase gains or loses words, no capital strays to another word, or is lost" (
+  drawn: [Initials; 4],
+  is_gaining: Bool,
+) {
+  stems = ["ʻua", "le", "atua", "nei"]
+  before = [0, 1, 2, 3].filter(at => not (drawn[at].is_extra and is_gaining))
+  after = [0, 1, 2, 3].filter(at => not (drawn[at].is_extra and not is_gaining))
+  opener = before.first() else return
+  if after.is_empty() { return }
+
+  // Such a capital is the sentence's own, and stays at the front of the phrase.
+  is_opening = drawn[opener].written and not drawn[opener].was
+  expected = after.map(at => {
+    each = drawn[at]
+    was_capital = each.written and not (at == opener and is_opening)
+    called_for = if before.has(at) { was_capital or (each.now and not each.was) } else { each.now }
+    with_initial(stems[at], called_for or (at == after[0] and is_opening))
+  })
+
+  written = before.map(at => with_initial(stems[at], drawn[at].written)).join(" ")
+  was = before.map(at => with_initial(stems[at], drawn[at].was)).join(" ")
+  now = after.map(at => with_initial(stems[at], drawn[at].now)).join(" ")
+  expect corrected(written, was, now) == expected.join(" ")
+}
+
+fn with_initial(stem: Str, first: Bool) -> Text {
+  with_capitals(stem, Capitals { first, others: [false; 8] })
+}
