@@ -1,5 +1,6 @@
 // How Samoan spellings are written down and compared. A long vowel (ā) and a glottal stop (ʻ) each
 // tell words apart, so only `loose`, which is for searching, may overlook them.
+import diff
 import text_search
 import unicode
 
@@ -86,39 +87,79 @@ fn stands_for_glottal_stop(letters: [Char], at: Size) -> Bool {
   is_vowel(next) or (at > 0 and unicode.is_letter(letters[at - 1]) and unicode.is_letter(next))
 }
 
-// How a word that's `written` in a sentence is written once its entry goes from `was` to `now`. It
-// keeps its own capitals, word by word, and gains any that the correction adds.
+// How a word or a phrase that's `written` in a sentence is written once its entry goes from `was`
+// to `now`. A word's first letter is a capital if it was one in the sentence, or if the correction
+// newly makes it one. Its other letters are as in `now`, unless it was all in capitals.
 pub fn corrected(written: Str, was: Str, now: Str) -> Text {
+  require same(written, was)
   claim same(result, now)
 
-  (models, earlier) = (unicode.words(written), unicode.words(was))
-  var words = List<Text>()
-  for at, word in unicode.words(now) {
-    plain = if has_capital(earlier.get(at) else "") { unicode.lower(word) } else { "{word}" }
-    words.push(with_capitals_of(models.get(at) else "", plain))
-  }
+  // A capital that only the sentence gave to a phrase stays in front, whichever word ends up there.
+  is_opening = begins_with_capital(written) and not begins_with_capital(was)
+  (models, earlier) = (spaced_words(written), spaced_words(was))
+  words = line_up(earlier, spaced_words(now)).map(word => {
+    model = models[word.start..word.end].join(" ")
+    if is_all_capitals(model) { return unicode.upper(word.now) }
+    is_kept = begins_with_capital(model) and not (is_opening and word.start == 0)
+    is_new = begins_with_capital(word.now)
+      and not begins_with_capital(earlier[word.start..word.end].join(" "))
+    with_first_letter(word.now, is_capital: is_kept or is_new)
+  })
 
-  styled = words.join(" ")
+  whole = words.join(" ")
+  styled = if is_opening { with_first_letter(whole, is_capital: true) } else { whole }
 
   // A letter from another alphabet may have a capital that `key` doesn't know.
   if same(styled, now) { styled } else { now }
 }
 
-fn has_capital(word: Str) -> Bool { word.char_list().any(unicode.is_upper) }
+// A hyphen doesn't end one of these.
+fn spaced_words(text: Str) -> List<Text> { unicode.words(text).map(word => "{word}") }
 
-fn with_capitals_of(model: Str, word: Str) -> Text {
-  letters = model.char_list().filter(letter => letter != glottal_stop)
-  if letters.size > 1 and letters.all(unicode.is_upper) { return unicode.upper(word) }
-  if has_capital(model) { capitalized(word) } else { word }
+// What takes the place of a phrase's words from `start` to `end`. An added word replaces none.
+data Replacement { start: Int, end: Int, now: Text }
+
+// Words are lined up by their letters, since a correction may add some to a phrase, or drop some.
+fn line_up(was: [Text], now: [Text]) -> List<Replacement> {
+  var lined_up = List<Replacement>(), from = 0, to = 0
+  for change in diff.items(was.map(word => loose(word)), now.map(word => loose(word))) {
+    :same(before, after) = change else continue
+    lined_up.append(replacements(from, before, now[to..after]))
+    lined_up.push(Replacement { start: before, end: before + 1, now: now[after] })
+    (from, to) = (before + 1, after + 1)
+  }
+
+  lined_up + replacements(from, was.size, now[to..])
+}
+
+// Words whose letters change are taken in order, or as one word if they're parted or joined.
+fn replacements(start: Int, end: Int, now: [Text]) -> List<Replacement> {
+  if now.is_empty() { return [] }
+  if now.size != end - start { return [Replacement { start, end, now: now.join(" ") }] }
+  List.filled_by(now.size, at => Replacement {
+    start: start + at,
+    end: start + at + 1,
+    now: now[at],
+  })
 }
 
 // A glottal stop has no capital, so the vowel after it takes one, as in ʻO.
-fn capitalized(word: Str) -> Text {
-  var written = "", is_done = false
-  for letter in word.chars {
-    written.push_char(if is_done { letter } else { unicode.upper_char(letter) })
-    if letter != glottal_stop { is_done = true }
+fn has_case(letter: Char) -> Bool { unicode.is_upper(letter) or unicode.is_lower(letter) }
+
+fn begins_with_capital(text: Str) -> Bool {
+  text.char_list().first_where(has_case) is some(first) and unicode.is_upper(first)
+}
+
+fn is_all_capitals(text: Str) -> Bool {
+  letters = text.char_list().filter(has_case)
+  letters.size > 1 and letters.all(unicode.is_upper)
+}
+
+fn with_first_letter(text: Str, is_capital: Bool) -> Text {
+  var letters = text.char_list()
+  if edit letters.first_where(has_case) is some(first) {
+    first = if is_capital { unicode.upper_char(first) } else { unicode.lower_char(first) }
   }
 
-  written
+  Text.from_chars(letters)
 }
