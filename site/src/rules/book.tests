@@ -154,6 +154,36 @@ test "a speaker's comment waits for a change, and is still there after it" {
   expect book.sentences[id].reasons().has(:comment("Mele", "Long ā."))
 }
 
+test "a request outlasts a move, its lesson, and a correction that leaves its text as it is" {
+  var book = Book()
+  (first, second) = (book.add_lesson("One"), book.add_lesson("Two"))
+  name = teach(edit book, "sina", "a name", first)
+  id = write(edit book, "Sina", first)
+  book.ask_for_change(id, "Mele", "Say more.")
+  match each(0..3) {
+    0 => book.move_entry(name, second)
+    1 => book.remove_lesson(first)
+    else => book.respell(name, "Sina")
+  }
+
+  expect book.sentences[id].needs_a_change()
+}
+
+test "a request is met by giving a word another meaning" {
+  var book = Book()
+  (very, enough) = (teach(edit book, "lava", "very"), teach(edit book, "lava", "enough"))
+  id = write(edit book, "Lava")
+  book.choose_meaning(id, 0, very)
+  book.ask_for_change(id, "Mele", "Here it means enough.")
+  book.choose_meaning(id, 0, very)
+  expect book.sentences[id].needs_a_change()
+
+  book.choose_meaning(id, 0, enough)
+  expect not book.sentences[id].needs_a_change()
+  expect book.sentences[id].reasons()
+    == [:added, :comment("Mele", "Here it means enough."), :relinked("lava")]
+}
+
 test "a correction touches only the words that are linked to that entry" {
   var book = Book()
   boy = teach(edit book, "tama", "boy")

@@ -71,3 +71,38 @@ test "a move brings its sentences to the speaker, and a double click approves on
   tab.double_click("Approve ʻO Sina loʻu igoa.")
   expect tab.texts(css("nav .badge")) == ["5"]
 }
+
+test "a request stays in sight when a word is moved, and goes into the history when it's met" {
+  tab = open_tab("/")
+  tab.click("lenei this")
+  tab.click("Move")
+  tab.type("Teach it in", "1. Greetings")
+  expect tab.texts(css(".effects li p")) == ["ʻO loʻu tamā lenei.", "ʻO loʻu tina lenei."]
+  tab.click("Move it")
+
+  comment = "Mother is tinā, with a long ā. Tina is a wedge."
+  for address in ["/lessons/2", "/sentences?find=lenei", tab.address(), "/review"] {
+    tab.visit(address)
+    expect tab.texts(css(`[aria-label="ʻO loʻu tina lenei."] :is(.comment, .badge)`))
+      == ["Sample speaker: {comment}", "Change asked for"]
+  }
+
+  expect tab.texts(css("h2")) == ["Waiting for a speaker (4)", "Waiting for a change (1)"]
+  expect tab.texts(css("nav .badge")) == ["4"]
+  expect tab.texts(css("#returned .reasons li"))
+    == ["New sentence.", "lenei moved to the lesson Greetings."]
+
+  tab.click(css("#returned .word", showing: "tina"))
+  tab.click("Open this word")
+  tab.click("Correct spelling")
+  tab.type(css("#spelling"), "tinā")
+  tab.click("Correct it")
+  tab.visit("/review")
+  expect tab.texts(css("h2")) == ["Waiting for a speaker (6)"] and tab.count(css(".comment")) == 0
+  expect tab.texts(css(`[aria-label="ʻO loʻu tinā lenei."] .reasons li`)) == [
+    "New sentence.",
+    "Sample speaker said: {comment}",
+    "lenei moved to the lesson Greetings.",
+    "tina was corrected to tinā.",
+  ]
+}
