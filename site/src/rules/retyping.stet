@@ -11,8 +11,8 @@ pub type Retyping {
   was: List<Word>,
   now: List<Word>,
   readings: Map<Int, Reading>,  // By where each begins in `was`.
-  same_start: Int,  // How many words come before the first that changed.
-  same_end: Int,  // How many come after the last.
+  same_start: Int,              // How many words come before the first that changed.
+  same_end: Int,                // How many come after the last.
 }
 
 // `earlier` is how the sentence was read, and `now` has the single words that it's become.
@@ -20,7 +20,10 @@ pub fn Retyping.new(earlier: [Word], now: [Word], known: Set<Key>) -> Retyping {
   var was = List<Word>(), readings = Map<Int, Reading>()
   for each in earlier {
     parts = each.parts()
-    if not parts.is_empty() { readings[was.size] = Reading { size: parts.size, entry: each.entry } }
+    if not parts.is_empty() {
+      readings[was.size] = Reading { size: parts.size, entry: each.entry }
+    }
+
     was.append(parts)
   }
 
@@ -42,7 +45,9 @@ pub fn Retyping.new(earlier: [Word], now: [Word], known: Set<Key>) -> Retyping {
 fn likeliest_place(was: [Word], now: [Word], first: Int, last: Int, known: Set<Key>) -> Int {
   var inside_phrases = Set<Int>()
   for start in 0..was.size {
-    for at in start + 1..matching.end_of_longest_phrase(was, start, known) { inside_phrases.add(at) }
+    for at in start + 1..matching.end_of_longest_phrase(was, start, known) {
+      inside_phrases.add(at)
+    }
   }
 
   longer = if was.size > now.size { was } else { now }
