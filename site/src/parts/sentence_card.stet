@@ -35,8 +35,8 @@ pub view SentenceCard(sentence: Sentence, children: view()) {
         <WordNote sentence={sentence} at={at} is_selected={@selected == at}/>
       }
     }
-    if sentence.reasons().last() is some(:comment(speaker, text)) {
-      <p class="note comment"><span><b>"{speaker}: "</b>{text}</span></p>
+    if sentence.request() is some(request) {
+      <p class="note comment"><span><b>"{request.speaker}: "</b>{request.text}</span></p>
     }
     <CardFooter sentence={sentence}/>
     children()

@@ -5,7 +5,7 @@ import unicode
 import ./entry { Entry, EntryId, Lesson, LessonId, Register, WordList }
 import ./matching
 import ./refusal { Refusal, longest_sentence }
-import ./sentence { Reason, Sentence, SentenceId }
+import ./sentence { Reason, Request, Sentence, SentenceId }
 import ./spelling
 import ./word { Word }
 
@@ -25,6 +25,8 @@ pub type Book {
     if sentence.is_approved() { sentence.is_all_linked() }
   }
   claim every method except [approve] { keeps_approvals_honest(old self, self) }
+  // A speaker's request stands until its sentence changes, or a speaker answers it.
+  claim every method except [approve, ask_for_change] { keeps_requests(old self, self) }
   // A link between counterparts always joins an everyday entry to a respectful one.
   claim every pair in @pairs { joins_registers(pair, @entries) }
   // No entry is ever merged into another. Only removing it takes it out of the book.

@@ -41,8 +41,14 @@ pub fn Sentence.reasons(self) -> List<Reason> {
   if @review is :waiting(reasons) { reasons } else { [] }
 }
 
-// Whether a speaker has asked for a change, and nothing has happened to the sentence since.
-pub fn Sentence.needs_a_change(self) -> Bool { @reasons().last() is some(:comment(_, _)) }
+pub data Request { speaker: Text, text: Text }
+
+// The change that a speaker has asked for, if nothing has happened to the sentence since.
+pub fn Sentence.request(self) -> Request? {
+  if @reasons().last() is some(:comment(speaker, text)) { Request { speaker, text } } else { none }
+}
+
+pub fn Sentence.needs_a_change(self) -> Bool { @request() is not none }
 
 pub fn Sentence.send_back(edit self, reason: Reason) {
   claim not @is_approved() and self != old self

@@ -20,6 +20,20 @@ pub spec fn stands_still(id: EntryId?, before: WordList, after: WordList) -> Boo
     and was.lesson == now.lesson
 }
 
+// Whether a change ends the requests on just those sentences whose text, links or translation it
+// changes, and makes none.
+pub spec fn keeps_requests(before: Book, after: Book) -> Bool {
+  every id, was in before.sentences {
+    if after.sentences.get(id) is some(now) {
+      if now.words == was.words and now.translation == was.translation {
+        now.request() == was.request()
+      } else {
+        now.request() is none
+      }
+    }
+  }
+}
+
 // Takes the whole sentence that the speaker saw, so that they never approve one that has changed.
 pub fn Book.approve(edit self, seen: Sentence, speaker: Str) {
   claim if succeeds {
@@ -28,6 +42,7 @@ pub fn Book.approve(edit self, seen: Sentence, speaker: Str) {
 
   claim every id, was in old @sentences { id == seen.id or @sentences.get(id) == was }
   claim identical(@entries, old @entries)
+  claim if fails { identical(self, old self) }
 
   name = required(speaker, :no_speaker)
   edit sentence = @sentences.get(seen.id) else fail Refusal.gone
@@ -37,6 +52,14 @@ pub fn Book.approve(edit self, seen: Sentence, speaker: Str) {
 }
 
 pub fn Book.ask_for_change(edit self, id: SentenceId, speaker: Str, comment: Str) {
+  claim if succeeds {
+    @sentences[id].request()
+      == Request { speaker: unicode.trim(speaker), text: unicode.trim(comment) }
+  }
+
+  claim if fails { identical(self, old self) }
+  claim every other, was in old @sentences { other == id or @sentences.get(other) == was }
+
   reason = Reason.comment(required(speaker, :no_speaker), required(comment, :no_comment))
   edit sentence = @sentences.get(id) else fail Refusal.gone
   sentence.send_back(reason)
