@@ -169,6 +169,21 @@ test "a request outlasts a move, its lesson, and a correction that leaves its te
   expect book.sentences[id].needs_a_change()
 }
 
+test "a newer request takes the place of an older one, which goes into the history" {
+  var book = Book()
+  hello = teach(edit book, "tālofa", "hello")
+  id = write(edit book, "Tālofa")
+  book.ask_for_change(id, "Mele", "Too short.")
+  book.ask_for_change(id, "Sione", "Add a name.")
+  book.move_entry(hello, book.add_lesson("One"))
+  expect book.sentences[id].request() == Request { speaker: "Sione", text: "Add a name." }
+  expect book.sentences[id].history()
+    == [:added, :comment("Mele", "Too short."), :moved("tālofa", "One")]
+
+  approve_all(edit book)
+  expect book.sentences[id].request() is none
+}
+
 test "a request is met by giving a word another meaning" {
   var book = Book()
   (very, enough) = (teach(edit book, "lava", "very"), teach(edit book, "lava", "enough"))
@@ -181,7 +196,7 @@ test "a request is met by giving a word another meaning" {
   book.choose_meaning(id, 0, enough)
   expect not book.sentences[id].needs_a_change()
   expect book.sentences[id].reasons()
-    == [:added, :comment("Mele", "Here it means enough."), :relinked("lava")]
+    == [:added, :comment("Mele", "Here it means enough."), :relinked("Lava")]
 }
 
 test "a correction touches only the words that are linked to that entry" {

@@ -4,6 +4,16 @@ test "a book reads back as it was saved" {
   expect from_file(to_file(sample.course())) == sample.course()
 }
 
+test "a file from the first version opens, with a request that came before a move" {
+  saved = `{"lessons":[{"id":1,"title":"One"}],"entries":[[2,{"id":2,"spelling":"tina",`
+    + `"meaning":"mother","register":"everyday","note":"","lesson":1}]],"sentences":[[3,{"id":3,`
+    + `"words":[{"before":"","text":"Tina","after":".","entry":2}],"translation":"Mother.",`
+    + `"lesson":1,"review":{"waiting":["added",{"comment":["Mele","Long a."]},`
+    + `{"moved":["tina","One"]}]}}]],"pairs":[],"next_id":4}`
+  opened = from_file(saved) else panic("it didn't open")
+  expect opened.sentences.values()[0].request()?.text == "Long a."
+}
+
 test "other JSON isn't taken for a book" {
   expect from_file(each("", "\{}", "[]", `{"lessons":[]}`)) is none
 }

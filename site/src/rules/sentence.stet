@@ -12,6 +12,10 @@ pub type Reason =
   | respelled(was: Text, now: Text)
   | moved(word: Text, lesson: Text?)
   | comment(speaker: Text, text: Text)
+  | recapitalized(was: Text, now: Text)  // A correction that left this sentence's text as it was.
+
+// Whether this happened to a word in the word list, and didn't change the sentence itself.
+pub fn Reason.is_indirect(self) -> Bool { self is :moved(_, _) | :recapitalized(_, _) }
 
 // A sentence that's waiting has all that has happened since it was last approved, oldest first.
 pub type Review = approved(speaker: Text) | waiting(reasons: List<Reason>)
@@ -43,26 +47,45 @@ pub fn Sentence.reasons(self) -> List<Reason> {
 
 pub data Request { speaker: Text, text: Text }
 
-// The change that a speaker has asked for, if nothing has happened to the sentence since.
+// The change that a speaker last asked for, unless the sentence itself has changed since.
 pub fn Sentence.request(self) -> Request? {
-  if @reasons().last() is some(:comment(speaker, text)) { Request { speaker, text } } else { none }
+  :comment(speaker, text) = try @reasons().last_where(reason => not reason.is_indirect())
+    else return none
+  Request { speaker, text }
 }
 
 pub fn Sentence.needs_a_change(self) -> Bool { @request() is not none }
 
+// The reasons, apart from a request that still stands.
+pub fn Sentence.history(self) -> List<Reason> {
+  var reasons = @reasons()
+  if @needs_a_change() and reasons.find_last_where(reason => reason is :comment(_, _)) is some(at) {
+    reasons.remove(at)
+  }
+
+  reasons
+}
+
 pub fn Sentence.send_back(edit self, reason: Reason) {
   claim not @is_approved() and self != old self
   claim self == Sentence { ..old self, review: @review }
+  claim @request()
+    == match reason {
+      :comment(speaker, text) => some(Request { speaker, text })
+      :moved(_, _) | :recapitalized(_, _) => (old self).request()
+      else => none
+    }
 
   @review = :waiting(@reasons() + [reason])
 }
 
 // A speaker approves a sentence with its meanings, so it goes back if they change. One that's
-// waiting already needs no further reason.
+// waiting for a speaker already needs no further reason.
 pub fn Sentence.relink(edit self, take words: List<Word>, changed: Str) {
   claim self == Sentence { ..old self, words: old words, review: @review }
   claim if @is_approved() { self == old self }
+  claim if @words == old @words { self == old self } else { @request() is none }
 
-  if @is_approved() and words != @words { @send_back(:relinked(changed)) }
+  if words != @words and (@is_approved() or @needs_a_change()) { @send_back(:relinked(changed)) }
   @words = words
 }

@@ -58,9 +58,7 @@ view Queue(sentences: [Sentence]) {
 
 view Verdict(sentence: Sentence) {
   // The card itself shows a comment that hasn't been acted on.
-  live history = sentence.reasons()
-    .first_items(sentence.reasons().size - if sentence.needs_a_change() { 1 } else { 0 })
-    .list()
+  live history = sentence.history()
 
   fn approve() {
     if not has_name() { return }
@@ -104,7 +102,7 @@ fn describe(reason: Reason) -> Text {
     :added => "New sentence."
     :edited(was, meant) => "Edited. It was “{was}” ({meant})"
     :relinked(word) => "The meaning of “{word}” changed."
-    :respelled(was, now) => "“{was}” was corrected to “{now}”."
+    :respelled(was, now) | :recapitalized(was, now) => "“{was}” was corrected to “{now}”."
     :moved(word, some(lesson)) => "“{word}” moved to the lesson “{lesson}”."
     :moved(word, none) => "“{word}” is no longer in a lesson."
     :comment(name, text) => "{name} said: {text}"

@@ -35,8 +35,13 @@ pub fn Book.respell(edit self, id: EntryId, typed: Str) {
     }
 
     if sentence.uses(id) {
-      sentence.words = respelled(sentence.words, id, was.spelling, now.spelling)
-      sentence.send_back(:respelled(was.spelling, now.spelling))
+      words = respelled(sentence.words, id, was.spelling, now.spelling)
+      if words == sentence.words {
+        sentence.send_back(:recapitalized(was.spelling, now.spelling))
+      } else {
+        sentence.words = words
+        sentence.send_back(:respelled(was.spelling, now.spelling))
+      }
     }
 
     // Without this step, the proof is several times slower.
