@@ -1,5 +1,6 @@
 // The preview of a change: the sentences and lessons that would differ from the saved book's.
 import ../rules/book { Book }
+import ../rules/entry { Lesson }
 import ../rules/preview
 import ../rules/readiness
 import ../rules/sentence { Sentence }
@@ -8,13 +9,15 @@ import ../store
 
 pub view Effects(after: Book, unaffected: Str) {
   live affected = preview.affected(store.book, after)
+  live held_up = preview.ready_only_in(store.book, after)
+  live mended = preview.ready_only_in(after, store.book)
 
   <div class="effects" aria-live="polite">
-    for lesson in preview.ready_only_in(store.book, after) {
-      <p class="alert warning">"“{lesson.title}” will no longer be ready."</p>
+    if not @held_up.is_empty() {
+      <p class="alert warning">{notice(@held_up, "will no longer be ready", after)}</p>
     }
-    for lesson in preview.ready_only_in(after, store.book) {
-      <p class="alert success">"“{lesson.title}” will be ready."</p>
+    if not @mended.is_empty() {
+      <p class="alert success">{notice(@mended, "will be ready", after)}</p>
     }
     if not @affected.is_empty() {
       <h3>"This affects {@affected.size.with_noun("sentence", "sentences")}"</h3>
@@ -27,6 +30,13 @@ pub view Effects(after: Book, unaffected: Str) {
       <p class="muted">{unaffected}</p>
     }
   </div>
+}
+
+// Several lessons go by the numbers that they'll have, as they do in the rows below.
+fn notice(lessons: [Lesson], outcome: Str, after: Book) -> Text {
+  if lessons is [only] { return "“{only.title}” {outcome}." }
+  numbers = lessons.filter_map(lesson => after.lesson_number(lesson.id)).sorted()
+  "{lessons.size} lessons {outcome}: {numbers.map(number => "{number}").join(", ")}."
 }
 
 view Effect(was: Sentence, now: Sentence, after: Book) {
