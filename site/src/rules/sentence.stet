@@ -15,7 +15,7 @@ pub type Reason =
   | recapitalized(was: Text, now: Text)  // A correction that left this sentence's text as it was.
 
 // Whether this happened to a word in the word list, and didn't change the sentence itself.
-pub fn Reason.is_indirect(self) -> Bool { self is :moved(_, _) | :recapitalized(_, _) }
+fn Reason.is_indirect(self) -> Bool { self is :moved(_, _) | :recapitalized(_, _) }
 
 // A sentence that's waiting has all that has happened since it was last approved, oldest first.
 pub type Review = approved(speaker: Text) | waiting(reasons: List<Reason>)
@@ -49,9 +49,8 @@ pub data Request { speaker: Text, text: Text }
 
 // The change that a speaker last asked for, unless the sentence itself has changed since.
 pub fn Sentence.request(self) -> Request? {
-  :comment(speaker, text) = try @reasons().last_where(reason => not reason.is_indirect())
-    else return none
-  Request { speaker, text }
+  latest = try @reasons().last_where(reason => not reason.is_indirect())
+  if latest is :comment(speaker, text) { Request { speaker, text } } else { none }
 }
 
 pub fn Sentence.needs_a_change(self) -> Bool { @request() is not none }
@@ -69,12 +68,11 @@ pub fn Sentence.history(self) -> List<Reason> {
 pub fn Sentence.send_back(edit self, reason: Reason) {
   claim not @is_approved() and self != old self
   claim self == Sentence { ..old self, review: @review }
-  claim @request()
-    == match reason {
-      :comment(speaker, text) => some(Request { speaker, text })
-      :moved(_, _) | :recapitalized(_, _) => (old self).request()
-      else => none
-    }
+  claim @request() == match reason {
+    :comment(speaker, text) => some(Request { speaker, text })
+    :moved(_, _) | :recapitalized(_, _) => (old self).request()
+    else => none
+  }
 
   @review = :waiting(@reasons() + [reason])
 }
