@@ -72,6 +72,8 @@ pub fn sentence_counts(book: Book) -> Map<EntryId, Int> {
 
 // The sentences that aren't approved, with those of the earliest lessons first.
 pub fn unapproved(book: Book) -> List<Sentence> {
+  claim every _, sentence in book.sentences { result.has(sentence) == not sentence.is_approved() }
+
   book.sentences.values()
     .filter(sentence => not sentence.is_approved())
     .sorted_by(sentence => (book.lesson_number(sentence.lesson) else Int.max_value(), sentence.id))

@@ -1,7 +1,7 @@
 // What a change would do, found by comparing the book before it with the book after it.
 import ./book { Book }
 import ./entry { Entry, Lesson }
-import ./readiness { standing, uses_untaught }
+import ./readiness { can_be_taught, standing, uses_untaught }
 import ./sentence { Sentence, SentenceId }
 import ./spelling
 
@@ -25,6 +25,15 @@ pub fn affected(before: Book, after: Book) -> List<SentenceId> {
 
 // The lessons that are ready in one book, and are there but not ready in the other.
 pub fn ready_only_in(book: Book, other: Book) -> List<Lesson> {
+  claim every lesson in result { book.lessons.has(lesson) }
+  claim result.all_distinct(lesson => lesson.id)
+  claim every at, lesson in book.lessons {
+    result.has(lesson)
+      == (can_be_taught(book, lesson.id, at + 1)
+        and other.lesson_number(lesson.id) is some(number)
+        and not can_be_taught(other, lesson.id, number))
+  }
+
   book.lessons.filter(lesson => {
     other.lesson_number(lesson.id) is not none
       and standing(book, lesson.id).is_ready()
@@ -35,6 +44,12 @@ pub fn ready_only_in(book: Book, other: Book) -> List<Lesson> {
 // The sentences with a word that's spelled like this entry but isn't linked to it. A correction
 // leaves that word alone.
 pub fn with_namesakes(book: Book, entry: Entry) -> List<Sentence> {
+  claim every _, sentence in book.sentences {
+    result.has(sentence) == any word in sentence.words {
+      word.entry != entry.id and spelling.same(word.text, entry.spelling)
+    }
+  }
+
   book.sentences.values().filter(sentence => {
     sentence.words.any(word => word.entry != entry.id and spelling.same(word.text, entry.spelling))
   })

@@ -35,3 +35,12 @@ test "a correction's preview tells its own sentences from its namesake's" {
   expect affected(book, changed(book, :respell(father, "tamā"))) == [his]
   expect with_namesakes(book, book.entries[father]).map(each => each.id) == [other]
 }
+
+test "a lesson that's removed gets no notice, and one that needed its words does" {
+  var book = Book()
+  (first, second) = (book.add_lesson("One"), book.add_lesson("Two"))
+  _ = teach(edit book, "vai", "water", first)
+  _ = (write(edit book, "Vai", first), write(edit book, "Vai!", second))
+  approve_all(edit book)
+  expect ready_only_in(book, changed(book, :remove_lesson(first))).map(each => each.id) == [second]
+}

@@ -43,13 +43,24 @@ pub fn earliest_lesson(book: Book, words: [Word]) -> Int? {
 }
 
 // Whether this word would be new to a learner in this lesson. That can't be told until it's linked.
+pub spec fn comes_too_soon(book: Book, lesson: LessonId?, word: Word) -> Bool {
+  opaque
+
+  word.entry is not none
+    and any at, each in book.lessons { lesson == each.id and not has_met(book, word, at + 1) }
+}
+
 pub fn is_untaught(book: Book, lesson: LessonId?, word: Word) -> Bool {
+  claim result == comes_too_soon(book, lesson, word)
+
   word.entry is not none
     and book.lesson_number(lesson) is some(number)
     and not is_taught_by(book, word, number)
 }
 
 pub fn uses_untaught(book: Book, sentence: Sentence) -> Bool {
+  claim result == any word in sentence.words { comes_too_soon(book, sentence.lesson, word) }
+
   sentence.words.any(word => is_untaught(book, sentence.lesson, word))
 }
 
@@ -60,17 +71,33 @@ pub fn Standing.is_ready(self) -> Bool {
   @sentences > 0 and @untaught == 0 and @unmatched == 0 and @unapproved == 0
 }
 
+// No learner meets a word before it's taught, or a sentence that no speaker has approved. Only that
+// holds up a lesson that has sentences.
+pub spec fn can_be_taught(book: Book, lesson: LessonId, number: Int) -> Bool {
+  (any _, sentence in book.sentences { sentence.lesson == lesson })
+    and every _, sentence in book.sentences {
+      if sentence.lesson == lesson {
+        sentence.is_approved() and every word in sentence.words { has_met(book, word, number) }
+      }
+    }
+}
+
 pub fn standing(book: Book, lesson: LessonId) -> Standing {
-  // No learner meets a word before it's taught, or a sentence that no speaker has approved. Only
-  // that holds up a lesson that has sentences.
   claim if book.lesson_number(lesson) is some(number) {
-    result.is_ready()
-      == ((any _, sentence in book.sentences { sentence.lesson == lesson })
-        and every _, sentence in book.sentences {
-          if sentence.lesson == lesson {
-            sentence.is_approved() and every word in sentence.words { has_met(book, word, number) }
-          }
-        })
+    result.is_ready() == can_be_taught(book, lesson, number)
+  }
+
+  // A lesson tells of an untaught word just when one of its sentences has a warning to show.
+  claim (result.untaught > 0) == any _, sentence in book.sentences {
+    sentence.lesson == lesson and any word in sentence.words { comes_too_soon(book, lesson, word) }
+  }
+
+  // Without this step, the proof is several times slower.
+  prove if book.lesson_number(lesson) is some(number) {
+    every word: Word {
+      has_met(book, word, number)
+        == (word.entry is not none and not comes_too_soon(book, lesson, word))
+    }
   }
 
   Standing {

@@ -52,3 +52,14 @@ test "a word that isn't listed holds up its lesson" {
   expect standing(book, lesson)
     == Standing { sentences: 1, untaught: 0, unmatched: 1, unapproved: 1 }
 }
+
+test "a word is warned of before its lesson, but not in it, after it or outside the course" {
+  var book = Book()
+  lessons = ["One", "Two", "Three"].map(title => book.add_lesson(title))
+  _ = teach(edit book, "vai", "water", lessons[1])
+  _ = teach(edit book, "fale", "house")
+  [water, house, unlisted] = book.read("vai fale pusi") else panic("it has three words")
+  expect lessons.map(lesson => is_untaught(book, lesson, water)) == [true, false, false]
+  expect lessons.all(lesson => is_untaught(book, lesson, house))
+  expect not is_untaught(book, lessons[0], unlisted) and not is_untaught(book, none, house)
+}
