@@ -1,42 +1,96 @@
 // A sentence is kept as a list of the words in it, so that each can be linked to its own entry.
 import unicode
 import ./entry { EntryId }
+import ./letters
 
 // One occurrence of a word or a phrase, with the punctuation and spaces around it. It has no entry
 // while it's missing from the word list, or while nobody has said which meaning it has.
 pub data Word { before: Text = "", text: Text, after: Text = "", entry: EntryId? = none }
 
+// Every letter and sign of these words, in order.
+pub spec fn in_full(words: [Word]) -> [u8] {
+  words.flat_map(word => "{word.before}{word.text}{word.after}")
+}
+
 // The text that these words were cut from.
 pub fn written(words: [Word]) -> Text {
-  words.map(word => "{word.before}{word.text}{word.after}").join("")
+  claim result == in_full(words)
+
+  var text = ""
+  for at, word in words {
+    invariant text == in_full(words[..at])
+
+    text.add("{word.before}{word.text}{word.after}")
+  }
+
+  text
 }
 
 // Cuts a text into single words, with no links. Numerals and hyphens count as punctuation.
 pub fn split(text: Str) -> List<Word> {
-  tested claim result.is_empty() or written(result) == text
+  claim result.is_empty() or in_full(result) == text
+  claim result.is_empty() == not text.char_list().any(is_letter)
+  claim every word in result { word.entry is none }
+  claim are_runs(result, text.char_list().chunks_by(is_letter))
 
   var words = List<Word>(), gap = ""
-  for run in text.char_list().chunks_by(is_letter) {
+  runs = text.char_list().chunks_by(is_letter)
+  proof letters.encodes(text, text.char_list())
+  for at, run in runs {
+    spec done = runs[..at].flat_map(each => each)
+
+    invariant in_full(words) + gap == letters.encoded(done)
+    invariant words.is_empty() == not done.any(is_letter)
+    invariant every word in words { word.entry is none }
+    invariant are_runs(words, runs[..at])
+
+    piece = Text.from_chars(run)
+    proof letters.encodes(piece, run)
+    spec so_far = in_full(words) + gap
     if is_letter(run[0]) {
       (closing, opening) = if words.is_empty() { ("", gap) } else { divide_gap(gap) }
-      if edit words.last() is some(previous) { previous.after = closing }
-      words.push(Word { before: opening, text: Text.from_chars(run) })
+      close_last(edit words, closing)
+      words.push(Word { before: opening, text: piece })
       gap = ""
     } else {
-      gap = Text.from_chars(run)
+      gap.add(piece)
     }
+
+    prove in_full(words) + gap == so_far + letters.encoded(run)
   }
 
-  if edit words.last() is some(last) { last.after = gap }
+  close_last(edit words, gap)
   words
+}
+
+// Each word is one whole run of letters, and each such run is a word.
+spec fn are_runs(words: [Word], runs: [[Char]]) -> Bool {
+  spelled = runs.filter(run => run.size > 0 and is_letter(run[0]))
+  words.size == spelled.size
+    and every at, word in words { word.text == letters.encoded(spelled[at]) }
+}
+
+fn close_last(edit words: List<Word>, signs: Str) {
+  claim words.size == old words.size
+  claim every at, word in words { word == Word { ..(old words)[at], after: word.after } }
+  claim in_full(words) == if words.is_empty() { "" } else { in_full(old words) + signs }
+
+  if edit words.last() is some(last) { last.after.add(signs) }
 }
 
 fn is_letter(letter: Char) -> Bool {
   unicode.is_word_char(letter) and not unicode.is_digit(letter)
 }
 
+const are_marks_letters = "āēīōūĀĒĪŌŪʻ".char_list().all(is_letter)
+
+// So a word is never cut at a long vowel, or parted from its glottal stop.
+pub proof fn marks_are_letters() { claim are_marks_letters }
+
 // What follows a gap's last space, such as an opening quotation mark, belongs to the next word.
 fn divide_gap(gap: Str) -> (Text, Text) {
+  claim "{result.0}{result.1}" == gap
+
   (closing, some(opening)) = gap.cut_last(' ') else return (gap, "")
   ("{closing} ", opening)
 }
@@ -45,6 +99,9 @@ fn divide_gap(gap: Str) -> (Text, Text) {
 pub fn joined(words: [Word]) -> Word {
   require words.size > 0
   claim result.entry is none
+  claim result.before == words[0].before and result.after == words[words.size - 1].after
+  claim in_full([result]) == in_full(words)
+  claim if words.size == 1 { result.text == words[0].text }
 
   var whole = Word { ..words[0], entry: none }
   for word in words[1..] {
@@ -56,7 +113,13 @@ pub fn joined(words: [Word]) -> Word {
 }
 
 // The single words of a phrase, with no links.
-pub fn Word.parts(self) -> List<Word> { split("{@before}{@text}{@after}") }
+pub fn Word.parts(self) -> List<Word> {
+  claim if @is_phrase() { in_full(result) == in_full([self]) }
+
+  whole = "{@before}{@text}{@after}"
+  proof letters.surrounds(whole, @before, @text, @after)
+  split(whole)
+}
 
 pub fn Word.is_phrase(self) -> Bool { split(@text).size > 1 }
 
