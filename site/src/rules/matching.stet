@@ -1,8 +1,9 @@
 // Matches a sentence against the word list.
 import ./entry { EntryId, WordList, is_spelled, meanings }
+import ./layout { Layout, Run, is_known, is_laid_out, is_longest }
 import ./retyping { Retyping }
 import ./spelling { Key }
-import ./word { Word }
+import ./word { Word, in_full }
 
 // Whether each word that has a link is spelled just as its entry is.
 pub fn are_links_true(words: [Word], entries: WordList) -> Bool {
@@ -16,12 +17,36 @@ pub fn is_link_true(word: Word, entries: WordList) -> Bool {
 // Reads a text from left to right, taking the longest phrase that fits at each place.
 pub fn match_text(text: Str, entries: WordList) -> List<Word> {
   claim every word in result { is_matched(word, entries) }
-  tested claim result.is_empty() or word.written(result) == text
+  claim prefers_phrases(result, word.split(text), spellings(entries))
+  claim result.is_empty() == word.split(text).is_empty()
+  claim result.is_empty() or in_full(result) == text
 
-  join_phrases(word.split(text), spellings(entries)).map(found => linked(found, entries))
+  (singles, known) = (word.split(text), spellings(entries))
+  joined = join_phrases(singles, known)
+  words = joined.map(found => linked(found, entries))
+  prove every layout: Layout {
+    if is_joined_at(layout.runs, joined, singles, known) {
+      is_laid_out(words, singles, layout.runs, singles.size)
+    }
+  }
+
+  proof word.links_keep_text(words, joined)
+  words
+}
+
+// Each word or phrase begins where the last one ended, and is the longest that's known there.
+pub spec fn prefers_phrases(found: [Word], singles: [Word], known: Set<Key>) -> Bool {
+  any layout: Layout {
+    is_laid_out(found, singles, layout.runs, singles.size)
+      and every run in layout.runs { is_longest(run, singles, known) }
+  }
 }
 
 pub fn spellings(entries: WordList) -> Set<Key> {
+  claim every key: Key {
+    result.has(key) == any _, entry in entries { spelling.key(entry.spelling) == key }
+  }
+
   Set.of(entries.map((_, entry) => spelling.key(entry.spelling)))
 }
 
@@ -47,23 +72,41 @@ pub fn linked(word: Word, entries: WordList) -> Word {
 // Makes one word, with no link, of each run of words that spells one of the `known` phrases.
 pub fn join_phrases(words: [Word], known: Set<Key>) -> List<Word> {
   claim every found in result { found.entry is none or words.has(found) }
+  claim in_full(result) == in_full(words)
+  claim any layout: Layout { is_joined_at(layout.runs, result, words, known) }
 
   var joined = List<Word>(), start = 0
+  spec var runs = List<Run>()
   while start < words.size {
+    invariant in_full(joined) == in_full(words[..start])
+    invariant is_laid_out(joined, words, runs, start)
+    invariant every at, run in runs { is_taken(joined[at], words, run, known) }
+
     end = end_of_longest_phrase(words, start, known)
     joined.push(if end == start + 1 { words[start] } else { word.joined(words[start..end]) })
+    spec runs = runs + [Run { start, end }]
     start = end
   }
 
+  prove is_joined_at(Layout { runs }.runs, joined, words, known)
   joined
+}
+
+spec fn is_joined_at(runs: [Run], found: [Word], words: [Word], known: Set<Key>) -> Bool {
+  is_laid_out(found, words, runs, words.size)
+    and every at, run in runs { is_taken(found[at], words, run, known) }
+}
+
+spec fn is_taken(found: Word, words: [Word], run: Run, known: Set<Key>) -> Bool {
+  is_longest(run, words, known)
+    and if run.end == run.start + 1 { found == words[run.start] } else { found.entry is none }
 }
 
 // Where no phrase begins at `start`, the word there stands alone.
 pub fn end_of_longest_phrase(words: [Word], start: Int, known: Set<Key>) -> Int {
   require 0 <= start < words.size
   claim start < result <= words.size
-  claim result == start + 1 or spells_one_of(words[start..result], known)
-  claim every end in result + 1..=words.size { not spells_one_of(words[start..end], known) }
+  claim is_longest(Run { start, end: result }, words, known)
 
   for end in reverse start + 2..words.size + 1 {
     if spells_one_of(words[start..end], known) { return end }
@@ -73,6 +116,8 @@ pub fn end_of_longest_phrase(words: [Word], start: Int, known: Set<Key>) -> Int 
 }
 
 fn spells_one_of(words: [Word], known: Set<Key>) -> Bool {
+  claim result == is_known(words, known)
+
   words.size > 0 and known.has(spelling.key(word.joined(words).text))
 }
 

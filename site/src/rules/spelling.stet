@@ -3,6 +3,7 @@
 import diff
 import text_search
 import unicode
+import ./letters { code_points }
 
 pub const glottal_stop: Char = 'ʻ'
 
@@ -10,9 +11,28 @@ pub const glottal_stop: Char = 'ʻ'
 pub type Key = List<Char>
 
 // Only capitals are overlooked, since any word may begin a sentence.
-pub fn key(spelling: Str) -> Key { spelling.char_list().map(small) }
+pub fn key(spelling: Str) -> Key {
+  claim code_points(result) == uncapitalized(spelling)
 
-pub fn same(a: Str, b: Str) -> Bool { key(a) == key(b) }
+  spelling.char_list().map(small)
+}
+
+pub fn same(a: Str, b: Str) -> Bool {
+  claim result == (uncapitalized(a) == uncapitalized(b))
+
+  key(a) == key(b)
+}
+
+// A text's code points, with a small letter for each of A to Z and Ā, Ē, Ī, Ō and Ū.
+pub spec fn uncapitalized(text: [u8]) -> [Int] {
+  opaque
+
+  utf8_chars(text).map(point => match point {
+    0x41..=0x5a => point + 32
+    0x100 | 0x112 | 0x12a | 0x14c | 0x16a => point + 1
+    else => point
+  })
+}
 
 // Spellings that count as the same have their long vowels and glottal stops in the same places.
 pub proof fn marks_tell_words_apart(a: Str, b: Str) {

@@ -26,6 +26,11 @@ pub fn written(words: [Word]) -> Text {
   text
 }
 
+pub proof fn links_keep_text(a: [Word], b: [Word]) {
+  require a.size == b.size and every at, word in a { word == Word { ..b[at], entry: word.entry } }
+  claim in_full(a) == in_full(b)
+}
+
 // Cuts a text into single words, with no links. Numerals and hyphens count as punctuation.
 pub fn split(text: Str) -> List<Word> {
   claim result.is_empty() or in_full(result) == text
@@ -99,17 +104,47 @@ fn divide_gap(gap: Str) -> (Text, Text) {
 pub fn joined(words: [Word]) -> Word {
   require words.size > 0
   claim result.entry is none
-  claim result.before == words[0].before and result.after == words[words.size - 1].after
-  claim in_full([result]) == in_full(words)
+  claim is_joined(result, words) and in_full([result]) == in_full(words)
   claim if words.size == 1 { result.text == words[0].text }
 
   var whole = Word { ..words[0], entry: none }
-  for word in words[1..] {
+  for at, word in words[1..] {
+    invariant whole.entry is none and is_joined(whole, words[..at + 1])
+
     whole.text.add("{whole.after}{word.before}{word.text}")
     whole.after = word.after
   }
 
+  proof joining_keeps_text(whole, words)
   whole
+}
+
+pub spec fn is_joined(whole: Word, words: [Word]) -> Bool {
+  words.size > 0
+    and whole.before == words[0].before
+    and whole.text == inner_text(words)
+    and whole.after == words[words.size - 1].after
+}
+
+// The text of these words, from the first letter to the last.
+pub spec fn inner_text(words: [Word]) -> [u8] {
+  last = words.last() else return ""
+  if words.size == 1 { return last.text }
+  inner_text(words[..words.size - 1]) + "{words[words.size - 2].after}{last.before}{last.text}"
+}
+
+pub proof fn joining_keeps_text(whole: Word, words: [Word]) {
+  require is_joined(whole, words)
+  claim in_full([whole]) == in_full(words)
+
+  around_inner_text(words)
+}
+
+proof fn around_inner_text(words: [Word]) {
+  require words.size > 0
+  claim in_full(words) == words[0].before + inner_text(words) + words[words.size - 1].after
+
+  if words.size > 1 { around_inner_text(words[..words.size - 1]) }
 }
 
 // The single words of a phrase, with no links.
