@@ -65,6 +65,21 @@ test "the sentences needn't ask, if whoever adds the second meaning answers for 
   expect gloss(book, id) == "very"
 }
 
+test "a phrase that's read word by word stays so when a new meaning doesn't make it ask" {
+  var book = Book()
+  _ = (teach(edit book, "faʻafetai", "thanks"), teach(edit book, "lava", "very"))
+  _ = teach(edit book, "faʻafetai lava", "many thanks")
+  is_third = each(false, true)
+  if is_third { _ = teach(edit book, "faʻafetai lava", "no, thank you") }
+  id = write(edit book, "Faʻafetai lava.")
+  book.split_phrase(id, 0)
+  approve_all(edit book)
+
+  new = NewEntry { spelling: "faʻafetai lava", meaning: "that will do" }
+  _ = book.add_entry(new, keeps_links: not is_third)
+  expect gloss(book, id) == "thanks | very" and book.sentences[id].is_approved()
+}
+
 test "a word can't be linked to one that differs by a mark" {
   var book = Book()
   father = teach(edit book, "tamā", "father")

@@ -28,10 +28,15 @@ pub fn Book.add_entry(edit self, new: NewEntry, keeps_links: Bool = false) -> En
 
   @check_lesson(added.lesson)
   check_is_distinct(added, @entries)
-  asks_again = not keeps_links and entry.meanings(@entries, added.spelling).size == 1
+  namesakes = entry.meanings(@entries, added.spelling).size
+  asks_again = not keeps_links and namesakes == 1
 
   @next_id += 1
   @entries[id] = added
+
+  // These sentences have their answers, and reading a phrase word by word is one too.
+  if namesakes > 0 and not asks_again { return id }
+
   for _, edit sentence in @sentences {
     words = matching.find_spelling(sentence.words, added.spelling, @entries, asks_again)
     sentence.relink(words, added.spelling)
