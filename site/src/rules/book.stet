@@ -6,8 +6,8 @@ import ./entry { Entry, EntryId, Lesson, LessonId, Register, WordList }
 import ./matching
 import ./refusal { Refusal, longest_sentence }
 import ./sentence { Reason, Request, Sentence, SentenceId }
-import ./spelling
-import ./word { Word }
+import ./spelling { uncapitalized }
+import ./word { Word, in_full }
 
 part book/approval, book/corrections, book/counterparts, book/entries, book/lessons, book/sentences
 
@@ -33,6 +33,11 @@ pub type Book {
   claim every method except [remove_entry] {
     every id, _ in old @entries { @entries.has(id) }
   }
+  // A sentence is only lost by deleting it, and only an edit or a correction rewrites it.
+  claim every method except [remove_sentence] {
+    every id, _ in old @sentences { @sentences.has(id) }
+  }
+  claim every method except [edit_sentence, respell] { keeps_texts(old self, self) }
   // Nothing that's added can take the place of something that's there.
   claim every id, entry in @entries { entry.id == id and Int(id) < @next_id }
   claim every id, sentence in @sentences { sentence.id == id and Int(id) < @next_id }
@@ -48,6 +53,21 @@ pub Book is Json
 
 pub fn Book.new() -> Book {
   Book { lessons: [], entries: Map(), sentences: Map(), pairs: [], next_id: 1 }
+}
+
+pub spec fn keeps_texts(before: Book, after: Book) -> Bool {
+  every id, was in before.sentences {
+    if after.sentences.get(id) is some(now) {
+      in_full(now.words) == in_full(was.words) and now.translation == was.translation
+    }
+  }
+}
+
+// A sentence keeps its text and its lesson. If its words are read as before, it keeps its review.
+pub spec fn is_relinked(was: Sentence, now: Sentence) -> Bool {
+  now == Sentence { ..was, words: now.words, review: now.review }
+    and in_full(now.words) == in_full(was.words)
+    and if now.words == was.words { now == was }
 }
 
 // Text that isn't Samoan is kept as it's typed, apart from the spaces around it.

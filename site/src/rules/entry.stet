@@ -1,5 +1,5 @@
 // The entries of the word list, and the lessons that teach them.
-import ./spelling
+import ./spelling { uncapitalized }
 
 pub type EntryId = distinct Int
 pub type LessonId = distinct Int
@@ -29,6 +29,8 @@ pub fn is_spelled(entries: WordList, id: EntryId, text: Str) -> Bool {
 
 // The entries that `text` could stand for.
 pub fn meanings(entries: WordList, text: Str) -> List<EntryId> {
+  claim result.size
+    == entries.count((_, each) => uncapitalized(each.spelling) == uncapitalized(text))
   claim every id in result { is_spelled(entries, id, text) }
   claim every id, _ in entries {
     if is_spelled(entries, id, text) { result.has(id) }

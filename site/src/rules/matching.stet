@@ -2,7 +2,7 @@
 import ./entry { EntryId, WordList, is_spelled, meanings }
 import ./layout { Layout, Run, is_known, is_laid_out, is_longest }
 import ./retyping { Retyping }
-import ./spelling { Key }
+import ./spelling { Key, uncapitalized }
 import ./word { Word, in_full }
 
 // Whether each word that has a link is spelled just as its entry is.
@@ -51,7 +51,7 @@ pub fn spellings(entries: WordList) -> Set<Key> {
 }
 
 // A word is linked if, and only if, just one entry is spelled that way. So the page never guesses.
-spec fn is_matched(word: Word, entries: WordList) -> Bool {
+pub spec fn is_matched(word: Word, entries: WordList) -> Bool {
   every id: EntryId {
     (word.entry == id)
       == (is_spelled(entries, id, word.text)
@@ -172,11 +172,62 @@ pub fn find_spelling(
 ) -> List<Word> {
   proved require are_links_true(words, entries)
   claim are_links_true(result, entries)
-  tested claim word.written(result) == word.written(words)
+  claim in_full(result) == in_full(words)
+  claim finds_only(wanted, words, result)
+  claim every found in result {
+    if is_written(found, wanted) {
+      is_matched(found, entries)
+        or (not asks_again and found.entry is not none and words.has(found))
+    }
+  }
 
   key = spelling.key(wanted)
-  join_phrases(words, Set.of([key])).map(found => {
+  known = Set.of([key])
+  joined = join_phrases(words, known)
+  matched = joined.map(found => {
     is_open = asks_again or found.entry is none
     if is_open and spelling.key(found.text) == key { linked(found, entries) } else { found }
   })
+
+  proof word.links_keep_text(matched, joined)
+  prove every from in 0..words.size {
+    every to in from + 1..=words.size {
+      is_known(words[from..to], known)
+        == (uncapitalized(word.inner_text(words[from..to])) == uncapitalized(wanted))
+    }
+  }
+
+  prove every at, found in matched {
+    found == Word { ..joined[at], entry: found.entry }
+      and (is_written(found, wanted) or found == joined[at])
+  }
+
+  prove every layout: Layout {
+    if is_joined_at(layout.runs, joined, words, known) {
+      is_found_at(layout.runs, wanted, words, matched)
+    }
+  }
+
+  matched
+}
+
+pub spec fn is_written(word: Word, spelled: Str) -> Bool {
+  uncapitalized(word.text) == uncapitalized(spelled)
+}
+
+// Whether the words that spell `wanted` are now read as one, from left to right, and every other
+// word is just as it was, with its link.
+pub spec fn finds_only(wanted: Str, was: [Word], now: [Word]) -> Bool {
+  opaque
+
+  any layout: Layout { is_found_at(layout.runs, wanted, was, now) }
+}
+
+spec fn is_found_at(runs: [Run], wanted: Str, was: [Word], now: [Word]) -> Bool {
+  is_laid_out(now, was, runs, was.size) and every at, run in runs {
+    (is_written(now[at], wanted) or (run.end == run.start + 1 and now[at] == was[run.start]))
+      and every end in run.end + 1..=was.size {
+        uncapitalized(word.inner_text(was[run.start..end])) != uncapitalized(wanted)
+      }
+  }
 }

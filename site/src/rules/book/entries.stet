@@ -14,7 +14,9 @@ pub data NewEntry {
 pub fn Book.add_entry(edit self, new: NewEntry, keeps_links: Bool = false) -> EntryId {
   // An entry is never merged with another, however alike they are.
   claim every id, entry in old @entries { @entries.get(id) == entry }
-  claim if succeeds { @entries.has(result) and not (old @entries).has(result) }
+  claim if succeeds { is_added(result, new, old self, self) }
+  claim if succeeds { is_found(@entries[result], keeps_links, old self, self) }
+  claim if fails { identical(self, old self) }
 
   id = EntryId(@next_id)
   added = Entry {
@@ -37,12 +39,91 @@ pub fn Book.add_entry(edit self, new: NewEntry, keeps_links: Bool = false) -> En
   // These sentences have their answers, and reading a phrase word by word is one too.
   if namesakes > 0 and not asks_again { return id }
 
+  spec link = if asks_again { none } else { some(id) }
+  prove if asks_again {
+    any first, _ in old @entries { entry.is_spelled(@entries, first, added.spelling) }
+  }
+
+  prove if not asks_again {
+    every other, _ in old @entries { not entry.is_spelled(@entries, other, added.spelling) }
+  }
+
+  prove every each: Word {
+    if matching.is_written(each, added.spelling) {
+      (if matching.is_matched(each, @entries) { each.entry == link })
+        and (asks_again or each.entry is none or not matching.is_link_true(each, old @entries))
+    }
+  }
+
   for _, edit sentence in @sentences {
+    invariant @sentences.keys() == (old @sentences).keys()
+    invariant every key, before in old @sentences {
+      @sentences.get(key) is some(after)
+        and if _rest.has(key) {
+          after == before
+        } else {
+          is_read_as(added.spelling, link, before, after)
+            and matching.are_links_true(after.words, @entries)
+            and (after == before
+              or (after.words != before.words
+                and not after.is_approved()
+                and after.request() is none))
+        }
+    }
+
     words = matching.find_spelling(sentence.words, added.spelling, @entries, asks_again)
     sentence.relink(words, added.spelling)
   }
 
+  // The approvals that are left are of sentences that haven't changed.
+  prove every key, after in @sentences {
+    if after.is_approved() {
+      (old @sentences).get(key) == after
+        and every each in after.words { each.entry is some(linked) and (old @entries).has(linked) }
+    }
+  }
+
   id
+}
+
+// The word list has one more entry, which is the one that was typed.
+pub spec fn is_added(id: EntryId, new: NewEntry, before: Book, after: Book) -> Bool {
+  not before.entries.has(id)
+    and after.entries.get(id) is some(added)
+    and headword(new.spelling) returns spelled
+    and added.spelling == spelled
+    and added.meaning == unicode.trim(new.meaning)
+    and (added.register, added.lesson) == (new.register, new.lesson)
+    and only_entry_differs(id, before, after)
+}
+
+pub spec fn only_entry_differs(id: EntryId, before: Book, after: Book) -> Bool {
+  after.lessons == before.lessons and every other: EntryId {
+    other == id or after.entries.get(other) == before.entries.get(other)
+  }
+}
+
+// A first meaning is linked wherever it's written, and a second makes those words ask. If that's
+// answered for them, or it's a later meaning, no sentence changes.
+pub spec fn is_found(added: Entry, keeps_links: Bool, before: Book, after: Book) -> Bool {
+  namesakes =
+    before.entries.count((_, each) => uncapitalized(each.spelling) == uncapitalized(added.spelling))
+  every id, was in before.sentences {
+    after.sentences.get(id) is some(now) and match namesakes {
+      0 => is_read_as(added.spelling, added.id, was, now)
+      1 if not keeps_links => is_read_as(added.spelling, none, was, now)
+      else => now == was
+    }
+  }
+}
+
+// The words with this spelling have this link, and the sentence's other words are left alone.
+spec fn is_read_as(spelled: Str, link: EntryId?, was: Sentence, now: Sentence) -> Bool {
+  is_relinked(was, now)
+    and matching.finds_only(spelled, was.words, now.words)
+    and every word in now.words {
+      if matching.is_written(word, spelled) { word.entry == link }
+    }
 }
 
 // The spelling that's kept for what someone typed. It leaves out a phrase's final punctuation.
@@ -92,11 +173,29 @@ pub fn Book.describe_entry(edit self, id: EntryId, meaning: Str, register: Regis
 
 // The sentences keep their text. Where they used the entry, they're left asking what was meant.
 pub fn Book.remove_entry(edit self, id: EntryId) {
+  claim succeeds == (old @entries).has(id)
+  claim if succeeds { is_removed(id, old self, self) } else { identical(self, old self) }
+
   removed = @entries.swap_remove(id) else fail Refusal.gone
   @pairs.retain(pair => not pair.has(id))
   for _, edit sentence in @sentences {
     words =
       sentence.words.map(each => if each.entry == id { Word { ..each, entry: none } } else { each })
+    proof word.links_keep_text(words, sentence.words)
     sentence.relink(words, removed.spelling)
   }
+}
+
+// The words that were linked to it have no link, and every other word is just as it was.
+pub spec fn is_removed(id: EntryId, before: Book, after: Book) -> Bool {
+  not after.entries.has(id)
+    and only_entry_differs(id, before, after)
+    and every key, was in before.sentences {
+      after.sentences.get(key) is some(now)
+        and is_relinked(was, now)
+        and now.words.size == was.words.size
+        and every at, word in was.words {
+          now.words[at] == if word.entry == id { Word { ..word, entry: none } } else { word }
+        }
+    }
 }

@@ -59,27 +59,100 @@ pub fn Book.remove_sentence(edit self, id: SentenceId) { @sentences.swap_remove(
 
 // Says which entry one word of a sentence stands for.
 pub fn Book.choose_meaning(edit self, id: SentenceId, at: Int, meaning: EntryId) {
+  claim succeeds
+    == ((old @sentences).get(id) is some(before)
+      and before.words.get(at) is some(asked)
+      and entry.is_spelled(old @entries, meaning, asked.text))
+  claim if succeeds {
+    is_chosen(id, at, meaning, old self, self)
+  } else {
+    identical(self, old self)
+  }
+
   was = @sentences.get(id) else fail Refusal.gone
   chosen = was.words.get(at) else fail Refusal.changed_meanwhile
   if not entry.is_spelled(@entries, meaning, chosen.text) { fail Refusal.changed_meanwhile }
   var words = copy was.words
   words[at].entry = meaning
+  proof word.links_keep_text(words, was.words)
   @sentences[id].relink(words, copy chosen.text)
+}
+
+pub spec fn is_chosen(
+  id: SentenceId,
+  at: Int,
+  meaning: EntryId,
+  before: Book,
+  after: Book,
+) -> Bool {
+  only_links_differ(id, before, after)
+    and before.sentences[id].words.get(at) is some(asked)
+    and after.sentences[id].words
+      == before.sentences[id].words.with_item_at(at, Word { ..asked, entry: meaning })
+}
+
+// Nothing changes but how one sentence is read.
+spec fn only_links_differ(id: SentenceId, before: Book, after: Book) -> Bool {
+  only_sentence_differs(id, before, after)
+    and before.sentences.get(id) is some(was)
+    and after.sentences.get(id) is some(now)
+    and is_relinked(was, now)
+}
+
+pub spec fn only_sentence_differs(id: SentenceId, before: Book, after: Book) -> Bool {
+  after.lessons == before.lessons
+    and identical(after.entries, before.entries)
+    and after.pairs == before.pairs
+    and every other: SentenceId {
+      other == id or after.sentences.get(other) == before.sentences.get(other)
+    }
 }
 
 // Reads a phrase word by word, where its words only happen to stand together.
 pub fn Book.split_phrase(edit self, id: SentenceId, at: Int) {
+  claim succeeds
+    == ((old @sentences).get(id) is some(before)
+      and before.words.get(at) is some(pressed)
+      and pressed.is_phrase())
+  claim if succeeds { is_split(id, at, old self, self) } else { identical(self, old self) }
+
   was = @sentences.get(id) else fail Refusal.gone
   phrase = was.words.get(at) else fail Refusal.changed_meanwhile
   if not phrase.is_phrase() { fail Refusal.changed_meanwhile }
   parts = phrase.parts().map(part => matching.linked(part, @entries))
+  proof word.links_keep_text(parts, phrase.parts())
   words = was.words[..at] + parts + was.words[at + 1..]
+  prove was.words == was.words[..at] + [phrase] + was.words[at + 1..]
+  prove in_full(words) == in_full(was.words)
   @sentences[id].relink(words, copy phrase.text)
+}
+
+// The phrase's own words take its place, each matched afresh, between words that are as they were.
+pub spec fn is_split(id: SentenceId, at: Int, before: Book, after: Book) -> Bool {
+  if not only_links_differ(id, before, after) { return false }
+  (was, now) = (before.sentences[id].words, after.sentences[id].words)
+  phrase = was.get(at) else return false
+  parts = phrase.parts()
+  now.size == was.size - 1 + parts.size
+    and now[..at] == was[..at]
+    and now[at + parts.size..] == was[at + 1..]
+    and every index, part in parts {
+      now[at + index] == Word { ..part, entry: now[at + index].entry }
+        and matching.is_matched(now[at + index], before.entries)
+    }
 }
 
 // Reads words as a phrase again, wherever they spell it in this sentence.
 pub fn Book.join_phrase(edit self, id: SentenceId, phrase: Str) {
+  claim succeeds == (old @sentences).has(id)
+  claim if succeeds { is_joined(id, phrase, old self, self) } else { identical(self, old self) }
+
   was = @sentences.get(id) else fail Refusal.gone
   words = matching.find_spelling(was.words, phrase, @entries, asks_again: false)
   @sentences[id].relink(words, phrase)
+}
+
+pub spec fn is_joined(id: SentenceId, phrase: Str, before: Book, after: Book) -> Bool {
+  only_links_differ(id, before, after)
+    and matching.finds_only(phrase, before.sentences[id].words, after.sentences[id].words)
 }
