@@ -38,6 +38,10 @@ pub type Book {
     every id, _ in old @sentences { @sentences.has(id) }
   }
   claim every method except [edit_sentence, respell] { keeps_texts(old self, self) }
+  // Only removing a counterpart, or unlinking it, loses a link to it.
+  claim every method except [remove_entry, unpair] {
+    every pair in old @pairs { @pairs.has(pair) }
+  }
   // Nothing that's added can take the place of something that's there.
   claim every id, entry in @entries { entry.id == id and Int(id) < @next_id }
   claim every id, sentence in @sentences { sentence.id == id and Int(id) < @next_id }

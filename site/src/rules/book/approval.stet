@@ -36,13 +36,15 @@ pub spec fn keeps_requests(before: Book, after: Book) -> Bool {
 
 // Takes the whole sentence that the speaker saw, so that they never approve one that has changed.
 pub fn Book.approve(edit self, seen: Sentence, speaker: Str) {
+  claim succeeds
+    == ((old @sentences).get(seen.id) == seen
+      and seen.is_all_linked()
+      and not unicode.trim(speaker).is_empty())
   claim if succeeds {
-    (old @sentences).get(seen.id) == seen and @sentences[seen.id].is_approved()
+    is_approved_by(speaker, seen, old self, self)
+  } else {
+    identical(self, old self)
   }
-
-  claim every id, was in old @sentences { id == seen.id or @sentences.get(id) == was }
-  claim identical(@entries, old @entries)
-  claim if fails { identical(self, old self) }
 
   name = required(speaker, :no_speaker)
   edit sentence = @sentences.get(seen.id) else fail Refusal.gone
@@ -51,16 +53,35 @@ pub fn Book.approve(edit self, seen: Sentence, speaker: Str) {
   sentence.review = :approved(name)
 }
 
+pub spec fn is_approved_by(speaker: Str, seen: Sentence, before: Book, after: Book) -> Bool {
+  only_sentence_differs(seen.id, before, after)
+    and before.sentences.get(seen.id) == seen
+    and after.sentences.get(seen.id)
+      == Sentence { ..seen, review: :approved(unicode.trim(speaker)) }
+}
+
 pub fn Book.ask_for_change(edit self, id: SentenceId, speaker: Str, comment: Str) {
   claim if succeeds {
-    @sentences[id].request()
-      == Request { speaker: unicode.trim(speaker), text: unicode.trim(comment) }
+    is_asked_for(id, speaker, comment, old self, self)
+  } else {
+    identical(self, old self)
   }
-
-  claim if fails { identical(self, old self) }
-  claim every other, was in old @sentences { other == id or @sentences.get(other) == was }
 
   reason = Reason.comment(required(speaker, :no_speaker), required(comment, :no_comment))
   edit sentence = @sentences.get(id) else fail Refusal.gone
   sentence.send_back(reason)
+}
+
+pub spec fn is_asked_for(
+  id: SentenceId,
+  speaker: Str,
+  comment: Str,
+  before: Book,
+  after: Book,
+) -> Bool {
+  only_sentence_differs(id, before, after)
+    and before.sentences.get(id) is some(was)
+    and after.sentences.get(id) is some(now)
+    and now == Sentence { ..was, review: now.review }
+    and now.request() == Request { speaker: unicode.trim(speaker), text: unicode.trim(comment) }
 }

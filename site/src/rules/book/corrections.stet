@@ -2,18 +2,7 @@ part of book
 
 // Corrects an entry's spelling, in the word list and wherever a sentence is linked to it.
 pub fn Book.respell(edit self, id: EntryId, typed: Str) {
-  claim if fails { identical(self, old self) }
-  claim if succeeds {
-    @entries.get(id) == Entry { ..(old @entries)[id], spelling: headword(typed) }
-  }
-
-  // No other entry changes, even one that now has the same spelling.
-  claim every other, was in old @entries { other == id or @entries.get(other) == was }
-  claim every key, was in old @sentences {
-    @sentences.get(key) is some(now) and differs_only_at(id, was, now)
-  }
-
-  claim if succeeds and @entries[id] != (old @entries)[id] { is_sent_back(id, old self, self) }
+  claim if succeeds { is_respelled(id, typed, old self, self) } else { identical(self, old self) }
 
   was = copy (@entries.get(id) else fail Refusal.gone)
   now = Entry { ..copy was, spelling: headword(typed) }
@@ -30,28 +19,36 @@ pub fn Book.respell(edit self, id: EntryId, typed: Str) {
         } else {
           differs_only_at(id, before, after)
             and matching.are_links_true(after.words, @entries)
-            and if before.uses(id) { after != before and not after.is_approved() }
+            and (if before.uses(id) { after != before and not after.is_approved() })
+            and after.request() == if after.words == before.words { before.request() } else { none }
         }
     }
 
-    if sentence.uses(id) {
-      words = respelled(sentence.words, id, was.spelling, now.spelling)
-      if words == sentence.words {
-        sentence.send_back(:recapitalized(was.spelling, now.spelling))
-      } else {
-        sentence.words = words
-        sentence.send_back(:respelled(was.spelling, now.spelling))
-      }
-    }
-
-    // Without this step, the proof is several times slower.
-    prove every each in sentence.words { matching.is_link_true(each, @entries) }
+    spec before_it = sentence
+    correct(edit sentence, was, now)
+    proof links_stay_true(id, before_it, sentence, old @entries, @entries)
   }
 
   // The approvals that are left have nothing to do with this entry.
   prove every key, after in @sentences {
     if after.is_approved() { (old @sentences).get(key) == after and not after.uses(id) }
   }
+}
+
+// No other entry changes, even one that now has the same spelling.
+pub spec fn is_respelled(id: EntryId, typed: Str, before: Book, after: Book) -> Bool {
+  only_entry_differs(id, before, after)
+    and before.entries.get(id) is some(wrong)
+    and headword(typed) returns spelled
+    and after.entries.get(id) == Entry { ..wrong, spelling: spelled }
+    and (if spelled == wrong.spelling {
+      identical(after, before)
+    } else {
+      is_sent_back(id, before, after)
+    })
+    and every key, was in before.sentences {
+      after.sentences.get(key) is some(now) and differs_only_at(id, was, now)
+    }
 }
 
 // Only the letters of words that are linked to this entry may differ. A sentence that has none of
@@ -64,6 +61,39 @@ pub spec fn differs_only_at(id: EntryId, was: Sentence, now: Sentence) -> Bool {
       now.words[at]
         == if word.entry == id { Word { ..word, text: now.words[at].text } } else { word }
     }
+}
+
+fn correct(edit sentence: Sentence, was: Entry, now: Entry) {
+  claim differs_only_at(was.id, old sentence, sentence)
+  claim every word in sentence.words {
+    word.entry != was.id or spelling.same(now.spelling, word.text)
+  }
+
+  claim if (old sentence).uses(was.id) { sentence != old sentence and not sentence.is_approved() }
+  claim sentence.request()
+    == if sentence.words == old sentence.words { (old sentence).request() } else { none }
+
+  if not sentence.uses(was.id) { return }
+  words = respelled(sentence.words, was.id, was.spelling, now.spelling)
+  if words == sentence.words {
+    sentence.send_back(:recapitalized(was.spelling, now.spelling))
+  } else {
+    sentence.words = words
+    sentence.send_back(:respelled(was.spelling, now.spelling))
+  }
+}
+
+proof fn links_stay_true(
+  id: EntryId,
+  was: Sentence,
+  now: Sentence,
+  before: WordList,
+  after: WordList,
+) {
+  require matching.are_links_true(was.words, before) and differs_only_at(id, was, now)
+  require every other, each in before { other == id or after.get(other) == each }
+  require every word in now.words { word.entry != id or entry.is_spelled(after, id, word.text) }
+  claim matching.are_links_true(now.words, after)
 }
 
 fn respelled(words: [Word], id: EntryId, wrong: Str, correct: Str) -> List<Word> {
@@ -85,16 +115,10 @@ fn respelled(words: [Word], id: EntryId, wrong: Str, correct: Str) -> List<Word>
 
 // Has an entry taught in another lesson, or in none. The sentences stay in their lessons.
 pub fn Book.move_entry(edit self, id: EntryId, lesson: LessonId?) {
-  claim if fails { identical(self, old self) }
-  claim if succeeds { @entries.get(id) == Entry { ..(old @entries)[id], lesson } }
-  claim every other, was in old @entries { other == id or @entries.get(other) == was }
-  claim every key, was in old @sentences {
-    @sentences.get(key) is some(now)
-      and now == Sentence { ..was, review: now.review }
-      and (was.uses(id) or now == was)
-  }
-
-  claim if succeeds and (old @entries)[id].lesson != lesson { is_sent_back(id, old self, self) }
+  claim succeeds
+    == ((old @entries).has(id)
+      and (lesson is none or any each in old @lessons { lesson == each.id }))
+  claim if succeeds { is_moved(id, lesson, old self, self) } else { identical(self, old self) }
 
   @check_lesson(lesson)
   moved = @entries.get(id) else fail Refusal.gone
@@ -105,6 +129,23 @@ pub fn Book.move_entry(edit self, id: EntryId, lesson: LessonId?) {
   for _, edit sentence in @sentences {
     if sentence.uses(id) { sentence.send_back(reason) }
   }
+}
+
+pub spec fn is_moved(id: EntryId, lesson: LessonId?, before: Book, after: Book) -> Bool {
+  only_entry_differs(id, before, after)
+    and after.pairs == before.pairs
+    and before.entries.get(id) is some(moved)
+    and after.entries.get(id) == Entry { ..moved, lesson }
+    and (if moved.lesson == lesson {
+      identical(after, before)
+    } else {
+      is_sent_back(id, before, after)
+    })
+    and every key, was in before.sentences {
+      after.sentences.get(key) is some(now)
+        and now == Sentence { ..was, review: now.review }
+        and (was.uses(id) or now == was)
+    }
 }
 
 // Each sentence that uses this entry has changed, which puts it in the preview, and isn't approved.

@@ -158,6 +158,8 @@ fn is_repeat(a: Entry, b: Entry) -> Bool {
 
 // Rewords what's said about an entry. No sentence changes, so none goes back to a speaker.
 pub fn Book.describe_entry(edit self, id: EntryId, meaning: Str, register: Register, note: Str) {
+  claim if succeeds { is_described(id, meaning, register, note, old self, self) }
+
   was = @entries.get(id) else fail Refusal.gone
   now = Entry {
     ..copy was,
@@ -169,6 +171,23 @@ pub fn Book.describe_entry(edit self, id: EntryId, meaning: Str, register: Regis
   check_is_distinct(now, @entries)
   if register != was.register and @pairs.any(pair => pair.has(id)) { fail Refusal.still_paired }
   @entries[id] = now
+}
+
+pub spec fn is_described(
+  id: EntryId,
+  meaning: Str,
+  register: Register,
+  note: Str,
+  before: Book,
+  after: Book,
+) -> Bool {
+  only_entry_differs(id, before, after)
+    and identical(after.sentences, before.sentences)
+    and before.entries.get(id) is some(was)
+    and after.entries.get(id) is some(now)
+    and now == Entry { ..was, meaning: now.meaning, register, note: now.note }
+    and now.meaning == unicode.trim(meaning)
+    and now.note == unicode.trim(note)
 }
 
 // The sentences keep their text. Where they used the entry, they're left asking what was meant.

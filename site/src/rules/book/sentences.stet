@@ -4,6 +4,9 @@ part of book
 // before, with the meanings that have been chosen.
 pub fn Book.read(self, typed: Str, earlier: [Word] = []) -> List<Word> {
   claim if succeeds { matching.are_links_true(result, @entries) }
+  claim if succeeds {
+    result == matching.rematch_text(earlier, spelling.tidy(typed), @entries)
+  }
 
   if typed.char_count() > longest_sentence { fail Refusal.too_long }
   words = matching.rematch_text(earlier, spelling.tidy(typed), @entries)
@@ -18,6 +21,12 @@ pub fn Book.add_sentence(
   lesson: LessonId?,
   earlier: [Word] = [],
 ) -> SentenceId {
+  claim if succeeds {
+    not (old @sentences).has(result)
+      and is_saved_as(result, typed, earlier, translation, old self, self)
+      and @sentences[result].lesson == lesson
+  }
+
   id = SentenceId(@next_id)
   words = @read(typed, earlier)
   added = Sentence { id, words, translation: required(translation, :no_translation), lesson }
@@ -26,6 +35,26 @@ pub fn Book.add_sentence(
   @next_id += 1
   @sentences[id] = added
   id
+}
+
+// What's saved is the reading that the form showed.
+pub spec fn is_saved_as(
+  id: SentenceId,
+  typed: Str,
+  earlier: [Word],
+  translation: Str,
+  before: Book,
+  after: Book,
+) -> Bool {
+  only_sentence_differs(id, before, after)
+    and after.sentences.get(id) is some(now)
+    and before.read(typed, earlier) returns shown
+    and now.words == shown
+    and now.translation == unicode.trim(translation)
+    and if before.sentences.get(id) is some(was) {
+      now.lesson == was.lesson
+        and if now.words == was.words and now.translation == was.translation { now == was }
+    }
 }
 
 // A later lesson may repeat a sentence, for practice.
@@ -40,6 +69,8 @@ pub fn Book.edit_sentence(
   translation: Str,
   earlier: [Word] = [],
 ) {
+  claim if succeeds { is_saved_as(id, typed, earlier, translation, old self, self) }
+
   was = @sentences.get(id) else fail Refusal.gone
   words = @read(typed, earlier)
   var now = Sentence { ..copy was, words, translation: required(translation, :no_translation) }
@@ -50,12 +81,24 @@ pub fn Book.edit_sentence(
 
 // A sentence may be put too early. Its lesson then isn't ready, and says why.
 pub fn Book.place_sentence(edit self, id: SentenceId, lesson: LessonId?) {
+  claim if succeeds { is_placed(id, lesson, old self, self) }
+
   @check_lesson(lesson)
   edit placed = @sentences.get(id) else fail Refusal.gone
   placed.lesson = lesson
 }
 
-pub fn Book.remove_sentence(edit self, id: SentenceId) { @sentences.swap_remove(id) }
+pub spec fn is_placed(id: SentenceId, lesson: LessonId?, before: Book, after: Book) -> Bool {
+  only_sentence_differs(id, before, after)
+    and before.sentences.get(id) is some(was)
+    and after.sentences.get(id) == Sentence { ..was, lesson }
+}
+
+pub fn Book.remove_sentence(edit self, id: SentenceId) {
+  claim only_sentence_differs(id, old self, self) and not @sentences.has(id)
+
+  @sentences.swap_remove(id)
+}
 
 // Says which entry one word of a sentence stands for.
 pub fn Book.choose_meaning(edit self, id: SentenceId, at: Int, meaning: EntryId) {
