@@ -1,6 +1,6 @@
 // Each thing that a volunteer can do, as a value. The page previews a change and saves it through
 // the same function, so the two can't disagree.
-import ./book { Book, NewEntry }
+import ./book as rules { Book, NewEntry }
 import ./entry { EntryId, LessonId, Register }
 import ./sentence { Sentence, SentenceId }
 import ./word { Word }
@@ -29,10 +29,34 @@ pub type Change =
 
 // The book as it would be after a change. This fails with a Refusal if the change can't be made.
 pub fn changed(take book: Book, change: Change) -> Book {
+  claim if succeeds { is_done(change, old book, result) }
+
+  // Whatever the change, it approves nothing and ends no request behind a speaker's back.
+  claim if succeeds and change is not :approve(_, _) {
+    rules.keeps_approvals_honest(old book, result)
+  }
+
+  claim if succeeds and change is not :approve(_, _) | :ask_for_change(_, _, _) {
+    rules.keeps_requests(old book, result)
+  }
+
+  claim if succeeds and change is not :respell(_, _) | :edit_sentence(_, _, _, _) {
+    rules.keeps_texts(old book, result)
+  }
+
+  // Nothing is lost but what the change names.
+  claim if succeeds {
+    every id, _ in old book.entries { result.entries.has(id) or change == :remove_entry(id) }
+  }
+
+  claim if succeeds {
+    every id, _ in old book.sentences { result.sentences.has(id) or change == :remove_sentence(id) }
+  }
+
   match change {
     :add_lesson(title) => _ = book.add_lesson(title)
     :rename_lesson(id, title) => book.rename_lesson(id, title)
-    :order_lessons(order) => for id in order { book.move_lesson(id, before: none) }
+    :order_lessons(order) => book.order_lessons(order)
     :remove_lesson(id) => book.remove_lesson(id)
     :add_entry(new, keeps_links) => _ = book.add_entry(new, keeps_links)
     :describe_entry(id, meaning, register, note) => book.describe_entry(id, meaning, register, note)
@@ -55,4 +79,41 @@ pub fn changed(take book: Book, change: Change) -> Book {
   }
 
   book
+}
+
+// Each change does what it says, and no more. The definitions are beside Book's methods.
+pub spec fn is_done(change: Change, before: Book, after: Book) -> Bool {
+  match change {
+    :add_lesson(title) => rules.is_lesson_added(title, before, after)
+    :rename_lesson(id, title) => rules.is_renamed(id, title, before, after)
+    :order_lessons(order) => rules.is_ordered(order, before, after)
+    :remove_lesson(id) => rules.is_lesson_removed(id, before, after)
+    :add_entry(new, keeps_links) => any id, added in after.entries {
+      rules.is_added(id, new, before, after) and rules.is_found(added, keeps_links, before, after)
+    }
+    :describe_entry(id, meaning, register, note) =>
+      rules.is_described(id, meaning, register, note, before, after)
+    :respell(id, spelling) => rules.is_respelled(id, spelling, before, after)
+    :move_entry(id, lesson) => rules.is_moved(id, lesson, before, after)
+    :remove_entry(id) => rules.is_removed(id, before, after)
+    :pair(one, other) =>
+      rules.only_pair_differs(one, other, before, after) and rules.are_paired(one, other, after)
+    :unpair(one, other) =>
+      rules.only_pair_differs(one, other, before, after) and not rules.are_paired(one, other, after)
+    :add_sentence(text, earlier, translation, lesson) => any id, added in after.sentences {
+      not before.sentences.has(id)
+        and added.lesson == lesson
+        and rules.is_saved_as(id, text, earlier, translation, before, after)
+    }
+    :edit_sentence(id, text, earlier, translation) =>
+      rules.is_saved_as(id, text, earlier, translation, before, after)
+    :place_sentence(id, lesson) => rules.is_placed(id, lesson, before, after)
+    :remove_sentence(id) =>
+      rules.only_sentence_differs(id, before, after) and not after.sentences.has(id)
+    :choose_meaning(id, at, meaning) => rules.is_chosen(id, at, meaning, before, after)
+    :split_phrase(id, at) => rules.is_split(id, at, before, after)
+    :join_phrase(id, phrase) => rules.is_joined(id, phrase, before, after)
+    :approve(seen, speaker) => rules.is_approved_by(speaker, seen, before, after)
+    :ask_for_change(id, speaker, comment) => rules.is_asked_for(id, speaker, comment, before, after)
+  }
 }

@@ -1,4 +1,5 @@
 // Runs of changes in a small world, where spellings and phrases often collide.
+import unicode
 import ./export
 import ./readiness
 
@@ -64,6 +65,28 @@ fn first_readable(book: Book, sentence: Sentence) -> Int? {
   none
 }
 
+// The only reasons that there can be, in this world, to refuse a change.
+fn is_unfair(book: Book, change: Change) -> Bool {
+  match change {
+    :add_entry(new, _) => book.entries.any(
+      (_, each) => each.meaning == new.meaning and is_alike(each.spelling, new.spelling)
+    )
+    :respell(id, typed) => book.entries.any((other, each) => {
+      other != id and each.meaning == book.entries[id].meaning and is_alike(each.spelling, typed)
+    })
+    :add_sentence(text, _, _, lesson) =>
+      book.sentences.any((_, each) => each.text() == text and each.lesson == lesson)
+    :choose_meaning(id, at, meaning) => not (book.sentences[id].words.get(at) is some(word)
+      and is_alike(word.text, book.entries[meaning].spelling))
+    :split_phrase(id, at) =>
+      not (book.sentences[id].words.get(at) is some(word) and word.text.has(' '))
+    :approve(seen, _) => seen.words.any(word => word.entry is none)
+    else => false
+  }
+}
+
+fn is_alike(a: Str, b: Str) -> Bool { unicode.lower(a) == unicode.lower(b) }
+
 fn small_book() -> Book {
   var book = Book()
   lessons = ["A", "B", "C"].map(title => book.add_lesson(title))
@@ -74,13 +97,18 @@ fn small_book() -> Book {
   book
 }
 
-test "whatever is done, only a correction rewrites a sentence, and the book can be saved" (
+test "a fair change is accepted, only a correction rewrites a sentence, and the book can be saved" (
   steps: [Step; 12],
 ) {
   var book = small_book()
   for step in steps {
     change = change_for(book, step) else continue
-    after = changed(book, change) catch _ { continue }
+    after = changed(book, change) catch _ {
+      expect is_unfair(book, change)
+      continue
+    }
+
+    expect not is_unfair(book, change)
     for id, was in book.sentences {
       now = after.sentences[id]
       is_corrected = change is :respell(word, _) and was.uses(word)

@@ -1,6 +1,8 @@
 // What a change would do, found by comparing the book before it with the book after it.
 import ./book { Book }
-import ./entry { Entry, Lesson }
+import ./change { Change, changed }
+import ./entry { Entry, EntryId, Lesson }
+import ./lists
 import ./readiness { can_be_taught, standing, uses_untaught }
 import ./sentence { Sentence, SentenceId }
 import ./spelling
@@ -53,4 +55,18 @@ pub fn with_namesakes(book: Book, entry: Entry) -> List<Sentence> {
   book.sentences.values().filter(sentence => {
     sentence.words.any(word => word.entry != entry.id and spelling.same(word.text, entry.spelling))
   })
+}
+
+// When a word is moved or corrected, each sentence that uses it is in the preview and in Review,
+// and its lesson can't be taught until a speaker has seen it again.
+pub proof fn none_slips_through(before: Book, change: Change, id: EntryId, key: SentenceId) {
+  require before.entries.has(id) and before.sentences.has(key) and before.sentences[key].uses(id)
+  require change is :move_entry(moved, _) | :respell(moved, _) and moved == id
+  claim if changed(before, change) returns after and after.entries.get(id) != before.entries[id] {
+    affected(before, after).has(key)
+      and lists.unapproved(after).has(after.sentences[key])
+      and every at, lesson in after.lessons {
+        if before.sentences[key].lesson == lesson.id { not can_be_taught(after, lesson.id, at + 1) }
+      }
+  }
 }

@@ -1,4 +1,3 @@
-import ./change { changed }
 import ./helpers { approve_all, teach, write }
 
 test "a move's preview has each sentence that uses the word, and the lessons that it holds up" {

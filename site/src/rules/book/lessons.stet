@@ -76,6 +76,29 @@ pub fn Book.move_lesson(edit self, id: LessonId, before: LessonId?) {
   @lessons.insert(@lessons.find_where(each => before == each.id) else @lessons.size, lesson)
 }
 
+// Any lessons that `order` leaves out, such as one that another tab has just added, come first.
+pub fn Book.order_lessons(edit self, order: [LessonId]) {
+  claim if succeeds { is_ordered(order, old self, self) }
+
+  for at, id in order {
+    invariant only_lessons_differ(old self, self) and is_permutation(@lessons, old @lessons)
+    invariant if order.all_distinct(each => each) { ends_with(@lessons, order[..at]) }
+
+    @move_lesson(id, before: none)
+  }
+}
+
+pub spec fn is_ordered(order: [LessonId], before: Book, after: Book) -> Bool {
+  only_lessons_differ(before, after)
+    and is_permutation(after.lessons, before.lessons)
+    and if order.all_distinct(each => each) { ends_with(after.lessons, order) }
+}
+
+spec fn ends_with(lessons: [Lesson], ids: [LessonId]) -> Bool {
+  ids.size <= lessons.size
+    and every at, id in ids { lessons[lessons.size - ids.size + at].id == id }
+}
+
 // The lesson's words and sentences stay in the book, in no lesson. That counts as moving the words.
 pub fn Book.remove_lesson(edit self, id: LessonId) {
   claim if succeeds { is_lesson_removed(id, old self, self) }
