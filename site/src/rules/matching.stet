@@ -5,6 +5,8 @@ import ./retyping { Retyping }
 import ./spelling { Key, uncapitalized }
 import ./word { Word, in_full }
 
+part matching/edits
+
 // Whether each word that has a link is spelled just as its entry is.
 pub fn are_links_true(words: [Word], entries: WordList) -> Bool {
   words.all(word => is_link_true(word, entries))
@@ -119,47 +121,6 @@ fn spells_one_of(words: [Word], known: Set<Key>) -> Bool {
   claim result == is_known(words, known)
 
   words.size > 0 and known.has(spelling.key(word.joined(words).text))
-}
-
-// Matches a sentence that has been retyped. The words before the first change and after the last
-// one keep their meanings, and stay in a phrase or apart, unless the edit makes a new phrase of
-// them.
-pub fn rematch_text(earlier: [Word], text: Str, entries: WordList) -> List<Word> {
-  claim are_links_true(result, entries)
-  claim if earlier.is_empty() {
-    every word in result { is_matched(word, entries) }
-  }
-
-  tested claim word.written(result) == word.written(word.split(text))
-
-  if earlier.is_empty() { return match_text(text, entries) }
-  if word.written(earlier) == text and are_links_true(earlier, entries) { return earlier.list() }
-  (singles, known) = (word.split(text), spellings(entries))
-  retyping = Retyping(earlier, singles, known)
-  var words = List<Word>(), start = 0
-  while start < singles.size {
-    longest = end_of_longest_phrase(singles, start, known)
-    is_new = retyping.origin(start, longest) is none
-    if not is_new and retyping.kept(start) is some(reading) {
-      kept = Word { ..word.joined(singles[start..start + reading.size]), entry: reading.entry }
-
-      // The word list may have changed while the sentence was being typed.
-      words.push(if is_link_true(kept, entries) { kept } else { linked(kept, entries) })
-      start += reading.size
-    } else {
-      // What's left of a phrase that the edit broke can't take in a word that's kept.
-      end = if is_new {
-        longest
-      } else {
-        end_of_longest_phrase(singles[..retyping.next_kept(start)], start, known)
-      }
-
-      words.push(linked(word.joined(singles[start..end]), entries))
-      start = end
-    }
-  }
-
-  words
 }
 
 // Finds one spelling among words that are matched already, and leaves the others alone. A word that
