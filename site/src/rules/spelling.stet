@@ -78,23 +78,75 @@ pub fn loose(text: Str) -> Text {
 // Writes what someone typed in the book's own way, with one character for each long vowel, one
 // sign for the glottal stop, and single spaces.
 pub fn tidy(typed: Str) -> Text {
-  spaced = unicode.words(unicode.nfc(without_invisibles(typed))).map(word => "{word}").join(" ")
-  letters = spaced.char_list()
-  var tidied = ""
-  for at, letter in letters {
-    tidied.push_char(if stands_for_glottal_stop(letters, at) { glottal_stop } else { letter })
-  }
+  claim is_tidied(single_spaced(composed(typed)), result.char_list())
 
-  tidied
+  // So no letter or mark is lost, added or moved.
+  claim signs(result.char_list()) == signs(composed(typed))
+
+  spaced = single_spaced(composed(typed))
+  tidied = List.filled_by(spaced.size, at => if stands_for_glottal_stop(spaced, at) {
+    glottal_stop
+  } else {
+    spaced[at]
+  })
+
+  proof same_signs(spaced, tidied)
+  text = Text.from_chars(tidied)
+  prove text.char_list() == tidied
+  text
 }
 
-fn without_invisibles(text: Str) -> Text {
-  var visible = ""
-  for letter in text.chars {
-    if not unicode.is_default_ignorable(letter) { visible.push_char(letter) }
+// Only an apostrophe changes, and only to a glottal stop, as it always does before a vowel.
+spec fn is_tidied(typed: [Char], tidied: [Char]) -> Bool {
+  tidied.size == typed.size and every at, letter in typed {
+    if not is_apostrophe(letter) {
+      tidied[at] == letter
+    } else {
+      tidied[at] == glottal_stop
+        or (tidied[at] == letter and not (typed.get(at + 1) is some(next) and is_vowel(next)))
+    }
+  }
+}
+
+// All but the spaces, with no difference between an apostrophe and a glottal stop.
+spec fn signs(text: [Char]) -> [Char] {
+  text
+    .filter(sign => not sign.is_space())
+    .map(sign => if is_apostrophe(sign) { glottal_stop } else { sign })
+}
+
+proof fn same_signs(typed: [Char], tidied: [Char]) {
+  require is_tidied(typed, tidied)
+  claim signs(tidied) == signs(typed)
+
+  if typed.size > 0 {
+    same_signs(typed[..typed.size - 1], tidied[..typed.size - 1])
+  }
+}
+
+// The visible characters, with a vowel and the mark that was typed after it as one.
+fn composed(typed: Str) -> List<Char> {
+  visible = typed.char_list().filter(letter => not unicode.is_default_ignorable(letter))
+  unicode.nfc(Text.from_chars(visible)).char_list()
+}
+
+fn single_spaced(text: [Char]) -> List<Char> {
+  claim result.filter(sign => not sign.is_space()) == text.filter(sign => not sign.is_space())
+
+  var spaced = List<Char>(), is_after_space = false
+  for at, letter in text {
+    invariant spaced.filter(sign => not sign.is_space())
+      == text[..at].filter(sign => not sign.is_space())
+
+    if not letter.is_space() {
+      if is_after_space and not spaced.is_empty() { spaced.push(' ') }
+      spaced.push(letter)
+    }
+
+    is_after_space = letter.is_space()
   }
 
-  visible
+  spaced
 }
 
 fn is_apostrophe(sign: Char) -> Bool { sign is '\'' | '‘' | '’' | 'ʼ' | 'ʽ' | '`' | '´' }

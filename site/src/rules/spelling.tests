@@ -143,3 +143,25 @@ test "when a phrase gains or loses words, no capital strays to another word, or 
 fn with_initial(stem: Str, first: Bool) -> Text {
   with_capitals(stem, Capitals { first, others: [false; 8] })
 }
+
+// What can be typed for one letter, and how the book writes it.
+table Keys           | typed: Str         | kept: Str {
+  short              | "a"                | "a"
+  consonant          | "t"                | "t"
+  long               | "ā"                | "ā"
+  long_capital       | "Ō"                | "Ō"
+  combined           | "e\u{304}"         | "ē"
+  combined_capital   | "I\u{304}"         | "Ī"
+  interrupted        | "u\u{200b}\u{304}" | "ū"
+  stop               | "ʻi"               | "ʻi"
+  apostrophe         | "'o"               | "ʻo"
+  curly_and_combined | "’a\u{304}"        | "ʻā"
+  invisible          | "\u{ad}e"          | "e"
+}
+
+test "each mark is kept in its place, however it's typed" (first: [Keys; 3], second: [Keys; 3]) {
+  typed = [first, second].map(word => word.map(keys => keys.typed).join(""))
+  kept = [first, second].map(word => word.map(keys => keys.kept).join(""))
+  space = each(" ", "\u{a0}", " \n\u{feff} ")
+  expect tidy(space + typed.join(space) + space) == kept.join(" ")
+}

@@ -3,6 +3,7 @@ part of book
 // Corrects an entry's spelling, in the word list and wherever a sentence is linked to it.
 pub fn Book.respell(edit self, id: EntryId, typed: Str) {
   claim if succeeds { is_respelled(id, typed, old self, self) } else { identical(self, old self) }
+  claim if fails :already_listed(_, _) { is_listed(typed, old @entries) }
 
   was = copy (@entries.get(id) else fail Refusal.gone)
   now = Entry { ..copy was, spelling: headword(typed) }

@@ -17,6 +17,7 @@ pub fn Book.add_entry(edit self, new: NewEntry, keeps_links: Bool = false) -> En
   claim if succeeds { is_added(result, new, old self, self) }
   claim if succeeds { is_found(@entries[result], keeps_links, old self, self) }
   claim if fails { identical(self, old self) }
+  claim if fails :already_listed(_, _) { is_listed(new.spelling, old @entries) }
 
   id = EntryId(@next_id)
   added = Entry {
@@ -40,21 +41,6 @@ pub fn Book.add_entry(edit self, new: NewEntry, keeps_links: Bool = false) -> En
   if namesakes > 0 and not asks_again { return id }
 
   spec link = if asks_again { none } else { some(id) }
-  prove if asks_again {
-    any first, _ in old @entries { entry.is_spelled(@entries, first, added.spelling) }
-  }
-
-  prove if not asks_again {
-    every other, _ in old @entries { not entry.is_spelled(@entries, other, added.spelling) }
-  }
-
-  prove every each: Word {
-    if matching.is_written(each, added.spelling) {
-      (if matching.is_matched(each, @entries) { each.entry == link })
-        and (asks_again or each.entry is none or not matching.is_link_true(each, old @entries))
-    }
-  }
-
   for _, edit sentence in @sentences {
     invariant @sentences.keys() == (old @sentences).keys()
     invariant every key, before in old @sentences {
@@ -72,6 +58,12 @@ pub fn Book.add_entry(edit self, new: NewEntry, keeps_links: Bool = false) -> En
     }
 
     words = matching.find_spelling(sentence.words, added.spelling, @entries, asks_again)
+    prove every each in words {
+      if matching.is_written(each, added.spelling) { each.entry == link }
+    } by {
+      has_one_meaning_more(each, added, old @entries, @entries)
+    }
+
     sentence.relink(words, added.spelling)
   }
 
@@ -126,8 +118,31 @@ spec fn is_read_as(spelled: Str, link: EntryId?, was: Sentence, now: Sentence) -
     }
 }
 
+proof fn has_one_meaning_more(word: Word, added: Entry, before: WordList, after: WordList) {
+  require matching.is_written(word, added.spelling)
+  require not before.has(added.id) and after.get(added.id) == added
+  require every other: EntryId { other == added.id or after.get(other) == before.get(other) }
+
+  spec is_first =
+    before.count((_, each) => uncapitalized(each.spelling) == uncapitalized(added.spelling)) == 0
+  claim if matching.is_matched(word, after) {
+    word.entry == if is_first { some(added.id) } else { none }
+  }
+
+  claim if is_first and matching.is_link_true(word, before) { word.entry is none }
+
+  prove entry.is_spelled(after, added.id, word.text)
+  prove is_first == every id, _ in before { not entry.is_spelled(after, id, word.text) }
+}
+
 // The spelling that's kept for what someone typed. It leaves out a phrase's final punctuation.
 pub fn headword(typed: Str) -> Text {
+  claim if succeeds {
+    tidied = spelling.tidy(typed).bytes
+    result.bytes.is_prefix_of(tidied)
+      and every sign in tidied[result.size..] { sign is '.' | ',' | '!' | '?' | ' ' }
+  }
+
   if typed.char_count() > longest_sentence { fail Refusal.too_long }
   words = word.split(spelling.tidy(typed))
   if words.is_empty() { fail Refusal.no_spelling }
@@ -139,6 +154,12 @@ pub fn headword(typed: Str) -> Text {
   }
 
   whole.text
+}
+
+// Whether an entry has just this spelling. A look-alike doesn't count.
+spec fn is_listed(typed: Str, entries: WordList) -> Bool {
+  headword(typed) returns spelled
+    and any id, _ in entries { entry.is_spelled(entries, id, spelled) }
 }
 
 // An entry is only refused if another has both its exact spelling and its meaning.
