@@ -14,6 +14,8 @@ pub fn words_in(book: Book, lesson: LessonId?) -> List<Entry> {
 
 // Words that differ only by their marks come side by side.
 pub fn alphabetical(entries: [Entry]) -> List<Entry> {
+  claim is_permutation(result, entries)
+
   entries.sorted_by(entry => (spelling.loose(entry.spelling), entry.spelling[..], entry.id))
 }
 
@@ -45,10 +47,14 @@ pub fn phrases_over(book: Book, words: [Word], at: Int) -> List<Text> {
 }
 
 pub fn newest_first(book: Book) -> List<Sentence> {
+  claim is_permutation(result, book.sentences.values())
+
   book.sentences.values().sorted_by(sentence => -Int(sentence.id))
 }
 
 pub fn sentences_in(book: Book, lesson: LessonId) -> List<Sentence> {
+  claim every _, sentence in book.sentences { result.has(sentence) == (sentence.lesson == lesson) }
+
   newest_first(book).filter(sentence => sentence.lesson == lesson).reversed()
 }
 

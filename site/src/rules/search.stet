@@ -4,25 +4,57 @@ import ./entry { Entry }
 import ./lists
 import ./readiness
 import ./sentence { Sentence }
-import ./spelling { loose }
+import ./spelling { loose, unmarked }
 
 // The word that was typed comes first, then its look-alikes, and then any that only contain it.
 pub fn entries(book: Book, typed: Str) -> List<Entry> {
+  claim every _, entry in book.entries {
+    if unmarked(entry.spelling) == unmarked(typed) { result.has(entry) }
+  }
+
+  claim every _, entry in book.entries {
+    result.has(entry) == (is_found(entry.spelling, typed) or is_found(entry.meaning, typed))
+  }
+
+  claim result.all_distinct(entry => entry.id)
+
   (exact, wanted) = (spelling.tidy(typed), loose(typed))
   found = book.entries.values().filter(entry => {
     loose(entry.spelling).contains(wanted) or loose(entry.meaning).contains(wanted)
   })
 
+  prove every _, entry in book.entries {
+    if unmarked(entry.spelling) == unmarked(typed) { loose(entry.spelling) == loose(typed) }
+  } by {
+    spelling.marks_are_overlooked(entry.spelling, typed)
+  }
+
   lists.alphabetical(found)
     .sorted_by(entry => (not spelling.same(entry.spelling, exact), loose(entry.spelling) != wanted))
 }
 
+spec fn is_found(text: Str, typed: Str) -> Bool { loose(text).contains(loose(typed)) }
+
 pub fn sentences(book: Book, typed: Str) -> List<Sentence> {
+  claim every _, sentence in book.sentences {
+    result.has(sentence)
+      == (is_found(sentence.text(), typed) or is_found(sentence.translation, typed))
+  }
+
   wanted = loose(typed)
   if wanted.is_empty() { return lists.newest_first(book) }
   lists.newest_first(book).filter(sentence => {
     loose(sentence.text()).contains(wanted) or loose(sentence.translation).contains(wanted)
   })
+}
+
+// So neither the marks that are typed nor those in the book decide what a search finds.
+pub proof fn marks_change_no_search(text: Str, look_alike: Str, typed: Str, retyped: Str) {
+  require unmarked(text) == unmarked(look_alike) and unmarked(typed) == unmarked(retyped)
+  claim is_found(text, typed) == is_found(look_alike, retyped)
+
+  spelling.marks_are_overlooked(text, look_alike)
+  spelling.marks_are_overlooked(typed, retyped)
 }
 
 pub table Shelf | label: Str        | when_empty: Str {

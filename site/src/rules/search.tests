@@ -1,4 +1,4 @@
-import ./helpers { teach }
+import ./helpers { teach, write }
 
 table Vowel | short: Str | long: Str {
   a         | "a"        | "ā"
@@ -24,4 +24,8 @@ test "a word and its unmarked twin stay apart, and a search for either finds bot
   (first, second) = (teach(edit book, with_marks, "x"), teach(edit book, without, "x"))
   expect entries(book, with_marks).map(each => each.id) == [first, second]
   expect entries(book, without).map(each => each.id) == [second, first]
+
+  (older, newer) = (write(edit book, "ʻO le {with_marks}."), write(edit book, "Le {without} lea."))
+  _ = write(edit book, "Le fale.")
+  expect sentences(book, each(with_marks, without)).map(each => each.id) == [newer, older]
 }

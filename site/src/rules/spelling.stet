@@ -3,9 +3,10 @@
 import diff
 import text_search
 import unicode
-import ./letters { code_points }
+import ./letters { code_points, encoded }
 
 pub const glottal_stop: Char = 'ʻ'
+const macron: Char = '\u{304}'  // Some keyboards type a long vowel as a short one and then this.
 
 // What a spelling is looked up by. Two spellings are the same if they have the same key.
 pub type Key = List<Char>
@@ -66,13 +67,57 @@ fn small(letter: Char) -> Char {
 }
 
 // What a search compares: a text without its capitals, long-vowel marks and glottal stops.
-pub fn loose(text: Str) -> Text {
+pub fn loose(text: Str) -> Text { folded(without_marks(text)) }
+
+// This takes off other languages' accents too.
+fn folded(text: Str) -> Text {
+  unicode.words(text_search.fold(text)).map(word => "{word}").join(" ")
+}
+
+fn without_marks(text: Str) -> Text {
+  claim result == encoded(unmarked(text))
+
   var bare = ""
-  for letter in text.chars {
-    if letter != glottal_stop and not is_apostrophe(letter) { bare.push_char(letter) }
+  typed = text.char_list()
+  for at, letter in typed {
+    invariant bare == encoded(typed[..at].flat_map(bare_letter))
+
+    if letter != glottal_stop and letter != macron and not is_apostrophe(letter) {
+      bare.push_char(short(small(letter)))
+    }
   }
 
-  unicode.words(text_search.fold(bare)).map(word => "{word}").join(" ")
+  bare
+}
+
+fn short(letter: Char) -> Char {
+  match letter {
+    'ā' => 'a'
+    'ē' => 'e'
+    'ī' => 'i'
+    'ō' => 'o'
+    'ū' => 'u'
+    else => letter
+  }
+}
+
+// Two texts are look-alikes if this is the same for both, as it is for tama, Tamā and taʻma.
+pub spec fn unmarked(text: Str) -> [Char] { text.char_list().flat_map(bare_letter) }
+
+spec fn bare_letter(letter: Char) -> List<Char> {
+  match letter {
+    'ā' | 'Ā' => ['a']
+    'ē' | 'Ē' => ['e']
+    'ī' | 'Ī' => ['i']
+    'ō' | 'Ō' => ['o']
+    'ū' | 'Ū' => ['u']
+    'ʻ' | '\u{304}' => []
+    else => if is_apostrophe(letter) { [] } else { [letter.lower_ascii()] }
+  }
+}
+
+pub proof fn marks_are_overlooked(a: Str, b: Str) {
+  claim if unmarked(a) == unmarked(b) { loose(a) == loose(b) }
 }
 
 // Writes what someone typed in the book's own way, with one character for each long vowel, one
