@@ -16,6 +16,16 @@ import ./screens/word
 import ./screens/words
 import ./store
 
+// README.md's rules 6 and 8 are about changes, so no screen may go around them by writing a book to
+// storage itself. Review saves only the speaker's name.
+claim never uses Storage.set except [
+  store.save,
+  store.step_back,
+  store.redo_change,
+  store.replace_book,
+  review.remember_speaker,
+]
+
 pub view Layout(children: view()) {
   <div class="shell side">
     <header>

@@ -67,7 +67,8 @@ pub fn undo_change() {
   step_back()
 }
 
-fn step_back() {
+// This is only public so that the claim in app.stet can name it.
+pub fn step_back() {
   var earlier = copy @book
   if @history.undo(edit earlier) { @saved.set(earlier) }
 }

@@ -13,6 +13,8 @@ import ../store
 
 live speaker = storage.slot<Text>("speaker", "")
 
+pub fn remember_speaker(name: Text) { @speaker.set(name) }
+
 view ReviewScreen() at "/review" in Layout {
   live waiting = lists.unapproved(store.book).filter(sentence => not sentence.needs_a_change())
   live returned = lists.unapproved(store.book).filter(sentence => sentence.needs_a_change())
@@ -31,7 +33,7 @@ view ReviewScreen() at "/review" in Layout {
         id="speaker"
         autocomplete="name"
         value={@speaker.value}
-        on.input={@speaker.set(value)}
+        on.input={remember_speaker(value)}
       />
     </label>
   </header>
