@@ -96,6 +96,19 @@ test "a sentence needs words and a translation" {
   expect book == Book()
 }
 
+test "400 characters can be typed, and a correction isn't held up by a sentence that has them" {
+  var book = Book()
+  expect headword("ā".repeat(400)) == "ā".repeat(400)
+  expect headword("ā".repeat(401)) fails :too_long
+
+  eat = teach(edit book, "ai", "eat")
+  id = write(edit book, "ai " + "ā".repeat(397))
+  book.respell(eat, "ʻai")
+  longer = book.sentences[id].text()
+  expect longer == "ʻai " + "ā".repeat(397)
+  expect book.edit_sentence(id, longer, "Eat.") fails :too_long
+}
+
 test "a sentence is approved by a named speaker, as they saw it, once its words have meanings" {
   var book = Book()
   id = write(edit book, "Tālofa")
@@ -248,6 +261,19 @@ test "a word that's corrected to another's spelling isn't merged with it" {
   id = write(edit book, "Tofa, tōfā.")
   book.respell(sleep, "tōfā")
   expect book.sentences[id].text() == "Tōfā, tōfā." and gloss(book, id) == "sleep | goodbye"
+}
+
+test "a second meaning that comes by a correction leaves the first one's sentences approved" {
+  var book = Book()
+  _ = teach(edit book, "tōfā", "goodbye")
+  sleep = teach(edit book, "tofa", "sleep")
+  id = write(edit book, "Tōfā.")
+  approve_all(edit book)
+  book.respell(sleep, "tōfā")
+  expect gloss(book, id) == "goodbye" and book.sentences[id].is_approved()
+
+  later = write(edit book, "Tōfā!")
+  expect gloss(book, later) == "?"
 }
 
 test "a correction can't make two entries the same" {

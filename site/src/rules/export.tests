@@ -1,3 +1,4 @@
+import ./helpers { teach, write }
 import ./sample
 
 test "a book reads back as it was saved" {
@@ -22,6 +23,33 @@ test "a file is refused if it links a word to one that differs by a mark" {
   saved = to_file(sample.course())
   expect saved.contains(`"text":"tamā"`)
   expect from_file(saved.replace(`"text":"tamā"`, `"text":"tama"`)) is none
+}
+
+test "a file is refused if it pairs two everyday words" {
+  saved = to_file(sample.course())
+  expect from_file(saved.replace(`"register":"respectful"`, `"register":"everyday"`)) is none
+}
+
+test "a file is refused if it approves a sentence with an unlinked word" {
+  var book = Book()
+  _ = write(edit book, "Pusi")
+  saved = to_file(book)
+  waiting = `{"waiting":["added"]}`
+  expect saved.contains(waiting) and from_file(saved) == book
+  expect from_file(saved.replace(waiting, `{"approved":"Mele"}`)) is none
+
+  _ = teach(edit book, "pusi", "cat")
+  opened =
+    from_file(to_file(book).replace(waiting, `{"approved":"Mele"}`)) else panic("it didn't open")
+  expect opened.sentences.values()[0].is_approved()
+}
+
+test "a file is refused if what's added next would take the place of something in it" {
+  var book = Book()
+  _ = teach(edit book, "pusi", "cat")
+  saved = to_file(book)
+  expect saved.contains(`"next_id":2`)
+  expect from_file(saved.replace(`"next_id":2`, `"next_id":1`)) is none
 }
 
 test "the word list has each word's marks, counterparts and lesson" {

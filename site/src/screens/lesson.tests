@@ -1,4 +1,4 @@
-import test_tabs { css, open_tab }
+import test_tabs { css, open_tab, wait }
 
 with test_tabs
 
@@ -74,4 +74,18 @@ test "a double click deletes one sentence, and not the one that takes its place"
   tab = open_tab("/lessons/1")
   tab.double_click("Delete Tālofa lava, Sina!")
   expect tab.count(css(".sentence")) == 3
+}
+
+test "Undo goes back fifty changes" {
+  set_time_limit(120s)
+  tab = open_tab("/lessons/1")
+  for number in 1..=51 {
+    tab.click("Rename")
+    tab.type("Title", "Title {number}")
+    tab.press("enter")
+    wait(1s)
+  }
+
+  for _ in 0..50 { tab.click("Undo") }
+  expect tab.texts(css("h1")) == ["1 Title 1"] and tab.is_disabled("Undo")
 }
