@@ -20,11 +20,3 @@ pub proof fn encodes(text: [u8], letters: [Char]) {
   decodes(letters)
   utf8_back(text, encoded(letters))
 }
-
-pub proof fn surrounds(whole: Str, before: Str, middle: Str, after: Str) {
-  require whole == "{before}{middle}{after}"
-  claim whole.char_list() == before.char_list() + middle.char_list() + after.char_list()
-
-  utf8_chars_join(before, middle)
-  utf8_chars_join("{before}{middle}", after)
-}

@@ -26,11 +26,6 @@ pub fn match_text(text: Str, entries: WordList) -> List<Word> {
   (singles, known) = (word.split(text), spellings(entries))
   joined = join_phrases(singles, known)
   words = joined.map(found => linked(found, entries))
-  prove every layout: Layout {
-    if is_joined_at(layout.runs, joined, singles, known) {
-      is_laid_out(words, singles, layout.runs, singles.size)
-    }
-  }
 
   proof word.links_keep_text(words, joined)
   words
@@ -90,7 +85,6 @@ pub fn join_phrases(words: [Word], known: Set<Key>) -> List<Word> {
     start = end
   }
 
-  prove is_joined_at(Layout { runs }.runs, joined, words, known)
   joined
 }
 

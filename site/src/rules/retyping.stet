@@ -83,7 +83,6 @@ fn taken_apart(earlier: [Word]) -> (List<Word>, Map<Int, Reading>) {
     was.append(parts)
   }
 
-  prove is_taken_apart(earlier, Layout { runs }.runs, was, readings)
   (was, readings)
 }
 

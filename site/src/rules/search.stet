@@ -53,6 +53,7 @@ pub proof fn marks_change_no_search(text: Str, look_alike: Str, typed: Str, rety
   require unmarked(text) == unmarked(look_alike) and unmarked(typed) == unmarked(retyped)
   claim is_found(text, typed) == is_found(look_alike, retyped)
 
+  // A search sees both texts only through `loose`, which can't tell look-alikes apart.
   spelling.marks_are_overlooked(text, look_alike)
   spelling.marks_are_overlooked(typed, retyped)
 }

@@ -136,9 +136,7 @@ pub fn tidy(typed: Str) -> Text {
   })
 
   proof same_signs(spaced, tidied)
-  text = Text.from_chars(tidied)
-  prove text.char_list() == tidied
-  text
+  Text.from_chars(tidied)
 }
 
 // Only an apostrophe changes, and only to a glottal stop, as it always does before a vowel.
@@ -179,10 +177,7 @@ fn single_spaced(text: [Char]) -> List<Char> {
   claim result.filter(sign => not sign.is_space()) == text.filter(sign => not sign.is_space())
 
   var spaced = List<Char>(), is_after_space = false
-  for at, letter in text {
-    invariant spaced.filter(sign => not sign.is_space())
-      == text[..at].filter(sign => not sign.is_space())
-
+  for letter in text {
     if not letter.is_space() {
       if is_after_space and not spaced.is_empty() { spaced.push(' ') }
       spaced.push(letter)

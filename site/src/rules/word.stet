@@ -17,11 +17,7 @@ pub fn written(words: [Word]) -> Text {
   claim result == in_full(words)
 
   var text = ""
-  for at, word in words {
-    invariant text == in_full(words[..at])
-
-    text.add("{word.before}{word.text}{word.after}")
-  }
+  for word in words { text.add("{word.before}{word.text}{word.after}") }
 
   text
 }
@@ -47,11 +43,9 @@ pub fn split(text: Str) -> List<Word> {
     invariant in_full(words) + gap == letters.encoded(done)
     invariant words.is_empty() == not done.any(is_letter)
     invariant every word in words { word.entry is none }
-    invariant are_runs(words, runs[..at])
 
     piece = Text.from_chars(run)
     proof letters.encodes(piece, run)
-    spec so_far = in_full(words) + gap
     if is_letter(run[0]) {
       (closing, opening) = if words.is_empty() { ("", gap) } else { divide_gap(gap) }
       close_last(edit words, closing)
@@ -60,8 +54,6 @@ pub fn split(text: Str) -> List<Word> {
     } else {
       gap.add(piece)
     }
-
-    prove in_full(words) + gap == so_far + letters.encoded(run)
   }
 
   close_last(edit words, gap)
@@ -115,7 +107,6 @@ pub fn joined(words: [Word]) -> Word {
     whole.after = word.after
   }
 
-  proof joining_keeps_text(whole, words)
   whole
 }
 
@@ -151,9 +142,7 @@ proof fn around_inner_text(words: [Word]) {
 pub fn Word.parts(self) -> List<Word> {
   claim if @is_phrase() { in_full(result) == in_full([self]) }
 
-  whole = "{@before}{@text}{@after}"
-  proof letters.surrounds(whole, @before, @text, @after)
-  split(whole)
+  split("{@before}{@text}{@after}")
 }
 
 pub fn Word.is_phrase(self) -> Bool { split(@text).size > 1 }

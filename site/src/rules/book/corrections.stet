@@ -25,9 +25,9 @@ pub fn Book.respell(edit self, id: EntryId, typed: Str) {
         }
     }
 
-    spec before_it = sentence
+    spec uncorrected = sentence
     correct(edit sentence, was, now)
-    proof links_stay_true(id, before_it, sentence, old @entries, @entries)
+    proof links_stay_true(id, uncorrected, sentence, old @entries, @entries)
   }
 
   // The approvals that are left have nothing to do with this entry.

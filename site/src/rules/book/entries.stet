@@ -131,7 +131,6 @@ proof fn has_one_meaning_more(word: Word, added: Entry, before: WordList, after:
 
   claim if is_first and matching.is_link_true(word, before) { word.entry is none }
 
-  prove entry.is_spelled(after, added.id, word.text)
   prove is_first == every id, _ in before { not entry.is_spelled(after, id, word.text) }
 }
 

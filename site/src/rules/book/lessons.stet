@@ -80,12 +80,7 @@ pub fn Book.move_lesson(edit self, id: LessonId, before: LessonId?) {
 pub fn Book.order_lessons(edit self, order: [LessonId]) {
   claim if succeeds { is_ordered(order, old self, self) }
 
-  for at, id in order {
-    invariant only_lessons_differ(old self, self) and is_permutation(@lessons, old @lessons)
-    invariant if order.all_distinct(each => each) { ends_with(@lessons, order[..at]) }
-
-    @move_lesson(id, before: none)
-  }
+  for id in order { @move_lesson(id, before: none) }
 }
 
 pub spec fn is_ordered(order: [LessonId], before: Book, after: Book) -> Bool {

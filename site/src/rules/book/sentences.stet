@@ -169,7 +169,6 @@ pub fn Book.split_phrase(edit self, id: SentenceId, at: Int) {
   proof word.links_keep_text(parts, phrase.parts())
   words = was.words[..at] + parts + was.words[at + 1..]
   prove was.words == was.words[..at] + [phrase] + was.words[at + 1..]
-  prove in_full(words) == in_full(was.words)
   @sentences[id].relink(words, copy phrase.text)
 }
 

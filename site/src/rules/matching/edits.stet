@@ -28,7 +28,6 @@ pub fn rematch_text(earlier: [Word], text: Str, entries: WordList) -> List<Word>
   var words = List<Word>(), start = 0
   spec var runs = List<Run>()
   while start < singles.size {
-    invariant are_links_true(words, entries)
     invariant is_laid_out(words, singles, runs, start)
       and in_full(words) == in_full(singles[..start])
     invariant every at, run in runs { is_reread(words[at], run, singles, retyping, known, entries) }
@@ -40,7 +39,6 @@ pub fn rematch_text(earlier: [Word], text: Str, entries: WordList) -> List<Word>
     start = end
   }
 
-  prove is_laid_out(words, singles, Layout { runs }.runs, singles.size)
   words
 }
 
