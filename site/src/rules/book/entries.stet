@@ -228,6 +228,7 @@ pub fn Book.remove_entry(edit self, id: EntryId) {
 // The words that were linked to it have no link, and every other word is just as it was.
 pub spec fn is_removed(id: EntryId, before: Book, after: Book) -> Bool {
   not after.entries.has(id)
+    and (every pair in before.pairs { pair.has(id) or after.pairs.has(pair) })
     and only_entry_differs(id, before, after)
     and every key, was in before.sentences {
       after.sentences.get(key) is some(now)
