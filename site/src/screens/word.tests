@@ -78,3 +78,29 @@ test "removing a word is previewed, and closes a form that another tab has open 
   expect one.texts(css("h1")) == ["Words"]
   expect other.is_visible("That is no longer in the book.")
 }
+
+test "a sentence's form that was open during a correction doesn't put the old spelling back" {
+  one = open_tab("/sentences?find=your+mother")
+  one.click("Edit ʻO Sina lou tina.")
+  other = open_word("tina")
+  other.click("Correct spelling")
+  other.type(css("#spelling"), "tinā")
+  other.click("Correct it")
+
+  one.type("English", "Sina is your mother!")
+  one.click("Save")
+  expect other.texts(css(".letters"))
+    == ["ʻO", "loʻu", "tinā", "lenei", "ʻO", "Sina", "lou", "tinā"]
+}
+
+test "a word's form doesn't erase a note that was written while it was open" {
+  (one, other) = (open_word("tina"), open_word("tina"))
+  one.click("Edit")
+  other.click("Edit")
+  other.type("Note (optional)", "Also an aunt.")
+  other.click("Save")
+
+  one.type("Meaning", "mum")
+  one.click("Save")
+  expect other.texts(css("#facts")) == ["Everyday · Lesson 2. Family · Also an aunt."]
+}
