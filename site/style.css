@@ -193,7 +193,7 @@ h2 .quoted { color: var(--bark); font-size: 1em }
 /* Forms and their previews */
 
 dialog.change { width: min(44rem, 100vw - 1.5rem); max-width: none; margin-top: min(8vh, 4rem); max-height: 88dvh }
-dialog.change form { max-width: none }
+dialog.change form { max-width: none; outline: none }
 dialog.change h2 { font: 700 1.4rem/1.25 var(--font-heading); overflow-wrap: anywhere }
 dialog.change form > p { margin: 0 }
 dialog.change form > .similar { margin-top: -0.6rem }

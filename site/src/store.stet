@@ -4,7 +4,8 @@ import extra/undo
 import widgets/dialog
 import widgets/toasts
 import ./rules/book { Book }
-import ./rules/change { Change, changed }
+import ./rules/change { Change }
+import ./rules/meanwhile { changed_since }
 import ./rules/sample
 
 const storage_key = "book"
@@ -26,9 +27,10 @@ pub live has_save_failed = @saved.has_failed
 pub live can_undo = @history.can_undo()
 pub live can_redo = @history.can_redo()
 
-// Saves a change and announces it as `done`, or else fails with the book's refusal.
-pub fn save(change: Change, done: Str) {
-  before = @saved.change(newest => replace(edit newest, changed(copy newest, change)))
+// Saves a change and announces it as `done`, or else fails with the book's refusal. `seen` is the
+// book that the person was going by.
+pub fn save(seen: Book, change: Change, done: Str) {
+  before = @saved.change(newest => replace(edit newest, changed_since(seen, copy newest, change)))
   if before == @book { return }
   @history.record(before)
   offer_undo(done)
@@ -36,7 +38,7 @@ pub fn save(change: Change, done: Str) {
 
 // The same for a control that has no place of its own to show a refusal.
 pub fn attempt(change: Change, done: Str) {
-  save(change, done) catch refusal { toasts.show(refusal.message(), kind: :error) }
+  save(copy @book, change, done) catch refusal { toasts.show(refusal.message(), kind: :error) }
 }
 
 // Puts another book in this one's place, if the person agrees to `question`.

@@ -4,6 +4,7 @@ import widgets/dialog
 import ../parts/labels { Message }
 import ../rules/book { Book }
 import ../rules/change { Change, changed }
+import ../rules/meanwhile
 import ../store
 import ./effects { Effects }
 import ./forms
@@ -22,21 +23,25 @@ pub view ChangeDialog(
   children: view(),
 ) {
   var has_tried = false
+  var seen = store.book  // What the form was filled in from.
   live after = outcome(store.book, change)
 
   fn submit() {
     @has_tried = true
-    store.save(change, done) catch _ { return }
+    store.save(@seen, change, done) catch _ { return }
     on.saved()
     forms.close()
   }
 
   // A stray click outside doesn't close this kind of dialog, so it can't lose what was typed.
   <dialog.AlertDialog class="change" aria-label={title} on.close={forms.close()}>
-    <form on.submit={submit()}>
+    <form tabindex="-1" on.submit={submit()}>
       <h2><Message text={title}/></h2>
       children()
       match @after {
+        _ if meanwhile.would_overwrite(change, @seen, store.book) => <Clash
+          on.insist={@seen = store.book}
+        />
         :book(after) => if shows_effects and after != store.book {
           <Effects after={after} unaffected={unaffected}/>
         }
@@ -52,6 +57,13 @@ pub view ChangeDialog(
       </footer>
     </form>
   </dialog.AlertDialog>
+}
+
+view Clash(on.insist) {
+  <div class="alert warning row" role="alert">
+    "This has been changed since you opened the form. Cancel to see how, or go on and replace that change. "
+    <button type="button" on.click={on.insist()}>"Go on with mine"</button>
+  </div>
 }
 
 type Outcome = book(Book) | refused(message: Text)

@@ -31,11 +31,9 @@ table Editor  | address: Str | button: Str {
   sentence    | "/lessons/1" | "Edit Lava."
 }
 
-fn open_form(editor: Editor) -> BrowserTab {
-  tab = open_tab(editor.address)
+fn open_form(tab: BrowserTab, editor: Editor) {
   tab.store(:unsent, "book", export.to_file(small_book()))
   tab.click(editor.button)
-  tab
 }
 
 fn saved_book(tab: BrowserTab) -> Book? { export.from_file(try tab.stored(:unsent, "book")) }
@@ -57,11 +55,36 @@ const their_changes: List<(Change, List<Editor>)> = [
 test "a form leaves alone whatever was saved while it was open, and says so if they clash" {
   set_time_limit(180s)
   editor = each(Editor.all)
-  (change, outdated) = their_changes[each(0..their_changes.size)]
-  theirs = changed(small_book(), change)
-  tab = open_form(editor)
-  tab.store(:unsent, "book", export.to_file(theirs))
-  tab.click(css("dialog footer .primary"))
-  expect saved_book(tab) == theirs
-  expect tab.is_visible(css("dialog .alert[role=alert]")) == outdated.has(editor)
+  tab = open_tab(editor.address)
+  for (change, outdated) in their_changes {
+    open_form(tab, editor)
+    theirs = changed(small_book(), change)
+    tab.store(:unsent, "book", export.to_file(theirs))
+    tab.click(css("dialog footer .primary"))
+    expect saved_book(tab) == theirs
+    expect tab.is_visible(css("dialog .alert[role=alert]")) == outdated.has(editor)
+    tab.press("escape")
+  }
+}
+
+test "after a clash, what was typed is still there, and can be saved on purpose" {
+  tab = open_tab(Editor.title.address)
+  open_form(tab, :title)
+  tab.type("Title", "Mine")
+  tab.store(:unsent, "book", export.to_file(changed(small_book(), :rename_lesson(first, "Theirs"))))
+  tab.double_click("Save")
+  expect tab.texts(css("h1")) == ["1 Theirs"]
+
+  tab.click("Go on with mine")
+  tab.press_in("Title", "enter")
+  expect tab.texts(css("h1")) == ["1 Mine"]
+}
+
+test "a form finds a clash that its tab hadn't heard of" {
+  tab = open_tab(Editor.title.address)
+  open_form(tab, :title)
+  theirs = changed(small_book(), :rename_lesson(first, "Theirs"))
+  tab.store(:unsent, "book", export.to_file(theirs), is_heard: false)
+  tab.click("Save")
+  expect saved_book(tab) == theirs and tab.is_visible("Go on with mine")
 }
