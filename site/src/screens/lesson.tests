@@ -1,4 +1,4 @@
-import test_tabs { css, open_tab, wait }
+import test_tabs { BrowserTab, css, open_tab, wait }
 
 with test_tabs
 
@@ -88,4 +88,32 @@ test "Undo goes back fifty changes" {
 
   for _ in 0..50 { tab.click("Undo") }
   expect tab.texts(css("h1")) == ["1 Title 1"] and tab.is_disabled("Undo")
+}
+
+// A tab that's frozen in the background, or kept for the Back button, misses writes like this.
+fn rename_unheard(tab: BrowserTab) {
+  saved = tab.stored(:unsent, "book") else panic("nothing is saved")
+  tab.store(:unsent, "book", saved.replace("Greetings", "Theirs"), is_heard: false)
+}
+
+test "Undo and Redo don't erase work that their tab hadn't heard of" {
+  button = each("Undo", "Undo that", "Redo")
+  tab = open_tab("/lessons/1")
+  tab.click("Delete Tōfā soifua.")
+  if button == "Redo" { tab.click("Undo") }
+  rename_unheard(tab)
+  tab.click(button)
+  expect tab.texts(css("h1")) == ["1 Theirs"]
+  expect tab.is_disabled("Undo") and tab.is_disabled("Redo")
+}
+
+test "undoing a new book brings back the work that its tab hadn't heard of" {
+  tab = open_tab("/lessons/1")
+  tab.click("Delete Tōfā soifua.")
+  tab.click("Course")
+  tab.click("Start an empty book")
+  rename_unheard(tab)
+  tab.click("Replace it")
+  tab.click("Undo")
+  expect tab.texts(css("ol h2")).first() == "Theirs"
 }
