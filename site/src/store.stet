@@ -10,7 +10,8 @@ import ./rules/sample
 
 const storage_key = "book"
 
-// Undo would erase another tab's work, so that work ends the history here.
+// Undo would erase another tab's work, so that work ends the history here. A frozen tab doesn't hear
+// of it, so this is read again before a whole book is put in its place.
 live saved = storage.slot(
   storage_key,
   sample.course(),
@@ -50,6 +51,7 @@ pub fn replace_book(take other: Book, question: Str) {
     return
   }
 
+  @saved.read_again()
   @history.record(@book)
   @saved.set(other)
   offer_undo("The book was replaced.")
@@ -71,12 +73,14 @@ pub fn undo_change() {
 
 // This is only public so that the claim in app.stet can name it.
 pub fn step_back() {
+  @saved.read_again()
   var earlier = copy @book
   if @history.undo(edit earlier) { @saved.set(earlier) }
 }
 
 pub fn redo_change() {
   offer_undo.stop()
+  @saved.read_again()
   var later = copy @book
   if @history.redo(edit later) { @saved.set(later) }
 }

@@ -1,4 +1,4 @@
-import test_tabs { css, open_tab }
+import test_tabs { css, open_tab, wait }
 
 with test_tabs
 
@@ -70,4 +70,19 @@ test "a change that can't be saved is reported for as long as that lasts, and ca
   expect not tab.is_visible("Download the book now")
   tab.reload()
   expect tab.texts(css("h1")) == ["1 Saying hello"]
+}
+
+test "while nothing can be saved, Undo and Redo still go one step at a time" {
+  tab = open_tab("/lessons/1")
+  tab.click("Delete Tālofa lava, Sina!")
+  tab.set_storage_full(true)
+  for text in ["Tōfā soifua.", "ʻO ā mai ʻoe?"] {
+    wait(1s)
+    tab.click("Delete {text}")
+  }
+
+  tab.click("Undo")
+  expect tab.count(css(".sentence")) == 2 and tab.is_visible("Download the book now")
+  tab.click("Redo")
+  expect tab.count(css(".sentence")) == 1
 }
