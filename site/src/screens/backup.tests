@@ -86,3 +86,12 @@ test "while nothing can be saved, Undo and Redo still go one step at a time" {
   tab.click("Redo")
   expect tab.count(css(".sentence")) == 1
 }
+
+test "a book that can't be read can still be downloaded after the sample has been changed" {
+  tab = open_tab("/lessons/1")
+  tab.store(:unsent, "book", "damaged")
+  tab.click("Delete Tōfā soifua.")
+  tab.click("Backup")
+  tab.click("Download what was saved")
+  expect tab.downloads()[0].text() == "damaged"
+}
