@@ -95,3 +95,28 @@ test "a book that can't be read can still be downloaded after the sample has bee
   tab.click("Download what was saved")
   expect tab.downloads()[0].text() == "damaged"
 }
+
+type Successor = changed_sample | empty_book | another_tabs
+
+test "whatever takes an unreadable book's place, Backup offers that book, and only if there is one" {
+  tab = open_tab("/backup")
+  expect not tab.is_visible("Download what was saved")
+  unreadable = each("damaged", `{"lessons":"of a later version"}`)
+  tab.store(:unsent, "book", unreadable)
+  match each(Successor.all) {
+    :changed_sample => {
+      tab.visit("/lessons/1")
+      tab.click("Delete Tōfā soifua.")
+      tab.click("Undo")
+      tab.visit("/backup")
+    }
+    :empty_book => {
+      tab.click("Start an empty book")
+      tab.click("Replace it")
+    }
+    :another_tabs => open_tab("/lessons/1").click("Delete Tōfā soifua.")
+  }
+
+  tab.click("Download what was saved")
+  expect tab.downloads()[0].text() == unreadable
+}
