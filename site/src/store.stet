@@ -20,10 +20,16 @@ live saved = storage.slot(
   on.outside_change: forget_history(),
 )
 
+// Before the slot above saves over a text that it can't read, it copies that to this key.
+live unread = storage.slot<Text>("book.unread", "", from_text: verbatim, area: :unsent)
+
+fn verbatim(text: Str) -> Text? { text }
+
 var history = undo.History<Book>.new(max_steps: 50)
 
 pub live book = @saved.value
 pub live is_unreadable = @saved.is_unreadable
+pub live set_aside = @unread.found
 pub live has_save_failed = @saved.has_failed
 pub live can_undo = @history.can_undo()
 pub live can_redo = @history.can_redo()

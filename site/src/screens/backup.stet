@@ -64,6 +64,15 @@ view Backup() at "/backup" in Layout {
       </div>
     </uploads.DropZone>
   </div>
+  if not store.is_unreadable and store.set_aside is some(text) {
+    <div class="card stack">
+      <h2>"A book that couldn’t be read"</h2>
+      <p>"It was set aside when another took its place. Someone may be able to mend it."</p>
+      <div class="row">
+        <button on.click={download(text, "txt")}>"Download what was saved"</button>
+      </div>
+    </div>
+  }
   <div class="card stack">
     <h2>"Start again"</h2>
     <p>"Begin your own course from nothing, or bring back the sample to practice on."</p>
