@@ -1,4 +1,7 @@
 import test_tabs { css, open_tab }
+import ../rules/book { Book }
+import ../rules/export
+import ../rules/helpers { teach, write }
 
 with test_tabs
 
@@ -16,4 +19,28 @@ test "a sentence that's being tried follows the word list, and keeps the meaning
   tab.type("Meaning", "new")
   tab.click("Add it")
   expect tab.texts(css(".caption")).join(" | ") == captions
+}
+
+// Between them, these are first, second and third meanings, of words and of phrases.
+const spellings = ["a", "e", "i", "a e", "e i", "o u"]
+
+test "whatever is added to the word list, a draft is read just as its saved twin is" {
+  set_time_limit(120s)
+  var book = Book()
+  (_, chosen) = (teach(edit book, "a", "one"), teach(edit book, "a", "another"))
+  _ = (teach(edit book, "e", "word"), teach(edit book, "o u", "phrase"))
+  book.choose_meaning(write(edit book, "A e i, o u."), 0, chosen)
+
+  tab = open_tab("/sentences")
+  tab.store(:unsent, "book", export.to_file(book))
+  tab.click("Add a sentence")
+  tab.paste(css("#sentence"), "A e i, o u.")
+  tab.click(css("dialog .note button", showing: "another"))
+
+  start = each(0..spellings.size)
+  for step in 0..2 * spellings.size {
+    _ = teach(edit book, spellings[(start + step) % spellings.size], "new {step}")
+    tab.store(:unsent, "book", export.to_file(book))
+    expect tab.texts(css("dialog .word")) == tab.texts(css(".sentence .word"))
+  }
 }
