@@ -1,5 +1,6 @@
 // How the book reads a sentence that's still being typed.
 import ../rules/entry { EntryId, LessonId }
+import ../rules/matching
 import ../rules/readiness
 import ../rules/word { Word }
 import ../store
@@ -11,7 +12,18 @@ import ./word_note { AddButton }
 // a form `can_add` a missing word, since that opens a form of its own.
 pub view DraftReading(text: Str, edit answered: List<Word>, lesson: LessonId?, can_add: Bool) {
   var selected: Int? = none
+  var listed = store.book.entries  // The word list that `answered` goes by.
   live words = store.book.read(text, @answered) catch _ { List<Word>() }
+
+  task follow_word_list {
+    restart on store.book.entries
+
+    if not @answered.is_empty() {
+      @answered = matching.catch_up(@answered, @listed, store.book.entries)
+    }
+
+    @listed = store.book.entries
+  }
 
   fn choose(at: Int, meaning: EntryId) {
     var chosen = copy @words

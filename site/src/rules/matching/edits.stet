@@ -122,3 +122,21 @@ fn reread(
 
   (linked(word.joined(singles[start..end]), entries), end)
 }
+
+// Brings a draft that was read by the word list `was` up to date. As in a saved sentence, a first
+// meaning is linked, a second makes its words ask, and a word whose entry has gone asks too.
+pub fn catch_up(draft: [Word], was: WordList, now: WordList) -> List<Word> {
+  claim are_links_true(result, now) and in_full(result) == in_full(draft)
+
+  var words = draft.map(each => if is_link_true(each, now) { each } else { Word { ..each, entry: none } })
+  proof word.links_keep_text(words, draft)
+  for id, each in now {
+    invariant are_links_true(words, now) and in_full(words) == in_full(draft)
+
+    if not is_spelled(was, id, each.spelling) and meanings(was, each.spelling).size <= 1 {
+      words = find_spelling(words, each.spelling, now, asks_again: true)
+    }
+  }
+
+  words
+}
