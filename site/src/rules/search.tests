@@ -1,4 +1,4 @@
-import ./helpers { teach, write }
+import ./helpers { gloss, teach, write }
 
 table Vowel | short: Str | long: Str {
   a         | "a"        | "ā"
@@ -28,4 +28,11 @@ test "a word and its unmarked twin stay apart, and a search for either finds bot
   (older, newer) = (write(edit book, "ʻO le {with_marks}."), write(edit book, "Le {without} lea."))
   _ = write(edit book, "Le fale.")
   expect sentences(book, each(with_marks, without)).map(each => each.id) == [newer, older]
+}
+
+test "a glottal stop that's pasted as a prime or a half ring isn't lost, and doesn't hide its word" {
+  var book = Book()
+  _ = (teach(edit book, "ai", "who"), teach(edit book, "ʻai", "eat"))
+  id = write(edit book, "′ai")
+  expect (gloss(book, id), entries(book, "ʿai").size) == ("eat", 2)
 }
