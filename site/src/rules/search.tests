@@ -36,3 +36,21 @@ test "a glottal stop that's pasted as a prime or a half ring isn't lost, and doe
   id = write(edit book, "′ai")
   expect (gloss(book, id), entries(book, "ʿai").size) == ("eat", 2)
 }
+
+// These don't come from spelling.stet. They're what Stet's own search takes for an apostrophe, and
+// then the quotation marks, primes, half rings, saltillos and accents that look like one.
+const folded_to_apostrophe = "'ʻʼ‘’′\u{ff07}"
+const like_an_apostrophe = "‛\u{2035}ʽʿʾ\u{2b9}\u{2c8}\u{a78b}\u{a78c}`´\u{2ca}\u{2cb}\u{ff40}"
+
+test "whichever sign a glottal stop is written with, it's the same word in a list, sentence or search" {
+  sign = each((folded_to_apostrophe + like_an_apostrophe).char_list())
+  var book = Book()
+  (who, eat) = (teach(edit book, "ai", "who"), teach(edit book, "ʻai", "eat"))
+  banana = teach(edit book, "fa{sign}i", "banana")
+  expect book.entries[banana].spelling == "faʻi"
+
+  id = write(edit book, "{sign}Ai fa{sign}i.")
+  expect gloss(book, id) == "eat | banana" and book.sentences[id].text() == "ʻAi faʻi."
+  expect entries(book, "{sign}ai").map(each => each.id) == [eat, who, banana]
+  expect sentences(book, "fa{sign}i").size == 1
+}
