@@ -189,7 +189,16 @@ fn single_spaced(text: [Char]) -> List<Char> {
   spaced
 }
 
-fn is_apostrophe(sign: Char) -> Bool { sign is '\'' | '‘' | '’' | 'ʼ' | 'ʽ' | '`' | '´' }
+// Text that's pasted from a dictionary may have any of these for a glottal stop.
+fn is_apostrophe(sign: Char) -> Bool {
+  match sign {
+    '\'' | '‘' | '’' | '‛' | 'ʼ' | 'ʽ' | '\u{ff07}' => true
+    '`' | '´' | '\u{2ca}' | '\u{2cb}' | '\u{ff40}' => true  // Accents with no letter.
+    '′' | '\u{2035}' | '\u{2b9}' | '\u{2c8}' => true        // Primes, and the stress mark.
+    'ʿ' | 'ʾ' | '\u{a78b}' | '\u{a78c}' => true             // Half rings and saltillos.
+    else => false
+  }
+}
 
 // Keyboards have no glottal stop, so people type an apostrophe. One that's neither before a vowel
 // nor inside a word is a quotation mark.
