@@ -35,10 +35,16 @@ pub fn look_alikes(book: Book, text: Str) -> List<Entry> {
 // The listed phrases that the word at `at` spells together with its neighbors.
 pub fn phrases_over(book: Book, words: [Word], at: Int) -> List<Text> {
   known = matching.spellings(book.entries)
+
+  // Joining every run of a long sentence is slow, so a run has to have a listed size first.
+  sizes = Set.of(book.entries.map((_, entry) => Int(entry.spelling.size)))
   var phrases = Set<Text>()
   for start in 0..=at {
-    for end in max(at + 1, start + 2)..=words.size {
-      text = word.joined(words[start..end]).text
+    var size = Int(words[start].text.size)
+    for last in start + 1..words.size {
+      size += words[last - 1].after.size + words[last].before.size + words[last].text.size
+      if last < at or not sizes.has(size) { continue }
+      text = word.joined(words[start..last + 1]).text
       if known.has(spelling.key(text)) { phrases.add(text) }
     }
   }
