@@ -106,3 +106,15 @@ test "a request stays in sight when a word is moved, and goes into the history w
     "tina was corrected to tinā.",
   ]
 }
+
+test "the speaker is shown what an edited sentence was, quotation marks and all" {
+  tab = open_tab("/review")
+  for (was, now) in [("ʻUa lava le vai.", "Sina: “Tālofa.”"), ("Sina: “Tālofa.”", "Tālofa.")] {
+    tab.click("Edit {was}")
+    tab.type(css("#sentence"), now)
+    tab.click("Save")
+  }
+
+  expect tab.texts(css(`[aria-label="Tālofa."] .reasons li`)).last()
+    == "Edited. It was Sina: “Tālofa.” (There is enough water.)"
+}
