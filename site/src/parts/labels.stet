@@ -87,12 +87,30 @@ pub view EntryChips(entries: [Entry]) {
 // Draws a message with its “quoted” parts in bold. Beside a quotation mark, a glottal stop is too
 // easy to miss.
 pub view Message(text: Str) {
-  for at, part in text.split_text("“") key at {
-    if at > 0 and part.cut_text("”") is (quoted, some(rest)) {
-      <b class="quoted">{quoted}</b>
-      {rest}
+  for at, part in cut_at_quotes(text) key at {
+    if at % 2 == 1 { <b class="quoted">{part}</b> } else { {part} }
+  }
+}
+
+// Every second part is a quoted one, which keeps any quotation marks that it has of its own.
+fn cut_at_quotes(text: Str) -> List<Text> {
+  var parts = List<Text>(), plain = "", quoted = "", depth = 0
+  for sign in text.chars {
+    if sign == '“' { depth += 1 }
+    if sign == '”' and depth == 1 {
+      parts.extend([plain, quoted["“".size..]])
+      (plain, quoted, depth) = ("", "", 0)
+    } else if depth == 0 {
+      plain.push_char(sign)
     } else {
-      {part}
+      quoted.push_char(sign)
+      if sign == '”' { depth -= 1 }
     }
   }
+
+  parts + [plain + quoted]
+}
+
+test "a quotation mark that has no partner is shown as it is" {
+  expect cut_at_quotes("a” “e” ““i” o") == ["a” ", "e", " ““i” o"]
 }
