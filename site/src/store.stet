@@ -10,8 +10,8 @@ import ./rules/sample
 
 const storage_key = "book"
 
-// Undo would erase another tab's work, so that work ends the history here. A frozen tab doesn't hear
-// of it, so this is read again before a whole book is put in its place.
+// Undo would erase another tab's work, so that work ends the history here. A frozen tab doesn't
+// hear of it, so this is read again before a whole book is put in its place.
 live saved = storage.slot(
   storage_key,
   sample.course(),

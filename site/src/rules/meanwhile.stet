@@ -7,7 +7,10 @@ import ./refusal { Refusal }
 
 // Makes a change that someone decided on when the book was as in `seen`.
 pub fn changed_since(seen: Book, take book: Book, change: Change) -> Book {
-  claim if succeeds { changed(old book, change) returns after and identical(result, after) }
+  claim if succeeds {
+    changed(old book, change) returns after and identical(result, after)
+  }
+
   claim if succeeds { keeps_newer_wording(seen, old book, result) }
 
   if would_overwrite(change, seen, book) { fail Refusal.changed_meanwhile }
@@ -22,11 +25,12 @@ spec fn keeps_newer_wording(seen: Book, before: Book, after: Book) -> Bool {
         and (theirs.meaning == was.meaning or now.meaning == theirs.meaning)
         and (theirs.note == was.note or now.note == theirs.note)
     }
-  }) and every id, theirs in before.sentences {
-    if seen.sentences.get(id) is some(was) and after.sentences.get(id) is some(now) {
-      theirs.translation == was.translation or now.translation == theirs.translation
+  })
+    and every id, theirs in before.sentences {
+      if seen.sentences.get(id) is some(was) and after.sentences.get(id) is some(now) {
+        theirs.translation == was.translation or now.translation == theirs.translation
+      }
     }
-  }
 }
 
 // Whether something that this change sets, or finds by its position, differs from what was seen.
@@ -48,4 +52,6 @@ pub fn would_overwrite(change: Change, seen: Book, book: Book) -> Bool {
   }
 }
 
-fn description(entry: Entry) -> (Text, Register, Text) { (entry.meaning, entry.register, entry.note) }
+fn description(entry: Entry) -> (Text, Register, Text) {
+  (entry.meaning, entry.register, entry.note)
+}

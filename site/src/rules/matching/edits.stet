@@ -128,7 +128,8 @@ fn reread(
 pub fn catch_up(draft: [Word], was: WordList, now: WordList) -> List<Word> {
   claim are_links_true(result, now) and in_full(result) == in_full(draft)
 
-  var words = draft.map(each => if is_link_true(each, now) { each } else { Word { ..each, entry: none } })
+  var words =
+    draft.map(each => if is_link_true(each, now) { each } else { Word { ..each, entry: none } })
   proof word.links_keep_text(words, draft)
   for id, each in now {
     invariant are_links_true(words, now) and in_full(words) == in_full(draft)
