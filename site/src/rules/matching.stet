@@ -129,6 +129,7 @@ pub fn find_spelling(
   claim are_links_true(result, entries)
   claim in_full(result) == in_full(words)
   claim finds_only(wanted, words, result)
+  claim asks_again or keeps_answers(words, result, entries)
   claim every found in result {
     if is_written(found, wanted) {
       is_matched(found, entries)
@@ -160,6 +161,7 @@ pub fn find_spelling(
   prove every layout: Layout {
     if is_joined_at(layout.runs, joined, words, known) {
       is_found_at(layout.runs, wanted, words, matched)
+        and (asks_again or keeps_answers_at(layout.runs, words, matched, entries))
     }
   }
 
@@ -184,5 +186,23 @@ spec fn is_found_at(runs: [Run], wanted: Str, was: [Word], now: [Word]) -> Bool 
       and every end in run.end + 1..=was.size {
         uncapitalized(word.inner_text(was[run.start..end])) != uncapitalized(wanted)
       }
+  }
+}
+
+// Whether each word that still stands alone has the link that it had, if it had one, and no new
+// link is a guess.
+pub spec fn keeps_answers(was: [Word], now: [Word], entries: WordList) -> Bool {
+  opaque
+
+  any layout: Layout { keeps_answers_at(layout.runs, was, now, entries) }
+}
+
+spec fn keeps_answers_at(runs: [Run], was: [Word], now: [Word], entries: WordList) -> Bool {
+  is_laid_out(now, was, runs, was.size) and every at, run in runs {
+    if run.end == run.start + 1 and was[run.start].entry is not none {
+      now[at] == was[run.start]
+    } else {
+      now[at].entry is none or is_matched(now[at], entries)
+    }
   }
 }

@@ -85,6 +85,7 @@ pub spec fn is_added(id: EntryId, new: NewEntry, before: Book, after: Book) -> B
     and headword(new.spelling) returns spelled
     and added.spelling == spelled
     and added.meaning == unicode.trim(new.meaning)
+    and added.note == unicode.trim(new.note)
     and (added.register, added.lesson) == (new.register, new.lesson)
     and only_entry_differs(id, before, after)
 }

@@ -200,4 +200,9 @@ pub fn Book.join_phrase(edit self, id: SentenceId, phrase: Str) {
 pub spec fn is_joined(id: SentenceId, phrase: Str, before: Book, after: Book) -> Bool {
   only_links_differ(id, before, after)
     and matching.finds_only(phrase, before.sentences[id].words, after.sentences[id].words)
+    and matching.keeps_answers(
+      before.sentences[id].words,
+      after.sentences[id].words,
+      before.entries,
+    )
 }
