@@ -42,6 +42,10 @@ pub type Book {
   claim every method except [remove_entry, unpair] {
     every pair in old @pairs { @pairs.has(pair) }
   }
+  // Two words are only counterparts because someone linked them.
+  claim every method except [pair] {
+    every pair in @pairs { (old @pairs).has(pair) }
+  }
   // Nothing that's added can take the place of something that's there.
   claim every id, entry in @entries { entry.id == id and Int(id) < @next_id }
   claim every id, sentence in @sentences { sentence.id == id and Int(id) < @next_id }
