@@ -45,6 +45,15 @@ test "a new phrase takes over from its words, and can be read word by word again
   expect book.sentences[id].text() == "Faʻafetai lava, Sina."
 }
 
+test "a saved sentence keeps an older phrase that a new one overlaps" {
+  var book = Book()
+  _ = teach(edit book, "le fale", "the house")
+  older = write(edit book, "ʻO le fale.")
+  _ = teach(edit book, "ʻo le", "it is the")
+  newer = write(edit book, "ʻO le fale!")
+  expect (gloss(book, older), gloss(book, newer)) == ("? | the house", "it is the | ?")
+}
+
 test "a second meaning makes the sentences ask, and a third leaves their answers alone" {
   var book = Book()
   _ = teach(edit book, "lava", "very")
@@ -276,6 +285,17 @@ test "a second meaning that comes by a correction leaves the first one's sentenc
   expect gloss(book, later) == "?"
 }
 
+test "a correction joins no phrase, whether it corrects the phrase or one of its words" {
+  (of_word, of_phrase) = each(("faafetai", "faʻafetai lava"), ("faʻafetai", "faafetai lava"))
+  var book = Book()
+  (thanks, _) = (teach(edit book, of_word, "thanks"), teach(edit book, "lava", "very"))
+  phrase = teach(edit book, of_phrase, "many thanks")
+  id = write(edit book, "{of_word} lava")
+  book.respell(thanks, "faʻafetai")
+  book.respell(phrase, "faʻafetai lava")
+  expect book.sentences[id].text() == "faʻafetai lava" and gloss(book, id) == "thanks | very"
+}
+
 test "a correction can't make two entries the same" {
   var book = Book()
   _ = teach(edit book, "tinā", "mother")
@@ -313,6 +333,15 @@ test "an everyday word is linked to respectful ones, both ways and only once" {
 
   book.remove_entry(polite)
   expect book.counterparts(house).is_empty()
+}
+
+test "making a word respectful ends no approval" {
+  var book = Book()
+  house = teach(edit book, "maota", "house")
+  id = write(edit book, "Maota")
+  approve_all(edit book)
+  book.describe_entry(house, "house", :respectful, "")
+  expect book.sentences[id].is_approved()
 }
 
 test "removing an entry leaves its sentences asking, and doesn't give them another meaning" {
