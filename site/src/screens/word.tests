@@ -1,4 +1,8 @@
 import test_tabs { BrowserTab, css, open_tab }
+import ../rules/book { Book }
+import ../rules/export
+import ../rules/helpers { approve_all, teach, write }
+import ../rules/sample
 
 with test_tabs
 
@@ -103,4 +107,53 @@ test "a word's form doesn't erase a note that was written while it was open" {
   one.type("Meaning", "mum")
   one.click("Save")
   expect other.texts(css("#facts")) == ["Everyday · Lesson 2. Family · Also an aunt."]
+}
+
+test "a correction tells of the phrase that it leaves misspelled, and the word's page links to it" {
+  var book = Book()
+  lesson = book.add_lesson("One")
+  thanks = teach(edit book, "faafetai", "thank you", lesson)
+  _ = teach(edit book, "faafetai tele", "many thanks", lesson)
+  _ = teach(edit book, "faafetaiga", "thanksgiving", lesson)
+  _ = write(edit book, "Faafetai tele.", lesson)
+  approve_all(edit book)
+
+  tab = open_tab("/words/{Int(thanks)}")
+  tab.store(:unsent, "book", export.to_file(book))
+  tab.click("Correct spelling")
+  tab.type(css("#spelling"), "faʻafetai")
+  expect tab.texts(css(".containing summary"))
+    == ["“faafetai” is also in 1 phrase, and is left alone there."]
+  tab.click(css(".containing summary"))
+  expect tab.texts(css(".containing li")) == ["faafetai tele many thanks · 1 sentence"]
+  expect tab.texts(css(".effects")) == ["No sentence will change."]
+
+  tab.click("Correct it")
+  expect tab.texts(css("h1")) == ["faʻafetai"]
+  expect tab.texts(css("#phrases a")) == ["faafetai tele many thanks"]
+  tab.click(css("#phrases a"))
+  expect tab.texts(css("h1")) == ["faafetai tele"]
+  expect tab.texts(css(".letters")) == ["Faafetai tele"]
+  expect tab.texts(css(".sentence .badge")) == ["Approved by Mele"]
+}
+
+test "a correction counts each phrase's sentences" {
+  tab = open_word("ʻo")
+  tab.click("Correct spelling")
+  expect tab.texts(css(".containing summary"))
+    == ["“ʻo” is also in 2 phrases, and is left alone there."]
+  tab.click(css(".containing summary"))
+  expect tab.texts(css(".containing li"))
+    == ["ʻo ā mai ʻoe how are you · 1 sentence", "ʻo loʻo is …-ing · 5 sentences"]
+}
+
+test "a correction doesn't count a phrase that has a look-alike, or a longer word" {
+  (typed, notices) = each(("lē", 1), ("le", 0), ("ai", 0))
+  var book = sample.course()
+  _ = teach(edit book, "lē lelei", "bad")
+  tab = open_word(typed)
+  tab.store(:unsent, "book", export.to_file(book))
+  tab.click("Correct spelling")
+  expect tab.texts(css(".containing summary"))
+    == ["“{typed}” is also in 1 phrase, and is left alone there."].first_items(notices)
 }
