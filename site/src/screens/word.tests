@@ -157,3 +157,55 @@ test "a correction doesn't count a phrase that has a look-alike, or a longer wor
   expect tab.texts(css(".containing summary"))
     == ["“{typed}” is also in 1 phrase, and is left alone there."].first_items(notices)
 }
+
+table Piece | written: Str | small: Str | bare: Str {
+  plain     | "ai"         | "ai"       | "ai"
+  capital   | "Ai"         | "ai"       | "ai"
+  stop      | "ʻai"        | "ʻai"      | "ai"
+  long      | "Āi"         | "āi"       | "ai"
+  ending    | "vai"        | "vai"      | "vai"
+  beginning | "aiā"        | "aiā"      | "aia"
+}
+
+fn spelled(pieces: [Piece]) -> Text { pieces.map(piece => "{piece.written}").join(" ") }
+
+fn has_run(words: [Str], run: [Str]) -> Bool {
+  words.size > 0 and (words.starts_with(run) or has_run(words[1..], run))
+}
+
+test "of all spellings of up to three words, just those that have an entry's words are named" {
+  set_time_limit(120s)
+  var spellings = List<List<Piece>>()
+  for first in Piece.all {
+    spellings.push([first])
+    for second in Piece.all {
+      spellings.push([first, second])
+      for third in Piece.all { spellings.push([first, second, third]) }
+    }
+  }
+
+  var book = Book()
+  for at, pieces in spellings { _ = teach(edit book, spelled(pieces), "{at}") }
+  tab = open_tab("/")
+  tab.store(:unsent, "book", export.to_file(book))
+
+  corrected: List<List<Piece>> = [[:plain], [:stop], [:ending], [:capital, :long], [:plain, :plain]]
+  for own in corrected {
+    var named = List<Text>(), linked = List<Text>()
+    for pieces in spellings.filter(pieces => pieces != own) {
+      if has_run(pieces.map(each => each.small), own.map(each => each.small)) {
+        named.push(spelled(pieces))
+      }
+
+      if pieces.size > 1 and has_run(pieces.map(each => each.bare), own.map(each => each.bare)) {
+        linked.push(spelled(pieces))
+      }
+    }
+
+    tab.visit("/words/{1 + (spellings.find(own) else panic("it's listed"))}")
+    expect tab.texts(css("#phrases b")).sorted() == linked.sorted()
+    tab.click("Correct spelling")
+    tab.click(css(".containing summary"))
+    expect tab.texts(css(".containing b")).sorted() == named.sorted()
+  }
+}
