@@ -241,6 +241,7 @@ hgroup .definition { color: var(--foreground); font-size: 1.25rem; overflow-wrap
 #counterparts .chips { margin-bottom: 0.6rem }
 .left-alone { margin: 0 }
 .left-alone summary { font-size: 0.93rem; font-weight: 400 }
+.containing ul { max-height: 24dvh; overflow-y: auto; overflow-wrap: anywhere }
 
 /* A sentence that's being typed */
 

@@ -1,12 +1,13 @@
 // The forms that add and change the entries of the word list.
 import router
-import ../parts/labels
+import ../parts/labels { EntryLabel }
 import ../parts/lesson_select { LessonSelect }
 import ../parts/samoan_field { SamoanField }
 import ../rules/book { NewEntry }
 import ../rules/entry { Entry, EntryId, LessonId, Register }
 import ../rules/lists
 import ../rules/preview
+import ../rules/word
 import ../store
 import ./change_dialog { ChangeDialog }
 
@@ -99,16 +100,23 @@ pub view Respell(corrected: Entry) {
   var typed = corrected.spelling
   live spelling = book.headword(@typed) catch _ { "" }
   live left_alone = preview.with_namesakes(store.book, corrected)
+  live containing = preview.containing(store.book, corrected)
+  live phrases = @containing.count(each => word.is_several_words(each.spelling))
 
   <ChangeDialog
     title="Correct “{corrected.spelling}” ({corrected.meaning})"
     change={:respell(corrected.id, @typed)}
     accept="Correct it"
     done="Corrected “{corrected.spelling}” to “{@spelling}”."
-    unaffected="No sentence uses this word."
+    unaffected={
+      if @phrases > 0 { "No sentence will change." } else { "No sentence uses this word." }
+    }
   >
     <SamoanField id="spelling" label="Correct spelling" text={edit @typed} autofocus/>
     <Similar spelling={@spelling} except={corrected.id}/>
+    if not @containing.is_empty() {
+      <Containing spelling={corrected.spelling} entries={@containing} phrases={@phrases}/>
+    }
     if not @left_alone.is_empty() {
       <details class="left-alone">
         <summary>
@@ -118,6 +126,30 @@ pub view Respell(corrected: Entry) {
       </details>
     }
   </ChangeDialog>
+}
+
+// The entries that keep the old spelling. Any that isn't a phrase is another meaning of the word.
+view Containing(spelling: Str, entries: [Entry], phrases: Int) {
+  live uses = lists.sentence_counts(store.book)
+
+  <details class="left-alone containing">
+    <summary>
+      "“{spelling}” is also in {counted(phrases, entries.size - phrases)}, and is left alone there."
+    </summary>
+    <ul>
+      for entry in entries {
+        sentences = @uses.get(entry.id) else 0
+        <li><EntryLabel entry={entry}/>" · {sentences.with_noun("sentence", "sentences")}"</li>
+      }
+    </ul>
+  </details>
+}
+
+fn counted(phrases: Int, words: Int) -> Text {
+  var counts = List<Text>()
+  if phrases > 0 { counts.push(phrases.with_noun("phrase", "phrases")) }
+  if words > 0 { counts.push(words.with_noun("other entry", "other entries")) }
+  counts.join(" and ")
 }
 
 pub view DescribeEntry(described: Entry) {

@@ -32,6 +32,17 @@ pub fn look_alikes(book: Book, text: Str) -> List<Entry> {
   }))
 }
 
+// The other phrases that have this entry's spelling, or a look-alike of it, as whole words.
+pub fn phrases_with(book: Book, entry: Entry) -> List<Entry> {
+  bare = spelling.loose(entry.spelling)
+  alphabetical(book.entries.values().filter(other => {
+    other.id != entry.id
+      and word.is_several_words(other.spelling)
+      and (word.has_words(other.spelling, entry.spelling)
+        or word.has_words(spelling.loose(other.spelling), bare))
+  }))
+}
+
 // The listed phrases that the word at `at` spells together with its neighbors.
 pub fn phrases_over(book: Book, words: [Word], at: Int) -> List<Text> {
   known = matching.spellings(book.entries)

@@ -6,6 +6,7 @@ import ./lists
 import ./readiness { can_be_taught, standing, uses_untaught }
 import ./sentence { Sentence, SentenceId }
 import ./spelling
+import ./word { has_words, stands_in }
 
 // The sentences that differ in any way, or that begin or cease to use an untaught word.
 pub fn affected(before: Book, after: Book) -> List<SentenceId> {
@@ -55,6 +56,17 @@ pub fn with_namesakes(book: Book, entry: Entry) -> List<Sentence> {
   book.sentences.values().filter(sentence => {
     sentence.words.any(word => word.entry != entry.id and spelling.same(word.text, entry.spelling))
   })
+}
+
+// The other entries that have this one's spelling as whole words. A correction leaves them alone.
+pub fn containing(book: Book, entry: Entry) -> List<Entry> {
+  claim every id, other in book.entries {
+    result.has(other) == (id != entry.id and stands_in(entry.spelling, other.spelling))
+  }
+
+  lists.alphabetical(book.entries.values().filter(other => {
+    other.id != entry.id and has_words(other.spelling, entry.spelling)
+  }))
 }
 
 // When a word is moved or corrected, each sentence that uses it is in the preview and in Review,

@@ -2,6 +2,7 @@
 import unicode
 import ./entry { EntryId }
 import ./letters
+import ./spelling
 
 // One occurrence of a word or a phrase, with the punctuation and spaces around it. It has no entry
 // while it's missing from the word list, or while nobody has said which meaning it has.
@@ -145,7 +146,41 @@ pub fn Word.parts(self) -> List<Word> {
   split("{@before}{@text}{@after}")
 }
 
-pub fn Word.is_phrase(self) -> Bool { split(@text).size > 1 }
+pub fn Word.is_phrase(self) -> Bool { is_several_words(@text) }
+
+pub fn is_several_words(text: Str) -> Bool { split(text).size > 1 }
+
+// Whether `part` is in `text` as whole words, capitals aside. It may be all of it.
+pub fn has_words(text: Str, part: Str) -> Bool {
+  claim result == stands_in(part, text)
+
+  (all, wanted) = (spelling.key(text), spelling.key(part))
+  for start in 0..=all.size - wanted.size {
+    end = start + wanted.size
+    is_cut = (start > 0 and is_letter(all[start - 1])) or (end < all.size and is_letter(all[end]))
+    if not is_cut and all[start..end] == wanted {
+      prove stands_between(all[..start], wanted, all[end..], all)
+      return true
+    }
+  }
+
+  false
+}
+
+// Whether `text` is `part` with anything around it, so long as no letter touches it.
+pub spec fn stands_in(part: Str, text: Str) -> Bool {
+  any before: List<Char> {
+    any after: List<Char> {
+      stands_between(before, spelling.key(part), after, spelling.key(text))
+    }
+  }
+}
+
+spec fn stands_between(before: [Char], part: [Char], after: [Char], whole: [Char]) -> Bool {
+  whole == before + part + after
+    and not (before.last() is some(last) and is_letter(last))
+    and not (after.first() is some(first) and is_letter(first))
+}
 
 test "punctuation stays with the word that it touches" {
   expect split("“Tālofa,” ʻo le 2 (fale)!") == [
@@ -162,4 +197,9 @@ test "a phrase is joined and parted without losing anything" {
   words = split("(Manuia, faʻafetai).")
   expect joined(words) == Word { before: "(", text: "Manuia, faʻafetai", after: ")." }
   expect joined(words).parts() == words
+}
+
+test "punctuation ends a word that's looked for, and has to match between words" {
+  expect has_words("faʻa-Sāmoa", "sāmoa") and has_words("manuia, faʻafetai lava", "Manuia")
+  expect not has_words("manuia, faʻafetai lava", "manuia faʻafetai")
 }

@@ -18,6 +18,7 @@ view WordScreen(id: Int) at "/words/{id}" in Layout {
       <Counterparts shown={shown}/>
       <Confusable shown={shown}/>
     </div>
+    <Phrases shown={shown}/>
     <section>
       <h2>"Sentences that use it"</h2>
       <SentenceList
@@ -116,5 +117,15 @@ view Confusable(shown: Entry) {
     } else {
       <EntryChips entries={@others}/>
     }
+  </section>
+}
+
+view Phrases(shown: Entry) {
+  live phrases = lists.phrases_with(store.book, shown)
+
+  if @phrases.is_empty() { return }
+  <section id="phrases">
+    <h2>"Phrases with it, or with a look-alike"</h2>
+    <EntryChips entries={@phrases}/>
   </section>
 }

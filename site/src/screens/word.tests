@@ -35,8 +35,10 @@ test "a correction leaves another meaning of the same spelling alone" {
   tab.click("Correct spelling")
   tab.type(css("#spelling"), "tofā")
   expect tab.texts(css(".effects li p")) == ["Tofā soifua."]
-  expect tab.texts(css("summary"))
-    == ["In 1 sentence, “tōfā” isn’t linked to this meaning, and is left alone."]
+  expect tab.texts(css("summary")) == [
+    "“tōfā” is also in 1 other entry, and is left alone there.",
+    "In 1 sentence, “tōfā” isn’t linked to this meaning, and is left alone.",
+  ]
 
   tab.click("Correct it")
   tab.click(css("#confusable a"))
@@ -145,6 +147,13 @@ test "a correction counts each phrase's sentences" {
   tab.click(css(".containing summary"))
   expect tab.texts(css(".containing li"))
     == ["ʻo ā mai ʻoe how are you · 1 sentence", "ʻo loʻo is …-ing · 5 sentences"]
+}
+
+test "a word's other meaning is in the same notice, and isn't called a phrase" {
+  tab = open_word("lava")
+  tab.click("Correct spelling")
+  expect tab.texts(css(".containing summary"))
+    == ["“lava” is also in 1 phrase and 1 other entry, and is left alone there."]
 }
 
 test "a correction doesn't count a phrase that has a look-alike, or a longer word" {
