@@ -44,3 +44,21 @@ test "whatever is added to the word list, a draft is read just as its saved twin
     expect tab.texts(css("dialog .word")) == tab.texts(css(".sentence .word"))
   }
 }
+
+test "a phrase's second meaning doesn't join its words in a sentence that's being edited" {
+  var book = Book()
+  _ = (teach(edit book, "a", "one"), teach(edit book, "e", "two"), teach(edit book, "a e", "both"))
+  _ = (teach(edit book, "i", "this"), teach(edit book, "i", "that"))
+  book.split_phrase(write(edit book, "A e, a e i."), 0)
+
+  tab = open_tab("/sentences")
+  tab.store(:unsent, "book", export.to_file(book))
+  tab.click("Edit A e, a e i.")
+  tab.type(css("#sentence"), "A e, a e i!")
+  is_answered = each(false, true)
+  if is_answered { tab.click(css("dialog .note button", showing: "that")) }
+  _ = teach(edit book, "a e", "either")
+  tab.store(:unsent, "book", export.to_file(book))
+  expect tab.texts(css("dialog .caption"))
+    == ["one", "two", "which?", if is_answered { "that" } else { "which?" }]
+}

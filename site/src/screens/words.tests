@@ -1,4 +1,6 @@
 import test_tabs { css, open_tab }
+import ../rules/export
+import ../rules/helpers { approve_all, teach, write }
 
 with test_tabs
 
@@ -73,6 +75,35 @@ test "a second meaning previews the sentences that will ask, unless it's answere
   // The answer was about "tama", so it doesn't carry over to another spelling.
   tab.type(css("#spelling"), "teine")
   expect tab.texts(css(".effects li p")) == ["ʻO loʻo ʻai le teine."]
+}
+
+test "a phrase's second meaning asks only where it's read as that phrase" {
+  var book = Book()
+  (first, second) = (book.add_lesson("One"), book.add_lesson("Two"))
+  for (typed, meaning) in [
+    ("ʻo le ā", "will"), ("ʻo", "marker"), ("le", "the"), ("lenei", "this"), ("alu", "go"),
+  ] {
+    _ = teach(edit book, typed, meaning, first)
+  }
+
+  _ = teach(edit book, "ā", "what", second)
+  _ = write(edit book, "ʻO le ā alu.", first)
+  book.split_phrase(write(edit book, "ʻO le ā lenei?", second), 0)
+  approve_all(edit book)
+
+  tab = open_tab("/words")
+  tab.store(:unsent, "book", export.to_file(book))
+  tab.click("Add a word")
+  tab.type(css("#spelling"), "ʻo le ā")
+  tab.type("Meaning", "shall")
+  expect tab.texts(css(".effects li p")) == ["ʻO le ā alu."]
+  tab.click("Add it")
+
+  tab.visit("/lessons/1")
+  expect tab.texts(css(".caption")) == ["which?", "go"]
+  tab.visit("/lessons/2")
+  expect tab.texts(css(".caption")) == ["marker", "the", "what", "this"]
+  expect tab.texts(css("#standing")) == ["Ready 1 approved sentence."]
 }
 
 test "a new search begins at the first page" {
