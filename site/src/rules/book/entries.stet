@@ -96,15 +96,15 @@ pub spec fn only_entry_differs(id: EntryId, before: Book, after: Book) -> Bool {
   }
 }
 
-// A first meaning is linked wherever it's written, and a second makes those words ask. If that's
-// answered for them, or it's a later meaning, no sentence changes.
+// A first meaning is linked wherever it's written. A second only makes the words that are read as
+// that spelling ask. If that's answered for them, or it's a later meaning, no sentence changes.
 pub spec fn is_found(added: Entry, keeps_links: Bool, before: Book, after: Book) -> Bool {
   namesakes =
     before.entries.count((_, each) => uncapitalized(each.spelling) == uncapitalized(added.spelling))
   every id, was in before.sentences {
     after.sentences.get(id) is some(now) and match namesakes {
       0 => is_read_as(added.spelling, added.id, was, now)
-      1 if not keeps_links => is_read_as(added.spelling, none, was, now)
+      1 if not keeps_links => asks_only_about(added.spelling, was, now)
       else => now == was
     }
   }
@@ -117,6 +117,14 @@ spec fn is_read_as(spelled: Str, link: EntryId?, was: Sentence, now: Sentence) -
     and every word in now.words {
       if matching.is_written(word, spelled) { word.entry == link }
     }
+}
+
+// No words are joined or parted, and only those with this spelling lose their links.
+spec fn asks_only_about(spelled: Str, was: Sentence, now: Sentence) -> Bool {
+  is_relinked(was, now) and now.words.size == was.words.size and every at, word in was.words {
+    now.words[at]
+      == if matching.is_written(word, spelled) { Word { ..word, entry: none } } else { word }
+  }
 }
 
 proof fn has_one_meaning_more(word: Word, added: Entry, before: WordList, after: WordList) {

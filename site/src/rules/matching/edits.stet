@@ -128,6 +128,18 @@ fn reread(
 pub fn catch_up(draft: [Word], was: WordList, now: WordList) -> List<Word> {
   claim are_links_true(result, now) and in_full(result) == in_full(draft)
 
+  // More meanings for spellings that were listed join no words, and touch no word of another
+  // spelling.
+  claim if every _, each in now {
+    any id, _ in was { is_spelled(was, id, each.spelling) }
+  } {
+    result.size == draft.size and every at, each in draft {
+      result[at] == each
+        or (result[at] == Word { ..each, entry: result[at].entry }
+          and (not is_link_true(each, now) or has_new_meaning(each, was, now)))
+    }
+  }
+
   var words =
     draft.map(each => if is_link_true(each, now) { each } else { Word { ..each, entry: none } })
   proof word.links_keep_text(words, draft)
@@ -140,4 +152,10 @@ pub fn catch_up(draft: [Word], was: WordList, now: WordList) -> List<Word> {
   }
 
   words
+}
+
+spec fn has_new_meaning(word: Word, was: WordList, now: WordList) -> Bool {
+  any id, each in now {
+    is_written(word, each.spelling) and not is_spelled(was, id, each.spelling)
+  }
 }
