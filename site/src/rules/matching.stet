@@ -118,22 +118,16 @@ fn spells_one_of(words: [Word], known: Set<Key>) -> Bool {
 }
 
 // Finds one spelling among words that are matched already, and leaves the others alone. A word that
-// has that spelling and a link is only matched afresh if `asks_again`.
-pub fn find_spelling(
-  words: [Word],
-  wanted: Str,
-  entries: WordList,
-  asks_again: Bool,
-) -> List<Word> {
+// has that spelling and a link keeps it.
+pub fn find_spelling(words: [Word], wanted: Str, entries: WordList) -> List<Word> {
   proved require are_links_true(words, entries)
   claim are_links_true(result, entries)
   claim in_full(result) == in_full(words)
   claim finds_only(wanted, words, result)
-  claim asks_again or keeps_answers(words, result, entries)
+  claim keeps_answers(words, result, entries)
   claim every found in result {
     if is_written(found, wanted) {
-      is_matched(found, entries)
-        or (not asks_again and found.entry is not none and words.has(found))
+      is_matched(found, entries) or (found.entry is not none and words.has(found))
     }
   }
 
@@ -141,8 +135,11 @@ pub fn find_spelling(
   known = Set.of([key])
   joined = join_phrases(words, known)
   matched = joined.map(found => {
-    is_open = asks_again or found.entry is none
-    if is_open and spelling.key(found.text) == key { linked(found, entries) } else { found }
+    if found.entry is none and spelling.key(found.text) == key {
+      linked(found, entries)
+    } else {
+      found
+    }
   })
 
   proof word.links_keep_text(matched, joined)
@@ -161,11 +158,32 @@ pub fn find_spelling(
   prove every layout: Layout {
     if is_joined_at(layout.runs, joined, words, known) {
       is_found_at(layout.runs, wanted, words, matched)
-        and (asks_again or keeps_answers_at(layout.runs, words, matched, entries))
+        and keeps_answers_at(layout.runs, words, matched, entries)
     }
   }
 
   matched
+}
+
+// Matches afresh the words that are read as this spelling. It joins none, since someone may have
+// chosen to read them word by word.
+pub fn ask_again(words: [Word], wanted: Str, entries: WordList) -> List<Word> {
+  proved require are_links_true(words, entries)
+  claim are_links_true(result, entries)
+  claim in_full(result) == in_full(words)
+  claim result.size == words.size and every at, each in words {
+    result[at] == Word { ..each, entry: result[at].entry }
+      and if is_written(each, wanted) {
+        is_matched(result[at], entries)
+      } else {
+        result[at] == each
+      }
+  }
+
+  asked =
+    words.map(each => if spelling.same(each.text, wanted) { linked(each, entries) } else { each })
+  proof word.links_keep_text(asked, words)
+  asked
 }
 
 pub spec fn is_written(word: Word, spelled: Str) -> Bool {

@@ -48,7 +48,11 @@ pub fn Book.add_entry(edit self, new: NewEntry, keeps_links: Bool = false) -> En
         and if _rest.has(key) {
           after == before
         } else {
-          is_read_as(added.spelling, link, before, after)
+          (if asks_again {
+            asks_only_about(added.spelling, before, after)
+          } else {
+            is_read_as(added.spelling, id, before, after)
+          })
             and matching.are_links_true(after.words, @entries)
             and (after == before
               or (after.words != before.words
@@ -57,7 +61,12 @@ pub fn Book.add_entry(edit self, new: NewEntry, keeps_links: Bool = false) -> En
         }
     }
 
-    words = matching.find_spelling(sentence.words, added.spelling, @entries, asks_again)
+    words = if asks_again {
+      matching.ask_again(sentence.words, added.spelling, @entries)
+    } else {
+      matching.find_spelling(sentence.words, added.spelling, @entries)
+    }
+
     prove every each in words {
       if matching.is_written(each, added.spelling) { each.entry == link }
     } by {
@@ -111,7 +120,7 @@ pub spec fn is_found(added: Entry, keeps_links: Bool, before: Book, after: Book)
 }
 
 // The words with this spelling have this link, and the sentence's other words are left alone.
-spec fn is_read_as(spelled: Str, link: EntryId?, was: Sentence, now: Sentence) -> Bool {
+spec fn is_read_as(spelled: Str, link: EntryId, was: Sentence, now: Sentence) -> Bool {
   is_relinked(was, now)
     and matching.finds_only(spelled, was.words, now.words)
     and every word in now.words {

@@ -193,7 +193,7 @@ pub fn Book.join_phrase(edit self, id: SentenceId, phrase: Str) {
   claim if succeeds { is_joined(id, phrase, old self, self) } else { identical(self, old self) }
 
   was = @sentences.get(id) else fail Refusal.gone
-  words = matching.find_spelling(was.words, phrase, @entries, asks_again: false)
+  words = matching.find_spelling(was.words, phrase, @entries)
   @sentences[id].relink(words, phrase)
 }
 

@@ -128,30 +128,38 @@ fn reread(
 pub fn catch_up(draft: [Word], was: WordList, now: WordList) -> List<Word> {
   claim are_links_true(result, now) and in_full(result) == in_full(draft)
 
-  // More meanings for spellings that were listed join no words, and touch no word of another
-  // spelling.
-  claim if every _, each in now {
-    any id, _ in was { is_spelled(was, id, each.spelling) }
-  } {
-    result.size == draft.size and every at, each in draft {
-      result[at] == each
-        or (result[at] == Word { ..each, entry: result[at].entry }
-          and (not is_link_true(each, now) or has_new_meaning(each, was, now)))
-    }
-  }
+  claim if has_no_new_spelling(was, now) { asks_at_most(draft, result, was, now) }
 
   var words =
     draft.map(each => if is_link_true(each, now) { each } else { Word { ..each, entry: none } })
   proof word.links_keep_text(words, draft)
   for id, each in now {
     invariant are_links_true(words, now) and in_full(words) == in_full(draft)
+    invariant if has_no_new_spelling(was, now) { asks_at_most(draft, words, was, now) }
 
-    if not is_spelled(was, id, each.spelling) and meanings(was, each.spelling).size <= 1 {
-      words = find_spelling(words, each.spelling, now, asks_again: true)
+    if is_spelled(was, id, each.spelling) { continue }
+    match meanings(was, each.spelling).size {
+      0 => words = find_spelling(words, each.spelling, now)
+      1 => words = ask_again(words, each.spelling, now)
+      else => {}
     }
   }
 
   words
+}
+
+spec fn has_no_new_spelling(was: WordList, now: WordList) -> Bool {
+  every _, each in now {
+    any id, _ in was { is_spelled(was, id, each.spelling) }
+  }
+}
+
+// No words are joined. One only gets another link if its entry has gone, or it has a new meaning.
+spec fn asks_at_most(draft: [Word], words: [Word], was: WordList, now: WordList) -> Bool {
+  words.size == draft.size and every at, each in draft {
+    words[at] == Word { ..each, entry: words[at].entry }
+      and (words[at] == each or not is_link_true(each, now) or has_new_meaning(each, was, now))
+  }
 }
 
 spec fn has_new_meaning(word: Word, was: WordList, now: WordList) -> Bool {
