@@ -115,7 +115,20 @@ test "400 characters can be typed, and a correction isn't held up by a sentence 
   book.respell(eat, "ʻai")
   longer = book.sentences[id].text()
   expect longer == "ʻai " + "ā".repeat(397)
-  expect book.edit_sentence(id, longer, "Eat.") fails :too_long
+  expect book.edit_sentence(id, longer + ".", "Eat.") fails :too_long
+}
+
+test "the English of a sentence that a correction made too long can be edited, and its Samoan can't" {
+  var book = Book()
+  thanks = teach(edit book, "faafetai", "thank you")
+  id = write(edit book, "faafetai ".repeat(43) + "faafetai.")
+  book.respell(thanks, "faʻafetai")
+  was = copy book.sentences[id]
+  expect was.text().char_count() == 440
+
+  book.edit_sentence(id, was.text(), "Thanks.", was.words)
+  expect book.sentences[id].words == was.words and book.sentences[id].translation == "Thanks."
+  expect book.edit_sentence(id, was.text().replace(".", "!"), "Thanks.", was.words) fails :too_long
 }
 
 test "a sentence is approved by a named speaker, as they saw it, once its words have meanings" {

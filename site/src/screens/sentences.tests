@@ -1,4 +1,8 @@
 import test_tabs { css, open_tab }
+import ../rules/book { Book, NewEntry }
+import ../rules/export
+import ../rules/helpers { approve_all, teach, write }
+import ../rules/sample
 
 with test_tabs
 
@@ -100,4 +104,33 @@ test "a word that was matched to the wrong meaning is given a new one, and asked
   tab.click("tama child")
   expect tab.texts(css(".caption")) == ["is …-ing", "sleep", "the", "child", "in", "the", "house"]
   expect tab.texts(css(".sentence .badge")) == ["Waiting for a speaker"]
+}
+
+test "editing only the English keeps a word that a correction left in single quotes" {
+  var book = Book()
+  (who, _) = (teach(edit book, "hai", "who"), teach(edit book, "ʻai", "eat"))
+  _ = write(edit book, "‘hai’")
+  book.respell(who, "ai")
+  approve_all(edit book)
+
+  tab = open_tab("/sentences")
+  tab.store(:unsent, "book", export.to_file(book))
+  tab.click("Edit ‘ai’")
+  tab.type("English", "Who?")
+  expect tab.texts(css("dialog .caption")) == ["who"]
+  tab.click("Save")
+  expect tab.is_visible("Edit ‘ai’") and tab.texts(css(".caption")) == ["who"]
+  expect tab.texts(css(".translation")) == ["Who?"]
+  expect tab.texts(css(".sentence .badge")) == ["Waiting for a speaker"]
+}
+
+test "editing only the English keeps a link that another tab has just vouched for" {
+  tab = open_tab("/sentences?find=your+mother")
+  tab.click("Edit ʻO Sina lou tina.")
+  var book = sample.course()
+  _ = book.add_entry(NewEntry { spelling: "tina", meaning: "wedge" }, keeps_links: true)
+  tab.store(:unsent, "book", export.to_file(book))
+  tab.type("English", "Sina is your mother!")
+  tab.click("Save")
+  expect tab.texts(css(".caption")) == ["noun marker", "a woman’s name", "your", "mother"]
 }
