@@ -1,5 +1,6 @@
 // Each form that's filled in from the book, against each change that can be made while it's open.
 import test_tabs { BrowserTab, css, open_tab }
+import ../rules/book { NewEntry }
 import ../rules/entry { EntryId, LessonId }
 import ../rules/export
 import ../rules/helpers { teach, write }
@@ -64,6 +65,53 @@ test "a form leaves alone whatever was saved while it was open, and says so if t
     expect saved_book(tab) == theirs
     expect tab.is_visible(css("dialog .alert[role=alert]")) == outdated.has(editor)
     tab.press("escape")
+  }
+}
+
+// Each of these changes the word list, or the Samoan of "Lava i le fale.", which is read word by
+// word.
+const changes_to_samoan: List<Change> = [
+  :add_entry(NewEntry { spelling: "le", meaning: "an" }, keeps_links: true),
+  :add_entry(NewEntry { spelling: "le", meaning: "an" }, keeps_links: false),
+  :add_entry(NewEntry { spelling: "le fale", meaning: "indoors" }, keeps_links: false),
+  :add_entry(NewEntry { spelling: "fale", meaning: "house" }, keeps_links: false),
+  :respell(very, "lāva"),
+  :respell(enough, "le"),
+  :respell(enough, "lava i"),
+  :remove_entry(very),
+  :choose_meaning(example, 0, enough),
+  :join_phrase(example, "le fale"),
+  :edit_sentence(example, "Lava i fale.", [], "A translation."),
+]
+
+test "whatever is saved while its form is open, changing a sentence's English changes no Samoan" {
+  set_time_limit(180s)
+  var book = small_book()
+  _ = (teach(edit book, "le", "the"), teach(edit book, "le fale", "home"))
+  book.edit_sentence(
+    example,
+    "Lava i le fale.",
+    "A translation.",
+    copy book.sentences[example].words,
+  )
+  book.split_phrase(example, 2)
+
+  tab = open_tab("/sentences")
+  is_heard = each(true, false)
+  for change in changes_to_samoan {
+    tab.store(:unsent, "book", export.to_file(book))
+    tab.click("Edit Lava i le fale.")
+    tab.type("English", "Mine.")
+    theirs = changed(book, change)
+    tab.store(:unsent, "book", export.to_file(theirs), is_heard: is_heard)
+    tab.press_in("English", "enter")
+    if tab.is_visible("Go on with mine") {
+      tab.click("Go on with mine")
+      tab.press_in("English", "enter")
+    }
+
+    saved = (saved_book(tab) else panic("it can't be read")).sentences[example]
+    expect (saved.words, saved.translation) == (theirs.sentences[example].words, "Mine.")
   }
 }
 

@@ -74,6 +74,14 @@ pub fn Book.edit_sentence(
 ) {
   claim if succeeds { is_saved_as(id, typed, earlier, translation, old self, self) }
 
+  // Samoan that's left as it was saved is never refused or rewritten. Its links stay too, unless
+  // other meanings were chosen for it.
+  claim if (old @sentences).get(id) is some(saved) and typed == in_full(saved.words) {
+    succeeds == not unicode.trim(translation).is_empty()
+      and in_full(@sentences[id].words) == typed
+      and if earlier.is_empty() or earlier == saved.words { @sentences[id].words == saved.words }
+  }
+
   was = @sentences.get(id) else fail Refusal.gone
   words = @read(typed, earlier)
   var now = Sentence { ..copy was, words, translation: required(translation, :no_translation) }
