@@ -33,9 +33,18 @@ pub view AddSentence(start: SentenceDraft) {
 pub view EditSentence(edited: Sentence) {
   var draft = SentenceDraft {
     text: edited.text(),
-    answered: edited.words,
     translation: edited.translation,
     lesson: edited.lesson,
+  }
+
+  var saved_text = edited.text()
+
+  // Samoan that hasn't been touched here follows the book, so new English can't put it back.
+  task follow_samoan {
+    restart on edited.text()
+
+    if @draft.text == @saved_text and @draft.answered.is_empty() { @draft.text = edited.text() }
+    @saved_text = edited.text()
   }
 
   <ChangeDialog
@@ -44,15 +53,16 @@ pub view EditSentence(edited: Sentence) {
     accept="Save"
     done="Sentence saved, and sent for approval."
   >
-    <SentenceFields draft={edit @draft}/>
+    <SentenceFields draft={edit @draft} saved={edited.words}/>
   </ChangeDialog>
 }
 
-view SentenceFields(edit draft: SentenceDraft) {
+view SentenceFields(edit draft: SentenceDraft, saved: [Word] = []) {
   <SamoanField id="sentence" label="Samoan" text={edit @draft.text} autofocus/>
   <DraftReading
     text={@draft.text}
     answered={edit @draft.answered}
+    saved={saved}
     lesson={@draft.lesson}
     can_add={false}
   />

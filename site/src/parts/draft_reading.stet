@@ -8,12 +8,19 @@ import ./gloss { Gloss, MeaningButtons }
 import ./labels { Message }
 import ./word_note { AddButton }
 
-// `answered` is the sentence as it stood when a meaning was last chosen. Only a draft that isn't in
-// a form `can_add` a missing word, since that opens a form of its own.
-pub view DraftReading(text: Str, edit answered: List<Word>, lesson: LessonId?, can_add: Bool) {
+// `answered` is the sentence as it stood when a meaning was last chosen, and `saved` has the words
+// of one that's being edited. Only a draft that isn't in a form `can_add` a missing word, since
+// that opens a form of its own.
+pub view DraftReading(
+  text: Str,
+  edit answered: List<Word>,
+  saved: [Word] = [],
+  lesson: LessonId?,
+  can_add: Bool,
+) {
   var selected: Int? = none
   var listed = store.book.entries  // The word list that `answered` goes by.
-  live words = store.book.read(text, @answered) catch _ { List<Word>() }
+  live words = store.book.read_edit(saved, text, @answered) catch _ { List<Word>() }
 
   task follow_word_list {
     restart on store.book.entries

@@ -134,3 +134,11 @@ test "editing only the English keeps a link that another tab has just vouched fo
   tab.click("Save")
   expect tab.texts(css(".caption")) == ["noun marker", "a woman’s name", "your", "mother"]
 }
+
+test "a meaning can be chosen in an edit that leaves the Samoan as it is" {
+  tab = open_tab("/sentences?find=enough")
+  tab.click("Edit ʻUa lava le vai.")
+  tab.click(css("dialog .note button", showing: "enough"))
+  tab.click("Save")
+  expect tab.texts(css(".caption")) == ["is now", "enough", "the", "water"]
+}

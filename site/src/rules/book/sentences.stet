@@ -17,6 +17,30 @@ pub fn Book.read(self, typed: Str, earlier: [Word] = []) -> List<Word> {
   words
 }
 
+// The same for an edit of the `saved` words, where `earlier` is empty until a meaning is chosen.
+// Samoan that's left as it was saved hasn't been typed, so it isn't tidied, refused or matched
+// again.
+pub fn Book.read_edit(self, saved: [Word], typed: Str, earlier: [Word]) -> List<Word> {
+  claim if succeeds and typed != in_full(saved) {
+    @read(typed, if earlier.is_empty() { saved } else { earlier }) returns retyped
+      and result == retyped
+  }
+
+  // A meaning that's chosen for that same text still counts.
+  claim if typed == in_full(saved) and typed == in_full(earlier) and not earlier.is_empty() {
+    succeeds and (result == earlier or not matching.are_links_true(earlier, @entries))
+  }
+
+  if typed != word.written(saved) {
+    return @read(typed, if earlier.is_empty() { saved } else { earlier })
+  }
+
+  is_answered = not earlier.is_empty()
+    and word.written(earlier) == typed
+    and matching.are_links_true(earlier, @entries)
+  if is_answered { earlier.list() } else { saved.list() }
+}
+
 pub fn Book.add_sentence(
   edit self,
   typed: Str,
@@ -51,12 +75,14 @@ pub spec fn is_saved_as(
 ) -> Bool {
   only_sentence_differs(id, before, after)
     and after.sentences.get(id) is some(now)
-    and before.read(typed, earlier) returns shown
-    and now.words == shown
     and now.translation == unicode.trim(translation)
     and if before.sentences.get(id) is some(was) {
-      now.lesson == was.lesson
+      before.read_edit(was.words, typed, earlier) returns shown
+        and now.words == shown
+        and now.lesson == was.lesson
         and if now.words == was.words and now.translation == was.translation { now == was }
+    } else {
+      before.read(typed, earlier) returns shown and now.words == shown
     }
 }
 
@@ -83,7 +109,7 @@ pub fn Book.edit_sentence(
   }
 
   was = @sentences.get(id) else fail Refusal.gone
-  words = @read(typed, earlier)
+  words = @read_edit(was.words, typed, earlier)
   var now = Sentence { ..copy was, words, translation: required(translation, :no_translation) }
   if now == was { return }
   now.send_back(:edited(was.text(), was.translation))
