@@ -1,4 +1,4 @@
-import ./helpers { teach, write }
+import ./helpers { gloss, teach, write }
 import ./sample
 
 test "a book reads back as it was saved" {
@@ -13,6 +13,20 @@ test "a file from the first version opens, with a request that came before a mov
     + `{"moved":["tina","One"]}]}}]],"pairs":[],"next_id":4}`
   opened = from_file(saved) else panic("it didn't open")
   expect opened.sentences.values()[0].request()?.text == "Long a."
+}
+
+test "a book that was saved with loose bars opens as it was, and its English can be edited" {
+  saved = `{"lessons":[],"entries":[[1,{"id":1,"spelling":"tama","meaning":"boy"}],`
+    + `[2,{"id":2,"spelling":"ta¯ma","meaning":"father"}]],"sentences":[[3,{"id":3,`
+    + `"words":[{"before":"","text":"Tama","after":"¯.","entry":1}],"translation":"Father."}]],`
+    + `"pairs":[],"next_id":4}`
+  var book = from_file(saved) else panic("it didn't open")
+  expect book.entries.values().map(each => each.spelling) == ["tama", "ta¯ma"]
+
+  id = book.sentences.keys()[0]
+  book.edit_sentence(id, "Tama¯.", "Dad.")
+  expect book.sentences[id].text() == "Tama¯." and gloss(book, id) == "boy"
+  expect book.sentences[id].translation == "Dad."
 }
 
 test "other JSON isn't taken for a book" {

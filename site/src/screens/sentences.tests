@@ -142,3 +142,31 @@ test "a meaning can be chosen in an edit that leaves the Samoan as it is" {
   tab.click("Save")
   expect tab.texts(css(".caption")) == ["is now", "enough", "the", "water"]
 }
+
+const about_bars =
+  "A bar on its own doesn’t make a long vowel. Take it out, and use the keys for ā ē ī ō ū."
+
+test "a loose bar is refused in a new sentence and in an edit" {
+  (opener, accept) = each(("Add a sentence", "Add it"), ("Edit ʻO loʻu tamā lenei.", "Save"))
+  tab = open_tab("/sentences?find=father")
+  tab.click(opener)
+  tab.type(css("#sentence"), "ʻO loʻu tama¯ lenei.")
+  tab.type("English", "This is my dad.")
+  tab.click(accept)
+  expect tab.texts(css("dialog [role=alert]")) == [about_bars]
+  expect tab.count(css("dialog .reading")) == 0 and tab.is_disabled("Undo")
+}
+
+test "a sentence that's tried with a loose bar gets a message in place of a reading" {
+  tab = open_tab("/")
+  for father in ["tama¯", "ta¯ma", "tamaˉ", "tama‾"] {
+    tab.type(css("#trial"), "ʻO loʻu {father} lenei.")
+    expect tab.texts(css(".trial [role=alert]")) == [about_bars]
+    expect tab.count(css(".reading")) == 0
+  }
+
+  tab.type(css("#trial"), "ʻO loʻu tama\u{304} lenei.")
+  expect tab.texts(css(".caption")) == ["noun marker", "my", "father", "this"]
+  expect tab.texts(css(".track b")) == ["Fits from lesson 2"]
+  expect tab.count(css(".trial [role=alert]")) == 0
+}
