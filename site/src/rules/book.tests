@@ -21,6 +21,17 @@ test "a spelling is kept without its final punctuation, and never loses an apost
   expect headword(" ?") fails :no_spelling
 }
 
+test "a loose bar is refused wherever it's typed, in a spelling, a correction, a sentence or an edit" {
+  (bar, at) = (each("\u{af}", "\u{2c9}", "\u{203e}"), each(0..=8))
+  typed = "le tama."[..at] + bar + "le tama."[at..]
+  var book = Book()
+  (boy, id) = (teach(edit book, "tama", "boy"), write(edit book, "le tama."))
+  expect teach(edit book, typed, "father") fails :loose_bar
+  expect book.respell(boy, typed) fails :loose_bar
+  expect write(edit book, typed) fails :loose_bar
+  expect retype(edit book, id, typed) fails :loose_bar
+}
+
 test "a new entry is found in the sentences that were missing it" {
   var book = Book()
   id = write(edit book, "Le vai, le fale.")

@@ -9,6 +9,7 @@ pub type Refusal =
   | no_title
   | no_spelling
   | stray_sign
+  | loose_bar
   | no_meaning
   | already_listed(spelling: Text, meaning: Text)
   | no_words
@@ -28,6 +29,8 @@ pub fn Refusal.message(self) -> Text {
     :no_title => "Give the lesson a title."
     :no_spelling => "Type the Samoan word or phrase."
     :stray_sign => "A spelling has to begin and end with a letter or a glottal stop (ʻ)."
+    :loose_bar =>
+      "A bar on its own doesn’t make a long vowel. Take it out, and use the keys for ā ē ī ō ū."
     :no_meaning => "Say what it means in English."
     :already_listed(spelling, meaning) =>
       "“{spelling}” meaning “{meaning}” is already in the word list."

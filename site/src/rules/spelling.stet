@@ -189,6 +189,12 @@ fn single_spaced(text: [Char]) -> List<Char> {
   spaced
 }
 
+// Pasted text may have a bar beside a vowel, in place of one over it. Either neighbor could be
+// meant.
+pub fn has_loose_bar(text: Str) -> Bool {
+  text.char_list().any(sign => sign is '\u{af}' | '\u{2c9}' | '\u{203e}')
+}
+
 // Text that's pasted from a dictionary may have any of these for a glottal stop.
 fn is_apostrophe(sign: Char) -> Bool {
   match sign {

@@ -154,6 +154,7 @@ proof fn has_one_meaning_more(word: Word, added: Entry, before: WordList, after:
 
 // The spelling that's kept for what someone typed. It leaves out a phrase's final punctuation.
 pub fn headword(typed: Str) -> Text {
+  claim (fails :loose_bar) == spelling.has_loose_bar(typed)
   claim if succeeds {
     tidied = spelling.tidy(typed).bytes
     result.bytes.is_prefix_of(tidied)

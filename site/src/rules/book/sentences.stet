@@ -3,6 +3,7 @@ part of book
 // Matches a sentence that someone is typing, without adding it. `earlier` is how it was matched
 // before, with the meanings that have been chosen.
 pub fn Book.read(self, typed: Str, earlier: [Word] = []) -> List<Word> {
+  claim (fails :loose_bar) == spelling.has_loose_bar(typed)
   claim if succeeds {
     matching.are_links_true(result, @entries) and in_full(result) == spelling.tidy(typed)
   }
