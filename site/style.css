@@ -264,6 +264,7 @@ hgroup .definition { color: var(--foreground); font-size: 1.25rem; overflow-wrap
 }
 
 .trial label { font: 700 1.3rem/1.3 var(--font-heading) }
+.trial > .alert { margin: 0 }
 .trial > button { justify-self: end }
 
 @media (min-width: 60rem) {

@@ -2,7 +2,9 @@
 import ../forms/forms
 import ../forms/sentence_forms { SentenceDraft }
 import ../rules/readiness
+import ../rules/refusal { Refusal }
 import ../rules/sample
+import ../rules/spelling
 import ../rules/word { Word }
 import ../store
 import ./draft_reading { DraftReading }
@@ -26,6 +28,9 @@ pub view Trial() {
       placeholder="Type in Samoan, to see which lesson it fits"
       text={edit @text}
     />
+    if spelling.has_loose_bar(@text) {
+      <p class="alert danger" role="alert">{Refusal.loose_bar.message()}</p>
+    }
     <DraftReading text={@text} answered={edit @answered} lesson={none} can_add={true}/>
     if not @text.is_blank() { <button class="primary">"Add to the book…"</button> }
   </form>

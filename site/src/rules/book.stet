@@ -78,6 +78,12 @@ pub spec fn is_relinked(was: Sentence, now: Sentence) -> Bool {
     and if now.words == was.words { now == was }
 }
 
+// These only limit the Samoan that's typed. What's in the book already may go past them.
+fn check_typed(samoan: Str) {
+  if spelling.has_loose_bar(samoan) { fail Refusal.loose_bar }
+  if samoan.char_count() > longest_sentence { fail Refusal.too_long }
+}
+
 // Text that isn't Samoan is kept as it's typed, apart from the spaces around it.
 fn required(typed: Str, refusal: Refusal) -> Text {
   text = unicode.trim(typed)

@@ -161,7 +161,7 @@ pub fn headword(typed: Str) -> Text {
       and every sign in tidied[result.size..] { sign is '.' | ',' | '!' | '?' | ' ' }
   }
 
-  if typed.char_count() > longest_sentence { fail Refusal.too_long }
+  check_typed(typed)
   words = word.split(spelling.tidy(typed))
   if words.is_empty() { fail Refusal.no_spelling }
   whole = word.joined(words)

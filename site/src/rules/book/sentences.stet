@@ -12,7 +12,7 @@ pub fn Book.read(self, typed: Str, earlier: [Word] = []) -> List<Word> {
     result == matching.rematch_text(earlier, spelling.tidy(typed), @entries)
   }
 
-  if typed.char_count() > longest_sentence { fail Refusal.too_long }
+  check_typed(typed)
   words = matching.rematch_text(earlier, spelling.tidy(typed), @entries)
   if words.is_empty() { fail Refusal.no_words }
   words
