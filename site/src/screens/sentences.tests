@@ -20,6 +20,21 @@ test "the tabs count the sentences that need something, among those that a searc
     == ["All (1)", "Words to match (0)", "Untaught words (0)", "Not in a lesson (0)"]
 }
 
+test "a search finds a sentence across its punctuation" {
+  tab = open_tab("/sentences")
+  tab.type("Search sentences", "manuia faafetai")
+  expect tab.count(css(".sentence")) == 1 and tab.is_visible("Edit Manuia, faʻafetai lava.")
+}
+
+test "a search for punctuation alone is a blank one" {
+  tab = open_tab("/sentences?find=%3F")
+  expect tab.texts(css("[role=tab]")).first() == "All (17)"
+  tab.store(:unsent, "book", export.to_file(Book()))
+  expect tab.is_visible("There are no sentences yet.")
+  tab.visit("/words?find=%3F")
+  expect tab.is_visible("There are no words yet.")
+}
+
 test "a sentence is matched as it's typed, and keeps the meaning that was chosen" {
   tab = open_tab("/sentences?find=sina+is+sl")
   tab.click("Add a sentence")

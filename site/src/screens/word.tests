@@ -66,6 +66,13 @@ test "a counterpart is linked from one word, and can be unlinked from the other"
   expect tab.texts(css("#counterparts li b")) == ["inu"]
 }
 
+test "the search for a counterpart takes punctuation for spaces" {
+  tab = open_word("inu")
+  tab.type("Link a counterpart", "Taumafa!")
+  tab.press("enter")
+  expect tab.texts(css("#counterparts li b")) == ["taumafa"]
+}
+
 test "rewording a meaning shows in the sentences, which stay approved" {
   tab = open_word("teine")
   tab.click("Edit")

@@ -15,6 +15,16 @@ test "a search finds the words that differ by a mark, with the exact one first" 
   expect tab.is_visible("No word matches that.")
 }
 
+test "a search takes punctuation for spaces, and still puts the exact word first" {
+  tab = open_tab("/words")
+  tab.type("Search words", "ʻO ā mai ʻoe?")
+  expect tab.texts(css("tbody b")) == ["ʻo ā mai ʻoe"]
+  tab.type("Search words", "tama?")
+  expect tab.texts(css("tbody b")) == ["tama", "tamā"]
+  tab.type("Search words", "tamā?")
+  expect tab.texts(css("tbody b")) == ["tamā", "tama"]
+}
+
 test "each row has the word's counterparts, its lesson and how many sentences use it" {
   tab = open_tab("/words?find=house")
   expect tab.texts(css("tbody td")) == [
