@@ -54,3 +54,52 @@ test "whichever sign a glottal stop is written with, it's the same word in a lis
   expect entries(book, "{sign}ai").map(each => each.id) == [eat, who, banana]
   expect sentences(book, "fa{sign}i").size == 1
 }
+
+table Gap | text: Str {
+  space   | " "
+  stop    | "."
+  comma   | ", "
+  query   | "?"
+  shout   | " ! "
+  several | "?!..."
+}
+
+// One of the gaps goes before each word, and the last goes at the end.
+fn punctuated(words: [Str], gaps: [Gap; 4]) -> Text {
+  var text = ""
+  for at, each in words { text.add("{gaps[at].text}{each}") }
+  text + gaps[3].text
+}
+
+test "however the book and a search are punctuated, the same things are found, in the same order" (
+  kept: [Gap; 4],
+  asked: [Gap; 4],
+) {
+  var book = Book()
+  longer = teach(edit book, "e le{kept[0].text}tamā", "longer")
+  short = teach(edit book, "le{kept[1].text}tama", "boy")
+  long = teach(edit book, "le{kept[2].text}tamā", "father")
+  _ = teach(edit book, "letamā", "run together")
+  english = teach(edit book, "ioe", punctuated(["yes", "of", "course"], kept))
+  id = book.add_sentence(
+    punctuated(["E", "le", "tamā"], kept),
+    punctuated(["Not", "a", "dad"], kept),
+    none,
+  )
+  _ = write(edit book, "Letamā.")
+
+  expect entries(book, punctuated(["le", "tamā"], asked)).map(each => each.id)
+    == [long, short, longer]
+  expect entries(book, punctuated(["le", "tama"], asked)).map(each => each.id)
+    == [short, long, longer]
+  expect entries(book, punctuated(["of", "course"], asked)).map(each => each.id) == [english]
+  expect sentences(book, punctuated(["le", "tama"], asked)).map(each => each.id) == [id]
+  expect sentences(book, punctuated(["not", "a", "dad"], asked)).map(each => each.id) == [id]
+}
+
+test "other signs still count in a search, and punctuation makes no look-alike" {
+  var book = Book()
+  _ = (teach(edit book, "faʻa-Sāmoa", "custom"), teach(edit book, "manuia, lava", "well"))
+  expect entries(book, "faa samoa").is_empty() and entries(book, "faa-samoa").size == 1
+  expect lists.look_alikes(book, "manuia lava").is_empty()
+}
