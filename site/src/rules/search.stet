@@ -1,4 +1,6 @@
 // Searching overlooks long vowels and glottal stops, since people often don't know where they go.
+// It takes full stops, commas, question marks and exclamation marks for spaces.
+import unicode
 import ./book { Book }
 import ./entry { Entry }
 import ./lists
@@ -18,22 +20,33 @@ pub fn entries(book: Book, typed: Str) -> List<Entry> {
 
   claim result.all_distinct(entry => entry.id)
 
-  (exact, wanted) = (spelling.tidy(typed), loose(typed))
+  (exact, wanted) = (unpunctuated(spelling.tidy(typed)), searched(typed))
   found = book.entries.values().filter(entry => {
-    loose(entry.spelling).contains(wanted) or loose(entry.meaning).contains(wanted)
+    searched(entry.spelling).contains(wanted) or searched(entry.meaning).contains(wanted)
   })
 
   prove every _, entry in book.entries {
-    if unmarked(entry.spelling) == unmarked(typed) { loose(entry.spelling) == loose(typed) }
+    if unmarked(entry.spelling) == unmarked(typed) { is_found(entry.spelling, typed) }
   } by {
-    spelling.marks_are_overlooked(entry.spelling, typed)
+    marks_change_no_search(entry.spelling, typed, typed, typed)
   }
 
-  lists.alphabetical(found)
-    .sorted_by(entry => (not spelling.same(entry.spelling, exact), loose(entry.spelling) != wanted))
+  lists.alphabetical(found).sorted_by(entry => {
+    (not spelling.same(unpunctuated(entry.spelling), exact), searched(entry.spelling) != wanted)
+  })
 }
 
-spec fn is_found(text: Str, typed: Str) -> Bool { loose(text).contains(loose(typed)) }
+// What a search compares, of what's typed and of what's in the book.
+fn searched(text: Str) -> Text { unpunctuated(loose(text)) }
+
+fn unpunctuated(text: Str) -> Text {
+  spaced = text.replace(".", " ").replace(",", " ").replace("?", " ").replace("!", " ")
+  unicode.words(spaced).map(word => "{word}").join(" ")
+}
+
+pub fn is_blank(typed: Str) -> Bool { unpunctuated(typed).is_empty() }
+
+spec fn is_found(text: Str, typed: Str) -> Bool { searched(text).contains(searched(typed)) }
 
 pub fn sentences(book: Book, typed: Str) -> List<Sentence> {
   claim every _, sentence in book.sentences {
@@ -41,10 +54,10 @@ pub fn sentences(book: Book, typed: Str) -> List<Sentence> {
       == (is_found(sentence.text(), typed) or is_found(sentence.translation, typed))
   }
 
-  wanted = loose(typed)
+  wanted = searched(typed)
   if wanted.is_empty() { return lists.newest_first(book) }
   lists.newest_first(book).filter(sentence => {
-    loose(sentence.text()).contains(wanted) or loose(sentence.translation).contains(wanted)
+    searched(sentence.text()).contains(wanted) or searched(sentence.translation).contains(wanted)
   })
 }
 

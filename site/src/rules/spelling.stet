@@ -66,7 +66,7 @@ fn small(letter: Char) -> Char {
   }
 }
 
-// What a search compares: a text without its capitals, long-vowel marks and glottal stops.
+// What look-alikes have in common: a text without its capitals, long-vowel marks and glottal stops.
 pub fn loose(text: Str) -> Text { folded(without_marks(text)) }
 
 // This takes off other languages' accents too.

@@ -46,7 +46,9 @@ view Sentences(edit find: Text = "", edit shelf: Shelf = :every_one) at "/senten
     <tabs.Panel id="shelves">
       <SentenceList
         sentences={@found.filter(each => @shelf.holds(store.book, each))}
-        empty={if @find.is_blank() { @shelf.when_empty } else { "No sentence here matches that." }}
+        empty={
+          if search.is_blank(@find) { @shelf.when_empty } else { "No sentence here matches that." }
+        }
       />
     </tabs.Panel>
   </div>

@@ -81,7 +81,9 @@ view Words(edit find: Text = "") at "/words" in Layout {
       table={@table}
       label="Words"
       cards={false}
-      empty={if @find.is_blank() { "There are no words yet." } else { "No word matches that." }}
+      empty={
+        if search.is_blank(@find) { "There are no words yet." } else { "No word matches that." }
+      }
     >
       view cell(row, field) {
         match field {
