@@ -1,4 +1,9 @@
 import test_tabs { BrowserTab, css, open_tab }
+import ../rules/book { Book, NewEntry }
+import ../rules/change { Change, changed }
+import ../rules/entry { EntryId, LessonId }
+import ../rules/export
+import ../rules/helpers { teach, write }
 
 with test_tabs
 
@@ -37,4 +42,72 @@ test "a sentence whose lesson is removed while it's being typed is added in no l
   tab.click("Add it")
   tab.visit("/sentences?shelf=spare")
   expect tab.texts(css(".translation")).first() == "Hi!"
+}
+
+// Each form that picks a lesson. Of the two words that are moved, one is taught in that lesson.
+table Picker | address: Str | opener: Str      | label: Str {
+  word       | "/words"     | "Add a word"     | "Teach it in"
+  sentence   | "/sentences" | "Add a sentence" | "Use it in"
+  move       | "/words/5"   | "Move"           | "Teach it in"
+  stay       | "/words/6"   | "Move"           | "Teach it in"
+}
+
+fn four_lessons() -> Book {
+  var book = Book()
+  lessons = ["A", "B", "C", "D"].map(title => book.add_lesson(title))
+  _ = (teach(edit book, "le", "the", lessons[3]), teach(edit book, "vai", "water", lessons[1]))
+  _ = write(edit book, "Le pusi.", lessons[3])
+  book
+}
+
+// Fills in the form, with the second lesson picked.
+fn fill_in(tab: BrowserTab, picker: Picker) {
+  tab.click(picker.opener)
+  if picker == :word {
+    tab.type(css("#spelling"), "pusi")
+    tab.type("Meaning", "cat")
+  } else if picker == :sentence {
+    tab.type(css("#sentence"), "Vai.")
+    tab.type("English", "Water.")
+  }
+
+  tab.type(picker.label, "2. B")
+}
+
+fn meant(picker: Picker, lesson: LessonId?) -> Change {
+  match picker {
+    :word => :add_entry(NewEntry { spelling: "pusi", meaning: "cat", lesson }, keeps_links: false)
+    :sentence => :add_sentence("Vai.", [], "Water.", lesson)
+    :move => :move_entry(EntryId(5), lesson)
+    :stay => :move_entry(EntryId(6), lesson)
+  }
+}
+
+test "whichever lesson is removed, a form shows the one that it'll save, and says if that has gone" {
+  set_time_limit(180s)
+  picker = each(Picker.all)
+  tab = open_tab(picker.address)
+  picked = LessonId(2)
+  for (removed, shown, is_heard) in [
+    (1, "1", true), (2, "0", true), (2, "0", false), (3, "2", true),
+  ] {
+    tab.store(:unsent, "book", export.to_file(four_lessons()))
+    fill_in(tab, picker)
+    theirs = changed(four_lessons(), :remove_lesson(LessonId(removed)))
+    tab.store(:unsent, "book", export.to_file(theirs), is_heard: is_heard)
+
+    // A tab that missed the removal finds out as it saves, and has to show that first.
+    if not is_heard {
+      tab.click(css("dialog footer .primary"))
+      expect export.from_file(tab.stored(:unsent, "book") else "") == theirs
+    }
+
+    is_gone = LessonId(removed) == picked
+    expect tab.value(picker.label) == shown and tab.is_visible(about_removal) == is_gone
+    if picker is :word | :move { expect tab.texts(css(".effects li p")) == ["Le pusi."] }
+    tab.click(css("dialog footer .primary"))
+    expect tab.count(css("dialog")) == 0
+    expect export.from_file(tab.stored(:unsent, "book") else "")
+      == changed(theirs, meant(picker, if is_gone { none } else { picked }))
+  }
 }
