@@ -1,7 +1,7 @@
 // The forms that add and change the entries of the word list.
 import router
 import ../parts/labels { EntryLabel }
-import ../parts/lesson_select { LessonSelect }
+import ../parts/lesson_select { LessonSelect, RemovalNotice }
 import ../parts/samoan_field { SamoanField }
 import ../rules/book { NewEntry }
 import ../rules/entry { Entry, EntryId, LessonId, Register }
@@ -16,12 +16,13 @@ pub view MoveEntry(moved: Entry, to: LessonId?) {
 
   <ChangeDialog
     title="Move “{moved.spelling}” ({moved.meaning})"
-    change={:move_entry(moved.id, @lesson)}
+    change={:move_entry(moved.id, lesson_select.shown(@lesson))}
     accept="Move it"
     done="Moved “{moved.spelling}”."
     unaffected="No sentence uses this word."
   >
     <label>"Teach it in" <LessonSelect lesson={@lesson} on.choose={@lesson = value}/></label>
+    <RemovalNotice picked={@lesson}/>
   </ChangeDialog>
 }
 
@@ -31,10 +32,11 @@ pub view AddEntry(start: NewEntry) {
   live spelling = book.headword(@new.spelling) catch _ { "" }
   live namesakes = lists.namesakes(store.book, @spelling)
   live keeps_links = @namesakes.any(each => @vouched_for == each.id)
+  live lesson = lesson_select.shown(@new.lesson)
 
   <ChangeDialog
     title="Add a word or phrase"
-    change={:add_entry(@new, @keeps_links)}
+    change={:add_entry(NewEntry { ..@new, lesson: @lesson }, @keeps_links)}
     accept="Add it"
     done="Added “{@spelling}”."
   >
@@ -55,6 +57,7 @@ pub view AddEntry(start: NewEntry) {
         "Teach it in" <LessonSelect lesson={@new.lesson} on.choose={@new.lesson = value}/>
       </label>
     </div>
+    <RemovalNotice picked={@new.lesson}/>
     <label>"Note (optional)" <input autocomplete="off" value={edit @new.note}/></label>
     if @namesakes is [only] and store.book.sentences.any((_, each) => each.uses(only.id)) {
       <label>

@@ -1,6 +1,6 @@
 // The forms that add and edit sentences.
 import ../parts/draft_reading { DraftReading }
-import ../parts/lesson_select { LessonSelect }
+import ../parts/lesson_select { LessonSelect, RemovalNotice }
 import ../parts/samoan_field { SamoanField }
 import ../rules/entry { LessonId }
 import ../rules/sentence { Sentence }
@@ -16,10 +16,11 @@ pub data SentenceDraft {
 
 pub view AddSentence(start: SentenceDraft) {
   var draft = start
+  live lesson = lesson_select.shown(@draft.lesson)
 
   <ChangeDialog
     title="Add a sentence"
-    change={:add_sentence(@draft.text, @draft.answered, @draft.translation, @draft.lesson)}
+    change={:add_sentence(@draft.text, @draft.answered, @draft.translation, @lesson)}
     accept="Add it"
     done="Sentence added. It’s waiting for a fluent speaker."
   >
@@ -27,6 +28,7 @@ pub view AddSentence(start: SentenceDraft) {
     <label>
       "Use it in" <LessonSelect lesson={@draft.lesson} on.choose={@draft.lesson = value}/>
     </label>
+    <RemovalNotice picked={@draft.lesson}/>
   </ChangeDialog>
 }
 

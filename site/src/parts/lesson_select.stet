@@ -12,3 +12,13 @@ pub view LessonSelect(lesson: LessonId?, on.choose: LessonId?, ...select) {
     }
   </select>
 }
+
+// The lesson that a LessonSelect shows, which is the one that its form has to preview and save.
+pub fn shown(picked: LessonId?) -> LessonId? { store.book.lesson(picked)?.id }
+
+// Says why a form no longer shows the lesson that was picked.
+pub view RemovalNotice(picked: LessonId?) {
+  if shown(picked) != picked {
+    <p class="alert warning" role="alert">"The lesson that was picked has been removed."</p>
+  }
+}

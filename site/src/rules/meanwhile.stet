@@ -41,6 +41,8 @@ pub fn would_overwrite(change: Change, seen: Book, book: Book) -> Bool {
     :describe_entry(id, _, _, _) =>
       seen.entries.get(id).map(description) != book.entries.get(id).map(description)
     :respell(id, _) => seen.entries.get(id)?.spelling != book.entries.get(id)?.spelling
+    // Removing a lesson leaves both its words and a form that had picked it in none, so they agree.
+    :move_entry(id, none) if book.entries.get(id) is some(moved) and moved.lesson is none => false
     :move_entry(id, _) => seen.entries.get(id)?.lesson != book.entries.get(id)?.lesson
     :edit_sentence(id, _, _, _) | :choose_meaning(id, _, _) | :split_phrase(id, _) =>
       seen.sentences.get(id)?.words != book.sentences.get(id)?.words
