@@ -27,6 +27,38 @@ test "a file that isn't a book changes nothing" {
   expect tab.is_disabled("Undo")
 }
 
+const wordless =
+  `{"lessons":[{"id":1,"title":"One"}],"entries":[],"sentences":[[2,{"id":2,"words":[],`
+    + `"translation":"Hello","lesson":1,"review":{"approved":"Mele"}}]],"pairs":[],"next_id":3}`
+
+const out_of_ids =
+  `{"lessons":[],"entries":[],"sentences":[],"pairs":[],"next_id":9223372036854775807}`
+
+test "a file is damaged if it has a sentence with no words, or a next_id that's too large" {
+  tab = open_tab("/backup")
+  tab.add_file("book.json", "application/json", each(wordless, out_of_ids).bytes)
+  tab.drop_files("Open a file", ["book.json"])
+  expect tab.texts(css(".card [role=alert]"))
+    == ["“book.json” isn’t a word book, or it has been damaged. Nothing was changed."]
+  expect tab.is_disabled("Undo") and tab.count(css("dialog")) == 0
+}
+
+test "a book uses its last id, then refuses to add with a message, and still opens" {
+  tab = open_tab("/")
+  tab.store(:unsent, "book", out_of_ids.replace("807", "805"))
+  for title in ["Last", "One too many"] {
+    tab.click("Add a lesson")
+    tab.type("Title", title)
+    tab.press("enter")
+  }
+
+  expect tab.texts(css("dialog [role=alert]"))
+    == ["This book is full, so nothing more can be added."]
+  tab.reload()
+  tab.click("Last")
+  expect tab.address() == "/lessons/9223372036854775805" and tab.texts(css("h1")) == ["1 Last"]
+}
+
 test "starting an empty book can be declined or undone, and each screen then says what's missing" {
   tab = open_tab("/")
   tab.click("Start an empty book")
