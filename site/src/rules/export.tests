@@ -1,4 +1,7 @@
-import ./helpers { gloss, teach, write }
+import ./book { NewEntry }
+import ./change { Change, changed }
+import ./helpers { approve_all, gloss, teach, write }
+import ./readiness
 import ./sample
 
 test "a book reads back as it was saved" {
@@ -64,6 +67,54 @@ test "a file is refused if what's added next would take the place of something i
   saved = to_file(book)
   expect saved.contains(`"next_id":2`)
   expect from_file(saved.replace(`"next_id":2`, `"next_id":1`)) is none
+}
+
+const additions: List<Change> = [
+  :add_lesson("Two"),
+  :add_entry(NewEntry { spelling: "vai", meaning: "water" }, keeps_links: false),
+  :add_sentence("Vai.", [], "Water.", none),
+  :add_sentence("Vai!", [], "Water!", none),
+]
+
+test "a file opens up to the limit on ids, and then each addition is saved or refused as full" {
+  next_id =
+    each(Int.min_value(), -1, 1, 1 << 53, Int.max_value() - 3, Int.max_value() - 1, Int.max_value())
+  opened =
+    from_file(`{"lessons":[],"entries":[],"sentences":[],"pairs":[],"next_id":` + "{next_id}}")
+  expect (opened is none) == (next_id > 9223372036854775806)
+
+  var book = opened else return
+  first = each(0..additions.size)
+  for added in 0..additions.size {
+    change = additions[(first + added) % additions.size]
+    if next_id > 9223372036854775805 - added {
+      expect changed(book, change) fails :full
+    } else {
+      book = changed(book, change)
+    }
+
+    expect from_file(to_file(book)) == book
+    expect lists.newest_first(book).size == book.sentences.size
+  }
+}
+
+test "no file leads to a lesson that's ready with a sentence of no words, approved then or later" {
+  var book = Book()
+  lesson = book.add_lesson("One")
+  _ = (teach(edit book, "vai", "water", lesson), write(edit book, "Vai", lesson))
+  if each(false, true) { approve_all(edit book) }
+  water = `{"before":"","text":"Vai","after":"","entry":2}`
+  expect to_file(book).contains(water)
+
+  words = each(water, "")
+  is_ready = if from_file(to_file(book).replace(water, words)) is some(opened) {
+    approved = changed(opened, :approve(opened.sentences.values()[0], "Mele"))
+    readiness.standing(approved, lesson).is_ready()
+  } else {
+    false
+  }
+
+  expect is_ready == (words != "")
 }
 
 test "the word list has each word's marks, counterparts and lesson" {

@@ -6,6 +6,7 @@ pub const longest_sentence = 400
 pub type Refusal =
   | gone
   | changed_meanwhile
+  | full
   | no_title
   | no_spelling
   | stray_sign
@@ -26,6 +27,7 @@ pub fn Refusal.message(self) -> Text {
   match self {
     :gone => "That is no longer in the book."
     :changed_meanwhile => "That has just been changed in another tab. Please look at it again."
+    :full => "This book is full, so nothing more can be added."
     :no_title => "Give the lesson a title."
     :no_spelling => "Type the Samoan word or phrase."
     :stray_sign => "A spelling has to begin and end with a letter or a glottal stop (ʻ)."
