@@ -11,6 +11,9 @@ import ./word { Word, in_full }
 
 part book/approval, book/corrections, book/counterparts, book/entries, book/lessons, book/sentences
 
+// Ids are counted up in an Int, and a book whose next_id has come this far takes no more additions.
+const largest_next_id = Int.max_value() - 1
+
 pub type Book {
   pub readonly lessons: List<Lesson>,
   pub readonly entries: WordList,
@@ -20,6 +23,8 @@ pub type Book {
 }
   // A word in a sentence is always spelled just as the entry that it's linked to, marks and all.
   claim every _, sentence in @sentences { matching.are_links_true(sentence.words, @entries) }
+  // A sentence with no words would have nothing to hold up its approval, or its lesson.
+  claim every _, sentence in @sentences { not sentence.words.is_empty() }
   // Only a speaker approves, and their approval doesn't outlast a change to what they approved.
   claim every _, sentence in @sentences {
     if sentence.is_approved() { sentence.is_all_linked() }
@@ -47,6 +52,7 @@ pub type Book {
     every pair in @pairs { (old @pairs).has(pair) }
   }
   // Nothing that's added can take the place of something that's there.
+  claim @next_id <= largest_next_id
   claim every id, entry in @entries { entry.id == id and Int(id) < @next_id }
   claim every id, sentence in @sentences { sentence.id == id and Int(id) < @next_id }
   claim every lesson in @lessons { Int(lesson.id) < @next_id }
@@ -61,6 +67,12 @@ pub Book is Json
 
 pub fn Book.new() -> Book {
   Book { lessons: [], entries: Map(), sentences: Map(), pairs: [], next_id: 1 }
+}
+
+// The id for an addition, which then has to count `next_id` up.
+fn Book.unused_id(self) -> Int {
+  if @next_id == largest_next_id { fail Refusal.full }
+  @next_id
 }
 
 pub spec fn keeps_texts(before: Book, after: Book) -> Bool {

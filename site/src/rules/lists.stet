@@ -66,7 +66,7 @@ pub fn phrases_over(book: Book, words: [Word], at: Int) -> List<Text> {
 pub fn newest_first(book: Book) -> List<Sentence> {
   claim is_permutation(result, book.sentences.values())
 
-  book.sentences.values().sorted_by(sentence => -Int(sentence.id))
+  book.sentences.values().sorted_by(sentence => sentence.id).reversed()
 }
 
 pub fn sentences_in(book: Book, lesson: LessonId) -> List<Sentence> {

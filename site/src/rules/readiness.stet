@@ -87,11 +87,6 @@ pub fn standing(book: Book, lesson: LessonId) -> Standing {
     result.is_ready() == can_be_taught(book, lesson, number)
   }
 
-  // No lesson is ready on the strength of a sentence that has no words.
-  claim if result.is_ready() {
-    every _, sentence in book.sentences { sentence.lesson != lesson or not sentence.words.is_empty() }
-  }
-
   // A lesson tells of an untaught word just when one of its sentences has a warning to show.
   claim (result.untaught > 0) == any _, sentence in book.sentences {
     sentence.lesson == lesson and any word in sentence.words { comes_too_soon(book, lesson, word) }

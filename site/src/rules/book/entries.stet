@@ -19,7 +19,7 @@ pub fn Book.add_entry(edit self, new: NewEntry, keeps_links: Bool = false) -> En
   claim if fails { identical(self, old self) }
   claim if fails :already_listed(_, _) { is_listed(new.spelling, old @entries) }
 
-  id = EntryId(@next_id)
+  id = EntryId(@unused_id())
   added = Entry {
     id,
     spelling: headword(new.spelling),

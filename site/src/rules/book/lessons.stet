@@ -23,7 +23,7 @@ fn Book.check_lesson(self, id: LessonId?) {
 pub fn Book.add_lesson(edit self, title: Str) -> LessonId {
   claim if succeeds { is_lesson_added(title, old self, self) }
 
-  lesson = Lesson { id: LessonId(@next_id), title: required(title, :no_title) }
+  lesson = Lesson { id: LessonId(@unused_id()), title: required(title, :no_title) }
   @next_id += 1
   @lessons.push(lesson)
   lesson.id

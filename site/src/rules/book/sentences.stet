@@ -55,7 +55,7 @@ pub fn Book.add_sentence(
       and @sentences[result].lesson == lesson
   }
 
-  id = SentenceId(@next_id)
+  id = SentenceId(@unused_id())
   words = @read(typed, earlier)
   added = Sentence { id, words, translation: required(translation, :no_translation), lesson }
   @check_lesson(lesson)
