@@ -1,6 +1,6 @@
 // The forms that add and change the entries of the word list.
 import router
-import ../parts/labels { EntryLabel }
+import ../parts/labels { EntryLabel, Message }
 import ../parts/lesson_select { LessonSelect, RemovalNotice }
 import ../parts/samoan_field { SamoanField }
 import ../rules/book { NewEntry }
@@ -134,10 +134,11 @@ pub view Respell(corrected: Entry) {
 // The entries that keep the old spelling. Any that isn't a phrase is another meaning of the word.
 view Containing(spelling: Str, entries: [Entry], phrases: Int) {
   live uses = lists.sentence_counts(store.book)
+  live counts = counted(phrases, entries.size - phrases)
 
   <details class="left-alone containing">
     <summary>
-      "“{spelling}” is also in {counted(phrases, entries.size - phrases)}, and is left alone there."
+      <span><Message text="“{spelling}” is also in {@counts}, and is left alone there."/></span>
     </summary>
     <ul>
       for entry in entries {

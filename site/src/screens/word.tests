@@ -36,7 +36,7 @@ test "a correction leaves another meaning of the same spelling alone" {
   tab.type(css("#spelling"), "tofā")
   expect tab.texts(css(".effects li p")) == ["Tofā soifua."]
   expect tab.texts(css("summary")) == [
-    "“tōfā” is also in 1 other entry, and is left alone there.",
+    "tōfā is also in 1 other entry, and is left alone there.",
     "In 1 sentence, “tōfā” isn’t linked to this meaning, and is left alone.",
   ]
 
@@ -132,7 +132,7 @@ test "a correction tells of the phrase that it leaves misspelled, and the word's
   tab.click("Correct spelling")
   tab.type(css("#spelling"), "faʻafetai")
   expect tab.texts(css(".containing summary"))
-    == ["“faafetai” is also in 1 phrase, and is left alone there."]
+    == ["faafetai is also in 1 phrase, and is left alone there."]
   tab.click(css(".containing summary"))
   expect tab.texts(css(".containing li")) == ["faafetai tele many thanks · 1 sentence"]
   expect tab.texts(css(".effects")) == ["No sentence will change."]
@@ -150,7 +150,7 @@ test "a correction counts each phrase's sentences" {
   tab = open_word("ʻo")
   tab.click("Correct spelling")
   expect tab.texts(css(".containing summary"))
-    == ["“ʻo” is also in 2 phrases, and is left alone there."]
+    == ["ʻo is also in 2 phrases, and is left alone there."]
   tab.click(css(".containing summary"))
   expect tab.texts(css(".containing li"))
     == ["ʻo ā mai ʻoe how are you · 1 sentence", "ʻo loʻo is …-ing · 5 sentences"]
@@ -160,7 +160,7 @@ test "a word's other meaning is in the same notice, and isn't called a phrase" {
   tab = open_word("lava")
   tab.click("Correct spelling")
   expect tab.texts(css(".containing summary"))
-    == ["“lava” is also in 1 phrase and 1 other entry, and is left alone there."]
+    == ["lava is also in 1 phrase and 1 other entry, and is left alone there."]
 }
 
 test "a correction doesn't count a phrase that has a look-alike, or a longer word" {
@@ -171,7 +171,7 @@ test "a correction doesn't count a phrase that has a look-alike, or a longer wor
   tab.store(:unsent, "book", export.to_file(book))
   tab.click("Correct spelling")
   expect tab.texts(css(".containing summary"))
-    == ["“{typed}” is also in 1 phrase, and is left alone there."].first_items(notices)
+    == ["{typed} is also in 1 phrase, and is left alone there."].first_items(notices)
 }
 
 table Piece | written: Str | small: Str | bare: Str {
@@ -222,6 +222,6 @@ test "of all spellings of up to three words, just those that have an entry's wor
     expect tab.texts(css("#phrases b")).sorted() == linked.sorted()
     tab.click("Correct spelling")
     tab.click(css(".containing summary"))
-    expect tab.texts(css(".containing b")).sorted() == named.sorted()
+    expect tab.texts(css(".containing li b")).sorted() == named.sorted()
   }
 }
