@@ -39,14 +39,19 @@ pub view EditSentence(edited: Sentence) {
     lesson: edited.lesson,
   }
 
-  var saved_text = edited.text()
+  var started_from = edited.words
 
-  // Samoan that hasn't been touched here follows the book, so new English can't put it back.
+  // Samoan that hasn't been touched here follows the book, so new English can't put it back. Once
+  // it has been, it goes on being read as an edit of the text that it started from.
   task follow_samoan {
-    restart on edited.text()
+    restart on edited.words
 
-    if @draft.text == @saved_text and @draft.answered.is_empty() { @draft.text = edited.text() }
-    @saved_text = edited.text()
+    was = word.written(@started_from)
+    if edited.text() != was and @draft.answered.is_empty() {
+      if @draft.text == was { @draft.text = edited.text() } else { @draft.answered = @started_from }
+    }
+
+    @started_from = edited.words
   }
 
   <ChangeDialog

@@ -185,3 +185,14 @@ test "a sentence that's tried with a loose bar gets a message in place of a read
   expect tab.texts(css(".track b")) == ["Fits from lesson 2"]
   expect tab.count(css(".trial [role=alert]")) == 0
 }
+
+test "Samoan that's been edited keeps its meanings when another tab rewrites the sentence" {
+  tab = open_tab("/sentences?find=hello")
+  tab.click("Edit Tālofa lava, Sina!")
+  tab.type(css("#sentence"), "Tālofa lava, teine!")
+  var book = sample.course()
+  book.edit_sentence(book.sentences.keys()[0], "Manuia!", "Hello, Sina!")
+  tab.store(:unsent, "book", export.to_file(book))
+  expect tab.value(css("#sentence")) == "Tālofa lava, teine!" and tab.is_visible("Go on with mine")
+  expect tab.texts(css("dialog .caption")) == ["hello", "very", "girl"]
+}
