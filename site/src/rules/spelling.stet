@@ -189,8 +189,7 @@ fn single_spaced(text: [Char]) -> List<Char> {
   spaced
 }
 
-// Pasted text may have a bar beside a vowel, in place of one over it. Either neighbor could be
-// meant.
+// Pasted text may have a bar beside a vowel, in place of one over it.
 pub fn has_loose_bar(text: Str) -> Bool {
   text.char_list().any(sign => sign is '\u{af}' | '\u{2c9}' | '\u{203e}')
 }
