@@ -4,12 +4,14 @@ import json { Json }
 import unicode
 import ./entry { Entry, EntryId, Lesson, LessonId, Register, WordList }
 import ./matching
+import ./past { Past }
 import ./refusal { Refusal, longest_sentence }
 import ./sentence { Reason, Request, Sentence, SentenceId }
 import ./spelling { uncapitalized }
 import ./word { Word, in_full }
 
 part book/approval, book/corrections, book/counterparts, book/entries, book/lessons, book/sentences
+part book/sharing
 
 // Ids are counted up in an Int, and a book whose next_id has come this far takes no more additions.
 const largest_next_id = Int.max_value() - 1
@@ -18,8 +20,9 @@ pub type Book {
   pub readonly lessons: List<Lesson>,
   pub readonly entries: WordList,
   pub readonly sentences: Map<SentenceId, Sentence>,
-  pairs: List<Pair>,
-  next_id: Int,
+  pub readonly pairs: List<Pair>,
+  pub readonly next_id: Int,
+  pub readonly past: Past = Past {},
 }
   // A word in a sentence is always spelled just as the entry that it's linked to, marks and all.
   claim every _, sentence in @sentences { matching.are_links_true(sentence.words, @entries) }
@@ -61,8 +64,8 @@ pub type Book {
     every earlier in 0..later { @lessons[earlier].id != lesson.id }
   }
 
-// A book that's read is tested against the claims above. No field has a default, so that another
-// program's JSON isn't taken for an empty book.
+// A book that's read is tested against the claims above. Only `past` has a default, so that
+// another program's JSON isn't taken for an empty book.
 pub Book is Json
 
 pub fn Book.new() -> Book {

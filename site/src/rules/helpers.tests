@@ -23,3 +23,19 @@ pub fn gloss(book: Book, id: SentenceId) -> Text {
 
   meanings.join(" | ")
 }
+
+// A spelling that has several meanings needs one of them too.
+pub fn entry_id(book: Book, spelling: Str, meaning: Str = "") -> EntryId {
+  found = book.entries.values().filter(each => {
+    each.spelling == spelling and (meaning == "" or each.meaning == meaning)
+  })
+
+  [only] = found else panic("there isn't just one entry for {spelling}")
+  only.id
+}
+
+pub fn sentence_id(book: Book, text: Str) -> SentenceId {
+  found = book.sentences.values().filter(each => each.text() == text)
+  [only] = found else panic("there isn't just one sentence that reads {text}")
+  only.id
+}

@@ -55,6 +55,13 @@ pub fn Sentence.request(self) -> Request? {
 
 pub fn Sentence.needs_a_change(self) -> Bool { @request() is not none }
 
+// What a speaker has said about the sentence as it is.
+pub type Verdict = approval(speaker: Text) | request(Request)
+
+pub fn Sentence.verdict(self) -> Verdict? {
+  if @review is :approved(speaker) { :approval(speaker) } else { :request(try @request()) }
+}
+
 // The reasons, apart from a request that still stands.
 pub fn Sentence.history(self) -> List<Reason> {
   var reasons = @reasons()

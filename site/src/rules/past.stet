@@ -1,0 +1,72 @@
+// What a book remembers so that it can be combined with its copies. It keeps no earlier books, but
+// only which version last changed each detail, so it hardly grows with the number of exchanges.
+import ./entry { EntryId, LessonId }
+import ./sentence { SentenceId }
+
+// Stands for the work that one book did between two downloads, or in bringing in a copy. It's drawn
+// at random, since Undo or an old file can take a book back, and a count would then repeat itself.
+pub type Version = distinct Int
+
+pub type Item = course | lesson(LessonId) | word(EntryId) | sentence(SentenceId)
+
+// The parts of an item that are combined separately.
+pub type Detail =
+  | presence
+  | order
+  | title
+  | spelling
+  | meaning
+  | register
+  | note
+  | lesson
+  | counterpart(EntryId)
+  | samoan   // The text and links, as someone typed or chose them for this sentence.
+  | reading  // The same, but it also changes when the word list reaches the sentence.
+  | uses(EntryId)
+  | english
+  | verdict
+
+// Each copy counts its own ids, so an item is known elsewhere by the version that added it, and the
+// id that it had there.
+pub type Name = (Version, Int)
+
+// An item has several names if it was added in several books. A mark has several versions if they
+// all gave the detail the same value.
+pub data Trail { names: List<Name>, marks: Map<Detail, List<Version>> = Map() }
+
+// The versions that gave a detail the value that it has.
+pub fn Trail.versions(self, detail: Detail) -> List<Version> {
+  @marks.get(detail) else @unmarked(detail)
+}
+
+// A detail with no mark is as it was when its item was added, and a link has yet to be made.
+fn Trail.unmarked(self, detail: Detail) -> List<Version> {
+  if detail is not :counterpart(_) and @names.first() is some((added, _)) { [added] } else { [] }
+}
+
+pub fn Trail.mark(edit self, detail: Detail, take versions: List<Version>) {
+  if versions == @unmarked(detail) {
+    @marks.swap_remove(detail)
+  } else {
+    @marks[detail] = versions
+  }
+}
+
+// All of it is empty until the book is first downloaded.
+pub data Past {
+  // The versions whose work the book has taken in.
+  versions: Set<Version> = Set(),
+  // An item's trail outlasts it, so that a removal can be told from another book's addition.
+  trails: Map<Item, Trail> = Map(),
+  // The details that have changed since the last version, each with what it was then.
+  changed: Map<(Item, Detail), Text> = Map(),
+}
+
+// A detail that's put back as it was hasn't changed.
+pub fn Past.note(edit self, item: Item, detail: Detail, was: Str, now: Str) {
+  if was == now { return }
+  if @changed.get_or_insert((item, detail), was) == now { @changed.swap_remove((item, detail)) }
+}
+
+// Notes a change that counts even if it's taken back.
+pub fn Past.touch(edit self, item: Item, detail: Detail) { @changed[(item, detail)] = "" }

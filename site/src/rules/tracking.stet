@@ -1,0 +1,179 @@
+// Keeps a book's past up to date as the book is changed and downloaded.
+import json
+import ./book { Book }
+import ./entry { Entry, LessonId }
+import ./past { Item, Past, Trail, Version }
+import ./sentence { Reason, Sentence }
+import ./word { Word }
+
+// The book as it is `after` one change, or one step of Undo, with that noted in the past that it
+// had `before`.
+pub fn tracked(before: Book, take after: Book) -> Book {
+  claim has_same_contents(result, old after)
+
+  if before.past.versions.is_empty() { return after }
+  var past = copy before.past
+  note_lessons(edit past, before, after)
+  note_words(edit past, before, after)
+  note_sentences(edit past, before, after)
+  after.remember(past)
+  after
+}
+
+pub spec fn has_same_contents(a: Book, b: Book) -> Bool {
+  a.lessons == b.lessons
+    and identical(a.entries, b.entries)
+    and identical(a.sentences, b.sentences)
+    and a.pairs == b.pairs
+}
+
+// Undo and Redo can't call back a file that has been downloaded, so past one they're new changes.
+pub fn restored(now: Book, take other: Book) -> Book {
+  claim has_same_contents(result, old other)
+
+  if other.past.versions == now.past.versions { return other }
+  other.skip_ids_of(now)
+  tracked(now, other)
+}
+
+// The book with all its work in a version. `version` is only used if there's work that isn't.
+pub fn sealed(take book: Book, version: Version) -> Book {
+  claim has_same_contents(result, old book)
+
+  if is_sealed(book) { return book }
+  var past = Past { ..book.past, changed: Map() }
+  past.versions.add(version)
+  for (item, id) in items(book) {
+    if not past.trails.has(item) { past.trails[item] = Trail { names: [(version, id)] } }
+  }
+
+  for (item, detail) in book.past.changed.keys() {
+    if edit past.trails.get(item) is some(trail) { trail.mark(detail, [version]) }
+  }
+
+  book.remember(past)
+  book
+}
+
+pub fn is_sealed(book: Book) -> Bool {
+  book.past.changed.is_empty() and items(book).all(((item, _)) => book.past.trails.has(item))
+}
+
+// Everything in a book, with its id.
+fn items(book: Book) -> List<(Item, Int)> {
+  var all: List<(Item, Int)> = [(:course, 0)]
+  for lesson in book.lessons { all.push((:lesson(lesson.id), Int(lesson.id))) }
+  for id, _ in book.entries { all.push((:word(id), Int(id))) }
+  for id, _ in book.sentences { all.push((:sentence(id), Int(id))) }
+  all
+}
+
+fn note_lessons(edit past: Past, before: Book, after: Book) {
+  for was in before.lessons {
+    if after.lesson(was.id) is some(now) {
+      past.note(:lesson(was.id), :title, was.title, now.title)
+    } else {
+      past.note(:lesson(was.id), :presence, "true", "false")
+    }
+  }
+
+  for now in after.lessons {
+    if before.lesson(now.id) is none { past.note(:lesson(now.id), :presence, "false", "true") }
+  }
+
+  past.note(:course, :order, order_in(before, after), order_in(after, before))
+}
+
+// The order of the lessons that are in both books.
+fn order_in(book: Book, other: Book) -> Text {
+  json.encode(book.lessons.filter_map(lesson => other.lesson(lesson.id)?.id))
+}
+
+fn note_words(edit past: Past, before: Book, after: Book) {
+  for id, was in before.entries {
+    item = Item.word(id)
+    now = after.entries.get(id) else {
+      past.note(item, :presence, "true", "false")
+      continue
+    }
+
+    if now == was { continue }
+    past.note(item, :spelling, was.spelling, now.spelling)
+    past.note(item, :meaning, was.meaning, now.meaning)
+    past.note(item, :register, was.register.name, now.register.name)
+    past.note(item, :note, was.note, now.note)
+    note_move(edit past, item, (was.lesson, now.lesson), before, after)
+  }
+
+  for id, _ in after.entries {
+    if not before.entries.has(id) { past.note(:word(id), :presence, "false", "true") }
+  }
+
+  note_links(edit past, before, after, "true", "false")
+  note_links(edit past, after, before, "false", "true")
+}
+
+// What leaves a lesson because that's removed wasn't moved by anyone, so it's not noted.
+fn note_move(edit past: Past, item: Item, move: (LessonId?, LessonId?), before: Book, after: Book) {
+  (was, now) = move
+  if [was, now].all(id => (before.lesson(id) is none) == (after.lesson(id) is none)) {
+    past.note(item, :lesson, json.encode(was), json.encode(now))
+  }
+}
+
+// Notes the links that only `book` has. Again, one that goes with its word isn't noted.
+fn note_links(edit past: Past, book: Book, other: Book, was: Str, now: Str) {
+  shared = Set.of(other.pairs)
+  for pair in book.pairs {
+    (one, another) = (pair.everyday, pair.respectful)
+    if not shared.has(pair) and other.entries.has(one) and other.entries.has(another) {
+      past.note(:word(one), :counterpart(another), was, now)
+      past.note(:word(another), :counterpart(one), was, now)
+    }
+  }
+}
+
+fn note_sentences(edit past: Past, before: Book, after: Book) {
+  // One change is either to the word list or to a sentence.
+  is_by_hand = before.entries == after.entries
+  for id, was in before.sentences {
+    item = Item.sentence(id)
+    now = after.sentences.get(id) else {
+      past.note(item, :presence, "true", "false")
+      continue
+    }
+
+    if now == was { continue }
+    if now.words != was.words { note_samoan(edit past, was, now, is_by_hand) }
+    past.note(item, :english, was.translation, now.translation)
+    note_move(edit past, item, (was.lesson, now.lesson), before, after)
+    if is_reviewed(was, now) { past.touch(item, :verdict) }
+  }
+
+  for id, _ in after.sentences {
+    if not before.sentences.has(id) { past.note(:sentence(id), :presence, "false", "true") }
+  }
+}
+
+fn note_samoan(edit past: Past, was: Sentence, now: Sentence, is_by_hand: Bool) {
+  (item, from, to) = (Item.sentence(was.id), with_links(was.words), with_links(now.words))
+  past.note(item, :reading, from, to)
+  if is_by_hand { past.note(item, :samoan, from, to) }
+  for id in Set.of((was.words + now.words).filter_map(each => each.entry)) {
+    past.note(item, :uses(id), "{was.uses(id)}", "{now.uses(id)}")
+  }
+}
+
+// This is much shorter than the words' JSON, and one correction can note every sentence.
+fn with_links(words: [Word]) -> Text {
+  words.map(each => "{each.before}{each.text}[{json.encode(each.entry)}]{each.after}").join("")
+}
+
+// Whether an approval or a request was given or has ended. Asking the same thing again counts.
+fn is_reviewed(was: Sentence, now: Sentence) -> Bool {
+  was.verdict() != now.verdict() or comments(was) != comments(now)
+}
+
+fn comments(sentence: Sentence) -> Int {
+  sentence.reasons().count(reason => reason is :comment(_, _))
+}
