@@ -23,6 +23,7 @@ claim never uses Storage.set except [
   store.step_back,
   store.redo_change,
   store.replace_book,
+  store.book_file,
   review.remember_speaker,
 ]
 

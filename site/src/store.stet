@@ -5,8 +5,11 @@ import widgets/dialog
 import widgets/toasts
 import ./rules/book { Book }
 import ./rules/change { Change }
+import ./rules/export
 import ./rules/meanwhile { changed_since }
+import ./rules/past { Version }
 import ./rules/sample
+import ./rules/tracking
 
 const storage_key = "book"
 
@@ -17,7 +20,7 @@ live saved = storage.slot(
   sample.course(),
   area: :unsent,
   shows_notice: false,
-  on.outside_change: forget_history(),
+  on.outside_change: hear_other_tab(),
 )
 
 // Before the slot above saves over a text that it can't read, it copies that to this key.
@@ -25,7 +28,13 @@ live unread = storage.slot<Text>("book.unread", "", from_text: verbatim, area: :
 
 fn verbatim(text: Str) -> Text? { text }
 
-var history = undo.History<Book>.new(max_steps: 50)
+// An era ends when a whole book is put in place. Undo takes that back along with its past, which
+// within an era it has to keep, since a download may have gone out.
+data Step { book: Book, era: Int }
+
+var history = undo.History<Step>.new(max_steps: 50)
+var era = 0
+var last_saved: Book? = none  // The book that the history leads back from.
 
 pub live book = @saved.value
 pub live is_unreadable = @saved.is_unreadable
@@ -37,9 +46,16 @@ pub live can_redo = @history.can_redo()
 // Saves a change and announces it as `done`, or else fails with the book's refusal. `seen` is the
 // book that the person was going by.
 pub fn save(seen: Book, change: Change, done: Str) {
-  before = @saved.change(newest => replace(edit newest, changed_since(seen, copy newest, change)))
-  if before == @book { return }
-  @history.record(before)
+  before = @saved.change(newest => {
+    replace(edit newest, tracking.tracked(newest, changed_since(seen, copy newest, change)))
+  })
+
+  if before != @book { record(before, done) }
+}
+
+fn record(take before: Book, done: Str) {
+  @history.record(Step { book: before, era: @era })
+  @last_saved = @book
   offer_undo(done)
 }
 
@@ -58,10 +74,26 @@ pub fn replace_book(take other: Book, question: Str) {
   }
 
   @saved.read_again()
-  @history.record(@book)
+  before = copy @book
   @saved.set(other)
-  offer_undo("The book was replaced.")
+  record(before, "The book was replaced.")
+  @era += 1
 }
+
+// The text to download. The book keeps its version, so that it will know a copy that comes back.
+pub fn book_file() -> Text {
+  @saved.read_again()
+  if not tracking.is_sealed(@book) {
+    version = new_version()
+    @saved.change(newest => newest = tracking.sealed(newest, version))
+    @last_saved = @book
+  }
+
+  export.to_file(@book)
+}
+
+// This is small enough for any program that reads JSON to keep it exact.
+pub fn new_version() -> Version { Version(Random.below(1 << 48)) }
 
 pub fn saved_text() -> Text { Storage.get(:unsent, storage_key) else "" }
 
@@ -80,18 +112,26 @@ pub fn undo_change() {
 // This is only public so that the claim in app.stet can name it.
 pub fn step_back() {
   @saved.read_again()
-  var earlier = copy @book
-  if @history.undo(edit earlier) { @saved.set(earlier) }
+  var earlier = Step { book: @book, era: @era }
+  if @history.undo(edit earlier) { go_to(earlier) }
 }
 
 pub fn redo_change() {
   offer_undo.stop()
   @saved.read_again()
-  var later = copy @book
-  if @history.redo(edit later) { @saved.set(later) }
+  var later = Step { book: @book, era: @era }
+  if @history.redo(edit later) { go_to(later) }
 }
 
-fn forget_history() {
+fn go_to(step: Step) {
+  @saved.set(if step.era == @era { tracking.restored(@book, step.book) } else { step.book })
+  @era = step.era
+  @last_saved = @book
+}
+
+// A download saves the book, but leaves no work for Undo to erase.
+fn hear_other_tab() {
+  if @last_saved is some(own) and tracking.is_download_of(@book, own) { return }
   offer_undo.stop()
   @history.clear()
 }

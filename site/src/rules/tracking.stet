@@ -59,6 +59,11 @@ pub fn is_sealed(book: Book) -> Bool {
   book.past.changed.is_empty() and items(book).all(((item, _)) => book.past.trails.has(item))
 }
 
+// Whether downloading `earlier` is all that has happened to it.
+pub fn is_download_of(book: Book, earlier: Book) -> Bool {
+  book.past.versions.keys().last() is some(version) and book == sealed(earlier, version)
+}
+
 // Everything in a book, with its id.
 fn items(book: Book) -> List<(Item, Int)> {
   var all: List<(Item, Int)> = [(:course, 0)]

@@ -38,7 +38,7 @@ view Backup() at "/backup" in Layout {
       <h2>"Save a copy"</h2>
       <p>"The file has the whole book. Keep it safe, or send it to a fluent speaker to review."</p>
       <div class="row">
-        <button class="primary" on.click={download(export.to_file(store.book), "json")}>
+        <button class="primary" on.click={download(store.book_file(), "json")}>
           <Icon name={icons.download}/>"Download the book"
         </button>
         <button on.click={download(export.word_list(store.book), "csv")}>
@@ -101,9 +101,7 @@ pub view StorageNotice() {
   if store.has_save_failed {
     <div class="alert danger row" role="alert">
       "This browser couldn’t save your changes. They’ll be lost when you close the page. "
-      <button on.click={download(export.to_file(store.book), "json")}>
-        "Download the book now"
-      </button>
+      <button on.click={download(store.book_file(), "json")}>"Download the book now"</button>
     </div>
   }
   if store.is_unreadable {

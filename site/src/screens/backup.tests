@@ -152,3 +152,17 @@ test "whatever takes an unreadable book's place, Backup offers that book, and on
   tab.click("Download what was saved")
   expect tab.downloads()[0].text() == unreadable
 }
+
+test "a download is nothing to undo, in this tab or another, and Undo doesn't forget it" {
+  tab = open_tab("/lessons/1")
+  tab.click("Delete Tōfā soifua.")
+  downloader = if each(false, true) { open_tab("/backup") } else { tab }
+  downloader.click("Backup")
+  downloader.click("Download the book")
+  sent = export.from_file(downloader.downloads()[0].text()) else panic("it didn't open")
+
+  tab.click("Undo")
+  kept = export.from_file(tab.stored(:unsent, "book") else "") else panic("it wasn't saved")
+  expect kept.sentences.size == 17 and tab.is_disabled("Undo")
+  expect kept.past.versions == sent.past.versions and sent.past.versions.size == 1
+}
