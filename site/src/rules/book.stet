@@ -14,7 +14,7 @@ part book/approval, book/corrections, book/counterparts, book/entries, book/less
 part book/sharing
 
 // Ids are counted up in an Int, and a book whose next_id has come this far takes no more additions.
-const largest_next_id = Int.max_value() - 1
+pub const largest_next_id = Int.max_value() - 1
 
 pub type Book {
   pub readonly lessons: List<Lesson>,

@@ -70,3 +70,21 @@ pub fn Past.note(edit self, item: Item, detail: Detail, was: Str, now: Str) {
 
 // Notes a change that counts even if it's taken back.
 pub fn Past.touch(edit self, item: Item, detail: Detail) { @changed[(item, detail)] = "" }
+
+pub fn Item.id(self) -> Int {
+  match self {
+    :course => 0
+    :lesson(id) => Int(id)
+    :word(id) => Int(id)
+    :sentence(id) => Int(id)
+  }
+}
+
+pub fn Item.with_id(self, id: Int) -> Item {
+  match self {
+    :course => :course
+    :lesson(_) => :lesson(LessonId(id))
+    :word(_) => :word(EntryId(id))
+    :sentence(_) => :sentence(SentenceId(id))
+  }
+}

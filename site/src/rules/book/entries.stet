@@ -195,6 +195,11 @@ fn is_repeat(a: Entry, b: Entry) -> Bool {
   spelling.same(a.spelling, b.spelling) and unicode.equals_no_case(a.meaning, b.meaning)
 }
 
+// Two entries have the same key if one repeats the other.
+pub fn repeat_key(entry: Entry) -> (spelling.Key, Text) {
+  (spelling.key(entry.spelling), unicode.fold_simple(entry.meaning))
+}
+
 // Rewords what's said about an entry. No sentence changes, so none goes back to a speaker.
 pub fn Book.describe_entry(edit self, id: EntryId, meaning: Str, register: Register, note: Str) {
   claim if succeeds { is_described(id, meaning, register, note, old self, self) }
