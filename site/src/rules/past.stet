@@ -26,6 +26,16 @@ pub type Detail =
   | english
   | verdict
 
+// The details that someone changes by working on an item itself. Reviewing it isn't such work.
+pub fn Item.details(self) -> List<Detail> {
+  match self {
+    :course => [:order]
+    :lesson(_) => [:title]
+    :word(_) => [:spelling, :meaning, :register, :note, :lesson]
+    :sentence(_) => [:samoan, :english, :lesson]
+  }
+}
+
 // Each copy counts its own ids, so an item is known elsewhere by the version that added it, and the
 // id that it had there.
 pub type Name = (Version, Int)

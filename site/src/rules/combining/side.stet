@@ -41,6 +41,10 @@ pub fn Side.has(self, item: Item) -> Bool {
   }
 }
 
+pub fn Side.counterparts(self, id: EntryId) -> List<EntryId> {
+  @links.filter_map(((one, other)) => if one == id { other } else if other == id { one } else { none })
+}
+
 pub fn Side.versions(self, item: Item, detail: Detail) -> List<Version> {
   if @past.trails.get(item) is some(trail) { trail.versions(detail) } else { [] }
 }

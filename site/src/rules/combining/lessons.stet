@@ -1,0 +1,60 @@
+// Combines two sides' lessons.
+import ../entry { Lesson, LessonId }
+import ./sides { Clash, Party, Sides }
+
+pub fn combined_lessons(sides: Sides, edit clashes: Set<Clash>) -> List<Lesson> {
+  var titles = Map<LessonId, Text>()
+  for lesson in sides.mine.lessons + sides.theirs.lessons {
+    if titles.has(lesson.id) or not sides.keeps(:lesson(lesson.id), edit clashes) { continue }
+    theirs = sides.theirs.lesson(lesson.id) else lesson
+    titles[lesson.id] =
+      sides.merged(:lesson(lesson.id), :title, lesson.title, theirs.title, edit clashes)
+  }
+
+  mine = sides.mine.lessons.map(each => each.id).filter(id => titles.has(id))
+  theirs = sides.theirs.lessons.map(each => each.id).filter(id => titles.has(id))
+  in_order(sides, mine, theirs, edit clashes).map(id => Lesson { id, title: titles[id] })
+}
+
+// The lessons that both sides have are put in order first. Each of the others goes just before the
+// one of those that follows it on its own side, or else last.
+fn in_order(
+  sides: Sides,
+  mine: [LessonId],
+  theirs: [LessonId],
+  edit clashes: Set<Clash>,
+) -> List<LessonId> {
+  shared = sides.merged(
+    :course,
+    :order,
+    mine.filter(id => theirs.has(id)),
+    theirs.filter(id => mine.has(id)),
+    edit clashes,
+  )
+
+  var places = List.filled_by(shared.size, at => Place { id: shared[at], at, kind: :shared })
+  places.append(places_among(shared, mine, sides, :mine))
+  places.append(places_among(shared, theirs, sides, :theirs))
+  places.sorted_by(place => (place.at, Int(place.kind))).map(place => place.id)
+}
+
+// Lessons that have the same place come in this order. One that's kept had been removed on one
+// side.
+type Kind = kept | added | shared
+
+data Place { id: LessonId, at: Int, kind: Kind }
+
+fn places_among(shared: [LessonId], own: [LessonId], sides: Sides, party: Party) -> List<Place> {
+  // Once the other side's order is taken, a new lesson has lost what it was put before.
+  is_reordered = own.filter(id => shared.has(id)) != shared
+  var places = List<Place>()
+  for from, id in own {
+    if shared.has(id) { continue }
+    is_added = not sides.of(party.other()).past.trails.has(:lesson(id))
+    next = own[from..].filter_map(each => shared.find(each)).first()
+    at = if is_added and is_reordered { shared.size } else { next else shared.size }
+    places.push(Place { id, at, kind: if is_added { :added } else { :kept } })
+  }
+
+  places
+}

@@ -1,0 +1,47 @@
+// Shorthand for working on copies of the sample in a test.
+import ../book { Book, NewEntry }
+import ../change { Change, changed }
+import ../entry { LessonId, Register }
+import ../helpers { entry_id, sentence_id }
+import ../past { Version }
+import ../sample
+import ../tracking { sealed, tracked }
+import ./lining_up { line_up }
+import ./side { Side }
+import ./sides { Clash, Sides }
+
+pub fn new_version() -> Version { Version(Random.below(1 << 48)) }
+
+pub fn download(edit book: Book) -> Book {
+  book = sealed(book, new_version())
+  book
+}
+
+// My book, and a copy that has opened its download.
+pub fn two_copies() -> (Book, Book) {
+  book = sealed(sample.course(), new_version())
+  (book, book)
+}
+
+pub fn make(edit book: Book, change: Change) { book = tracked(book, changed(book, change)) }
+
+pub fn lined_up(mine: Book, theirs: Book, picks: Set<Clash> = Set()) -> Sides {
+  (own, file) = (sealed(mine, new_version()), sealed(theirs, new_version()))
+  Sides { mine: Side.of(own), theirs: Side.of(file).renumbered(line_up(own, file).ids), picks }
+}
+
+// Lessons go by their numbers here, and 0 is none.
+pub fn lesson(book: Book, number: Int) -> LessonId? { book.lessons.get(number - 1)?.id }
+
+pub fn put_in_order(edit book: Book, numbers: [Int]) {
+  make(edit book, :order_lessons(numbers.map(number => book.lessons[number - 1].id)))
+}
+
+pub fn add_word(edit book: Book, spelling: Str, meaning: Str, number: Int = 0) {
+  new = NewEntry { spelling, meaning, lesson: lesson(book, number) }
+  make(edit book, :add_entry(new, keeps_links: false))
+}
+
+pub fn move_word(edit book: Book, spelling: Str, number: Int) {
+  make(edit book, :move_entry(entry_id(book, spelling), lesson(book, number)))
+}
