@@ -45,3 +45,25 @@ pub fn add_word(edit book: Book, spelling: Str, meaning: Str, number: Int = 0) {
 pub fn move_word(edit book: Book, spelling: Str, number: Int) {
   make(edit book, :move_entry(entry_id(book, spelling), lesson(book, number)))
 }
+
+pub fn correct(edit book: Book, spelling: Str, now: Str) {
+  make(edit book, :respell(entry_id(book, spelling), now))
+}
+
+pub fn reword(edit book: Book, spelling: Str, meaning: Str) {
+  was = copy book.entries[entry_id(book, spelling)]
+  make(edit book, :describe_entry(was.id, meaning, was.register, was.note))
+}
+
+pub fn describe(edit book: Book, spelling: Str, register: Register, note: Str = "") {
+  was = copy book.entries[entry_id(book, spelling)]
+  make(edit book, :describe_entry(was.id, was.meaning, register, note))
+}
+
+pub fn remove_word(edit book: Book, spelling: Str, meaning: Str = "") {
+  make(edit book, :remove_entry(entry_id(book, spelling, meaning)))
+}
+
+pub fn link_words(edit book: Book, one: Str, other: Str) {
+  make(edit book, :pair(entry_id(book, one), entry_id(book, other)))
+}
