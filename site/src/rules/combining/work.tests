@@ -1,4 +1,5 @@
 // Shorthand for working on copies of the sample in a test.
+import unicode
 import ../book { Book, NewEntry }
 import ../change { Change, changed }
 import ../entry { LessonId, Register }
@@ -66,4 +67,17 @@ pub fn remove_word(edit book: Book, spelling: Str, meaning: Str = "") {
 
 pub fn link_words(edit book: Book, one: Str, other: Str) {
   make(edit book, :pair(entry_id(book, one), entry_id(book, other)))
+}
+
+// As the form does it, starting from how the sentence is read now.
+pub fn rewrite(edit book: Book, text: Str, now: Str, english: Str = "") {
+  was = copy book.sentences[sentence_id(book, text)]
+  translation = if english == "" { was.translation } else { english }
+  make(edit book, :edit_sentence(was.id, now, was.words, translation))
+}
+
+pub fn choose(edit book: Book, text: Str, at: Int, meaning: Str) {
+  id = sentence_id(book, text)
+  spelled = unicode.lower(book.sentences[id].words[at].text)
+  make(edit book, :choose_meaning(id, at, entry_id(book, spelled, meaning)))
 }
