@@ -13,9 +13,10 @@ pub type Reason =
   | moved(word: Text, lesson: Text?)
   | comment(speaker: Text, text: Text)
   | recapitalized(was: Text, now: Text)  // A correction that left this sentence's text as it was.
+  | lapsed(speaker: Text)  // An approval that was given in one copy, while another changed it.
 
 // Whether this happened to a word in the word list, and didn't change the sentence itself.
-fn Reason.is_indirect(self) -> Bool { self is :moved(_, _) | :recapitalized(_, _) }
+pub fn Reason.is_indirect(self) -> Bool { self is :moved(_, _) | :recapitalized(_, _) }
 
 // A sentence that's waiting has all that has happened since it was last approved, oldest first.
 pub type Review = approved(speaker: Text) | waiting(reasons: List<Reason>)
@@ -48,8 +49,10 @@ pub fn Sentence.reasons(self) -> List<Reason> {
 pub data Request { speaker: Text, text: Text }
 
 // The change that a speaker last asked for, unless the sentence itself has changed since.
-pub fn Sentence.request(self) -> Request? {
-  latest = try @reasons().last_where(reason => not reason.is_indirect())
+pub fn Sentence.request(self) -> Request? { request_in(@reasons()) }
+
+pub fn request_in(reasons: [Reason]) -> Request? {
+  latest = try reasons.last_where(reason => not reason.is_indirect())
   if latest is :comment(speaker, text) { Request { speaker, text } } else { none }
 }
 

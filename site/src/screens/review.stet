@@ -107,6 +107,7 @@ fn describe(reason: Reason) -> Text {
     :respelled(was, now) | :recapitalized(was, now) => "“{was}” was corrected to “{now}”."
     :moved(word, some(lesson)) => "“{word}” moved to the lesson “{lesson}”."
     :moved(word, none) => "“{word}” is no longer in a lesson."
+    :lapsed(name) => "{name} approved it without seeing what was changed in another copy."
     :comment(name, text) => "{name} said: {text}"
   }
 }

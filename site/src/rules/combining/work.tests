@@ -81,3 +81,23 @@ pub fn choose(edit book: Book, text: Str, at: Int, meaning: Str) {
   spelled = unicode.lower(book.sentences[id].words[at].text)
   make(edit book, :choose_meaning(id, at, entry_id(book, spelled, meaning)))
 }
+
+pub fn add_sentence(edit book: Book, text: Str, english: Str = "English.", number: Int = 0) {
+  make(edit book, :add_sentence(text, [], english, lesson(book, number)))
+}
+
+pub fn place(edit book: Book, text: Str, number: Int) {
+  make(edit book, :place_sentence(sentence_id(book, text), lesson(book, number)))
+}
+
+pub fn delete(edit book: Book, text: Str) {
+  make(edit book, :remove_sentence(sentence_id(book, text)))
+}
+
+pub fn approve(edit book: Book, text: Str, speaker: Str = "Mele") {
+  make(edit book, :approve(copy book.sentences[sentence_id(book, text)], speaker))
+}
+
+pub fn ask(edit book: Book, text: Str, comment: Str, speaker: Str = "Mele") {
+  make(edit book, :ask_for_change(sentence_id(book, text), speaker, comment))
+}

@@ -1,0 +1,186 @@
+// Combines what speakers have said about a sentence on each side.
+import ../entry { WordList }
+import ../sentence { Reason, Request, Review, Sentence, Verdict }
+import ../spelling
+import ../word { Word }
+import ./side { Side }
+import ./sides { Clash, Party, Sides }
+
+// An approval or a request that won't hold, with the sentence as its speaker saw it.
+pub data Lapse { party: Party, seen: Sentence }
+
+// One side's sentence, and how it compares with the combined one.
+pub data Stand {
+  party: Party,
+  sentence: Sentence,
+  // Whether the other side has yet to hear that its verdict was given, or has ended.
+  is_new: Bool,
+  has_text: Bool,  // The same text, links and English, which is what a request is about.
+  has_form: Bool,  // That, and each word's spelling and lesson, which is what's approved.
+}
+
+pub fn Stand.of(sides: Sides, party: Party, now: Sentence, combined: WordList) -> Stand? {
+  seen = try sides.of(party).sentences.get(now.id)
+  Stand {
+    party,
+    sentence: seen,
+    is_new: sides.is_new(party, :sentence(now.id), :verdict),
+    has_text: has_text(seen, now),
+    has_form: has_form(seen, sides.of(party).entries, now, combined),
+  }
+}
+
+pub fn has_text(seen: Sentence, now: Sentence) -> Bool {
+  seen.words == now.words and seen.translation == now.translation
+}
+
+pub fn has_form(seen: Sentence, before: WordList, now: Sentence, after: WordList) -> Bool {
+  has_text(seen, now) and now.words.all(each => {
+    id = each.entry else return true
+    before.get(id) is some(was)
+      and after.get(id) is some(entry)
+      and (was.spelling, was.lesson) == (entry.spelling, entry.lesson)
+  })
+}
+
+// Whether this side has the sentence as such a verdict needs it.
+fn Stand.fits(self, verdict: Verdict) -> Bool {
+  if verdict is :approval(_) { @has_form } else { @has_text }
+}
+
+// A verdict that the other side has ended stays ended, unless what ended it isn't taken.
+fn Stand.holds(self, stands: [Stand]) -> Bool {
+  verdict = @sentence.verdict() else return false
+  @fits(verdict) and (@is_new or not stands.any(other => other.is_new and other.fits(verdict)))
+}
+
+// `now` is the combined sentence, apart from its review.
+pub fn combined_review(
+  sides: Sides,
+  now: Sentence,
+  combined: Side,
+  edit clashes: Set<Clash>,
+  edit lapses: List<Lapse>,
+) -> Review {
+  stands = Party.all.filter_map(party => Stand.of(sides, party, now, combined.entries))
+  holding = stands.filter(stand => stand.holds(stands))
+  winner = match holding.filter(stand => stand.sentence.needs_a_change()) {
+    [mine, theirs] if mine.sentence.request() != theirs.sentence.request() =>
+      if sides.winner(:sentence(now.id), :verdict, edit clashes) == :mine { mine } else { theirs }
+    [only, ..] => only
+    [] => holding.first()
+  }
+
+  for stand in stands {
+    if has_lapsed(stand, winner) { lapses.push(Lapse { party: stand.party, seen: stand.sentence }) }
+  }
+
+  if winner is some(approved) and approved.sentence.is_approved() {
+    return approved.sentence.review
+  }
+
+  request = winner?.sentence.request()
+  :waiting(with_request(reasons_for(sides, stands, now, combined), request))
+}
+
+fn has_lapsed(stand: Stand, winner: Stand?) -> Bool {
+  verdict = stand.sentence.verdict() else return false
+  if winner is some(kept) {
+    are_approvals = kept.sentence.is_approved() and stand.sentence.is_approved()
+    if stand.fits(verdict) and (are_approvals or kept.sentence.verdict() == verdict) { return false }
+
+    // It was there for the later speaker to see, so it has been answered.
+    if kept.is_new and not stand.is_new { return false }
+  }
+
+  stand.is_new or stand.party == :mine
+}
+
+// What has happened to the sentence on both sides, and in combining them.
+fn reasons_for(sides: Sides, stands: [Stand], now: Sentence, combined: Side) -> List<Reason> {
+  var reasons = List<Reason>()
+  for stand in stands {
+    if not is_outdated(stand, stands) { add_missing(edit reasons, stand.sentence.reasons()) }
+  }
+
+  for stand in stands {
+    if stand.has_form or is_outdated(stand, stands) { continue }
+    if stand.is_new and stand.sentence.review is :approved(speaker) {
+      add_missing(edit reasons, [:lapsed(speaker)])
+    }
+
+    add_missing(edit reasons, differences(sides.of(stand.party), stand.sentence, now, combined))
+  }
+
+  reasons
+}
+
+// Whether the other side's reasons tell the whole story.
+fn is_outdated(stand: Stand, stands: [Stand]) -> Bool {
+  other = stands.first_where(each => each.party != stand.party) else return false
+  if not other.has_form { return false }
+  if stand.is_new { return stand.sentence.verdict() is none and not stand.has_form }
+  other.is_new or not stand.has_form or stand.party == :theirs
+}
+
+fn add_missing(edit reasons: List<Reason>, more: [Reason]) {
+  reasons.append(more.filter(reason => not reasons.has(reason)))
+}
+
+// How the sentence differs from what a speaker on this side would have `seen`.
+fn differences(side: Side, seen: Sentence, now: Sentence, combined: Side) -> List<Reason> {
+  var reasons = List<Reason>()
+  for id in Set.of(seen.words.filter_map(each => each.entry).filter(it => now.uses(it))) {
+    (was, entry) = (side.entries[id], combined.entries[id])
+    if entry.spelling != was.spelling { reasons.push(:respelled(was.spelling, entry.spelling)) }
+    if entry.lesson != was.lesson {
+      reasons.push(:moved(entry.spelling, combined.lesson(entry.lesson)?.title))
+    }
+  }
+
+  // One that's waiting for a speaker has its edits among its reasons, and needs none for its links.
+  if seen.verdict() is none { return reasons }
+  if seen.translation != now.translation or is_rewritten(side, seen, now, combined) {
+    reasons.push(:edited(seen.text(), seen.translation))
+  } else if relinked(seen.words, now.words) is some(text) {
+    reasons.push(:relinked(text))
+  }
+
+  reasons
+}
+
+// Whether the text differs by more than its corrections.
+fn is_rewritten(side: Side, seen: Sentence, now: Sentence, combined: Side) -> Bool {
+  corrected = seen.words.map(each => {
+    id = each.entry else return each
+    spelled = combined.entries.get(id)?.spelling else return each
+    Word { ..each, text: spelling.corrected(each.text, was: side.entries[id].spelling, now: spelled) }
+  })
+
+  not spelling.same(word.written(corrected), now.text())
+}
+
+// The first word that has another link.
+fn relinked(was: [Word], now: [Word]) -> Text? {
+  for at, each in now {
+    if not (was.get(at) is some(earlier) and earlier.entry == each.entry) { return each.text }
+  }
+
+  none
+}
+
+// A request is the last reason that's about the sentence itself, so any other comment goes earlier.
+fn with_request(take reasons: List<Reason>, request: Request?) -> List<Reason> {
+  if request is some(wanted) {
+    if sentence.request_in(reasons) == wanted { return reasons }
+    comment = Reason.comment(wanted.speaker, wanted.text)
+    return reasons.filter(reason => reason != comment) + [comment]
+  }
+
+  last = reasons.find_last_where(reason => not reason.is_indirect() and reason is not :comment(_, _))
+    else return reasons.filter(reason => reason.is_indirect())
+  later = reasons[last..]
+  reasons[..last]
+    + later.filter(reason => reason is :comment(_, _))
+    + later.filter(reason => reason is not :comment(_, _))
+}
