@@ -1,6 +1,7 @@
 // Combines two sides' lessons.
 import ../entry { Lesson, LessonId }
-import ./sides { Clash, Party, Sides }
+import ./side { Side }
+import ./sides { Clash, Sides }
 
 pub fn combined_lessons(sides: Sides, edit clashes: Set<Clash>) -> List<Lesson> {
   var titles = Map<LessonId, Text>()
@@ -33,8 +34,9 @@ fn in_order(
   )
 
   var places = List.filled_by(shared.size, at => Place { id: shared[at], at, kind: :shared })
-  places.append(places_among(shared, mine, sides, :mine))
-  places.append(places_among(shared, theirs, sides, :theirs))
+  has_clashed = clashes.has(Clash { item: :course, detail: :order })
+  places.append(places_among(shared, mine, sides.theirs, has_clashed))
+  places.append(places_among(shared, theirs, sides.mine, has_clashed))
   places.sorted_by(place => (place.at, Int(place.kind))).map(place => place.id)
 }
 
@@ -44,16 +46,26 @@ type Kind = kept | added | shared
 
 data Place { id: LessonId, at: Int, kind: Kind }
 
-fn places_among(shared: [LessonId], own: [LessonId], sides: Sides, party: Party) -> List<Place> {
-  // Once the other side's order is taken, a new lesson has lost what it was put before.
-  is_reordered = own.filter(id => shared.has(id)) != shared
+fn places_among(
+  shared: [LessonId],
+  own: [LessonId],
+  other: Side,
+  has_clashed: Bool,
+) -> List<Place> {
+  is_overruled = has_clashed and own.filter(id => shared.has(id)) != shared
   var places = List<Place>()
   for from, id in own {
     if shared.has(id) { continue }
-    is_added = not sides.of(party.other()).past.trails.has(:lesson(id))
-    next = own[from..].filter_map(each => shared.find(each)).first()
-    at = if is_added and is_reordered { shared.size } else { next else shared.size }
-    places.push(Place { id, at, kind: if is_added { :added } else { :kept } })
+    followers = own[from..].filter_map(each => shared.find(each))
+    at = followers.first() else shared.size
+    if other.past.trails.has(:lesson(id)) {
+      places.push(Place { id, at, kind: :kept })
+    } else {
+      // A new lesson only has a place of its own while the same lessons would follow it.
+      start = shared.size - followers.size
+      is_placed = not is_overruled and followers.all(each => each >= start)
+      places.push(Place { id, at: if is_placed { start } else { shared.size }, kind: :added })
+    }
   }
 
   places

@@ -1,4 +1,5 @@
 import ../book { Book }
+import ./sides { Party }
 import ./work { add_word, lined_up, make, move_word, put_in_order, two_copies }
 
 // The lessons' first letters, and how many clashes there were.

@@ -48,6 +48,11 @@ fn Stand.fits(self, verdict: Verdict) -> Bool {
   if verdict is :approval(_) { @has_form } else { @has_text }
 }
 
+// Whether the combined sentence has this side's own verdict, or they both have none.
+pub fn Stand.has_verdict_of(self, now: Sentence) -> Bool {
+  @sentence.verdict() == now.verdict() and (now.verdict().map(it => @fits(it)) else true)
+}
+
 // A verdict that the other side has ended stays ended, unless what ended it isn't taken.
 fn Stand.holds(self, stands: [Stand]) -> Bool {
   verdict = @sentence.verdict() else return false

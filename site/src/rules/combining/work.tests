@@ -2,6 +2,7 @@
 import unicode
 import ../book { Book, NewEntry }
 import ../change { Change, changed }
+import ../combining { Combination, Incoming, combined }
 import ../entry { LessonId, Register }
 import ../helpers { entry_id, sentence_id }
 import ../past { Version }
@@ -9,7 +10,7 @@ import ../sample
 import ../tracking { sealed, tracked }
 import ./lining_up { line_up }
 import ./side { Side }
-import ./sides { Clash, Sides }
+import ./sides { Clash, Party, Sides }
 
 pub fn new_version() -> Version { Version(Random.below(1 << 48)) }
 
@@ -25,6 +26,20 @@ pub fn two_copies() -> (Book, Book) {
 }
 
 pub fn make(edit book: Book, change: Change) { book = tracked(book, changed(book, change)) }
+
+// What bringing in a file would do. `picks` is the side that's picked for every clash.
+pub fn preview(book: Book, file: Book, picks: Party = :mine) -> Combination {
+  incoming = Incoming { file, versions: (new_version(), new_version()) }
+  first = combined(book, incoming)
+  if picks == :mine { first } else { combined(book, Incoming { ..incoming, picks: first.notes.clashes }) }
+}
+
+// Brings in the other book's download, and returns how many clashes there were.
+pub fn bring_in(edit book: Book, edit other: Book, picks: Party = :mine) -> Int {
+  found = preview(book, download(edit other), picks)
+  book = found.after
+  found.notes.clashes.size
+}
 
 pub fn lined_up(mine: Book, theirs: Book, picks: Set<Clash> = Set()) -> Sides {
   (own, file) = (sealed(mine, new_version()), sealed(theirs, new_version()))

@@ -1,0 +1,67 @@
+// Bringing in a copy: the book that has both sides' work, and what it took to make it.
+import ./book as rules { Book, Pair }
+import ./combining/lessons { combined_lessons }
+import ./combining/lining_up { line_up }
+import ./combining/marks { combined_past }
+import ./combining/sentences { Notes, combine_sentences }
+import ./combining/side { Side }
+import ./combining/sides { Clash, Sides }
+import ./combining/words { combine_words }
+import ./past { Item, Version }
+import ./refusal { Refusal }
+import ./tracking
+
+// A file that's being brought in, with the clashes for which theirs is picked.
+pub data Incoming {
+  file: Book,
+  // Two unused versions: one for my work since the last, and one for combining it with theirs.
+  versions: (Version, Version),
+  picks: Set<Clash> = Set(),
+}
+
+pub data Combination {
+  // My book with its work in a version, which is what Undo goes back to.
+  before: Book,
+  after: Book,
+  // The two books, under the ids that `after` has.
+  sides: Sides,
+  notes: Notes,
+  // What both sides had changed in the same way.
+  agreed: Set<Item>,
+}
+
+// This fails with a Refusal if the file can't be combined with the book, or has been already.
+pub fn combined(book: Book, incoming: Incoming) -> Combination {
+  file = incoming.file
+  check_is_related(book, file)
+  if book.past.versions.has_all(file.past.versions) { fail Refusal.nothing_new }
+
+  before = tracking.sealed(book, incoming.versions.0)
+  lined_up = line_up(before, file)
+  theirs = Side.of(file).renumbered(lined_up.ids)
+  var sides = Sides { mine: Side.of(before), theirs, picks: incoming.picks }
+  var both = Side {}, notes = Notes {}, agreed = Set<Item>()
+  both.lessons = combined_lessons(sides, edit notes.clashes)
+  combine_words(sides, edit both, edit notes.clashes, edit notes.left_out)
+  combine_sentences(edit sides, edit both, edit notes)
+  both.past = combined_past(sides, both, notes.clashes, incoming.versions.1, edit agreed)
+  Combination { before, after: as_book(both, lined_up.next_id), sides, notes, agreed }
+}
+
+fn check_is_related(book: Book, file: Book) {
+  if file.past.versions.is_empty() { fail Refusal.no_past }
+  if not book.past.versions.has_any(file.past.versions) { fail Refusal.no_shared_past }
+  if not tracking.is_sealed(file) { fail Refusal.not_a_download }
+}
+
+fn as_book(take side: Side, next_id: Int) -> Book {
+  pairs = side.links.map(((one, other)) => if side.entries[one].register == :everyday {
+    Pair { everyday: one, respectful: other }
+  } else {
+    Pair { everyday: other, respectful: one }
+  })
+
+  Side { lessons, entries, sentences, past, .. } = take side
+  rules.assembled(lessons, entries, sentences, pairs, next_id, past)
+    else fail Refusal.not_a_download
+}

@@ -1,0 +1,147 @@
+// Works out the combined book's past, so that what's settled here stays settled.
+import ../entry { EntryId }
+import ../past { Detail, Item, Past, Trail, Version }
+import ../sentence { SentenceId }
+import ./reviews { Stand }
+import ./side { Side, link }
+import ./sides { Clash, Party, Sides }
+
+// `version` stands for what was decided in combining them. `agreed` gains the items that both sides
+// had changed in the same way.
+pub fn combined_past(
+  sides: Sides,
+  combined: Side,
+  clashes: Set<Clash>,
+  version: Version,
+  edit agreed: Set<Item>,
+) -> Past {
+  var past = Past { versions: sides.mine.past.versions.union(sides.theirs.past.versions) }
+  past.versions.add(version)
+  for item in Set.of(sides.mine.past.trails.keys() + sides.theirs.past.trails.keys()) {
+    trails = Party.all.filter_map(party => sides.of(party).past.trails.get(item))
+    var trail = Trail { names: Set.of(trails.flat_map(each => each.names)).keys() }
+    for detail in details_of(item, trails, combined) {
+      source = source_of(sides, combined, clashes, item, detail)
+      trail.mark(detail, match source {
+        :side(party) => sides.of(party).versions(item, detail)
+        :both => sides.mine.versions(item, detail) + sides.theirs.versions(item, detail)
+        :here => [version]
+      })
+
+      if source == :both and is_work(item, detail, combined) { agreed.add(item) }
+    }
+
+    past.trails[item] = trail
+  }
+
+  past
+}
+
+// Of an item that's gone, only that is remembered.
+fn details_of(item: Item, trails: [Trail], combined: Side) -> List<Detail> {
+  var details = [Detail.presence].list()
+  if not combined.has(item) { return details }
+  details.append(item.details())
+  if item is :sentence(id) {
+    details.extend([:reading, :verdict])
+    for each in combined.sentences[id].words {
+      if each.entry is some(linked) { details.push(:uses(linked)) }
+    }
+  }
+
+  for trail in trails {
+    for detail, _ in trail.marks {
+      if detail is :counterpart(other) and combined.entries.has(other) { details.push(detail) }
+    }
+  }
+
+  details
+}
+
+// Whether it was someone's own doing, and not something that followed from that.
+fn is_work(item: Item, detail: Detail, combined: Side) -> Bool {
+  match (item, detail) {
+    (:sentence(id), :verdict) => combined.sentences[id].verdict() is not none
+    else => detail is not :reading | :uses(_)
+  }
+}
+
+// Whose versions a detail's mark takes.
+type Source = side(Party) | both | here
+
+fn source_of(sides: Sides, combined: Side, clashes: Set<Clash>, item: Item, detail: Detail) -> Source {
+  mine = agrees(sides, :mine, combined, clashes, item, detail)
+  theirs = agrees(sides, :theirs, combined, clashes, item, detail)
+  match (mine, theirs) {
+    (some(true), some(true)) if not sides.is_new(:theirs, item, detail) => :side(:mine)
+    (some(true), some(true)) => if sides.is_new(:mine, item, detail) { :both } else { :side(:theirs) }
+    (some(true), none) => :side(:mine)
+    (none, some(true)) => :side(:theirs)
+    (some(true), _) => overruling(sides, :mine, item, detail)
+    (_, some(true)) => overruling(sides, :theirs, item, detail)
+    else => :here
+  }
+}
+
+// The side that's overruled has to find the other's value new, or it would never give way. That
+// isn't needed if they only differ because one had removed the item's lesson.
+fn overruling(sides: Sides, party: Party, item: Item, detail: Detail) -> Source {
+  if sides.is_new(party, item, detail) or (detail == :lesson and sides.is_untouched(item, detail)) {
+    :side(party)
+  } else {
+    :here
+  }
+}
+
+// Whether a side has the combined book's value for a detail. This is none if it has no value at all.
+fn agrees(
+  sides: Sides,
+  party: Party,
+  combined: Side,
+  clashes: Set<Clash>,
+  item: Item,
+  detail: Detail,
+) -> Bool? {
+  side = sides.of(party)
+  if detail == :presence {
+    return if side.past.trails.has(item) { side.has(item) == combined.has(item) } else { none }
+  }
+
+  match item {
+    :course => side.order_in(combined) == combined.order_in(side)
+    :lesson(id) => (try side.lesson(id)) == combined.lesson(id)
+    :word(id) => word_agrees(side, combined, id, detail)
+    // The word list may have changed either side's Samoan since, so only a pick tells them apart.
+    :sentence(id) if detail == :samoan and side.sentences.has(id) => {
+      clash = Clash { item, detail }
+      not clashes.has(clash) or sides.picks.has(clash) == (party == :theirs)
+    }
+    :sentence(id) => sentence_agrees(sides, party, combined, id, detail)
+  }
+}
+
+fn word_agrees(side: Side, combined: Side, id: EntryId, detail: Detail) -> Bool? {
+  (own, now) = (try side.entries.get(id), combined.entries[id])
+  match detail {
+    :spelling => own.spelling == now.spelling
+    :meaning => own.meaning == now.meaning
+    :register => own.register == now.register
+    :note => own.note == now.note
+    :lesson => own.lesson == now.lesson
+    :counterpart(other) if side.entries.has(other) =>
+      side.links.has(link(id, other)) == combined.links.has(link(id, other))
+    else => none
+  }
+}
+
+fn sentence_agrees(sides: Sides, party: Party, combined: Side, id: SentenceId, detail: Detail) -> Bool? {
+  (own, now) = (try sides.of(party).sentences.get(id), combined.sentences[id])
+  match detail {
+    :reading => own.words == now.words
+    :uses(entry) => own.uses(entry)
+    :english => own.translation == now.translation
+    :lesson => own.lesson == now.lesson
+    :verdict => (try Stand.of(sides, party, now, combined.entries)).has_verdict_of(now)
+    else => none
+  }
+}
