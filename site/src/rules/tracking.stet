@@ -86,12 +86,8 @@ fn note_lessons(edit past: Past, before: Book, after: Book) {
     if before.lesson(now.id) is none { past.note(:lesson(now.id), :presence, "false", "true") }
   }
 
-  past.note(:course, :order, order_in(before, after), order_in(after, before))
-}
-
-// The order of the lessons that are in both books.
-fn order_in(book: Book, other: Book) -> Text {
-  json.encode(book.lessons.filter_map(lesson => other.lesson(lesson.id)?.id))
+  (from, to) = (before.order_in(after), after.order_in(before))
+  past.note(:course, :order, json.encode(from), json.encode(to))
 }
 
 fn note_words(edit past: Past, before: Book, after: Book) {

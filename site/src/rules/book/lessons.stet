@@ -15,6 +15,11 @@ pub fn Book.lesson(self, id: LessonId?) -> Lesson? {
   @lessons.first_where(lesson => id == lesson.id)
 }
 
+// The order of the lessons that `other` has too.
+pub fn Book.order_in(self, other: Book) -> List<LessonId> {
+  @lessons.filter_map(lesson => other.lesson(lesson.id)?.id)
+}
+
 // A word or a sentence may be left out of every lesson, but can't go in one that has been removed.
 fn Book.check_lesson(self, id: LessonId?) {
   if id is not none and @lesson_number(id) is none { fail Refusal.gone }
