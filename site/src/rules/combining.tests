@@ -2,7 +2,7 @@
 import ./combining/sides { Party }
 import ./combining/work { add_sentence, add_word, approve, bring_in, correct, delete, download }
 import ./combining/work { make, move_word, preview, put_in_order, remove_word, reword, rewrite }
-import ./combining/work { two_copies }
+import ./combining/work { describe, new_version, two_copies }
 import ./helpers { entry_id }
 import ./sample
 
@@ -130,4 +130,30 @@ test "work reaches a book through a third, and then isn't new when it comes itse
   _ = (bring_in(edit theirs, edit third), bring_in(edit mine, edit theirs))
   expect mine.sentences == third.sentences
   expect bring_in(edit mine, edit third) fails :nothing_new
+}
+
+test "a link that's left out when its word comes back isn't asked about later" {
+  var (mine, theirs) = two_copies()
+  remove_word(edit mine, "maota")
+  describe(edit mine, "fale", :respectful)
+  reword(edit theirs, "maota", "residence")
+  expect bring_in(edit mine, edit theirs, picks: :theirs) == 1 and mine.pairs.size == 4
+  add_word(edit theirs, "moa", "chicken")
+  expect bring_in(edit mine, edit theirs) == 0 and mine.pairs.size == 4
+}
+
+test "a link whose words were each removed in one book, and kept, comes back from a third" {
+  var (mine, theirs) = two_copies()
+  var third = copy mine
+  remove_word(edit mine, "maota")
+  reword(edit mine, "fale", "home")
+  remove_word(edit theirs, "fale")
+  reword(edit theirs, "maota", "residence")
+  file = download(edit theirs)
+  picks = Set.of([Clash { item: :word(entry_id(theirs, "maota")), detail: :presence }])
+  mine = combined(mine, Incoming { file, versions: (new_version(), new_version()), picks }).after
+  expect mine.entries.size == 39 and mine.pairs.size == 4
+
+  add_word(edit third, "moa", "chicken")
+  expect bring_in(edit mine, edit third) == 0 and mine.pairs.size == 5
 }

@@ -55,11 +55,7 @@ fn Trail.unmarked(self, detail: Detail) -> List<Version> {
 }
 
 pub fn Trail.mark(edit self, detail: Detail, take versions: List<Version>) {
-  if versions == @unmarked(detail) {
-    @marks.swap_remove(detail)
-  } else {
-    @marks[detail] = versions
-  }
+  if versions == @unmarked(detail) { @marks.swap_remove(detail) } else { @marks[detail] = versions }
 }
 
 // All of it is empty until the book is first downloaded.

@@ -50,7 +50,8 @@ pub fn Refusal.message(self) -> Text {
     :still_paired => "Unlink its counterparts before you change how it’s used."
     :not_counterparts => "A link joins an everyday word to a respectful one."
     :no_past => "It was saved before copies could be combined, so it shares no past with this book."
-    :no_shared_past => "It shares no past with this book, since they don’t go back to the same download."
+    :no_shared_past =>
+      "It shares no past with this book, since they don’t go back to the same download."
     :not_a_download => "It isn’t as the page downloaded it, so there’s no telling what’s new in it."
     :nothing_new => "It has nothing new for this book."
   }

@@ -114,10 +114,12 @@ fn note_words(edit past: Past, before: Book, after: Book) {
   note_links(edit past, after, before, "false", "true")
 }
 
-// What leaves a lesson because that's removed wasn't moved by anyone, so it's not noted.
+// What leaves a lesson because that's removed wasn't moved by anyone. That's only noted if it
+// may have put back a move.
 fn note_move(edit past: Past, item: Item, move: (LessonId?, LessonId?), before: Book, after: Book) {
   (was, now) = move
-  if [was, now].all(id => (before.lesson(id) is none) == (after.lesson(id) is none)) {
+  is_moved = [was, now].all(id => (before.lesson(id) is none) == (after.lesson(id) is none))
+  if is_moved or past.changed.has((item, :lesson)) {
     past.note(item, :lesson, json.encode(was), json.encode(now))
   }
 }

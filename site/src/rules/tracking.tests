@@ -57,3 +57,10 @@ test "undoing what has been downloaded is a change, and its id isn't used again"
   expect changed(undone, :add_lesson("Animals")).lessons[4].id != travel
   expect restored(after([:add_lesson("Travel")]), after([])) == after([])
 }
+
+test "a word that's moved to a lesson is back where it was once that's removed" {
+  book = sample.course()
+  food = book.lessons[3].id
+  expect noted([:move_entry(entry_id(book, "inu"), food)]) == [:lesson]
+  expect not noted([:move_entry(entry_id(book, "inu"), food), :remove_lesson(food)]).has(:lesson)
+}

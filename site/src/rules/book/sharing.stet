@@ -41,5 +41,6 @@ pub fn assembled(
         and matching.are_links_true(sentence.words, entries)
         and (sentence.is_all_linked() or not sentence.is_approved())
     })
+
   if is_sound { Book { lessons, entries, sentences, pairs, next_id, past } } else { none }
 }

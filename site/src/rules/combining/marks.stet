@@ -20,7 +20,7 @@ pub fn combined_past(
   for item in Set.of(sides.mine.past.trails.keys() + sides.theirs.past.trails.keys()) {
     trails = Party.all.filter_map(party => sides.of(party).past.trails.get(item))
     var trail = Trail { names: Set.of(trails.flat_map(each => each.names)).keys() }
-    for detail in details_of(item, trails, combined) {
+    for detail in details_of(item, trails, sides.theirs, combined) {
       source = source_of(sides, combined, clashes, item, detail)
       trail.mark(detail, match source {
         :side(party) => sides.of(party).versions(item, detail)
@@ -38,7 +38,7 @@ pub fn combined_past(
 }
 
 // Of an item that's gone, only that is remembered.
-fn details_of(item: Item, trails: [Trail], combined: Side) -> List<Detail> {
+fn details_of(item: Item, trails: [Trail], theirs: Side, combined: Side) -> List<Detail> {
   var details = [Detail.presence].list()
   if not combined.has(item) { return details }
   details.append(item.details())
@@ -49,13 +49,11 @@ fn details_of(item: Item, trails: [Trail], combined: Side) -> List<Detail> {
     }
   }
 
-  for trail in trails {
-    for detail, _ in trail.marks {
-      if detail is :counterpart(other) and combined.entries.has(other) { details.push(detail) }
-    }
-  }
-
-  details
+  // A link of theirs that has no mark needs one if it has been left out.
+  :word(id) = item else return details
+  links = trails.flat_map(trail => trail.marks.keys())
+    + theirs.counterparts(id).map(other => Detail.counterpart(other))
+  details + links.filter(each => each is :counterpart(other) and combined.entries.has(other))
 }
 
 // Whether it was someone's own doing, and not something that followed from that.
@@ -69,12 +67,22 @@ fn is_work(item: Item, detail: Detail, combined: Side) -> Bool {
 // Whose versions a detail's mark takes.
 type Source = side(Party) | both | here
 
-fn source_of(sides: Sides, combined: Side, clashes: Set<Clash>, item: Item, detail: Detail) -> Source {
+fn source_of(
+  sides: Sides,
+  combined: Side,
+  clashes: Set<Clash>,
+  item: Item,
+  detail: Detail,
+) -> Source {
   mine = agrees(sides, :mine, combined, clashes, item, detail)
   theirs = agrees(sides, :theirs, combined, clashes, item, detail)
   match (mine, theirs) {
     (some(true), some(true)) if not sides.is_new(:theirs, item, detail) => :side(:mine)
-    (some(true), some(true)) => if sides.is_new(:mine, item, detail) { :both } else { :side(:theirs) }
+    (some(true), some(true)) => if sides.is_new(:mine, item, detail) {
+      :both
+    } else {
+      :side(:theirs)
+    }
     (some(true), none) => :side(:mine)
     (none, some(true)) => :side(:theirs)
     (some(true), _) => overruling(sides, :mine, item, detail)
@@ -93,7 +101,8 @@ fn overruling(sides: Sides, party: Party, item: Item, detail: Detail) -> Source 
   }
 }
 
-// Whether a side has the combined book's value for a detail. This is none if it has no value at all.
+// Whether a side has the combined book's value for a detail. This is none if it has no value at
+// all.
 fn agrees(
   sides: Sides,
   party: Party,
@@ -134,7 +143,13 @@ fn word_agrees(side: Side, combined: Side, id: EntryId, detail: Detail) -> Bool?
   }
 }
 
-fn sentence_agrees(sides: Sides, party: Party, combined: Side, id: SentenceId, detail: Detail) -> Bool? {
+fn sentence_agrees(
+  sides: Sides,
+  party: Party,
+  combined: Side,
+  id: SentenceId,
+  detail: Detail,
+) -> Bool? {
   (own, now) = (try sides.of(party).sentences.get(id), combined.sentences[id])
   match detail {
     :reading => own.words == now.words

@@ -70,14 +70,23 @@ pub fn combined_review(
   stands = Party.all.filter_map(party => Stand.of(sides, party, now, combined.entries))
   holding = stands.filter(stand => stand.holds(stands))
   winner = match holding.filter(stand => stand.sentence.needs_a_change()) {
-    [mine, theirs] if mine.sentence.request() != theirs.sentence.request() =>
-      if sides.winner(:sentence(now.id), :verdict, edit clashes) == :mine { mine } else { theirs }
+    [mine, theirs] if mine.sentence.request() != theirs.sentence.request() => if sides.winner(
+      :sentence(now.id),
+      :verdict,
+      edit clashes,
+    ) == :mine {
+      mine
+    } else {
+      theirs
+    }
     [only, ..] => only
     [] => holding.first()
   }
 
   for stand in stands {
-    if has_lapsed(stand, winner) { lapses.push(Lapse { party: stand.party, seen: stand.sentence }) }
+    if has_lapsed(stand, winner) {
+      lapses.push(Lapse { party: stand.party, seen: stand.sentence })
+    }
   }
 
   if winner is some(approved) and approved.sentence.is_approved() {
@@ -92,7 +101,9 @@ fn has_lapsed(stand: Stand, winner: Stand?) -> Bool {
   verdict = stand.sentence.verdict() else return false
   if winner is some(kept) {
     are_approvals = kept.sentence.is_approved() and stand.sentence.is_approved()
-    if stand.fits(verdict) and (are_approvals or kept.sentence.verdict() == verdict) { return false }
+    if stand.fits(verdict) and (are_approvals or kept.sentence.verdict() == verdict) {
+      return false
+    }
 
     // It was there for the later speaker to see, so it has been answered.
     if kept.is_new and not stand.is_new { return false }
@@ -124,7 +135,10 @@ fn reasons_for(sides: Sides, stands: [Stand], now: Sentence, combined: Side) -> 
 fn is_outdated(stand: Stand, stands: [Stand]) -> Bool {
   other = stands.first_where(each => each.party != stand.party) else return false
   if not other.has_form { return false }
-  if stand.is_new { return stand.sentence.verdict() is none and not stand.has_form }
+  if stand.is_new {
+    return stand.sentence.verdict() is none and not stand.has_form
+  }
+
   other.is_new or not stand.has_form or stand.party == :theirs
 }
 
@@ -159,7 +173,10 @@ fn is_rewritten(side: Side, seen: Sentence, now: Sentence, combined: Side) -> Bo
   corrected = seen.words.map(each => {
     id = each.entry else return each
     spelled = combined.entries.get(id)?.spelling else return each
-    Word { ..each, text: spelling.corrected(each.text, was: side.entries[id].spelling, now: spelled) }
+    Word {
+      ..each,
+      text: spelling.corrected(each.text, was: side.entries[id].spelling, now: spelled),
+    }
   })
 
   not spelling.same(word.written(corrected), now.text())
@@ -182,8 +199,9 @@ fn with_request(take reasons: List<Reason>, request: Request?) -> List<Reason> {
     return reasons.filter(reason => reason != comment) + [comment]
   }
 
-  last = reasons.find_last_where(reason => not reason.is_indirect() and reason is not :comment(_, _))
-    else return reasons.filter(reason => reason.is_indirect())
+  last = reasons.find_last_where(
+    reason => not reason.is_indirect() and reason is not :comment(_, _)
+  ) else return reasons.filter(reason => reason.is_indirect())
   later = reasons[last..]
   reasons[..last]
     + later.filter(reason => reason is :comment(_, _))

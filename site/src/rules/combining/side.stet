@@ -47,7 +47,13 @@ pub fn Side.has(self, item: Item) -> Bool {
 }
 
 pub fn Side.counterparts(self, id: EntryId) -> List<EntryId> {
-  @links.filter_map(((one, other)) => if one == id { other } else if other == id { one } else { none })
+  @links.filter_map(((one, other)) => if one == id {
+    other
+  } else if other == id {
+    one
+  } else {
+    none
+  })
 }
 
 pub fn Side.versions(self, item: Item, detail: Detail) -> List<Version> {
@@ -86,7 +92,9 @@ pub fn Side.renumbered(self, ids: Ids) -> Side {
 }
 
 // A book that was edited by hand may name a lesson that it never had.
-fn lesson_in(ids: Ids, lesson: LessonId?) -> LessonId? { LessonId(try ids.get(:lesson(try lesson))) }
+fn lesson_in(ids: Ids, lesson: LessonId?) -> LessonId? {
+  LessonId(try ids.get(:lesson(try lesson)))
+}
 
 // A mark may name a word that was added and removed within one version, and so has no trail.
 fn renumbered_trail(trail: Trail, ids: Ids) -> Trail {

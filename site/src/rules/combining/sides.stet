@@ -8,7 +8,9 @@ pub table Party | label: Str {
   theirs        | "Theirs"
 }
 
-pub fn Party.other(self) -> Party { if self == :mine { :theirs } else { :mine } }
+pub fn Party.other(self) -> Party {
+  if self == :mine { :theirs } else { :mine }
+}
 
 // A detail that someone has to pick a side for. A clash over `:presence` is over a removal.
 pub data Clash { item: Item, detail: Detail }
@@ -20,7 +22,9 @@ pub data Sides {
   picks: Set<Clash>,
 }
 
-pub fn Sides.of(self, party: Party) -> read Side { if party == :mine { @mine } else { @theirs } }
+pub fn Sides.of(self, party: Party) -> read Side {
+  if party == :mine { @mine } else { @theirs }
+}
 
 // Whether the other side has yet to hear of this side's value for a detail.
 pub fn Sides.is_new(self, party: Party, item: Item, detail: Detail) -> Bool {

@@ -45,16 +45,19 @@ fn combined_entry(sides: Sides, id: EntryId, combined: Side, edit clashes: Set<C
   }
 }
 
-pub fn has_ends(side: Side, link: Link) -> Bool {
+fn has_ends(side: Side, link: Link) -> Bool {
   side.entries.has(link.0) and side.entries.has(link.1)
 }
 
-// A side that lacks one of the words has no say, so a word that's kept gets its links back.
+// For a link that at least one side has. If the other only lost it by removing one of the words, it
+// comes back with that word.
 fn is_linked(sides: Sides, link: Link, edit clashes: Set<Clash>) -> Bool {
+  (item, detail) = (Item.word(link.0), Detail.counterpart(link.1))
   (mine, theirs) = (sides.mine.links.has(link), sides.theirs.links.has(link))
   not has_ends(sides.mine, link)
     or not has_ends(sides.theirs, link)
-    or sides.merged(:word(link.0), :counterpart(link.1), mine, theirs, edit clashes)
+    or sides.is_untouched(item, detail)
+    or sides.merged(item, detail, mine, theirs, edit clashes)
 }
 
 // Putting one entry back as it was here can make it repeat another, so this goes on until none

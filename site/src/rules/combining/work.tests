@@ -1,4 +1,5 @@
 // Shorthand for working on copies of the sample in a test.
+import tasks
 import unicode
 import ../book { Book, NewEntry }
 import ../change { Change, changed }
@@ -12,7 +13,11 @@ import ./lining_up { line_up }
 import ./side { Side }
 import ./sides { Clash, Party, Sides }
 
-pub fn new_version() -> Version { Version(Random.below(1 << 48)) }
+// A generated test's random numbers often repeat, as the page's 48 bits don't, so this counts time.
+pub fn new_version() -> Version {
+  _ = tasks.sleep(1ms)
+  Version(Clock.now().ms())
+}
 
 pub fn download(edit book: Book) -> Book {
   book = sealed(book, new_version())
@@ -31,7 +36,11 @@ pub fn make(edit book: Book, change: Change) { book = tracked(book, changed(book
 pub fn preview(book: Book, file: Book, picks: Party = :mine) -> Combination {
   incoming = Incoming { file, versions: (new_version(), new_version()) }
   first = combined(book, incoming)
-  if picks == :mine { first } else { combined(book, Incoming { ..incoming, picks: first.notes.clashes }) }
+  if picks == :mine {
+    first
+  } else {
+    combined(book, Incoming { ..incoming, picks: first.notes.clashes })
+  }
 }
 
 // Brings in the other book's download, and returns how many clashes there were.

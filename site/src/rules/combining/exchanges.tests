@@ -1,0 +1,332 @@
+// Three volunteers work on a small book, where everything often collides, and pass files around.
+import ../book { Book, NewEntry }
+import ../change { Change, changed }
+import ../combining { Combination }
+import ../entry { EntryId, LessonId }
+import ../export
+import ../past { Item }
+import ../sentence { Sentence }
+import ../summary { summary }
+import ../tracking { restored, tracked }
+import ./sides { Clash, Party }
+import ./work { add_sentence, add_word, approve, bring_in, download, link_words, make, preview }
+
+table Spelling | text: Str {
+  short        | "ai"
+  long         | "āi"
+  stop         | "ʻai"
+  capital      | "Ai"
+  other        | "le"
+  phrase       | "ai ʻai"
+}
+
+type Pick = Int where 0 <= it <= 5
+type Who = Int where 0 <= it <= 2
+
+type Work =
+  | add_lesson
+  | rename_lesson(Pick, title: Pick)
+  | put_last(Pick)
+  | remove_lesson(Pick)
+  | add_word(Spelling, meaning: Who, lesson: Pick, keeps_links: Bool)
+  | describe(Pick, meaning: Who, is_respectful: Bool, note: Who)
+  | respell(Pick, Spelling)
+  | move_word(Pick, lesson: Pick)
+  | remove_word(Pick)
+  | link(Pick, Pick)
+  | unlink(Pick)
+  | add_sentence([Spelling; 2], lesson: Pick)
+  | rewrite(Pick, [Spelling; 2])
+  | translate(Pick, english: Who)
+  | place(Pick, lesson: Pick)
+  | delete(Pick)
+  | choose(Pick, at: Who, word: Pick)
+  | split(Pick)
+  | approve(Pick, speaker: Who)
+  | ask(Pick, comment: Who)
+
+fn one_of<T: Copy>(all: [T], pick: Int) -> T? {
+  if all.is_empty() { none } else { all[pick % all.size] }
+}
+
+fn change_for(book: Book, work: Work) -> Change? {
+  (words, sentences) = (book.entries.keys(), book.sentences.values())
+  lessons = book.lessons.map(lesson => lesson.id)
+  match work {
+    :add_lesson => :add_lesson("New")
+    :rename_lesson(at, title) => :rename_lesson(try one_of(lessons, at), "{title}")
+    :put_last(at) => :order_lessons([try one_of(lessons, at)])
+    :remove_lesson(at) => :remove_lesson(try one_of(lessons, at))
+    :add_word(spelled, meaning, at, keeps_links) => :add_entry(
+      NewEntry { spelling: spelled.text, meaning: "{meaning}", lesson: lessons.get(at) },
+      keeps_links,
+    )
+    :describe(at, meaning, is_respectful, note) => :describe_entry(
+      try one_of(words, at),
+      "{meaning}",
+      if is_respectful { :respectful } else { :everyday },
+      "{note}",
+    )
+    :respell(at, spelled) => :respell(try one_of(words, at), spelled.text)
+    :move_word(at, to) => :move_entry(try one_of(words, at), lessons.get(to))
+    :remove_word(at) => :remove_entry(try one_of(words, at))
+    :link(at, to) => :pair(try one_of(words, at), try one_of(words, to))
+    :unlink(at) => one_of(book.pairs, at).map(pair => Change.unpair(pair.everyday, pair.respectful))
+    :add_sentence(parts, at) =>
+      :add_sentence("{parts[0].text} {parts[1].text}.", [], "0", lessons.get(at))
+    :rewrite(at, parts) => one_of(sentences, at).map(it => {
+      Change.edit_sentence(it.id, "{parts[0].text} {parts[1].text}.", it.words, it.translation)
+    })
+    :translate(at, english) =>
+      one_of(sentences, at).map(it => Change.edit_sentence(it.id, it.text(), [], "{english}"))
+    :place(at, to) => :place_sentence((try one_of(sentences, at)).id, lessons.get(to))
+    :delete(at) => :remove_sentence((try one_of(sentences, at)).id)
+    :choose(at, place, word) =>
+      :choose_meaning((try one_of(sentences, at)).id, place, try one_of(words, word))
+    :split(at) => :split_phrase((try one_of(sentences, at)).id, 0)
+    :approve(at, speaker) => :approve(try one_of(sentences, at), "Speaker {speaker}")
+    :ask(at, comment) => :ask_for_change((try one_of(sentences, at)).id, "Mele", "{comment}")
+  }
+}
+
+fn do_work(edit book: Book, work: Work) {
+  change = change_for(book, work) else return
+  book = tracked(book, changed(book, change) catch _ { return })
+}
+
+fn small_book() -> Book {
+  var book = Book()
+  for title in ["A", "B", "C"] { make(edit book, :add_lesson(title)) }
+  add_word(edit book, "ai", "0", 1)
+  add_word(edit book, "ʻai", "0", 2)
+  make(
+    edit book,
+    :add_entry(NewEntry { spelling: "le", meaning: "1", register: :respectful }, false),
+  )
+  link_words(edit book, "ai", "le")
+  for text in ["Ai ʻai.", "Le ai.", "Āi le."] { add_sentence(edit book, text, "0", 2) }
+  approve(edit book, "Ai ʻai.")
+  download(edit book)
+}
+
+// Whether an item of one book is an item of another, going by their names alone.
+fn is_same(book: Book, item: Item?, other: Book, its: Item?) -> Bool {
+  (some(one), some(another)) = (item, its) else return item == its
+  book.past.trails[one].names.any(name => other.past.trails[another].names.has(name))
+}
+
+// Whether a speaker who looked at `seen` in its book was looking at `now` in its own.
+fn looks_the_same(seen: Sentence, book: Book, now: Sentence, after: Book) -> Bool {
+  (seen.text(), seen.translation, seen.words.size) == (now.text(), now.translation, now.words.size)
+    and List.filled_by(now.words.size, at => at).all(at => {
+      (some(was), some(id)) = (seen.words[at].entry, now.words[at].entry) else return false
+      (before, entry) = (book.entries[was], after.entries[id])
+      is_same(book, :word(was), after, :word(id))
+        and before.spelling == entry.spelling
+        and is_same(
+          book,
+          before.lesson.map(it => Item.lesson(it)),
+          after,
+          entry.lesson.map(it => Item.lesson(it)),
+        )
+    })
+}
+
+// All that a book says, with no ids. Entries differ in their spelling or their meaning.
+fn contents(book: Book) -> List<Text> {
+  var lines = book.entries.map((id, entry) => {
+    linked = book.counterparts(id).map(each => name(book, each.id)).sorted().join(",")
+    "{name(book, id)} {entry.register.name} {entry.note} {number(book, entry.lesson)} {linked}"
+  })
+
+  for _, each in book.sentences {
+    links = each.words.map(word => name(book, word.entry)).join(",")
+    verdict = match each.verdict() {
+      some(:approval(speaker)) => speaker
+      some(:request(request)) => request.text
+      none => "waiting"
+    }
+
+    lines.push("{each.text()} {links} {each.translation} {number(book, each.lesson)} {verdict}")
+  }
+
+  book.lessons.map(lesson => lesson.title) + lines.sorted()
+}
+
+fn name(book: Book, id: EntryId?) -> Text {
+  entry = book.entries[id else return "?"]
+  "{entry.spelling}={entry.meaning}"
+}
+
+fn number(book: Book, lesson: LessonId?) -> Int { book.lesson_number(lesson) else 0 }
+
+fn check_exchange(found: Combination, file: Book) {
+  Combination { before, after, .. } = found
+  expect export.from_file(export.to_file(after)) == after
+  expect Set.of(after.entries.values().map(book.repeat_key)).size == after.entries.size
+
+  // No sentence is approved in a form that no speaker approved.
+  for _, now in after.sentences {
+    expect not now.is_approved() or [before, file].any(side => side.sentences.any((_, seen) => {
+      seen.review == now.review and looks_the_same(seen, side, now, after)
+    }))
+  }
+
+  // No approval or request of mine goes unless the preview tells of it.
+  listed = summary(before, after)
+  for id, was in before.sentences {
+    now = after.sentences.get(id) else continue
+    expect was.verdict() is none
+      or was.verdict() == now.verdict()
+      or (listed.approved + listed.asked_for).has(id)
+      or found.notes.lapses.any(lapse => lapse.party == :mine and lapse.seen == was)
+  }
+
+  // The same file has nothing new, and nor does a later one that has no more work.
+  expect preview(after, file) fails :nothing_new
+  var later = copy file
+  make(edit later, :add_lesson("Brief"))
+  _ = download(edit later)
+  make(edit later, :remove_lesson(later.lessons[later.lessons.size - 1].id))
+  again = preview(after, download(edit later))
+  expect again.notes.clashes.is_empty() and again.notes.left_out.is_empty()
+  expect again.notes.lapses.is_empty() and contents(again.after) == contents(after)
+}
+
+type Step =
+  | work(Who, [Work; 2])
+  | undo_after_download(Who, Work)
+  | send(Who)
+  | bring_in(Who, file: Pick, picks: [Bool; 3])
+
+test "whatever is done and passed around, the rules hold, and an exchange ends with equal books" (
+  steps: [Step; 14],
+) {
+  set_time_limit(120s)
+  var books = List.filled(3, small_book()), files = List<Book>()
+  for step in steps {
+    match step {
+      :work(who, works) => for work in works { do_work(edit books[who], work) }
+      :undo_after_download(who, work) => {
+        earlier = copy books[who]
+        do_work(edit books[who], work)
+        files.insert(0, download(edit books[who]))
+        books[who] = restored(books[who], earlier)
+      }
+      :send(who) => files.insert(0, download(edit books[who]))
+      :bring_in(who, at, picks) => {
+        file = if at < 3 { download(edit books[at]) } else { files.get(at - 3) else continue }
+        found = with_picks(books[who], file, picks) catch :nothing_new { continue }
+        check_exchange(found, file)
+        books[who] = found.after
+      }
+    }
+  }
+
+  // A sentence that comes back from a third book can differ from the copy's with neither being new,
+  // which only comes to light once there's some work to bring in.
+  var (one, other) = (copy books[0], copy books[1])
+  make(edit other, :add_lesson("Last"))
+  _ = bring_in(edit one, edit other)
+  expect bring_in(edit other, edit one) == 0
+  expect contents(one) == contents(other)
+}
+
+fn with_picks(book: Book, file: Book, picks: [Bool]) -> Combination {
+  clashes = preview(book, file).notes.clashes.keys()
+  chosen = Set.of(
+    List
+      .filled_by(clashes.size, at => at)
+      .filter(at => picks[at % picks.size])
+      .map(at => clashes[at])
+  )
+  versions = (work.new_version(), work.new_version())
+  combining.combined(book, combining.Incoming { file, versions, picks: chosen })
+}
+
+// The ticket's rule for one detail, given what it was when the two books were last the same.
+fn check_detail<T: Equal>(found: Combination, at: Clash, values: (T, T, T, T)) {
+  (base, mine, theirs, now) = values
+  if found.notes.left_out.any(each => Clash { item: each.item, detail: each.detail } == at) {
+    return
+  }
+
+  is_clash = mine != theirs and mine != base and theirs != base
+  expect found.notes.clashes.has(at) == is_clash
+  expect now == if mine == base { theirs } else { mine }
+}
+
+test "each detail comes out as comparing both sides with the first download says" (
+  my_work: [Work; 6],
+  their_work: [Work; 6],
+) {
+  set_time_limit(120s)
+  base = small_book()
+  var (mine, theirs) = (base, base)
+  for work in my_work { do_work(edit mine, work) }
+  for work in their_work { do_work(edit theirs, work) }
+  found = preview(mine, download(edit theirs)) catch :nothing_new { return }
+  check_exchange(found, theirs)
+  books = [base, mine, theirs, found.after]
+  is_by_hand = (my_work.list() + their_work.list()).all(
+    work => work is not :add_word(_, _, _, _) | :respell(_, _) | :remove_word(_)
+  )
+  has_lessons = base.lessons.all(each => books.all(book => book.lesson(each.id) is not none))
+
+  for id in base.lessons.map(each => each.id) {
+    [a, b, c, d] = books.filter_map(book => book.lesson(id)) else continue
+    check_detail(found, Clash { item: :lesson(id), detail: :title }, (a, b, c, d))
+  }
+
+  for id in base.entries.keys() {
+    item = Item.word(id)
+    check_presence(
+      found,
+      item,
+      books.map(book => book.entries.get(id).map(it => (it.spelling, it.meaning, it.note))),
+    )
+    [a, b, c, d] = books.filter_map(book => book.entries.get(id)) else continue
+    check_detail(
+      found,
+      Clash { item, detail: :spelling },
+      (a.spelling, b.spelling, c.spelling, d.spelling),
+    )
+    check_detail(
+      found,
+      Clash { item, detail: :meaning },
+      (a.meaning, b.meaning, c.meaning, d.meaning),
+    )
+    check_detail(
+      found,
+      Clash { item, detail: :register },
+      (a.register, b.register, c.register, d.register),
+    )
+    check_detail(found, Clash { item, detail: :note }, (a.note, b.note, c.note, d.note))
+    if has_lessons and [b, c].all(it => it.lesson is none or base.lesson(it.lesson) is not none) {
+      check_detail(found, Clash { item, detail: :lesson }, (a.lesson, b.lesson, c.lesson, d.lesson))
+    }
+  }
+
+  for id in base.sentences.keys() {
+    item = Item.sentence(id)
+    check_presence(found, item, books.map(book => book.sentences.get(id)?.translation))
+    [a, b, c, d] = books.filter_map(book => book.sentences.get(id)) else continue
+    english = (a.translation, b.translation, c.translation, d.translation)
+    check_detail(found, Clash { item, detail: :english }, english)
+    if is_by_hand {
+      check_detail(found, Clash { item, detail: :samoan }, (a.words, b.words, c.words, d.words))
+    }
+  }
+}
+
+// A removal is taken or asked about, and is always asked about if the other side changed the item.
+fn check_presence<T: Equal + Copy>(found: Combination, item: Item, values: [T?]) {
+  [base, mine, theirs, now] = values else panic("there are four books")
+  if found.notes.clashes.has(Clash { item, detail: :presence }) {
+    expect (mine is none) != (theirs is none) and (now is none) == (mine is none)
+  } else if mine is none or theirs is none {
+    expect now is none and [mine, theirs].all(each => each is none or each == base)
+  } else {
+    expect now is not none
+  }
+}
