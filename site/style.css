@@ -209,6 +209,20 @@ dialog.change form:has(.effects li) > footer { padding-top: 0; border-top: 0 }
 .effects del::after { content: " →" }
 .effects li .outcomes { display: grid; flex: none; justify-items: end; gap: 0.2rem }
 
+/* Bringing in a copy */
+
+.bring-in h3 { margin: 0 0 0.4rem }
+.bring-in .scrolled { max-height: 40dvh; margin: 0; overflow-y: auto; overflow-wrap: anywhere }
+.bring-in ul.scrolled { padding: 0; list-style: none }
+.bring-in ul.scrolled li { margin: 0; padding-block: 0.3rem }
+.clash { display: grid; gap: 0.3rem; min-width: 0; margin: 0 0 0.6rem; padding: 0.4rem 0.8rem 0.7rem; border: 1px solid var(--border); border-radius: var(--radius) }
+.clash legend { margin: 0; padding-inline: 0.3rem; font-weight: 400 }
+.clash label { align-items: baseline; font-weight: 400 }
+.left-out { padding: 0.6rem 0.8rem; border-radius: var(--radius); background: var(--query-wash) }
+.counts:empty { display: none }
+.counts > * { margin: 0; padding-block: 0.45rem; border-top: 1px solid var(--border); border-bottom: 0 }
+.counts summary { padding: 0 }
+
 .samoan-field { display: grid; grid-template-columns: 1fr auto; align-items: end; gap: 0.35rem }
 .samoan-field label { margin: 0 }
 .samoan-field input { grid-column: 1 / -1; width: 100%; max-width: none; height: auto; padding-block: 0.4rem; font-size: 1.35rem }

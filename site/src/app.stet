@@ -24,6 +24,7 @@ claim never uses Storage.set except [
   store.redo_change,
   store.replace_book,
   store.book_file,
+  store.bring_in,
   review.remember_speaker,
 ]
 

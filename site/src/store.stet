@@ -5,9 +5,11 @@ import widgets/dialog
 import widgets/toasts
 import ./rules/book { Book }
 import ./rules/change { Change }
+import ./rules/combining { Combination }
 import ./rules/export
 import ./rules/meanwhile { changed_since }
 import ./rules/past { Version }
+import ./rules/refusal { Refusal }
 import ./rules/sample
 import ./rules/tracking
 
@@ -77,6 +79,18 @@ pub fn replace_book(take other: Book, question: Str) {
   before = copy @book
   @saved.set(other)
   record(before, "The book was replaced.")
+  @era += 1
+}
+
+// Saves a combination that was previewed when the book was as in `seen`, unless it no longer is.
+pub fn bring_in(seen: Book, found: Combination) {
+  @saved.read_again()
+  @saved.change(newest => {
+    if newest != seen { fail Refusal.changed_meanwhile }
+    newest = found.after
+  })
+
+  record(found.before, "The copy was brought in.")
   @era += 1
 }
 

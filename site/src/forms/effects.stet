@@ -9,16 +9,9 @@ import ../store
 
 pub view Effects(after: Book, unaffected: Str) {
   live affected = preview.affected(store.book, after)
-  live held_up = preview.ready_only_in(store.book, after)
-  live mended = preview.ready_only_in(after, store.book)
 
   <div class="effects" aria-live="polite">
-    if not @held_up.is_empty() {
-      <p class="alert warning">{notice(@held_up, "will no longer be ready", after)}</p>
-    }
-    if not @mended.is_empty() {
-      <p class="alert success">{notice(@mended, "will be ready", after)}</p>
-    }
+    <ReadinessNotices after={after}/>
     if not @affected.is_empty() {
       <h3>"This affects {@affected.size.with_noun("sentence", "sentences")}"</h3>
       <ul class="list">
@@ -30,6 +23,18 @@ pub view Effects(after: Book, unaffected: Str) {
       <p class="muted">{unaffected}</p>
     }
   </div>
+}
+
+pub view ReadinessNotices(after: Book) {
+  live held_up = preview.ready_only_in(store.book, after)
+  live mended = preview.ready_only_in(after, store.book)
+
+  if not @held_up.is_empty() {
+    <p class="alert warning">{notice(@held_up, "will no longer be ready", after)}</p>
+  }
+  if not @mended.is_empty() {
+    <p class="alert success">{notice(@mended, "will be ready", after)}</p>
+  }
 }
 
 // Several lessons go by the numbers that they'll have, as they do in the rows below.

@@ -33,9 +33,7 @@ pub data Combination {
 // This fails with a Refusal if the file can't be combined with the book, or has been already.
 pub fn combined(book: Book, incoming: Incoming) -> Combination {
   file = incoming.file
-  check_is_related(book, file)
-  if book.past.versions.has_all(file.past.versions) { fail Refusal.nothing_new }
-
+  check_file(book, file)
   before = tracking.sealed(book, incoming.versions.0)
   lined_up = line_up(before, file)
   theirs = Side.of(file).renumbered(lined_up.ids)
@@ -48,10 +46,11 @@ pub fn combined(book: Book, incoming: Incoming) -> Combination {
   Combination { before, after: as_book(both, lined_up.next_id), sides, notes, agreed }
 }
 
-fn check_is_related(book: Book, file: Book) {
+pub fn check_file(book: Book, file: Book) {
   if file.past.versions.is_empty() { fail Refusal.no_past }
   if not book.past.versions.has_any(file.past.versions) { fail Refusal.no_shared_past }
   if not tracking.is_sealed(file) { fail Refusal.not_a_download }
+  if book.past.versions.has_all(file.past.versions) { fail Refusal.nothing_new }
 }
 
 fn as_book(take side: Side, next_id: Int) -> Book {

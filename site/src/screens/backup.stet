@@ -1,10 +1,12 @@
-// Saving the book to a file, and putting another in its place.
+// Saving the book to a file, putting another in its place, and bringing in a copy.
 import browser
 import icons { Icon }
 import time
 import uploads
 import ../app { Layout }
+import ../forms/bring_in { BringIn }
 import ../rules/book { Book }
+import ../rules/combining { Incoming }
 import ../rules/export
 import ../rules/sample
 import ../store
@@ -18,8 +20,7 @@ view Backup() at "/backup" in Layout {
     @problem = ""
     text = await Files.read_text(file)
     opened = export.from_file(text else "") else {
-      @problem =
-        "“{Files.name(file)}” isn’t a word book, or it has been damaged. Nothing was changed."
+      @problem = not_a_book(file)
       return
     }
 
@@ -51,7 +52,7 @@ view Backup() at "/backup" in Layout {
       on.files={if value.first() is some(file) { open_file(file) }}
     >
       <h2>"Open a copy"</h2>
-      <p>"It takes the place of the book that’s here. Two copies aren’t merged, so take turns."</p>
+      <p>"It takes the place of the book that’s here, and of any work that’s only in this one."</p>
       if @problem != "" { <p class="alert danger" role="alert">{@problem}</p> }
       <div class="row">
         <uploads.FileButton
@@ -63,6 +64,7 @@ view Backup() at "/backup" in Layout {
         </uploads.FileButton>
       </div>
     </uploads.DropZone>
+    <BringInCard/>
   </div>
   if not store.is_unreadable and store.set_aside is some(text) {
     <div class="card stack">
@@ -83,6 +85,55 @@ view Backup() at "/backup" in Layout {
       </button>
     </div>
   </div>
+}
+
+view BringInCard() {
+  var notice = ""
+  var is_problem = false
+  var chosen: (Text, Incoming)? = none
+
+  action choose(file: File) {
+    skip if running
+
+    @notice = ""
+    text = await Files.read_text(file)
+    other = export.from_file(text else "") else {
+      (@notice, @is_problem) = (not_a_book(file), true)
+      return
+    }
+
+    combining.check_file(store.book, other) catch refusal {
+      @is_problem = refusal != :nothing_new
+      @notice = "“{Files.name(file)}” wasn’t brought in. {refusal.message()}"
+      if @is_problem { @notice += " Nothing was changed, and you can still open it." }
+      return
+    }
+
+    versions = (store.new_version(), store.new_version())
+    @chosen = (Files.name(file), Incoming { file: other, versions })
+  }
+
+  <uploads.DropZone class="card stack" on.files={if value.first() is some(file) { choose(file) }}>
+    <h2>"Combine two copies"</h2>
+    <p>"The work in a copy that has come back is added to yours. You see a preview first."</p>
+    if @notice != "" { <p class="alert" class.danger={@is_problem} role="alert">{@notice}</p> }
+    <div class="row">
+      <uploads.FileButton
+        accept=".json,application/json"
+        multiple={false}
+        on.files={if value.first() is some(file) { choose(file) }}
+      >
+        <Icon name={icons.merge}/>"Bring in a copy"
+      </uploads.FileButton>
+    </div>
+  </uploads.DropZone>
+  if @chosen is some((name, incoming)) {
+    <BringIn key={incoming.versions.0} name={name} start={incoming} on.close={@chosen = none}/>
+  }
+}
+
+fn not_a_book(file: File) -> Text {
+  "“{Files.name(file)}” isn’t a word book, or it has been damaged. Nothing was changed."
 }
 
 pub view EmptyBookButton() {
