@@ -1,11 +1,10 @@
 // The ticket's cases. Each side works on its book in storage, and the rest is done on the page.
-import test_tabs { BrowserTab, css, open_tab }
+import test_tabs { BrowserTab, css, open_tab, wait }
 import ../rules/combining/work { add_sentence, add_word, approve, ask, choose, correct, delete }
 import ../rules/combining/work { describe, make, move_word, place, remove_word, reword, rewrite }
 import ../rules/book { NewEntry }
 import ../rules/export
 import ../rules/helpers { entry_id, gloss, sentence_id }
-import ../rules/sample
 import ../rules/sentence { Sentence }
 
 with test_tabs
@@ -119,4 +118,303 @@ test "1: both sides' work is kept, one Undo takes it back, and it can be brought
   after = saved(mine)
   offer(mine, file)
   expect notice(mine) == nothing_new and saved(mine) == after
+}
+
+const goodbye = "Tōfā soifua."
+
+type Meanwhile = english | move | note | unplace | request
+
+test "2: an approval holds if its speaker saw the sentence as it ends up, and a request arrives" {
+  set_time_limit(180s)
+  (mine, theirs) = two_browsers()
+  work_in(theirs, (edit book) => {
+    approve(edit book, eating)
+    ask(edit book, goodbye, "Too formal.")
+  })
+
+  done = each(Meanwhile.all)
+  work_in(mine, (edit book) => {
+    move_word(edit book, "soifua", 2)
+    match done {
+      :english => rewrite(edit book, eating, eating, "The chief dines.")
+      :move => move_word(edit book, "taumafa", 3)
+      :note => describe(edit book, "taumafa", :respectful, "Of a chief.")
+      :unplace => place(edit book, eating, 0)
+      :request => ask(edit book, eating, "Too short.", "Sione")
+    }
+  })
+
+  offer(mine, download(theirs))
+  holds = done is :note | :unplace
+  expect counts(mine) == if holds { "(0)(0)(0)(1)(1)(0)" } else { "(0)(0)(0)(0)(1)(1)" }
+  expect opened(mine, "Changes asked for (1)") == ["{goodbye} · Mele’s request: Too formal."]
+  expect holds
+    or opened(mine, "Approvals and requests that won’t hold (1)")
+      == ["{eating} in the copy · Mele’s approval"]
+  mine.click("Bring it in")
+  expect sentence(mine, eating).is_approved() == holds
+  expect sentence(mine, eating).request()?.speaker
+    == if done == :request { some("Sione") } else { none }
+
+  mine.visit("/review")
+  expect mine.texts(css("#returned .comment")).has("Mele: Too formal.")
+  why = mine.texts(css("#waiting [aria-label='{eating}'] .reasons li"))
+  lapsed = "Mele approved it without seeing what was changed in another copy."
+  expected: List<Text> = match done {
+    :english => ["New sentence.", "Edited. It was {eating} (The chief is eating.)", lapsed]
+    :move => ["New sentence.", "taumafa moved to the lesson At home.", lapsed]
+    else => []
+  }
+
+  expect why == expected
+}
+
+test "3: a correction reaches new and edited sentences, and leaves another meaning alone" {
+  set_time_limit(120s)
+  (mine, theirs) = two_browsers()
+  work_in(theirs, (edit book) => {
+    correct(edit book, "tina", "tinā")
+    for text in ["ʻO loʻu tinā lenei.", "ʻO Sina lou tinā."] { approve(edit book, text) }
+  })
+
+  wedge = "ʻO le tina lenei."
+  work_in(mine, (edit book) => {
+    add_sentence(edit book, "ʻO ai lou tina?")
+    approve(edit book, "ʻO ai lou tina?", "Sione")
+    rewrite(edit book, "ʻO Sina lou tina.", "ʻO Sina loʻu tina.", "Sina is my mother.")
+    make(edit book, :add_entry(NewEntry { spelling: "tina", meaning: "wedge" }, keeps_links: true))
+    add_sentence(edit book, wedge)
+    choose(edit book, wedge, 2, "wedge")
+    approve(edit book, wedge, "Sione")
+  })
+
+  was = sentence(mine, wedge)
+  offer(mine, download(theirs))
+  expect clashes(mine).is_empty() and counts(mine) == "(0)(4)(0)(1)(0)(2)"
+  expect opened(mine, "Changed (4)")[0] == "tina (mother) · spelling: tina → tinā"
+  mine.click("Bring it in")
+  expect sentence(mine, "ʻO loʻu tinā lenei.").is_approved()
+  expect sentence(mine, "ʻO ai lou tinā?").reasons()
+    == [:lapsed("Sione"), :respelled("tina", "tinā")]
+  expect sentence(mine, "ʻO Sina loʻu tinā.").verdict() is none
+  expect sentence(mine, wedge) == was and was.is_approved()
+}
+
+test "4: both sides' additions are kept, and only the same word becomes one" {
+  set_time_limit(120s)
+  (mine, theirs) = two_browsers()
+  work_in(mine, (edit book) => {
+    make(edit book, :add_lesson("Animals"))
+    for (spelling, meaning) in [("pusi", "cat"), ("ava", "reef passage"), ("lau", "your")] {
+      add_word(edit book, spelling, meaning)
+    }
+  })
+
+  work_in(theirs, (edit book) => {
+    make(edit book, :add_lesson("Travel"))
+    for (spelling, meaning) in [("pusi", "cat"), ("ʻava", "kava"), ("lau", "leaf")] {
+      add_word(edit book, spelling, meaning)
+    }
+
+    add_sentence(edit book, "ʻO le lau lenei.", "This is the leaf.")
+  })
+
+  offer(mine, download(theirs))
+  expect clashes(mine).is_empty() and opened(mine, "Done on both sides (1)") == ["pusi (cat)"]
+  expect opened(mine, "Added (4)") == [
+    "The lesson Travel · lesson 6",
+    "ʻava (kava) · Everyday · Not in a lesson",
+    "lau (leaf) · Everyday · Not in a lesson",
+    "ʻO le lau lenei. · This is the leaf. · Not in a lesson",
+  ]
+  mine.click("Bring it in")
+  book = saved(mine)
+  expect book.lessons[4..].map(each => each.title) == ["Animals", "Travel"]
+  expect book.entries.size == 44 and entry_id(book, "ava") != entry_id(book, "ʻava")
+  expect sentence(mine, "ʻO loʻo moe le pusi.").uses(entry_id(book, "pusi"))
+  expect gloss(book, sentence_id(book, "ʻO le lau lenei.")) == "noun marker | the | leaf | this"
+}
+
+test "5: each clash shows both versions, the preview follows the picks, and it's asked just once" {
+  set_time_limit(120s)
+  (mine, theirs) = two_browsers()
+  (water, fish) = ("E lē lelei le vai.", "E lelei le iʻa.")
+  work_in(mine, (edit book) => {
+    reword(edit book, "inu", "to drink")
+    delete(edit book, water)
+    remove_word(edit book, "iʻa")
+  })
+
+  work_in(theirs, (edit book) => {
+    reword(edit book, "inu", "sip")
+    move_word(edit book, "inu", 4)
+    rewrite(edit book, water, water, "The water is bad.")
+    add_sentence(edit book, fish)
+  })
+
+  offer(mine, download(theirs))
+  expect clashes(mine) == [
+    "inu (to drink) · meaning",
+    "iʻa (fish) · removed on one side",
+    "{water} · removed on one side",
+  ]
+  expect mine.texts(css(".clash label")) == [
+    "Mine: to drink",
+    "Theirs: sip",
+    "Mine: Removed",
+    "Theirs: Kept: iʻa (fish) · Everyday · Not in a lesson · now used by {fish}",
+    "Mine: Removed",
+    "Theirs: Kept: {water} · The water is bad. · Not in a lesson",
+  ]
+  expect mine.count(css("input[value=mine]:checked")) == 3 and counts(mine) == "(1)(1)(0)(0)(0)(0)"
+
+  is_theirs = each(false, true)
+  if is_theirs {
+    for at in 0..3 { mine.click(css("input[name=clash-{at}][value=theirs]")) }
+    expect counts(mine) == "(3)(1)(0)(0)(0)(0)"
+  }
+
+  mine.click("Bring it in")
+  book = saved(mine)
+  drink = book.entries[entry_id(book, "inu")]
+  expect drink.lesson == book.lessons[3].id
+  if is_theirs {
+    expect drink.meaning == "sip" and gloss(book, sentence_id(book, fish)).ends_with("the | fish")
+    expect sentence(mine, water).translation == "The water is bad."
+    expect sentence(mine, water).verdict() is none
+  } else {
+    expect drink.meaning == "to drink" and gloss(book, sentence_id(book, fish)).ends_with("the | ?")
+    expect (book.entries.size, book.sentences.size) == (38, 17)
+  }
+
+  work_in(theirs, (edit later) => add_word(edit later, "moa", "chicken"))
+  offer(mine, download(theirs))
+  expect clashes(mine).is_empty() and counts(mine) == "(1)(0)(0)(0)(0)(0)"
+}
+
+fn new_words(tab: BrowserTab) -> List<Text> {
+  saved(tab).entries.values().filter(each => Int(each.id) > 60).map(each => each.spelling).sorted()
+}
+
+test "6: several copies come back in any order, and only new work counts" {
+  set_time_limit(120s)
+  mine = open_tab("/backup")
+  first = download(mine)
+  theirs = opening(first, "copy")
+  work_in(theirs, (edit book) => add_word(edit book, "maile", "dog"))
+  offer(mine, download(theirs))
+  mine.click("Bring it in")
+  work_in(mine, (edit book) => remove_word(edit book, "maile"))
+
+  work_in(theirs, (edit book) => add_word(edit book, "moa", "chicken"))
+  offer(mine, download(theirs))
+  expect opened(mine, "Added (1)") == ["moa (chicken) · Everyday · Not in a lesson"]
+  mine.click("Bring it in")
+
+  third = opening(first, "third")
+  work_in(third, (edit book) => add_word(edit book, "pusi", "cat"))
+  offer(mine, download(third))
+  mine.click("Bring it in")
+
+  offer(theirs, download(mine))
+  expect clashes(theirs).is_empty() and opened(theirs, "Removed (1)") == ["maile (dog)"]
+  theirs.click("Bring it in")
+  for tab in [mine, theirs] {
+    expect saved(tab).entries.size == 41 and new_words(tab) == ["moa", "pusi"]
+  }
+
+  offer(mine, first)
+  expect notice(mine) == nothing_new
+  offer(mine, download(theirs))
+  expect notice(mine) == "It has nothing new for this book." and not mine.is_visible("Bring it in")
+}
+
+test "7: a correction that repeats an entry is left out, and another tab's work is seen and kept" {
+  set_time_limit(120s)
+  (mine, theirs) = two_browsers()
+  work_in(mine, (edit book) => add_word(edit book, "tinā", "mother"))
+  work_in(theirs, (edit book) => correct(edit book, "tina", "tinā"))
+  offer(mine, download(theirs))
+  expect mine.texts(css(".left-out li")) == [
+    "Their correction of tina (mother) to tinā is left out, since it repeats an entry. "
+      + "tinā meaning mother is already in the word list.",
+  ]
+  expect mine.count(css("dialog [role=alert]")) == 0
+
+  // A tab that's frozen doesn't hear of the change until it tries to save.
+  is_heard = each(true, false)
+  var book = saved(mine)
+  add_word(edit book, "moa", "chicken")
+  mine.store(:unsent, "book", export.to_file(book), is_heard: is_heard)
+  if not is_heard { mine.click("Bring it in") }
+  expect saved(mine) == book and mine.has_text(css("dialog [role=alert]"), "a new preview")
+
+  wait(1s)
+  mine.click("Bring it in")
+  expect mine.count(css("dialog")) == 0 and new_words(mine) == ["moa", "tinā"]
+  expect saved(mine).entries.size == 41 and sentence(mine, "ʻO Sina lou tina.").is_approved()
+}
+
+const from_todays_page =
+  `{"lessons":[{"id":1,"title":"One"}],"entries":[],"sentences":[],"pairs":[],"next_id":2}`
+
+test "8: a file with no shared past is refused with the reason, and can still be opened" {
+  set_time_limit(120s)
+  mine = open_tab("/backup")
+  _ = download(mine)
+  before = saved(mine)
+  stranger = download(open_tab("/backup", browser: "stranger"))
+  for (file, reason) in [
+    (stranger[..], "don’t go back to the same download"),
+    (from_todays_page, "saved before copies could be combined"),
+    ("Tālofa", "isn’t a word book"),
+  ] {
+    offer(mine, file)
+    expect notice(mine).contains(reason) and saved(mine) == before and mine.is_disabled("Undo")
+  }
+
+  for file in [stranger[..], from_todays_page] {
+    give(mine, "Open a file", file)
+    mine.click("Replace it")
+    expect saved(mine) == export.from_file(file)
+  }
+
+  // It can be shared from its next download.
+  theirs = opening(download(mine), "copy")
+  work_in(theirs, (edit book) => add_word(edit book, "moa", "chicken"))
+  offer(mine, download(theirs))
+  expect counts(mine) == "(1)(0)(0)(0)(0)(0)"
+}
+
+test "what's undone after a download stays undone when the copy comes back" {
+  set_time_limit(120s)
+  mine = open_tab("/")
+  add_lesson(mine, "Travel")
+  theirs = opening(download(mine), "copy")
+  mine.click("Undo")
+  add_lesson(mine, "Animals")
+  theirs.click("Course")
+  add_lesson(theirs, "Church")
+
+  offer(mine, download(theirs))
+  expect clashes(mine).is_empty()
+  mine.click("Bring it in")
+  expect saved(mine).lessons[4..].map(each => each.title) == ["Animals", "Church"]
+
+  for button in ["Undo", "Undo", "Redo", "Redo"] {
+    wait(1s)
+    mine.click(button)
+  }
+
+  expect saved(mine).lessons[4..].map(each => each.title) == ["Animals", "Church"]
+  offer(mine, download(theirs))
+  expect notice(mine) == nothing_new
+}
+
+fn add_lesson(tab: BrowserTab, title: Str) {
+  tab.click("Course")
+  tab.click("Add a lesson")
+  tab.type("Title", title)
+  tab.press("enter")
+  tab.click("Backup")
 }
