@@ -80,7 +80,7 @@ pub fn combined_review(
       theirs
     }
     [only, ..] => only
-    [] => holding.first()
+    [] => copy holding.first()
   }
 
   for stand in stands {

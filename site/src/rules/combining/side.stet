@@ -67,7 +67,7 @@ pub type Ids = Map<Item, Int>
 
 // `ids` has to have every item that has a trail.
 pub fn Side.renumbered(self, ids: Ids) -> Side {
-  var side = Side { past: Past { versions: @past.versions } }
+  var side = Side { past: Past { versions: copy @past.versions } }
   side.lessons = @lessons.map(each => Lesson { ..each, id: LessonId(ids[:lesson(each.id)]) })
   words = Map.of(@entries.keys(), id => (id, EntryId(ids[:word(id)])))
   for was, entry in @entries {
