@@ -215,6 +215,10 @@ dialog.change form:has(.effects li) > footer { padding-top: 0; border-top: 0 }
 .bring-in .scrolled { max-height: 40dvh; margin: 0; overflow-y: auto; overflow-wrap: anywhere }
 .bring-in ul.scrolled { padding: 0; list-style: none }
 .bring-in ul.scrolled li { margin: 0; padding-block: 0.3rem }
+.bring-in .clashes .scrolled { max-height: 55dvh }
+dialog.bring-in { padding-bottom: 0; scroll-padding-bottom: 5rem }
+dialog.bring-in form > footer { position: sticky; bottom: 0; padding-block: 0.75rem 1rem; background: inherit }
+dialog.bring-in form { background: inherit }
 .clash { display: grid; gap: 0.3rem; min-width: 0; margin: 0 0 0.6rem; padding: 0.4rem 0.8rem 0.7rem; border: 1px solid var(--border); border-radius: var(--radius) }
 .clash legend { margin: 0; padding-inline: 0.3rem; font-weight: 400 }
 .clash label { align-items: baseline; font-weight: 400 }

@@ -386,6 +386,17 @@ test "8: a file with no shared past is refused with the reason, and can still be
   expect counts(mine) == "(1)(0)(0)(0)(0)(0)"
 }
 
+test "a second approval gives way to mine, and is named" {
+  set_time_limit(120s)
+  (mine, theirs) = two_browsers()
+  work_in(mine, (edit book) => approve(edit book, eating, "Sione"))
+  work_in(theirs, (edit book) => approve(edit book, eating))
+  offer(mine, download(theirs))
+  expect opened(mine, "Done on both sides (1)") == ["{eating} · approved in the copy by Mele"]
+  mine.click("Bring it in")
+  expect sentence(mine, eating).review == :approved("Sione")
+}
+
 test "what's undone after a download stays undone when the copy comes back" {
   set_time_limit(120s)
   mine = open_tab("/")

@@ -26,7 +26,7 @@ pub data Combination {
   // The two books, under the ids that `after` has.
   sides: Sides,
   notes: Notes,
-  // What both sides had changed in the same way.
+  // What both sides had changed in the same way, or approved.
   agreed: Set<Item>,
 }
 

@@ -52,7 +52,7 @@ view Backup() at "/backup" in Layout {
       on.files={if value.first() is some(file) { open_file(file) }}
     >
       <h2>"Open a copy"</h2>
-      <p>"It takes the place of the book that’s here, and of any work that’s only in this one."</p>
+      <p>"It takes the place of the book that’s here, so work that isn’t in the file is lost."</p>
       if @problem != "" { <p class="alert danger" role="alert">{@problem}</p> }
       <div class="row">
         <uploads.FileButton

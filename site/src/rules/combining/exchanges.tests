@@ -1,4 +1,5 @@
 // Three volunteers work on a small book, where everything often collides, and pass files around.
+import ../../forms/copy_wording
 import ../book { Book, NewEntry }
 import ../change { Change, changed }
 import ../combining { Combination }
@@ -6,8 +7,9 @@ import ../entry { EntryId, LessonId }
 import ../export
 import ../past { Item }
 import ../sentence { Sentence }
-import ../summary { summary }
+import ../summary { Summary, summary }
 import ../tracking { restored, tracked }
+import ./reviews { Lapse }
 import ./sides { Clash, Party }
 import ./work { add_sentence, add_word, approve, bring_in, download, link_words, make, preview }
 
@@ -182,6 +184,17 @@ fn check_exchange(found: Combination, file: Book) {
       or found.notes.lapses.any(lapse => lapse.party == :mine and lapse.seen == was)
   }
 
+  // Nor does a new one of theirs.
+  for id, seen in found.sides.theirs.sentences {
+    expect seen.verdict() is none
+      or not found.sides.is_new(:theirs, :sentence(id), :verdict)
+      or after.sentences.get(id)?.verdict() == seen.verdict()
+      or found.agreed.has(:sentence(id))
+      or found.notes.lapses.has(Lapse { party: :theirs, seen })
+  }
+
+  check_wording(found, listed)
+
   // The same file has nothing new, and nor does a later one that has no more work.
   expect preview(after, file) fails :nothing_new
   var later = copy file
@@ -191,6 +204,23 @@ fn check_exchange(found: Combination, file: Book) {
   again = preview(after, download(edit later))
   expect again.notes.clashes.is_empty() and again.notes.left_out.is_empty()
   expect again.notes.lapses.is_empty() and contents(again.after) == contents(after)
+}
+
+// All of it can be put into words, and the two versions in a clash can be told apart.
+fn check_wording(found: Combination, listed: Summary) {
+  sides = found.sides
+  lines = copy_wording.groups(found, listed).flat_map(group => group.lines)
+    + found.notes.left_out.map(each => copy_wording.left_out(sides, each))
+    + found.agreed.map(each => copy_wording.agreement(sides, each))
+    + found.notes.clashes.map(each => copy_wording.clash_title(sides, each))
+  expect lines.all(line => not line.is_blank() and not line.ends_with("· "))
+  for clash in found.notes.clashes {
+    [mine, theirs] = Party.all.map(party => copy_wording.version(sides, party, clash))
+      else panic("there are two sides")
+
+    // Lessons can have the same title here, and words the same meaning.
+    expect mine != theirs or clash.detail is :order | :lesson | :samoan
+  }
 }
 
 type Step =

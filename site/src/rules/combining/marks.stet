@@ -2,12 +2,12 @@
 import ../entry { EntryId }
 import ../past { Detail, Item, Past, Trail, Version }
 import ../sentence { SentenceId }
-import ./reviews { Stand }
+import ./reviews { Stand, is_seconded }
 import ./side { Side, link }
 import ./sides { Clash, Party, Sides }
 
 // `version` stands for what was decided in combining them. `agreed` gains the items that both sides
-// had changed in the same way.
+// had changed in the same way, or approved.
 pub fn combined_past(
   sides: Sides,
   combined: Side,
@@ -32,6 +32,10 @@ pub fn combined_past(
     }
 
     past.trails[item] = trail
+  }
+
+  for id, now in combined.sentences {
+    if is_seconded(sides, now, combined.entries) { agreed.add(:sentence(id)) }
   }
 
   past

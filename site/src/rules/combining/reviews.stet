@@ -97,6 +97,16 @@ pub fn combined_review(
   :waiting(with_request(reasons_for(sides, stands, now, combined), request))
 }
 
+// Whether the copy has a new approval that would hold, but gives way to mine.
+pub fn is_seconded(sides: Sides, now: Sentence, combined: WordList) -> Bool {
+  theirs = Stand.of(sides, :theirs, now, combined) else return false
+  now.is_approved()
+    and theirs.sentence.is_approved()
+    and theirs.is_new
+    and theirs.has_form
+    and theirs.sentence.review != now.review
+}
+
 fn has_lapsed(stand: Stand, winner: Stand?) -> Bool {
   verdict = stand.sentence.verdict() else return false
   if winner is some(kept) {
@@ -151,7 +161,12 @@ fn differences(side: Side, seen: Sentence, now: Sentence, combined: Side) -> Lis
   var reasons = List<Reason>()
   for id in Set.of(seen.words.filter_map(each => each.entry).filter(it => now.uses(it))) {
     (was, entry) = (side.entries[id], combined.entries[id])
-    if entry.spelling != was.spelling { reasons.push(:respelled(was.spelling, entry.spelling)) }
+    if entry.spelling != was.spelling and seen.words == now.words {
+      reasons.push(:recapitalized(was.spelling, entry.spelling))
+    } else if entry.spelling != was.spelling {
+      reasons.push(:respelled(was.spelling, entry.spelling))
+    }
+
     if entry.lesson != was.lesson {
       reasons.push(:moved(entry.spelling, combined.lesson(entry.lesson)?.title))
     }
