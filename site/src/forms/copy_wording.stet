@@ -23,9 +23,15 @@ pub fn groups(found: Combination, listed: Summary) -> List<Group> {
   [
     Group { title: "Added", lines: added + listed.links.added.map(pair => link(after, pair)) },
     Group { title: "Changed", lines: changed.map(item => change(before, after, item)) },
-    Group { title: "Removed", lines: removed + listed.links.removed.map(pair => link(before, pair)) },
+    Group {
+      title: "Removed",
+      lines: removed + listed.links.removed.map(pair => link(before, pair)),
+    },
     Group { title: "Approved", lines: listed.approved.map(id => review(before, after, id)) },
-    Group { title: "Changes asked for", lines: listed.asked_for.map(id => review(before, after, id)) },
+    Group {
+      title: "Changes asked for",
+      lines: listed.asked_for.map(id => review(before, after, id)),
+    },
     Group { title: "Approvals and requests that won’t hold", lines: found.notes.lapses.map(lapse) },
   ]
 }
@@ -177,7 +183,11 @@ pub fn agreement(sides: Sides, item: Item) -> Text {
   line = either_name(sides, item)
   :sentence(id) = item else return line
   theirs = sides.theirs.sentences.get(id) else return line
-  if theirs.review is :approved(speaker) { "{line} · approved in the copy by {speaker}" } else { line }
+  if theirs.review is :approved(speaker) {
+    "{line} · approved in the copy by {speaker}"
+  } else {
+    line
+  }
 }
 
 pub fn clash_title(sides: Sides, clash: Clash) -> Text {
@@ -198,7 +208,8 @@ pub fn left_out(sides: Sides, omission: LeftOut) -> Text {
   (item, detail, theirs) = (omission.item, omission.detail, sides.theirs)
   what = match detail {
     :presence => "Their addition of {name(theirs, item)}"
-    :counterpart(other) => "Their link between {name(theirs, item)} and {name(theirs, :word(other))}"
+    :counterpart(other) =>
+      "Their link between {name(theirs, item)} and {name(theirs, :word(other))}"
     :spelling => "Their correction of {name(sides.mine, item)} to {value(theirs, item, detail)}"
     else => "Their change of {name(sides.mine, item)} to {value(theirs, item, detail)}"
   }

@@ -32,6 +32,20 @@ pub data Combination {
 
 // This fails with a Refusal if the file can't be combined with the book, or has been already.
 pub fn combined(book: Book, incoming: Incoming) -> Combination {
+  // No sentence is approved in a form that no speaker approved.
+  claim if succeeds {
+    sentences.are_approvals_seen(result.sides, result.after.sentences, result.after.entries)
+  }
+
+  claim if succeeds {
+    tracking.has_same_contents(result.before, book)
+      and identical(result.sides.mine.sentences, book.sentences)
+      and identical(result.sides.mine.entries, book.entries)
+  }
+
+  claim if succeeds { has_had(result.after, incoming.file) }
+  claim if has_had(book, incoming.file) { fails }
+
   file = incoming.file
   check_file(book, file)
   before = tracking.sealed(book, incoming.versions.0)
@@ -44,6 +58,17 @@ pub fn combined(book: Book, incoming: Incoming) -> Combination {
   combine_sentences(edit sides, edit both, edit notes)
   both.past = combined_past(sides, both, notes.clashes, incoming.versions.1, edit agreed)
   Combination { before, after: as_book(both, lined_up.next_id), sides, notes, agreed }
+}
+
+// Whether a book has taken in all the work that's in a file.
+spec fn has_had(book: Book, file: Book) -> Bool {
+  every version in file.past.versions { book.past.versions.has(version) }
+}
+
+// Bringing in the same file again changes nothing, whatever is picked either time.
+pub proof fn once_is_enough(book: Book, first: Incoming, again: Incoming) {
+  require identical(again.file, first.file)
+  claim if combined(book, first) returns found { not (combined(found.after, again) returns _) }
 }
 
 pub fn check_file(book: Book, file: Book) {
@@ -60,7 +85,6 @@ fn as_book(take side: Side, next_id: Int) -> Book {
     Pair { everyday: other, respectful: one }
   })
 
-  Side { lessons, entries, sentences, past, .. } = take side
-  rules.assembled(lessons, entries, sentences, pairs, next_id, past)
+  rules.assembled(side.lessons, side.entries, side.sentences, pairs, next_id, side.past)
     else fail Refusal.not_a_download
 }

@@ -49,6 +49,13 @@ pub fn summary(before: Book, after: Book) -> Summary {
       or result.sentences.removed.has(id)
   }
 
+  // No approval comes in unlisted.
+  claim every id, now in after.sentences {
+    if now.is_approved() and before.sentences.get(id)?.review != now.review {
+      result.approved.has(id)
+    }
+  }
+
   Summary {
     lessons: lesson_differences(before, after),
     is_reordered: before.order_in(after) != after.order_in(before),

@@ -105,7 +105,10 @@ view BringInCard() {
     combining.check_file(store.book, other) catch refusal {
       @is_problem = refusal != :nothing_new
       @notice = "“{Files.name(file)}” wasn’t brought in. {refusal.message()}"
-      if @is_problem { @notice += " Nothing was changed, and you can still open it." }
+      if @is_problem {
+        @notice += " Nothing was changed, and you can still open it."
+      }
+
       return
     }
 
@@ -116,7 +119,9 @@ view BringInCard() {
   <uploads.DropZone class="card stack" on.files={if value.first() is some(file) { choose(file) }}>
     <h2>"Combine two copies"</h2>
     <p>"The work in a copy that has come back is added to yours. You see a preview first."</p>
-    if @notice != "" { <p class="alert" class.danger={@is_problem} role="alert">{@notice}</p> }
+    if @notice != "" {
+      <p class="alert" class.danger={@is_problem} role="alert">{@notice}</p>
+    }
     <div class="row">
       <uploads.FileButton
         accept=".json,application/json"

@@ -15,6 +15,8 @@ pub fn combined_past(
   version: Version,
   edit agreed: Set<Item>,
 ) -> Past {
+  claim every each in sides.theirs.past.versions { result.versions.has(each) }
+
   var past = Past { versions: sides.mine.past.versions.union(sides.theirs.past.versions) }
   past.versions.add(version)
   for item in Set.of(sides.mine.past.trails.keys() + sides.theirs.past.trails.keys()) {

@@ -1,4 +1,5 @@
 // Combines what speakers have said about a sentence on each side.
+import ../book
 import ../entry { WordList }
 import ../sentence { Reason, Request, Review, Sentence, Verdict }
 import ../spelling
@@ -59,6 +60,20 @@ fn Stand.holds(self, stands: [Stand]) -> Bool {
   @fits(verdict) and (@is_new or not stands.any(other => other.is_new and other.fits(verdict)))
 }
 
+// Whether a speaker on one side gave this `review` to the sentence just as it's `now`, with each of
+// its words spelled and taught as in `entries`.
+pub spec fn was_seen(sides: Sides, now: Sentence, review: Review, entries: WordList) -> Bool {
+  is_seen_in(sides.mine, now, review, entries) or is_seen_in(sides.theirs, now, review, entries)
+}
+
+spec fn is_seen_in(side: Side, now: Sentence, review: Review, entries: WordList) -> Bool {
+  side.sentences.get(now.id) is some(seen)
+    and (seen.review, seen.words, seen.translation) == (review, now.words, now.translation)
+    and every each in now.words {
+      each.entry is none or book.stands_still(each.entry, side.entries, entries)
+    }
+}
+
 // `now` is the combined sentence, apart from its review.
 pub fn combined_review(
   sides: Sides,
@@ -67,6 +82,8 @@ pub fn combined_review(
   edit clashes: Set<Clash>,
   edit lapses: List<Lapse>,
 ) -> Review {
+  claim if result is :approved(_) { was_seen(sides, now, result, combined.entries) }
+
   stands = Party.all.filter_map(party => Stand.of(sides, party, now, combined.entries))
   holding = stands.filter(stand => stand.holds(stands))
   winner = match holding.filter(stand => stand.sentence.needs_a_change()) {

@@ -1,5 +1,5 @@
 // Combines two sides' sentences, once their lessons and word lists have been.
-import ../entry { LessonId }
+import ../entry { LessonId, WordList }
 import ../past { Item }
 import ../sentence { Sentence, SentenceId }
 import ../word { Word }
@@ -17,11 +17,14 @@ pub data Notes {
   lapses: List<Lapse> = [],
 }
 
-type Sentences = Map<SentenceId, Sentence>
+pub type Sentences = Map<SentenceId, Sentence>
 
 // Sentences that both sides added can only be told to be the same once each side's words have
 // reached them, so this gives those of the copy the ids of mine.
 pub fn combine_sentences(edit sides: Sides, edit combined: Side, edit notes: Notes) {
+  claim identical(sides.mine, old sides.mine)
+  claim are_approvals_seen(sides, combined.sentences, combined.entries)
+
   mine = reached(sides.mine, combined)
   var theirs = reached(sides.theirs, combined)
   twins = find_twins(sides, mine, theirs, combined)
@@ -49,6 +52,12 @@ pub fn combine_sentences(edit sides: Sides, edit combined: Side, edit notes: Not
   }
 
   combined.sentences = reviewed(sides, kept, combined, edit notes)
+}
+
+pub spec fn are_approvals_seen(sides: Sides, sentences: Sentences, entries: WordList) -> Bool {
+  every _, now in sentences {
+    if now.is_approved() { reviews.was_seen(sides, now, now.review, entries) }
+  }
 }
 
 fn reached(side: Side, combined: Side) -> Sentences {
@@ -114,6 +123,8 @@ fn combined_text(
 
 // A new verdict on a sentence that isn't `kept` goes with it.
 fn reviewed(sides: Sides, kept: Sentences, combined: Side, edit notes: Notes) -> Sentences {
+  claim are_approvals_seen(sides, result, combined.entries)
+
   var sentences = Sentences()
   for id, now in kept {
     review = combined_review(sides, now, combined, edit notes.clashes, edit notes.lapses)
