@@ -157,3 +157,15 @@ test "a link whose words were each removed in one book, and kept, comes back fro
   add_word(edit third, "moa", "chicken")
   expect bring_in(edit mine, edit third) == 0 and mine.pairs.size == 5
 }
+
+test "a word's lesson stays settled, even if removals and Undo hid that it was moved" {
+  var (mine, theirs) = two_copies()
+  make(edit theirs, :remove_lesson(theirs.lessons[2].id))
+  move_word(edit theirs, "moe", 3)
+  earlier = copy theirs
+  make(edit theirs, :remove_lesson(theirs.lessons[2].id))
+  theirs = tracking.restored(download(edit theirs), earlier)
+  move_word(edit mine, "inu", 3)
+  _ = bring_in(edit mine, edit theirs)
+  expect bring_in(edit theirs, edit mine) == 0 and theirs.entries == mine.entries
+}

@@ -227,6 +227,7 @@ type Step =
   | work(Who, [Work; 2])
   | undo_after_download(Who, Work)
   | send(Who)
+  | open(Who, file: Pick)
   | bring_in(Who, file: Pick, picks: [Bool; 3])
 
 test "whatever is done and passed around, the rules hold, and an exchange ends with equal books" (
@@ -244,6 +245,7 @@ test "whatever is done and passed around, the rules hold, and an exchange ends w
         books[who] = restored(books[who], earlier)
       }
       :send(who) => files.insert(0, download(edit books[who]))
+      :open(who, at) => books[who] = files.get(at) else continue
       :bring_in(who, at, picks) => {
         file = if at < 3 { download(edit books[at]) } else { files.get(at - 3) else continue }
         found = with_picks(books[who], file, picks) catch :nothing_new { continue }

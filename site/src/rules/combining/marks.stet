@@ -91,20 +91,18 @@ fn source_of(
     }
     (some(true), none) => :side(:mine)
     (none, some(true)) => :side(:theirs)
-    (some(true), _) => overruling(sides, :mine, item, detail)
-    (_, some(true)) => overruling(sides, :theirs, item, detail)
+    (some(true), _) => overruling(sides, :mine, clashes, item, detail)
+    (_, some(true)) => overruling(sides, :theirs, clashes, item, detail)
     else => :here
   }
 }
 
 // The side that's overruled has to find the other's value new, or it would never give way. That
 // isn't needed if they only differ because one had removed the item's lesson.
-fn overruling(sides: Sides, party: Party, item: Item, detail: Detail) -> Source {
-  if sides.is_new(party, item, detail) or (detail == :lesson and sides.is_untouched(item, detail)) {
-    :side(party)
-  } else {
-    :here
-  }
+fn overruling(sides: Sides, party: Party, clashes: Set<Clash>, item: Item, detail: Detail) -> Source {
+  is_by_removal =
+    detail == :lesson and sides.is_untouched(item, detail) and not clashes.has(Clash { item, detail })
+  if is_by_removal or sides.is_new(party, item, detail) { :side(party) } else { :here }
 }
 
 // Whether a side has the combined book's value for a detail. This is none if it has no value at
