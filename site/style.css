@@ -219,6 +219,8 @@ dialog.change form:has(.effects li) > footer { padding-top: 0; border-top: 0 }
 dialog.bring-in { padding-bottom: 0; scroll-padding-bottom: 5rem }
 dialog.bring-in form > footer { position: sticky; bottom: 0; padding-block: 0.75rem 1rem; background: inherit }
 dialog.bring-in form { background: inherit }
+.bring-in h2 { outline: none; scroll-margin-top: 2rem }
+dialog.bring-in form > footer > .alert { flex: 1 0 100%; margin: 0 }
 .clash { display: grid; gap: 0.3rem; min-width: 0; margin: 0 0 0.6rem; padding: 0.4rem 0.8rem 0.7rem; border: 1px solid var(--border); border-radius: var(--radius) }
 .clash legend { margin: 0; padding-inline: 0.3rem; font-weight: 400 }
 .clash label { align-items: baseline; font-weight: 400 }

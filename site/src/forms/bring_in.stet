@@ -1,5 +1,6 @@
 // The preview of bringing in a copy, where each clash is settled. It follows the saved book, and
 // saves nothing until it's confirmed.
+import page
 import widgets/dialog
 import ../parts/labels { Message }
 import ../rules/book { Book }
@@ -27,15 +28,15 @@ pub view BringIn(name: Str, start: Incoming, on.close) {
   }
 
   <dialog.AlertDialog class="change bring-in" aria-label="Bring in “{name}”" on.close={on.close()}>
-    <form tabindex="-1" autofocus on.submit={confirm()}>
-      <h2><Message text="Bring in “{name}”"/></h2>
-      if @has_changed {
-        <p class="alert warning" role="alert">
-          "The book has been changed in another tab, so this is a new preview. Please look at it again."
-        </p>
-      }
+    <form on.submit={confirm()}>
+      <h2 tabindex="-1" autofocus><Message text="Bring in “{name}”"/></h2>
       match @outcome {
-        :combined(found) => <Preview found={found} picks={edit @picks} on.close={on.close()}/>
+        :combined(found) => <Preview
+          found={found}
+          has_changed={@has_changed}
+          picks={edit @picks}
+          on.close={on.close()}
+        />
         :refused(message) => {
           <p class="alert" role="status">{message}</p>
           <footer><button type="button" on.click={on.close()}>"Close"</button></footer>
@@ -45,7 +46,7 @@ pub view BringIn(name: Str, start: Incoming, on.close) {
   </dialog.AlertDialog>
 }
 
-view Preview(found: Combination, edit picks: Set<Clash>, on.close) {
+view Preview(found: Combination, has_changed: Bool, edit picks: Set<Clash>, on.close) {
   live listed = summary(found.before, found.after)
   live is_new = not @listed.is_empty() or found.notes != Notes {}
   live left_out = found.notes.left_out.map(each => copy_wording.left_out(found.sides, each))
@@ -69,6 +70,11 @@ view Preview(found: Combination, edit picks: Set<Clash>, on.close) {
     }
   </div>
   <footer>
+    if has_changed {
+      <p class="alert warning" role="alert">
+        "The book has been changed in another tab, so this is a new preview. Please look at it again."
+      </p>
+    }
     // Work that both did is worth confirming too, so that a later change to it doesn't clash.
     if @is_new or not @agreed.is_empty() {
       <button type="button" on.click={on.close()}>"Cancel"</button>
@@ -84,29 +90,33 @@ view Clashes(sides: Sides, clashes: [Clash], edit picks: Set<Clash>) {
   <div class="clashes">
     <h3>{clashes.size.with_noun("clash", "clashes")}</h3>
     <div class="scrolled">
-      for at, clash in clashes key clash row_height 110 {
-        <fieldset class="clash">
-          <legend><Message text={copy_wording.clash_title(sides, clash)}/></legend>
-          for party in Party.all {
-            <label>
-              <input
-                type="radio"
-                name="clash-{at}"
-                value={party.name}
-                checked={@picks.has(clash) == (party == :theirs)}
-                on.change={
-                  if party == :theirs { @picks.add(clash) } else { @picks.swap_remove(clash) }
-                }
-              />
-              <span>
-                <b>"{party.label}: "</b><Message text={copy_wording.version(sides, party, clash)}/>
-              </span>
-            </label>
-          }
-        </fieldset>
+      for clash in clashes key clash row_height 110 {
+        <Choice sides={sides} clash={clash} picks={edit @picks}/>
       }
     </div>
   </div>
+}
+
+view Choice(sides: Sides, clash: Clash, edit picks: Set<Clash>) {
+  var id = page.uuid()
+
+  <fieldset class="clash">
+    <legend><Message text={copy_wording.clash_title(sides, clash)}/></legend>
+    for party in Party.all {
+      <label>
+        <input
+          type="radio"
+          name="clash-{@id}"
+          value={party.name}
+          checked={@picks.has(clash) == (party == :theirs)}
+          on.change={if party == :theirs { @picks.add(clash) } else { @picks.swap_remove(clash) }}
+        />
+        <span>
+          <b>"{party.label}: "</b><Message text={copy_wording.version(sides, party, clash)}/>
+        </span>
+      </label>
+    }
+  </fieldset>
 }
 
 view Count(group: Group) {

@@ -270,7 +270,7 @@ test "5: each clash shows both versions, the preview follows the picks, and it's
 
   is_theirs = each(false, true)
   if is_theirs {
-    for at in 0..3 { mine.click(css("input[name=clash-{at}][value=theirs]")) }
+    for at in 1..=3 { mine.click(css(".clash:nth-of-type({at}) [value=theirs]")) }
     expect counts(mine) == "(3)(1)(0)(0)(0)(0)"
   }
 
