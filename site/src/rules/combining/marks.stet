@@ -99,9 +99,16 @@ fn source_of(
 
 // The side that's overruled has to find the other's value new, or it would never give way. That
 // isn't needed if they only differ because one had removed the item's lesson.
-fn overruling(sides: Sides, party: Party, clashes: Set<Clash>, item: Item, detail: Detail) -> Source {
-  is_by_removal =
-    detail == :lesson and sides.is_untouched(item, detail) and not clashes.has(Clash { item, detail })
+fn overruling(
+  sides: Sides,
+  party: Party,
+  clashes: Set<Clash>,
+  item: Item,
+  detail: Detail,
+) -> Source {
+  is_by_removal = detail == :lesson
+    and sides.is_untouched(item, detail)
+    and not clashes.has(Clash { item, detail })
   if is_by_removal or sides.is_new(party, item, detail) { :side(party) } else { :here }
 }
 
