@@ -171,6 +171,19 @@ test "editing a sentence or its meanings sends it back, and saving it unchanged 
   expect book.sentences[relinked].reasons() == [:relinked("lava")]
 }
 
+test "another meaning is among the reasons of a sentence that a move had sent back" {
+  var book = Book()
+  very = teach(edit book, "lava", "very")
+  id = write(edit book, "Lava.")
+  approve_all(edit book)
+  book.move_entry(very, book.add_lesson("One"))
+  expect book.sentences[id].awaits_only_words()
+
+  book.choose_meaning(id, 0, teach(edit book, "lava", "enough"))
+  expect book.sentences[id].reasons() == [:moved("lava", "One"), :relinked("lava")]
+  expect not book.sentences[id].awaits_only_words()
+}
+
 // Edits a sentence as its form does, starting from how it's read now.
 fn retype(edit book: Book, id: SentenceId, text: Str) {
   was = copy book.sentences[id]

@@ -3,7 +3,7 @@ import ./combining/sides { Party }
 import ./combining/work { add_sentence, add_word, approve, bring_in, correct, delete, download }
 import ./combining/work { make, move_word, preview, put_in_order, remove_word, reword, rewrite }
 import ./combining/work { describe, new_version, two_copies }
-import ./helpers { entry_id }
+import ./helpers { entry_id, sentence_id }
 import ./sample
 
 fn meaning(book: Book, spelling: Str) -> Text { book.entries[entry_id(book, spelling)].meaning }
@@ -168,4 +168,31 @@ test "a word's lesson stays settled, even if removals and Undo hid that it was m
   move_word(edit mine, "inu", 3)
   _ = bring_in(edit mine, edit theirs)
   expect bring_in(edit theirs, edit mine) == 0 and theirs.entries == mine.entries
+}
+
+test "a phrase from the copy is among the reasons of a sentence that a correction had sent back" {
+  var (mine, theirs) = two_copies()
+  add_sentence(edit mine, "Tālofa, Sina le teine.")
+  approve(edit mine, "Tālofa, Sina le teine.")
+  correct(edit mine, "Sina", "Sīna")
+  add_word(edit theirs, "le teine", "Miss")
+  _ = bring_in(edit mine, edit theirs)
+  expect mine.sentences[sentence_id(mine, "Tālofa, Sīna le teine.")].reasons()
+    == [:respelled("Sina", "Sīna"), :relinked("le teine")]
+}
+
+test "two edits that were approved apart are among the reasons, though a move came after them" {
+  var (mine, theirs) = two_copies()
+  rewrite(edit mine, "Tōfā soifua.", "Tōfā soifua.", "Farewell.")
+  approve(edit mine, "Tōfā soifua.")
+  move_word(edit mine, "soifua", 2)
+  rewrite(edit theirs, "Tōfā soifua.", "Tōfā soifua!")
+  approve(edit theirs, "Tōfā soifua!")
+  move_word(edit theirs, "soifua", 2)
+  _ = bring_in(edit mine, edit theirs)
+  expect mine.sentences[sentence_id(mine, "Tōfā soifua!")].reasons() == [
+    :moved("soifua", "Family"),
+    :edited("Tōfā soifua.", "Farewell."),
+    :edited("Tōfā soifua!", "Goodbye."),
+  ]
 }

@@ -18,6 +18,11 @@ pub type Reason =
 // Whether this happened to a word in the word list, and didn't change the sentence itself.
 pub fn Reason.is_indirect(self) -> Bool { self is :moved(_, _) | :recapitalized(_, _) }
 
+// Whether this tells of a correction or a move. A lapse only says that the other reasons went unseen.
+pub fn Reason.is_word_change(self) -> Bool {
+  self is :respelled(_, _) | :recapitalized(_, _) | :moved(_, _) | :lapsed(_)
+}
+
 // A sentence that's waiting has all that has happened since it was last approved, oldest first.
 pub type Review = approved(speaker: Text) | waiting(reasons: List<Reason>)
 
@@ -44,6 +49,11 @@ pub fn Sentence.is_all_linked(self) -> Bool { @words.all(each => each.entry is n
 
 pub fn Sentence.reasons(self) -> List<Reason> {
   if @review is :waiting(reasons) { reasons } else { [] }
+}
+
+// Whether it was approved, and corrections and moves are all that has happened to it since.
+pub fn Sentence.awaits_only_words(self) -> Bool {
+  @review is :waiting(reasons) and reasons.all(reason => reason.is_word_change())
 }
 
 pub data Request { speaker: Text, text: Text }
@@ -88,12 +98,13 @@ pub fn Sentence.send_back(edit self, reason: Reason) {
 }
 
 // A speaker approves a sentence with its meanings, so it goes back if they change. One that's
-// waiting for a speaker already needs no further reason.
+// waiting already needs no further reason, unless it would pass for having only a word to judge.
 pub fn Sentence.relink(edit self, take words: List<Word>, changed: Str) {
   claim self == Sentence { ..old self, words: old words, review: @review }
   claim if @is_approved() { self == old self }
   claim if @words == old @words { self == old self } else { @request() is none }
 
-  if words != @words and (@is_approved() or @needs_a_change()) { @send_back(:relinked(changed)) }
+  needs_a_reason = @is_approved() or @needs_a_change() or @awaits_only_words()
+  if words != @words and needs_a_reason { @send_back(:relinked(changed)) }
   @words = words
 }

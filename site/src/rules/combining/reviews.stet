@@ -146,13 +146,21 @@ fn reasons_for(sides: Sides, stands: [Stand], now: Sentence, combined: Side) -> 
     if not is_outdated(stand, stands) { add_missing(edit reasons, stand.sentence.reasons()) }
   }
 
+  // These would pass for a sentence that has only a word to judge, so no difference may go untold.
+  tells_all = reasons.all(reason => reason.is_word_change())
   for stand in stands {
     if stand.has_form or is_outdated(stand, stands) { continue }
     if stand.is_new and stand.sentence.review is :approved(speaker) {
       add_missing(edit reasons, [:lapsed(speaker)])
     }
 
-    add_missing(edit reasons, differences(sides.of(stand.party), stand.sentence, now, combined))
+    (side, seen) = (sides.of(stand.party), stand.sentence)
+    add_missing(edit reasons, word_changes(side, seen, now, combined))
+
+    // Otherwise, one that's waiting has its edits among its reasons, and needs none for its links.
+    if (tells_all or seen.verdict() is not none) and own_change(side, seen, now, combined) is some(reason) {
+      add_missing(edit reasons, [reason])
+    }
   }
 
   reasons
@@ -173,8 +181,8 @@ fn add_missing(edit reasons: List<Reason>, more: [Reason]) {
   reasons.append(more.filter(reason => not reasons.has(reason)))
 }
 
-// How the sentence differs from what a speaker on this side would have `seen`.
-fn differences(side: Side, seen: Sentence, now: Sentence, combined: Side) -> List<Reason> {
+// How the sentence's words differ from what a speaker on this side would have `seen`.
+fn word_changes(side: Side, seen: Sentence, now: Sentence, combined: Side) -> List<Reason> {
   var reasons = List<Reason>()
   for id in Set.of(seen.words.filter_map(each => each.entry).filter(it => now.uses(it))) {
     (was, entry) = (side.entries[id], combined.entries[id])
@@ -189,15 +197,16 @@ fn differences(side: Side, seen: Sentence, now: Sentence, combined: Side) -> Lis
     }
   }
 
-  // One that's waiting for a speaker has its edits among its reasons, and needs none for its links.
-  if seen.verdict() is none { return reasons }
+  reasons
+}
+
+// How the sentence itself differs.
+fn own_change(side: Side, seen: Sentence, now: Sentence, combined: Side) -> Reason? {
   if seen.translation != now.translation or is_rewritten(side, seen, now, combined) {
-    reasons.push(:edited(seen.text(), seen.translation))
-  } else if relinked(seen.words, now.words) is some(text) {
-    reasons.push(:relinked(text))
+    return :edited(seen.text(), seen.translation)
   }
 
-  reasons
+  :relinked(try relinked(seen.words, now.words))
 }
 
 // Whether the text differs by more than its corrections.
