@@ -16,7 +16,12 @@ pub fn words_in(book: Book, lesson: LessonId?) -> List<Entry> {
 pub fn alphabetical(entries: [Entry]) -> List<Entry> {
   claim is_permutation(result, entries)
 
-  entries.sorted_by(entry => (spelling.loose(entry.spelling), entry.spelling[..], entry.id))
+  entries.sorted_by(place)
+}
+
+// What the word list is sorted by.
+pub fn place(entry: Entry) -> (Text, Str, EntryId) {
+  (spelling.loose(entry.spelling), entry.spelling[..], entry.id)
 }
 
 // The entries that have just this spelling.

@@ -1,0 +1,75 @@
+// The corrections and moves that a speaker can approve in one press, each with its sentences.
+// They're found from the sentences' reasons, so they go wherever the book does.
+import ./book { Book }
+import ./entry { Entry, EntryId }
+import ./lists
+import ./sentence { Reason, Sentence }
+
+// What has happened to one word since a sentence was approved. `was` is its earlier spelling.
+pub data Cause { word: EntryId, was: Text?, is_moved: Bool }
+
+pub data Batch { key cause: Cause, sentences: List<Sentence> }
+
+// The largest comes first, and ties are in the word list's order.
+pub fn batches(book: Book) -> List<Batch> {
+  var groups = Map<Cause, List<Sentence>>()
+  for sentence in lists.unapproved(book) {
+    if sole_cause(book, sentence) is some(cause) { groups.get_or_insert(cause, []).push(sentence) }
+  }
+
+  groups
+    .map((cause, sentences) => Batch { cause, sentences })
+    .filter(batch => batch.sentences.size >= 2)
+    .sorted_by(batch => (-batch.sentences.size, lists.place(book.entries[batch.cause.word])))
+}
+
+// This is none unless the changes to one word are all that there is to judge in the sentence.
+pub fn sole_cause(book: Book, sentence: Sentence) -> Cause? {
+  if not sentence.awaits_only_words() or not sentence.is_all_linked() { return none }
+  reasons = sentence.reasons().filter(reason => reason is not :lapsed(_))
+  words = Set.of(sentence.words.filter_map(each => each.entry)).map(id => book.entries[id])
+  changed = try subject(book, try reasons.first(), words, reasons)
+  if reasons[1..].any(reason => subject(book, reason, words, reasons) != changed) { return none }
+
+  earlier = reasons.filter_map(reason => correction(reason)?.was)
+  Cause {
+    word: changed.id,
+    was: earlier.first_where(was => was != changed.spelling),
+    is_moved: reasons.any(reason => reason is :moved(_, _)),
+  }
+}
+
+// Which of a sentence's `words` one of its `reasons` is about, if just one fits. A reason only has
+// the spelling of its day, so a move tells two meanings apart by their lessons.
+fn subject(book: Book, reason: Reason, words: [Entry], reasons: [Reason]) -> Entry? {
+  name = if reason is :moved(moved, _) { moved } else { (try correction(reason)).now }
+  spellings = later_spellings(name, reasons)
+  var fitting = words.filter(each => spellings.has(each.spelling))
+  if fitting.size > 1 and reason is :moved(_, title) {
+    fitting.retain(each => book.lesson(each.lesson)?.title == title)
+  }
+
+  if fitting is [only] { only } else { none }
+}
+
+// A spelling, and all that it may have been corrected to. Combining two books can put their
+// corrections in any order.
+fn later_spellings(first: Str, reasons: [Reason]) -> List<Text> {
+  var spellings: List<Text> = [first]
+  corrections = reasons.filter_map(correction)
+  while corrections.first_where(each => spellings.has(each.was) and not spellings.has(each.now))
+      is some(next) {
+    spellings.push(next.now)
+  }
+
+  spellings
+}
+
+data Correction { was: Text, now: Text }
+
+fn correction(reason: Reason) -> Correction? {
+  match reason {
+    :respelled(was, now) | :recapitalized(was, now) => Correction { was, now }
+    else => none
+  }
+}

@@ -1,0 +1,164 @@
+import ./book { NewEntry }
+import ./combining/work { add_sentence, add_word, approve, ask, bring_in, choose, correct, lesson }
+import ./combining/work { make, move_word, remove_word, rewrite, two_copies }
+import ./helpers { approve_all, entry_id, teach, write }
+import ./sample
+
+fn lines(book: Book) -> List<Text> {
+  batches(book).map(batch => {
+    Cause { word, was, is_moved } = batch.cause
+    name = "{book.entries[word].spelling} ({book.entries[word].meaning})"
+    from = was.map(it => " from {it}") else ""
+    "{name}{from}{if is_moved { " moved" } else { "" }}: {batch.sentences.size}"
+  })
+}
+
+const greeting = "Tālofa lava, Sīna!"
+
+test "the largest comes first, and ties are in the word list's order, which overlooks marks" {
+  var book = Book()
+  ids = ["vai", "ʻele", "fale", "āi", "tasi"].map(each => teach(edit book, each, "a word"))
+  for text in [
+    "Tasi.", "Vai.", "Vai!", "Vai vai?", "Fale.", "Fale!", "ʻEle.", "ʻEle!", "Āi.", "Āi!",
+  ] {
+    _ = write(edit book, text)
+  }
+
+  approve_all(edit book)
+  expect lines(book).is_empty() and lines(Book()).is_empty()
+  first = book.add_lesson("One")
+  for id in ids { book.move_entry(id, first) }
+  expect lines(book) == [
+    "vai (a word) moved: 3",
+    "āi (a word) moved: 2",
+    "ʻele (a word) moved: 2",
+    "fale (a word) moved: 2",
+  ]
+}
+
+type Trouble = english | samoan | meaning | removal | phrase | request | other_word
+
+test "a sentence that has anything else to judge is left out, whichever came first" {
+  var book = sample.course()
+  (trouble, is_earlier) = (each(Trouble.all), each(false, true))
+  if not is_earlier { correct(edit book, "Sina", "Sīna") }
+  text = if is_earlier { "Tālofa lava, Sina!" } else { greeting }
+  match trouble {
+    :english => rewrite(edit book, text, text, "Hi, Sina!")
+    :samoan => rewrite(edit book, text, text.replace("!", "."))
+    :meaning => choose(edit book, text, 1, "enough")
+    :removal => remove_word(edit book, "tālofa")
+    :phrase => add_word(edit book, "tālofa lava", "greetings")
+    :request => ask(edit book, text, "Too short.")
+    :other_word => move_word(edit book, "tālofa", 2)
+  }
+
+  if is_earlier { correct(edit book, "Sina", "Sīna") }
+  expect lines(book) == ["Sīna (a woman’s name) from Sina: 2"]
+  expect batches(book)[0].sentences.map(each => each.text())
+    == ["ʻO Sīna loʻu igoa.", "ʻO Sīna lou tina."]
+}
+
+test "a sentence that was never approved is left out" {
+  var book = sample.course()
+  add_sentence(edit book, "Tālofa, Sina.")
+  correct(edit book, "Sina", "Sīna")
+  expect lines(book) == ["Sīna (a woman’s name) from Sina: 3"]
+}
+
+test "a word that's changed again has one line, from the spelling that was approved" {
+  var book = sample.course()
+  correct(edit book, "Sina", "Siina")
+  move_word(edit book, "Siina", 2)
+  correct(edit book, "Siina", "Sīna")
+  move_word(edit book, "Sīna", 3)
+  expect lines(book) == ["Sīna (a woman’s name) from Sina moved: 3"]
+
+  approve(edit book, greeting)
+  correct(edit book, "Sīna", "Sinā")
+  expect lines(book) == ["Sinā (a woman’s name) from Sina moved: 2"]
+}
+
+test "a correction that's put back by hand still has a line" {
+  var book = sample.course()
+  correct(edit book, "Sina", "Sīna")
+  correct(edit book, "Sīna", "Sina")
+  expect lines(book) == ["Sina (a woman’s name) from Sīna: 3"]
+}
+
+test "a new capital has one line, whether or not it changes a sentence's text" {
+  var book = Book()
+  name = teach(edit book, "sina", "a name")
+  _ = (write(edit book, "Sina."), write(edit book, "sina."))
+  approve_all(edit book)
+  book.respell(name, "Sina")
+  expect lines(book) == ["Sina (a name) from sina: 2"]
+}
+
+test "a line outlasts its lesson's title and its word's meaning, and a removed lesson has lines" {
+  var book = sample.course()
+  move_word(edit book, "i", 2)
+  make(edit book, :rename_lesson(book.lessons[1].id, "Kin"))
+  make(edit book, :describe_entry(entry_id(book, "i"), "at", :everyday, ""))
+  expect lines(book) == ["i (at) moved: 2"]
+
+  book = sample.course()
+  make(edit book, :add_lesson("Names"))
+  move_word(edit book, "Sina", 5)
+  make(edit book, :remove_lesson(book.lessons[4].id))
+  expect lines(book) == ["Sina (a woman’s name) moved: 3"]
+}
+
+// Each of its two meanings has two sentences of its own, and a fifth has both.
+fn two_meanings(spelled: Str) -> (Book, EntryId, EntryId) {
+  var book = Book()
+  (boy, father) = (teach(edit book, "tama", "boy"), teach(edit book, spelled, "father"))
+  for at, meanings in [[boy].list(), [boy], [father], [father], [boy, father]] {
+    id = write(edit book, "{meanings.map(it => book.entries[it].spelling).join(" ")} {at}.")
+    for place, meaning in meanings { book.choose_meaning(id, place, meaning) }
+  }
+
+  approve_all(edit book)
+  (book, boy, father)
+}
+
+test "each meaning of a spelling has its own line" {
+  var (book, boy, father) = two_meanings("tama")
+  family = book.add_lesson("Family")
+  is_moved = each(false, true)
+  if is_moved { book.move_entry(father, family) } else { book.respell(father, "tamā") }
+  expect lines(book)
+    == [if is_moved { "tama (father) moved: 3" } else { "tamā (father) from tama: 3" }]
+
+  book.move_entry(boy, family)
+  expect lines(book) == [
+    "tama (boy) moved: 2",
+    if is_moved { "tama (father) moved: 2" } else { "tamā (father) from tama: 2" },
+  ]
+}
+
+test "a sentence is left out if its reasons could be about either of two meanings" {
+  var (book, _, father) = two_meanings("tamā")
+  book.respell(father, "tama")
+  expect lines(book) == ["tama (father) from tamā: 2"]
+}
+
+test "a correction that a speaker's approvals didn't see has a line once they come back" {
+  var (mine, theirs) = two_copies()
+  correct(edit mine, "Sina", "Siina")
+  _ = bring_in(edit theirs, edit mine)
+  for sentence in batches(theirs)[0].sentences { approve(edit theirs, sentence.text()) }
+  correct(edit mine, "Siina", "Sīna")
+  _ = bring_in(edit mine, edit theirs)
+  expect lines(mine) == ["Sīna (a woman’s name) from Sina: 3"]
+}
+
+test "a word that one side moved and the other corrected has one line in both books" {
+  var (mine, theirs) = two_copies()
+  move_word(edit mine, "Sina", 2)
+  correct(edit theirs, "Sina", "Sīna")
+  _ = (bring_in(edit mine, edit theirs), bring_in(edit theirs, edit mine))
+  for book in [mine, theirs] {
+    expect lines(book) == ["Sīna (a woman’s name) from Sina moved: 3"]
+  }
+}
