@@ -1,4 +1,3 @@
-import ./book { NewEntry }
 import ./combining/work { add_sentence, add_word, approve, ask, bring_in, choose, correct, lesson }
 import ./combining/work { make, move_word, remove_word, rewrite, two_copies }
 import ./helpers { approve_all, entry_id, teach, write }
@@ -147,7 +146,7 @@ test "a correction that a speaker's approvals didn't see has a line once they co
   var (mine, theirs) = two_copies()
   correct(edit mine, "Sina", "Siina")
   _ = bring_in(edit theirs, edit mine)
-  for sentence in batches(theirs)[0].sentences { approve(edit theirs, sentence.text()) }
+  make(edit theirs, :approve_batch(batches(theirs)[0].sentences, "Mele"))
   correct(edit mine, "Siina", "Sīna")
   _ = bring_in(edit mine, edit theirs)
   expect lines(mine) == ["Sīna (a woman’s name) from Sina: 3"]
@@ -161,4 +160,34 @@ test "a word that one side moved and the other corrected has one line in both bo
   for book in [mine, theirs] {
     expect lines(book) == ["Sīna (a woman’s name) from Sina moved: 3"]
   }
+}
+
+test "a batch is approved under a name, and nothing else changes" {
+  var book = sample.course()
+  move_word(edit book, "i", 2)
+  correct(edit book, "Sina", "Sīna")
+  (seen, before) = (batches(book)[0].sentences, copy book)
+  expect book.approve_batch(seen, " ") fails :no_speaker
+  book.approve_batch(seen, " Mele ")
+  expect lines(book) == ["i (in) moved: 2"]
+
+  var singly = before
+  for sentence in seen { singly.approve(sentence, "Mele") }
+  expect seen.size == 3 and book == singly
+}
+
+test "none of a batch is approved if its last sentence is no longer as it was seen" {
+  var book = sample.course()
+  correct(edit book, "Sina", "Sīna")
+  (seen, last) = (batches(book)[0].sentences, "ʻO Sīna lou tina.")
+  match each(0..4) {
+    0 => approve(edit book, last, "Sione")
+    1 => ask(edit book, last, "It’s tinā.")
+    2 => move_word(edit book, "lou", 1)
+    else => book.remove_sentence(seen[2].id)
+  }
+
+  before = copy book
+  expect book.approve_batch(seen, "Mele") fails :changed_meanwhile
+  expect book == before
 }

@@ -32,7 +32,7 @@ pub type Book {
   claim every _, sentence in @sentences {
     if sentence.is_approved() { sentence.is_all_linked() }
   }
-  claim every method except [approve] { keeps_approvals_honest(old self, self) }
+  claim every method except [approve, approve_batch] { keeps_approvals_honest(old self, self) }
   // A speaker's request stands until its sentence changes, or a speaker answers it.
   claim every method except [approve, ask_for_change] { keeps_requests(old self, self) }
   // A link between counterparts always joins an everyday entry to a respectful one.

@@ -25,6 +25,7 @@ pub type Change =
   | split_phrase(id: SentenceId, at: Int)
   | join_phrase(id: SentenceId, phrase: Text)
   | approve(seen: Sentence, speaker: Text)
+  | approve_batch(seen: List<Sentence>, speaker: Text)
   | ask_for_change(id: SentenceId, speaker: Text, comment: Text)
 
 // The book as it would be after a change. This fails with a Refusal if the change can't be made.
@@ -32,7 +33,7 @@ pub fn changed(take book: Book, change: Change) -> Book {
   claim if succeeds { is_done(change, old book, result) }
 
   // Whatever the change, it approves nothing and ends no request behind a speaker's back.
-  claim if succeeds and change is not :approve(_, _) {
+  claim if succeeds and change is not :approve(_, _) | :approve_batch(_, _) {
     rules.keeps_approvals_honest(old book, result)
   }
 
@@ -75,6 +76,7 @@ pub fn changed(take book: Book, change: Change) -> Book {
     :split_phrase(id, at) => book.split_phrase(id, at)
     :join_phrase(id, phrase) => book.join_phrase(id, phrase)
     :approve(seen, speaker) => book.approve(seen, speaker)
+    :approve_batch(seen, speaker) => book.approve_batch(seen, speaker)
     :ask_for_change(id, speaker, comment) => book.ask_for_change(id, speaker, comment)
   }
 
@@ -114,6 +116,7 @@ pub spec fn is_done(change: Change, before: Book, after: Book) -> Bool {
     :split_phrase(id, at) => rules.is_split(id, at, before, after)
     :join_phrase(id, phrase) => rules.is_joined(id, phrase, before, after)
     :approve(seen, speaker) => rules.is_approved_by(speaker, seen, before, after)
+    :approve_batch(seen, speaker) => rules.is_batch_approved_by(speaker, seen, before, after)
     :ask_for_change(id, speaker, comment) => rules.is_asked_for(id, speaker, comment, before, after)
   }
 }

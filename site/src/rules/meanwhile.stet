@@ -50,7 +50,7 @@ pub fn would_overwrite(change: Change, seen: Book, book: Book) -> Bool {
     :add_lesson(_) | :add_entry(_, _) | :add_sentence(_, _, _, _) => false
     :remove_lesson(_) | :remove_entry(_) | :remove_sentence(_) => false
     :pair(_, _) | :unpair(_, _) | :place_sentence(_, _) | :join_phrase(_, _) => false
-    :approve(_, _) | :ask_for_change(_, _, _) => false
+    :approve(_, _) | :approve_batch(_, _) | :ask_for_change(_, _, _) => false
   }
 }
 

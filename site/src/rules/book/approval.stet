@@ -60,6 +60,50 @@ pub spec fn is_approved_by(speaker: Str, seen: Sentence, before: Book, after: Bo
       == Sentence { ..seen, review: :approved(unicode.trim(speaker)) }
 }
 
+// Approves all the sentences that the speaker was shown under one correction or move, or else none.
+pub fn Book.approve_batch(edit self, seen: [Sentence], speaker: Str) {
+  claim succeeds
+    == (not unicode.trim(speaker).is_empty()
+      and every each in seen {
+        (old @sentences).get(each.id) == each and each.is_all_linked() and each.awaits_only_words()
+      })
+  claim if succeeds {
+    is_batch_approved_by(speaker, seen, old self, self)
+  } else {
+    identical(self, old self)
+  }
+
+  name = required(speaker, :no_speaker)
+  for each in seen {
+    if @sentences.get(each.id) != each { fail Refusal.changed_meanwhile }
+    if not each.is_all_linked() { fail Refusal.not_all_linked }
+    if not each.awaits_only_words() { fail Refusal.changed_meanwhile }
+  }
+
+  for each in seen { @sentences[each.id].review = :approved(name) }
+}
+
+// Just these sentences go from waiting to approved, and nothing else in the book changes.
+pub spec fn is_batch_approved_by(
+  speaker: Str,
+  seen: [Sentence],
+  before: Book,
+  after: Book,
+) -> Bool {
+  (after.lessons, after.pairs, after.next_id) == (before.lessons, before.pairs, before.next_id)
+    and identical(after.entries, before.entries)
+    and identical(after.past, before.past)
+    and after.sentences.keys() == before.sentences.keys()
+    and (every each in seen { before.sentences.get(each.id) == each and not each.is_approved() })
+    and every id, was in before.sentences {
+      after.sentences.get(id) == if seen.any(each => each.id == id) {
+        Sentence { ..was, review: :approved(unicode.trim(speaker)) }
+      } else {
+        was
+      }
+    }
+}
+
 pub fn Book.ask_for_change(edit self, id: SentenceId, speaker: Str, comment: Str) {
   claim if succeeds {
     is_asked_for(id, speaker, comment, old self, self)
