@@ -299,6 +299,15 @@ hgroup .definition { color: var(--foreground); font-size: 1.25rem; overflow-wrap
 .verdict .row { margin-inline-start: auto }
 .reasons { flex: 1 1 16rem; margin: 0; padding: 0; list-style: none; font-size: 0.93rem; overflow-wrap: anywhere }
 .reasons li { margin: 0 }
+.batch { display: flex; align-items: start; gap: 0.5rem 1rem; margin: 0 0 0.5rem; padding: 0.6rem 1.1rem; border: 1px solid var(--border); border-radius: var(--radius); background: var(--sheet) }
+.batch details { flex: 1; min-width: 0; margin: 0; padding: 0; border: 0; overflow-wrap: anywhere }
+.batch summary { padding: 0.2rem 0; font-weight: 400 }
+.batch [lang] { font-size: 1.2rem }
+.batch ul { max-height: 50dvh; margin: 0.4rem 0 0; padding: 0; overflow-y: auto; list-style: none }
+.batch li { margin: 0; padding-block: 0.3rem; border-top: 1px solid var(--border) }
+.batch p { margin: 0 }
+.batch > button { flex: none }
+:is(.batches, #waiting):focus { outline: none }
 .commented { margin: 0; font-size: 1.4rem }
 
 .sample-notice small { max-width: 14.5rem; color: var(--muted-foreground); line-height: 1.3 }
@@ -312,6 +321,7 @@ hgroup .definition { color: var(--foreground); font-size: 1.25rem; overflow-wrap
   .extra-keys { gap: 0.1rem }
   .extra-keys button { min-width: 1.85rem }
   .sample-notice small { flex: 1 }
+  .batch { flex-direction: column; align-items: stretch }
   .effects li { flex-direction: column; gap: 0.3rem }
   .effects li .outcomes { display: flex; flex-wrap: wrap; align-items: center; gap: 0.3rem 0.5rem; max-width: 100% }
 }

@@ -429,3 +429,29 @@ fn add_lesson(tab: BrowserTab, title: Str) {
   tab.press("enter")
   tab.click("Backup")
 }
+
+// Case 6 of the ticket for approving in one press.
+test "a correction's line reaches a speaker in a file, and their press comes back as approvals" {
+  set_time_limit(120s)
+  (mine, theirs) = two_browsers()
+  work_in(mine, (edit book) => correct(edit book, "Sina", "Sīna"))
+  (button, confirm) = each(("Open a file", "Replace it"), ("Bring in a copy", "Bring it in"))
+  give(theirs, button, download(mine))
+  theirs.click(confirm)
+  for tab in [mine, theirs] {
+    tab.visit("/review")
+    expect tab.texts(css(".batch summary")) == ["Sīna a woman’s name · corrected from Sina to Sīna"]
+    tab.click("Backup")
+  }
+
+  theirs.visit("/review")
+  theirs.type("Your name", "Mele")
+  theirs.click("Approve 3 sentences")
+  theirs.click("Backup")
+  offer(mine, download(theirs))
+  expect clashes(mine).is_empty() and counts(mine) == "(0)(0)(0)(3)(0)(0)"
+  mine.click("Bring it in")
+  expect course(mine)[1] == "Ready"
+  mine.visit("/review")
+  expect mine.texts(css("h2")) == ["Waiting for a speaker (3)", "Waiting for a change (1)"]
+}

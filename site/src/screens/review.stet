@@ -4,8 +4,10 @@ import storage
 import widgets/toasts
 import ../app { Layout }
 import ../forms/forms
-import ../parts/labels { Message }
+import ../parts/labels { EntryLabel, Message }
 import ../parts/sentence_card { SentenceCard }
+import ../rules/batches { Batch, Cause, batches }
+import ../rules/entry { Entry }
 import ../rules/lists
 import ../rules/refusal { Refusal }
 import ../rules/sentence { Reason, Sentence }
@@ -37,7 +39,8 @@ view ReviewScreen() at "/review" in Layout {
       />
     </label>
   </header>
-  <section id="waiting">
+  <Batches/>
+  <section id="waiting" tabindex="-1">
     <h2>"Waiting for a speaker ({@waiting.size})"</h2>
     if @waiting.is_empty() { <p class="empty">"Mālō! Nothing is waiting for you."</p> }
     <Queue sentences={@waiting}/>
@@ -48,6 +51,68 @@ view ReviewScreen() at "/review" in Layout {
       <Queue sentences={@returned}/>
     </section>
   }
+}
+
+view Batches() {
+  live all = batches(store.book)
+
+  if @all.is_empty() { return }
+  <section id="batches">
+    <h2>"Corrections and moves ({@all.size})"</h2>
+    <p class="muted">
+      "In each line’s sentences, nothing else has changed since they were approved."
+    </p>
+    <div class="batches" tabindex="-1">
+      for batch in @all row_height 70 {
+        <BatchLine batch={batch} is_only={@all.size == 1}/>
+      }
+    </div>
+  </section>
+}
+
+view BatchLine(batch: Batch, is_only: Bool) {
+  live count = "{batch.sentences.size.with_commas()} sentences"
+  word = store.book.entries.get(batch.cause.word) else return
+
+  fn approve() {
+    if not has_name() { return }
+    store.attempt(:approve_batch(batch.sentences, @speaker.value), "Approved {@count}.")
+
+    // The whole list goes with its last line, and couldn't take the focus.
+    if is_only { Window.focus("waiting") }
+  }
+
+  <div class="batch" role="group" aria-label="{word.spelling} ({word.meaning})">
+    <details>
+      <summary>
+        <span>
+          <EntryLabel entry={word}/>" · "<Message text={describe_cause(batch.cause, word)}/>
+        </span>
+      </summary>
+      <ul>
+        for sentence in batch.sentences row_height 56 {
+          <li>
+            <p lang="sm">{sentence.text()}</p><p class="translation">{sentence.translation}</p>
+          </li>
+        }
+      </ul>
+    </details>
+    <button class="primary" on.click={approve()}>
+      <Icon name={icons.check}/>"Approve {@count}"
+    </button>
+  </div>
+}
+
+fn describe_cause(cause: Cause, word: Entry) -> Text {
+  var changes = List<Text>()
+  if cause.was is some(was) { changes.push("corrected from “{was}” to “{word.spelling}”") }
+  if cause.is_moved and store.book.lesson(word.lesson) is none {
+    changes.push("no longer in a lesson")
+  } else if cause.is_moved {
+    changes.push("moved to lesson {labels.lesson_name(store.book, word.lesson)}")
+  }
+
+  changes.join(", and ")
 }
 
 view Queue(sentences: [Sentence]) {
