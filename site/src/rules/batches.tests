@@ -191,3 +191,59 @@ test "none of a batch is approved if its last sentence is no longer as it was se
   expect book.approve_batch(seen, "Mele") fails :changed_meanwhile
   expect book == before
 }
+
+type Pick = Int where 0 <= it <= 2
+
+type Step =
+  | correct(word: Pick, letter: Pick)
+  | move(word: Pick, lesson: Pick)
+  | approve(sentence: Pick, which: Bool)
+  | translate(sentence: Pick, which: Bool)
+  | press(line: Pick)
+
+// What has happened to a sentence since it was approved, noted as it happens.
+data Since { is_edited: Bool = false, words: Set<EntryId> = Set() }
+
+test "a sentence is in a line just when one word's changes are all since it was approved" (
+  steps: [Step; 12],
+) {
+  var book = Book()
+  lessons = ["A", "B"].map(title => book.add_lesson(title))
+  stems = ["fa", "le", "mo"]
+  words = stems.map(stem => teach(edit book, stem, "a word"))
+  ids = ["Fa.", "Fa fa.", "Fa le.", "Le.", "Le mo.", "Mo le fa."].map(
+    text => write(edit book, text)
+  )
+  approve_all(edit book)
+  var model = Map.of(ids, id => (id, Since {}))
+  for step in steps {
+    before = copy book
+    match step {
+      :correct(at, letter) => book.respell(words[at], stems[at] + ["", "a", "ā"][letter])
+      :move(at, to) => book.move_entry(words[at], lessons.get(to))
+      :approve(at, which) => book.approve(before.sentences[ids[at * 2 + Int(which)]], "Mele")
+      :translate(at, which) => {
+        was = before.sentences[ids[at * 2 + Int(which)]]
+        book.edit_sentence(was.id, was.text(), "{was.translation}!")
+        model[was.id].is_edited = true
+      }
+      :press(at) => if batches(before).get(at) is some(batch) {
+        book.approve_batch(batch.sentences, "Mele")
+        expect lists.unapproved(before).size - lists.unapproved(book).size == batch.sentences.size
+      }
+    }
+
+    for id, now in book.sentences {
+      if now.is_approved() { model[id] = Since {} }
+      for word in words {
+        if now.uses(word) and book.entries[word] != before.entries[word] {
+          model[id].words.add(word)
+        }
+      }
+
+      since = model[id]
+      expect sole_cause(book, now)?.word
+        == if since.words.size == 1 and not since.is_edited { since.words.keys()[0] } else { none }
+    }
+  }
+}

@@ -1,5 +1,6 @@
 // Three volunteers work on a small book, where everything often collides, and pass files around.
 import ../../forms/copy_wording
+import ../batches { Cause, batches, sole_cause }
 import ../book { Book, NewEntry }
 import ../change { Change, changed }
 import ../combining { Combination }
@@ -274,6 +275,64 @@ fn with_picks(book: Book, file: Book, picks: [Bool]) -> Combination {
   )
   versions = (work.new_version(), work.new_version())
   combining.combined(book, combining.Incoming { file, versions, picks: chosen })
+}
+
+// Whether `now` is a sentence that a speaker approved as `seen`, but for what its line names.
+fn differs_only_by(cause: Cause, seen: Sentence, book: Book, now: Sentence, after: Book) -> Bool {
+  (seen.translation, seen.words.size) == (now.translation, now.words.size)
+    and List.filled_by(now.words.size, at => at).all(at => {
+      (earlier, word) = (seen.words[at], now.words[at])
+      (some(was), some(id)) = (earlier.entry, word.entry) else return false
+      (before, entry) = (book.entries[was], after.entries[id])
+      (from, to) =
+        (before.lesson.map(it => Item.lesson(it)), entry.lesson.map(it => Item.lesson(it)))
+      is_same(book, :word(was), after, :word(id))
+        and (earlier.before, earlier.after) == (word.before, word.after)
+        and ((earlier.text, before.spelling) == (word.text, entry.spelling)
+          or (id == cause.word and cause.was is not none))
+        and (is_same(book, from, after, to) or (id == cause.word and cause.is_moved))
+    })
+}
+
+// Most of these steps send sentences back or approve them, so that there are often lines.
+type Round =
+  | work(Who, Work)
+  | correct(Who, word: Pick, Spelling)
+  | move(Who, word: Pick, lesson: Pick)
+  | approve_all(Who)
+  | press(Who)
+  | bring_in(Who, from: Who, picks: [Bool; 3])
+
+test "whatever is done and passed around, a line's sentences were approved but for what it names" (
+  rounds: [Round; 16],
+) {
+  set_time_limit(120s)
+  var books = List.filled(3, small_book()), approved = List<Book>()
+  for round in [Round.approve_all(0)].list() + rounds.list() {
+    match round {
+      :work(who, work) => do_work(edit books[who], work)
+      :correct(who, at, spelled) => do_work(edit books[who], :respell(at, spelled))
+      :move(who, at, to) => do_work(edit books[who], :move_word(at, to))
+      :approve_all(who) => for at in 0..=5 { do_work(edit books[who], :approve(at, 0)) }
+      :press(who) => if copy batches(books[who]).first() is some(batch) {
+        make(edit books[who], :approve_batch(batch.sentences, "Mele"))
+      }
+      :bring_in(who, from, picks) => {
+        file = download(edit books[from])
+        books[who] = (with_picks(books[who], file, picks) catch :nothing_new { continue }).after
+      }
+    }
+
+    for edit each in books { approved.push(download(edit each)) }
+    for after in books {
+      for _, now in after.sentences {
+        cause = sole_cause(after, now) else continue
+        expect approved.any(book => book.sentences.any((_, seen) => {
+          seen.is_approved() and differs_only_by(cause, seen, book, now, after)
+        }))
+      }
+    }
+  }
 }
 
 // The ticket's rule for one detail, given what it was when the two books were last the same.
