@@ -7,11 +7,12 @@ import ../rules/book { Book }
 import ../rules/combining { Combination, Incoming, combined }
 import ../rules/combining/sentences { Notes }
 import ../rules/combining/sides { Clash, Party, Sides }
+import ../rules/comparison { Piece }
 import ../rules/refusal { Refusal }
 import ../rules/summary { summary }
 import ../rules/tracking
 import ../store
-import ./copy_wording { Group }
+import ./copy_wording { Group, Line, plain }
 import ./effects { ReadinessNotices }
 
 pub view BringIn(name: Str, start: Incoming, on.close) {
@@ -59,14 +60,16 @@ view Preview(found: Combination, has_changed: Bool, edit picks: Set<Clash>, on.c
   }
   <Clashes sides={found.sides} clashes={found.notes.clashes.keys()} picks={edit @picks}/>
   if not @left_out.is_empty() {
-    <div class="left-out"><h3>"Left out ({@left_out.size})"</h3><Lines lines={@left_out}/></div>
+    <div class="left-out">
+      <h3>"Left out ({@left_out.size})"</h3><Lines lines={plain(@left_out)}/>
+    </div>
   }
   <div class="counts">
     if @is_new {
       for group in copy_wording.groups(found, @listed) { <Count group={group}/> }
     }
     if not @agreed.is_empty() {
-      <Count group={Group { title: "Done on both sides", lines: @agreed }}/>
+      <Count group={Group { title: "Done on both sides", lines: plain(@agreed) }}/>
     }
   </div>
   <footer>
@@ -130,10 +133,24 @@ view Count(group: Group) {
   }
 }
 
-view Lines(lines: [Text]) {
+view Lines(lines: [Line]) {
   <ul class="scrolled">
-    for at, line in lines key at row_height 34 { <li><Message text={line}/></li> }
+    for at, line in lines key at row_height 34 {
+      <li>
+        if not line.was.is_empty() { <Samoan pieces={line.was}/>" → " }
+        if not line.now.is_empty() { <Samoan pieces={line.now}/> }
+        <Message text={line.text}/>
+      </li>
+    }
   </ul>
+}
+
+view Samoan(pieces: [Piece]) {
+  <b class="quoted" lang="sm">
+    for at, piece in pieces key at {
+      if piece.is_marked { <mark>{piece.text}</mark> } else { {piece.text} }
+    }
+  </b>
 }
 
 type Outcome = combined(Combination) | refused(message: Text)

@@ -1,17 +1,23 @@
-// Puts into words what bringing in a copy would do. Each line is for `Message` to draw.
+// Puts into words what bringing in a copy would do. Each text is for `Message` to draw.
 import ../rules/book { Pair }
 import ../rules/combining { Combination }
 import ../rules/combining/reviews { Lapse }
 import ../rules/combining/side { Side }
 import ../rules/combining/sides { Clash, Party, Sides }
 import ../rules/combining/words { LeftOut }
+import ../rules/comparison { Piece, Relink, compare }
 import ../rules/entry { Entry, EntryId, LessonId }
 import ../rules/past { Detail, Item }
 import ../rules/sentence { Sentence, SentenceId }
 import ../rules/summary { Summary }
 
 // One of the preview's counts, and what it opens to.
-pub data Group { key title: Text, lines: List<Text> }
+pub data Group { key title: Text, lines: List<Line> }
+
+// If a sentence's Samoan changed, that comes before the text. `was` is empty if it reads the same.
+pub data Line { was: List<Piece> = [], now: List<Piece> = [], text: Text }
+
+pub fn plain(texts: [Text]) -> List<Line> { texts.map(text => Line { text }) }
 
 pub fn groups(found: Combination, listed: Summary) -> List<Group> {
   (before, after) = (found.sides.mine, Side.of(found.after))
@@ -21,18 +27,18 @@ pub fn groups(found: Combination, listed: Summary) -> List<Group> {
   changed = reordered + items(lessons.changed, words.changed, sentences.changed)
   removed = items(lessons.removed, words.removed, sentences.removed).map(item => name(before, item))
   [
-    Group { title: "Added", lines: added + listed.links.added.map(pair => link(after, pair)) },
+    Group { title: "Added", lines: plain(added + listed.links.added.map(pair => link(after, pair))) },
     Group { title: "Changed", lines: changed.map(item => change(before, after, item)) },
     Group {
       title: "Removed",
-      lines: removed + listed.links.removed.map(pair => link(before, pair)),
+      lines: plain(removed + listed.links.removed.map(pair => link(before, pair))),
     },
-    Group { title: "Approved", lines: listed.approved.map(id => review(before, after, id)) },
+    Group { title: "Approved", lines: plain(listed.approved.map(id => review(before, after, id))) },
     Group {
       title: "Changes asked for",
-      lines: listed.asked_for.map(id => review(before, after, id)),
+      lines: plain(listed.asked_for.map(id => review(before, after, id))),
     },
-    Group { title: "Approvals and requests that won’t hold", lines: found.notes.lapses.map(lapse) },
+    Group { title: "Approvals and requests that won’t hold", lines: plain(found.notes.lapses.map(lapse)) },
   ]
 }
 
@@ -135,13 +141,34 @@ fn verdict(sentence: Sentence) -> Text {
   }
 }
 
-fn change(before: Side, after: Side, item: Item) -> Text {
+fn change(before: Side, after: Side, item: Item) -> Line {
   details = item.details().filter(detail => differs(before, after, item, detail))
-  changes = details.map(detail => {
+  changes = details.filter(detail => detail != :samoan).map(detail => {
     "{label(detail)}: {value(before, item, detail)} → {value(after, item, detail)}"
   })
 
-  "{name(before, item)} · {changes.join(" · ")}"
+  if item is :sentence(id) and details.has(:samoan) {
+    (was, now) = (before.sentences[id], after.sentences[id])
+    compared = compare(was.words, now.words)
+    meanings = compared.relinks.map(each => new_meaning(before, after, each))
+    return Line {
+      was: if was.text() == now.text() { [] } else { compared.was },
+      now: compared.now,
+      text: (meanings + changes).map(each => " · {each}").join(""),
+    }
+  }
+
+  Line { text: "{name(before, item)} · {changes.join(" · ")}" }
+}
+
+fn new_meaning(before: Side, after: Side, relink: Relink) -> Text {
+  was = relink.was.map(id => before.entries[id].meaning)
+  match (was, relink.now.map(id => after.entries[id].meaning)) {
+    (some(earlier), some(now)) => "“{relink.text}” now means {now}, in place of {earlier}"
+    (none, some(now)) => "“{relink.text}” now means {now}"
+    (some(earlier), none) => "“{relink.text}” no longer means {earlier}"
+    (none, none) => "“{relink.text}” has no meaning yet"
+  }
 }
 
 // A lesson's number and a word's meaning are shown with other details, but aren't part of them.

@@ -210,7 +210,9 @@ fn check_exchange(found: Combination, file: Book) {
 // All of it can be put into words, and the two versions in a clash can be told apart.
 fn check_wording(found: Combination, listed: Summary) {
   sides = found.sides
-  lines = copy_wording.groups(found, listed).flat_map(group => group.lines)
+  counted = copy_wording.groups(found, listed).flat_map(group => group.lines)
+  expect counted.all(line => line.now.is_empty() or (line.was + line.now).any(it => it.is_marked))
+  lines = counted.map(line => line.now.map(piece => piece.text).join("") + line.text)
     + found.notes.left_out.map(each => copy_wording.left_out(sides, each))
     + found.agreed.map(each => copy_wording.agreement(sides, each))
     + found.notes.clashes.map(each => copy_wording.clash_title(sides, each))
