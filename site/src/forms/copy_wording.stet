@@ -27,7 +27,10 @@ pub fn groups(found: Combination, listed: Summary) -> List<Group> {
   changed = reordered + items(lessons.changed, words.changed, sentences.changed)
   removed = items(lessons.removed, words.removed, sentences.removed).map(item => name(before, item))
   [
-    Group { title: "Added", lines: plain(added + listed.links.added.map(pair => link(after, pair))) },
+    Group {
+      title: "Added",
+      lines: plain(added + listed.links.added.map(pair => link(after, pair))),
+    },
     Group { title: "Changed", lines: changed.map(item => change(before, after, item)) },
     Group {
       title: "Removed",
@@ -38,7 +41,10 @@ pub fn groups(found: Combination, listed: Summary) -> List<Group> {
       title: "Changes asked for",
       lines: plain(listed.asked_for.map(id => review(before, after, id))),
     },
-    Group { title: "Approvals and requests that won’t hold", lines: plain(found.notes.lapses.map(lapse)) },
+    Group {
+      title: "Approvals and requests that won’t hold",
+      lines: plain(found.notes.lapses.map(lapse)),
+    },
   ]
 }
 

@@ -158,7 +158,8 @@ fn reasons_for(sides: Sides, stands: [Stand], now: Sentence, combined: Side) -> 
     add_missing(edit reasons, word_changes(side, seen, now, combined))
 
     // Otherwise, one that's waiting has its edits among its reasons, and needs none for its links.
-    if (tells_all or seen.verdict() is not none) and own_change(side, seen, now, combined) is some(reason) {
+    if (tells_all or seen.verdict() is not none)
+        and own_change(side, seen, now, combined) is some(reason) {
       add_missing(edit reasons, [reason])
     }
   }
