@@ -35,6 +35,8 @@ pub type Book {
   claim every method except [approve, approve_batch] { keeps_approvals_honest(old self, self) }
   // A speaker's request stands until its sentence changes, or a speaker answers it.
   claim every method except [approve, ask_for_change] { keeps_requests(old self, self) }
+  // Nothing but a correction or a move can hide in a sentence that one press may approve.
+  claim every method { keeps_batches_honest(old self, self) }
   // A link between counterparts always joins an everyday entry to a respectful one.
   claim every pair in @pairs { joins_registers(pair, @entries) }
   // No entry is ever merged into another. Only removing it takes it out of the book.

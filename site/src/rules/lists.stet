@@ -101,6 +101,8 @@ pub fn sentence_counts(book: Book) -> Map<EntryId, Int> {
 // The sentences that aren't approved, with those of the earliest lessons first.
 pub fn unapproved(book: Book) -> List<Sentence> {
   claim every _, sentence in book.sentences { result.has(sentence) == not sentence.is_approved() }
+  claim every sentence in result { book.sentences.get(sentence.id) == sentence }
+  claim result.all_distinct(sentence => sentence.id)
 
   book.sentences.values()
     .filter(sentence => not sentence.is_approved())

@@ -18,7 +18,8 @@ pub type Reason =
 // Whether this happened to a word in the word list, and didn't change the sentence itself.
 pub fn Reason.is_indirect(self) -> Bool { self is :moved(_, _) | :recapitalized(_, _) }
 
-// Whether this tells of a correction or a move. A lapse only says that the other reasons went unseen.
+// Whether this tells of a correction or a move. A lapse only says that the other reasons went
+// unseen.
 pub fn Reason.is_word_change(self) -> Bool {
   self is :respelled(_, _) | :recapitalized(_, _) | :moved(_, _) | :lapsed(_)
 }
@@ -94,6 +95,9 @@ pub fn Sentence.send_back(edit self, reason: Reason) {
     else => none
   }
 
+  claim @awaits_only_words()
+    == (reason.is_word_change() and ((old self).is_approved() or (old self).awaits_only_words()))
+
   @review = :waiting(@reasons() + [reason])
 }
 
@@ -101,7 +105,7 @@ pub fn Sentence.send_back(edit self, reason: Reason) {
 // waiting already needs no further reason, unless it would pass for having only a word to judge.
 pub fn Sentence.relink(edit self, take words: List<Word>, changed: Str) {
   claim self == Sentence { ..old self, words: old words, review: @review }
-  claim if @is_approved() { self == old self }
+  claim if @is_approved() or @awaits_only_words() { self == old self }
   claim if @words == old @words { self == old self } else { @request() is none }
 
   needs_a_reason = @is_approved() or @needs_a_change() or @awaits_only_words()

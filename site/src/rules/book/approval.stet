@@ -34,6 +34,23 @@ pub spec fn keeps_requests(before: Book, after: Book) -> Bool {
   }
 }
 
+// Whether each sentence that awaits only its words `after` a change was approved `before` it, or
+// was waiting like that already, and has the same translation, links and punctuation.
+pub spec fn keeps_batches_honest(before: Book, after: Book) -> Bool {
+  every id, now in after.sentences {
+    if now.awaits_only_words() {
+      before.sentences.get(id) is some(was) and is_only_respelled(was, now)
+    }
+  }
+}
+
+spec fn is_only_respelled(was: Sentence, now: Sentence) -> Bool {
+  (was.is_approved() or was.awaits_only_words())
+    and now.translation == was.translation
+    and now.words.size == was.words.size
+    and every at, word in was.words { now.words[at] == Word { ..word, text: now.words[at].text } }
+}
+
 // Takes the whole sentence that the speaker saw, so that they never approve one that has changed.
 pub fn Book.approve(edit self, seen: Sentence, speaker: Str) {
   claim succeeds
@@ -63,10 +80,10 @@ pub spec fn is_approved_by(speaker: Str, seen: Sentence, before: Book, after: Bo
 // Approves all the sentences that the speaker was shown under one correction or move, or else none.
 pub fn Book.approve_batch(edit self, seen: [Sentence], speaker: Str) {
   claim succeeds
-    == (not unicode.trim(speaker).is_empty()
-      and every each in seen {
-        (old @sentences).get(each.id) == each and each.is_all_linked() and each.awaits_only_words()
-      })
+    == (not unicode.trim(speaker).is_empty() and every each in seen {
+      (old @sentences).get(each.id) == each and each.is_all_linked() and each.awaits_only_words()
+    })
+
   claim if succeeds {
     is_batch_approved_by(speaker, seen, old self, self)
   } else {
@@ -80,7 +97,24 @@ pub fn Book.approve_batch(edit self, seen: [Sentence], speaker: Str) {
     if not each.awaits_only_words() { fail Refusal.changed_meanwhile }
   }
 
-  for each in seen { @sentences[each.id].review = :approved(name) }
+  for at, approved in seen {
+    invariant @sentences.keys() == (old @sentences).keys()
+    invariant every id, was in old @sentences {
+      @sentences.get(id)
+        == if seen[..at].any(each => each.id == id) {
+          Sentence { ..was, review: :approved(name) }
+        } else {
+          was
+        }
+    }
+
+    invariant if seen.all_distinct(each => each.id) {
+      @sentences.count((_, each) => each.is_approved()) == approvals(old self) + at
+    }
+
+    prove if seen.all_distinct(each => each.id) { @sentences.get(approved.id) == approved }
+    @sentences[approved.id].review = :approved(name)
+  }
 }
 
 // Just these sentences go from waiting to approved, and nothing else in the book changes.
@@ -94,15 +128,23 @@ pub spec fn is_batch_approved_by(
     and identical(after.entries, before.entries)
     and identical(after.past, before.past)
     and after.sentences.keys() == before.sentences.keys()
-    and (every each in seen { before.sentences.get(each.id) == each and not each.is_approved() })
+    and (if seen.all_distinct(each => each.id) {
+      approvals(after) == approvals(before) + seen.size
+    })
+    and (every each in seen {
+      before.sentences.get(each.id) == each and not each.is_approved()
+    })
     and every id, was in before.sentences {
-      after.sentences.get(id) == if seen.any(each => each.id == id) {
-        Sentence { ..was, review: :approved(unicode.trim(speaker)) }
-      } else {
-        was
-      }
+      after.sentences.get(id)
+        == if seen.any(each => each.id == id) {
+          Sentence { ..was, review: :approved(unicode.trim(speaker)) }
+        } else {
+          was
+        }
     }
 }
+
+pub spec fn approvals(book: Book) -> Int { book.sentences.count((_, each) => each.is_approved()) }
 
 pub fn Book.ask_for_change(edit self, id: SentenceId, speaker: Str, comment: Str) {
   claim if succeeds {

@@ -21,6 +21,9 @@ pub fn Book.respell(edit self, id: EntryId, typed: Str) {
           differs_only_at(id, before, after)
             and matching.are_links_true(after.words, @entries)
             and (if before.uses(id) { after != before and not after.is_approved() })
+            and (if after.awaits_only_words() {
+              before.is_approved() or before.awaits_only_words()
+            })
             and after.request() == if after.words == before.words { before.request() } else { none }
         }
     }
@@ -71,6 +74,10 @@ fn correct(edit sentence: Sentence, was: Entry, now: Entry) {
   }
 
   claim if (old sentence).uses(was.id) { sentence != old sentence and not sentence.is_approved() }
+  claim if sentence.awaits_only_words() {
+    (old sentence).is_approved() or (old sentence).awaits_only_words()
+  }
+
   claim sentence.request()
     == if sentence.words == old sentence.words { (old sentence).request() } else { none }
 
