@@ -1,11 +1,13 @@
 // A book of the ticket's size: 1,500 words, and 2,000 sentences of eight words each.
+import ../batches { batches }
 import ../book { Book }
 import ../entry { Entry, EntryId, Lesson, LessonId }
 import ../export
+import ../helpers { approve_all }
 import ../sentence { Sentence, SentenceId }
 import ../tracking { tracked }
 import ../word { Word }
-import ./work { bring_in, download }
+import ./work { bring_in, download, make }
 import ../past
 
 const syllables = ["fa", "ʻe", "gi", "lō", "mu", "na", "pe", "sī", "to", "vu", "la", "tā"]
@@ -82,4 +84,21 @@ test "after fifty exchanges, a large book takes less than half of a browser's fi
   }
 
   expect export.to_file(theirs).char_count() < 2_500_000
+}
+
+test "a common word's correction goes to a copy as one line, and its approvals all come back" {
+  set_time_limit(120s)
+  var mine = large_book()
+  approve_all(edit mine)
+  var theirs = download(edit mine)
+  make(edit mine, :respell(EntryId(100), "fāfā"))
+  _ = bring_in(edit theirs, edit mine)
+  [line] = batches(theirs) else panic("there isn't just one line")
+  expect line.sentences.size == mine.sentences.count((_, each) => each.uses(EntryId(100)))
+  expect line.sentences.size > 600
+
+  make(edit theirs, :approve_batch(line.sentences, "Sione"))
+  expect bring_in(edit mine, edit theirs) == 0
+  expect mine.sentences.count((_, each) => each.review == :approved("Sione")) == line.sentences.size
+  expect mine.sentences.all((_, each) => each.is_approved())
 }
