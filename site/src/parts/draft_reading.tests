@@ -1,4 +1,4 @@
-import test_tabs { css, open_tab }
+import test_tabs { BrowserTab, css, open_tab }
 import ../rules/book { Book }
 import ../rules/export
 import ../rules/helpers { teach, write }
@@ -61,4 +61,47 @@ test "a phrase's second meaning doesn't join its words in a sentence that's bein
   tab.store(:unsent, "book", export.to_file(book))
   expect tab.texts(css("dialog .caption"))
     == ["one", "two", "which?", if is_answered { "that" } else { "which?" }]
+}
+
+fn captions(tab: BrowserTab) -> List<Text> { tab.texts(css(".reading .caption")) }
+
+fn choose(tab: BrowserTab, meaning: Str) {
+  tab.click(css(".reading button.small", showing: meaning))
+}
+
+test "a sentence that's tried after another asks for its own meanings" {
+  tab = open_tab("/")
+  tab.type(css("#trial"), "Tōfā, Sina!")
+  choose(tab, "goodbye")
+  tab.press_in(css("#trial"), "ctrl+a")
+  if each(true, false) { tab.press("backspace") }
+  for letter in "Tōfā le tama.".chars {
+    tab.press(if letter == ' ' { "space" } else { "{letter}" })
+  }
+
+  expect captions(tab) == ["which?", "the", "boy"]
+  expect tab.texts(css(".track b")) == ["No lesson fits until each word has a meaning"]
+
+  choose(tab, "sleep")
+  expect tab.texts(css(".track b")) == ["Fits from lesson 3"]
+}
+
+test "a sentence that's typed into the emptied form asks for its own meanings" {
+  tab = open_tab("/sentences")
+  tab.click("Add a sentence")
+  tab.type(css("#sentence"), "E lelei lava.")
+  choose(tab, "very")
+  tab.type(css("#sentence"), "")
+  tab.type(css("#sentence"), "ʻUa lava.")
+  expect captions(tab) == ["is now", "which?"]
+}
+
+test "typing on keeps the meaning that was chosen" {
+  tab = open_tab("/")
+  tab.type(css("#trial"), "Tōfā, Sina")
+  choose(tab, "goodbye")
+  tab.press_in(css("#trial"), "!")
+  expect tab.value(css("#trial")) == "Tōfā, Sina!"
+    and captions(tab) == ["goodbye", "a woman’s name"]
+  expect tab.texts(css(".track b")) == ["Fits from lesson 1"]
 }
