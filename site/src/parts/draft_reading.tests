@@ -105,3 +105,50 @@ test "typing on keeps the meaning that was chosen" {
     and captions(tab) == ["goodbye", "a woman’s name"]
   expect tab.texts(css(".track b")) == ["Fits from lesson 1"]
 }
+
+type Clearing = select_all | cut_all | erase | erase_the_words
+type Entering = key | extra_key | paste
+
+// The two sentences begin and end alike, which is where an edit would keep a meaning.
+test "however one sentence makes way for another, the new one reads as in a field that's just opened" {
+  set_time_limit(180s)
+  (field, is_form) = each((css("#trial"), false), (css("#sentence"), true))
+  tab = open_tab(if is_form { "/sentences" } else { "/" })
+  if is_form { tab.click("Add a sentence") }
+  for clearing in Clearing.all {
+    for entering in Entering.all {
+      tab.type(field, "“Lava")
+      choose(tab, "very")
+      expect captions(tab) == ["very"]
+
+      tab.focus(field)
+      match clearing {
+        :select_all => tab.press("ctrl+a")
+        :cut_all => for pressed in ["ctrl+a", "delete"] { tab.press(pressed) }
+        :erase => for _ in 0..5 { tab.press("backspace") }
+        :erase_the_words => for _ in 0..4 { tab.press("backspace") }
+      }
+
+      match entering {
+        :key => tab.press("e")
+        :extra_key => tab.click("Long e")
+        :paste => tab.paste(field, "Lava le")
+      }
+
+      tab.paste(field, " lava")
+      expect not captions(tab).has("very") and captions(tab).last() == "which?"
+    }
+  }
+}
+
+test "selecting a sentence without typing over it keeps its meanings" {
+  tab = open_tab("/sentences?find=enough")
+  tab.click("Add a sentence")
+  tab.type("English", "Very.")
+  tab.type(css("#sentence"), "Lava")
+  choose(tab, "very")
+  tab.press_in(css("#sentence"), "ctrl+a")
+  tab.press("enter")
+  tab.visit("/sentences?find=very.")
+  expect tab.texts(css("[aria-label='Lava'] .caption")) == ["very"]
+}
