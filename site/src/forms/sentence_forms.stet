@@ -65,7 +65,14 @@ pub view EditSentence(edited: Sentence) {
 }
 
 view SentenceFields(edit draft: SentenceDraft, saved: [Word] = []) {
-  <SamoanField id="sentence" label="Samoan" text={edit @draft.text} autofocus/>
+  // A saved sentence that's typed out again is still an edit of that sentence.
+  <SamoanField
+    id="sentence"
+    label="Samoan"
+    text={edit @draft.text}
+    on.afresh={if saved.is_empty() { @draft.answered = [] }}
+    autofocus
+  />
   <DraftReading
     text={@draft.text}
     answered={edit @draft.answered}

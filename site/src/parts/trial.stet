@@ -27,6 +27,7 @@ pub view Trial() {
       label="Try a sentence"
       placeholder="Type in Samoan, to see which lesson it fits"
       text={edit @text}
+      on.afresh={@answered = []}
     />
     if spelling.has_loose_bar(@text) {
       <p class="alert danger" role="alert">{Refusal.loose_bar.message()}</p>

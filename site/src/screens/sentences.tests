@@ -41,7 +41,7 @@ test "a sentence is matched as it's typed, and keeps the meaning that was chosen
   tab.type(css("#sentence"), "'O lo'o tōfā")
   expect tab.texts(css("dialog .caption")) == ["is …-ing", "which?"]
   tab.click(css("dialog .note button", showing: "sleep"))
-  tab.type(css("#sentence"), "'O lo'o tōfā Sina.")
+  tab.paste(css("#sentence"), " Sina.")
   expect tab.texts(css(".track b")) == ["Fits from lesson 3"]
   expect tab.texts(css(".track .too-early")) == ["1", "2"]
 
