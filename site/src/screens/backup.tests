@@ -1,4 +1,4 @@
-import test_tabs { css, open_tab, wait }
+import test_tabs { BrowserTab, css, open_tab, wait }
 
 with test_tabs
 
@@ -165,4 +165,37 @@ test "a download is nothing to undo, in this tab or another, and Undo doesn't fo
   kept = export.from_file(tab.stored(:unsent, "book") else "") else panic("it wasn't saved")
   expect kept.sentences.size == 17 and tab.is_disabled("Undo")
   expect kept.past.versions == sent.past.versions and sent.past.versions.size == 1
+}
+
+fn add_word(tab: BrowserTab, spelling: Str, meaning: Str) {
+  tab.click("Add a word")
+  tab.paste(css("#spelling"), spelling)
+  tab.paste("Meaning", meaning)
+  tab.click("Add it")
+}
+
+fn has_word(file: Str?, spelling: Str) -> Bool {
+  opened = export.from_file(file else "") else panic("it isn't a book")
+  opened.entries.any((_, each) => each.spelling == spelling)
+}
+
+test "Undo in a tab that couldn't save leaves what another tab has saved since" {
+  set_time_limit(120s)
+  (first, second) = (open_tab("/words"), open_tab("/words"))
+  first.set_storage_full(true)
+  add_word(first, "maile", "dog")
+  first.set_storage_full(false)
+  add_word(second, "lima", "hand")
+  first.click("Download the book now")
+  expect has_word(first.downloads()[0].text(), "maile")
+
+  for button in [each("Undo", "Undo that"), "Redo"] {
+    wait(1s)
+    first.click(button)
+    second.reload()
+    expect has_word(second.stored(:unsent, "book"), "lima")
+  }
+
+  first.click("Download the book now")
+  expect has_word(first.downloads()[1].text(), "maile")
 }
