@@ -1,0 +1,71 @@
+// Two tabs work on one book, while the storage fills up and has room again.
+import test_tabs { BrowserTab, css, open_tab, wait }
+
+with test_tabs
+
+type Press = add | undo | redo | download | start_again
+
+fn press(tab: BrowserTab, pressed: Press, title: Str) {
+  wait(1s)
+  match pressed {
+    :add => {
+      tab.click("Add a lesson")
+      tab.paste("Title", title)
+      tab.press("enter")
+    }
+    :undo => if tab.is_enabled("Undo") { tab.click("Undo") }
+    :redo => if tab.is_enabled("Redo") { tab.click("Redo") }
+    :download | :start_again => {
+      tab.click("Backup")
+      tab.click(if pressed == :download { "Download the book" } else { "Start an empty book" })
+      if pressed == :start_again { tab.click("Replace it") }
+      tab.click("Course")
+    }
+  }
+}
+
+fn saved_titles(tab: BrowserTab) -> List<Text> {
+  kept = export.from_file(tab.stored(:unsent, "book") else "") else panic("no book is saved")
+  kept.lessons.map(lesson => lesson.title)
+}
+
+test "a tab whose save has failed never erases what another saves, and says that it isn't saving" {
+  set_time_limit(180s)
+  (first, second) = (open_tab("/"), open_tab("/"))
+  first.store(:unsent, "book", export.to_file(Book()))
+  press(first, :add, "Saved")
+  first.set_storage_full(true)
+  press(first, each(Press.add, Press.undo, Press.download, Press.start_again), "Unsaved")
+  first.set_storage_full(false)
+  press(second, :add, "Theirs")
+
+  start = each(0..Press.all.size)
+  for step in 0..Press.all.size {
+    press(first, Press.all[(start + step) % Press.all.size], "Later")
+    expect saved_titles(second) == ["Saved", "Theirs"]
+    expect second.texts(css("ol h2")) == ["Saved", "Theirs"]
+    expect first.is_visible("Download the book now")
+  }
+}
+
+test "nor does Undo or Redo in a tab that hasn't heard of the other's work" {
+  tab = open_tab("/")
+  tab.store(:unsent, "book", export.to_file(Book()))
+  for pressed in [Press.add, Press.add, Press.undo] { press(tab, pressed, "Mine") }
+  var theirs = Book()
+  _ = (theirs.add_lesson("Mine"), theirs.add_lesson("Theirs"))
+  tab.store(:unsent, "book", export.to_file(theirs), is_heard: false)
+  press(tab, each(Press.undo, Press.redo), "")
+  expect saved_titles(tab) == ["Mine", "Theirs"]
+  expect tab.is_disabled("Undo") and tab.is_disabled("Redo")
+}
+
+test "once there's room, Undo saves again, if no other tab has" {
+  tab = open_tab("/")
+  tab.store(:unsent, "book", export.to_file(Book()))
+  tab.set_storage_full(true)
+  for title in ["One", "Two"] { press(tab, :add, title) }
+  tab.set_storage_full(false)
+  press(tab, :undo, "")
+  expect saved_titles(tab) == ["One"] and not tab.is_visible("Download the book now")
+}
