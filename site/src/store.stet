@@ -30,6 +30,16 @@ live unread = storage.slot<Text>("book.unread", "", from_text: verbatim, area: :
 
 fn verbatim(text: Str) -> Text? { text }
 
+// While a save has failed, the slot keeps this tab's book, and hears of no other tab's work.
+var text_at_failure = ""
+live other_tabs = storage.watch(storage_key, on.outside_change: catch_up())
+
+task note_failure {
+  run while @saved.has_failed
+
+  @text_at_failure = saved_text()
+}
+
 // An era ends when a whole book is put in place. Undo takes that back along with its past, which
 // within an era it has to keep, since a download may have gone out.
 data Step { book: Book, era: Int }
@@ -77,7 +87,7 @@ pub fn replace_book(take other: Book, question: Str) {
 
   @saved.read_again()
   before = copy @book
-  @saved.set(other)
+  put(other)
   record(before, "The book was replaced.")
   @era += 1
 }
@@ -125,27 +135,47 @@ pub fn undo_change() {
 
 // This is only public so that the claim in app.stet can name it.
 pub fn step_back() {
-  @saved.read_again()
+  catch_up()
   var earlier = Step { book: @book, era: @era }
   if @history.undo(edit earlier) { go_to(earlier) }
 }
 
 pub fn redo_change() {
   offer_undo.stop()
-  @saved.read_again()
+  catch_up()
   var later = Step { book: @book, era: @era }
   if @history.redo(edit later) { go_to(later) }
 }
 
 fn go_to(step: Step) {
-  @saved.set(if step.era == @era { tracking.restored(@book, step.book) } else { step.book })
+  put(if step.era == @era { tracking.restored(@book, step.book) } else { step.book })
   @era = step.era
   @last_saved = @book
 }
 
+// After a failed save, the slot's `set` would write over what another tab has saved since, where
+// `change` fails again.
+fn put(whole: Book) { @saved.change(newest => newest = copy whole) }
+
 // A download saves the book, but leaves no work for Undo to erase.
 fn hear_other_tab() {
   if @last_saved is some(own) and tracking.is_download_of(@book, own) { return }
+  end_history()
+}
+
+// Undoing all of the unsaved work would put the other tab's book in its place, with no way back.
+fn catch_up() {
+  @saved.read_again()
+  if not @saved.has_failed or saved_text() == @text_at_failure { return }
+  earlier = export.from_file(replace(edit @text_at_failure, saved_text())) else sample.course()
+  if export.from_file(@text_at_failure) is some(now) and tracking.is_download_of(now, earlier) {
+    return
+  }
+
+  end_history()
+}
+
+fn end_history() {
   offer_undo.stop()
   @history.clear()
 }

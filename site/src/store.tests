@@ -51,13 +51,28 @@ test "a tab whose save has failed never erases what another saves, and says that
 test "nor does Undo or Redo in a tab that hasn't heard of the other's work" {
   tab = open_tab("/")
   tab.store(:unsent, "book", export.to_file(Book()))
+  has_failed = each(false, true)
+  tab.set_storage_full(has_failed)
   for pressed in [Press.add, Press.add, Press.undo] { press(tab, pressed, "Mine") }
+  tab.set_storage_full(false)
   var theirs = Book()
   _ = (theirs.add_lesson("Mine"), theirs.add_lesson("Theirs"))
   tab.store(:unsent, "book", export.to_file(theirs), is_heard: false)
   press(tab, each(Press.undo, Press.redo), "")
   expect saved_titles(tab) == ["Mine", "Theirs"]
   expect tab.is_disabled("Undo") and tab.is_disabled("Redo")
+  expect tab.is_visible("Download the book now") == has_failed
+}
+
+test "a download in another tab doesn't end Undo in one whose save has failed" {
+  (first, second) = (open_tab("/"), open_tab("/"))
+  first.set_storage_full(true)
+  for title in ["One", "Two"] { press(first, :add, title) }
+  first.set_storage_full(false)
+  press(second, :download, "")
+  press(first, :undo, "")
+  expect first.texts(css("ol h2")).last() == "One"
+  expect second.stored(:unsent, "book") == second.downloads()[0].text()
 }
 
 test "once there's room, Undo saves again, if no other tab has" {

@@ -128,7 +128,7 @@ test "a book that can't be read can still be downloaded after the sample has bee
   expect tab.downloads()[0].text() == "damaged"
 }
 
-type Successor = changed_sample | empty_book | another_tabs
+type Successor = changed_sample | same_sample | empty_book | another_tabs
 
 test "whatever takes an unreadable book's place, Backup offers that book, and only if there is one" {
   tab = open_tab("/backup")
@@ -141,6 +141,10 @@ test "whatever takes an unreadable book's place, Backup offers that book, and on
       tab.click("Delete Tōfā soifua.")
       tab.click("Undo")
       tab.visit("/backup")
+    }
+    :same_sample => {
+      tab.click("Bring back the sample")
+      tab.click("Replace it")
     }
     :empty_book => {
       tab.click("Start an empty book")
@@ -189,7 +193,12 @@ test "Undo in a tab that couldn't save leaves what another tab has saved since" 
   first.click("Download the book now")
   expect has_word(first.downloads()[0].text(), "maile")
 
-  for button in [each("Undo", "Undo that"), "Redo"] {
+  expect first.is_disabled("Undo") and first.is_disabled("Redo")
+  expect not first.is_visible("Undo that")
+
+  // Later work there can be undone, and still isn't saved.
+  add_word(first, "moa", "chicken")
+  for button in [each("Undo", "Undo that"), "Redo", "Undo"] {
     wait(1s)
     first.click(button)
     second.reload()
@@ -197,5 +206,6 @@ test "Undo in a tab that couldn't save leaves what another tab has saved since" 
   }
 
   first.click("Download the book now")
-  expect has_word(first.downloads()[1].text(), "maile")
+  file = first.downloads()[1].text()
+  expect has_word(file, "maile") and not has_word(file, "moa")
 }
