@@ -54,3 +54,27 @@ test "Back closes a form" {
   tab.back()
   expect tab.count(css("dialog")) == 0
 }
+
+test "a glottal stop alone is refused as a spelling, in a new word and in a correction" {
+  (address, opener) = each(("/words", "Add a word"), ("/words/6", "Correct spelling"))
+  tab = open_tab(address)
+  tab.click(opener)
+  tab.type(css("#spelling"), "ʻ")
+  if opener == "Add a word" { tab.type("Meaning", "a stop") }
+  tab.press("enter")
+  expect tab.texts(css("dialog [role=alert]")) == ["Type the Samoan word or phrase."]
+}
+
+const with_lone_stop =
+  `{"lessons":[],"entries":[[1,{"id":1,"spelling":"ʻ","meaning":"a stop"}]],"sentences":[],`
+    + `"pairs":[],"next_id":2}`
+
+test "a book that has such a spelling still opens, and it can be corrected" {
+  tab = open_tab("/words/1")
+  tab.store(:unsent, "book", with_lone_stop)
+  expect tab.texts(css("h1")) == ["ʻ"]
+  tab.click("Correct spelling")
+  tab.type(css("#spelling"), "ʻo")
+  tab.press("enter")
+  expect tab.texts(css("h1")) == ["ʻo"]
+}
