@@ -422,3 +422,16 @@ test "a sentence can't be added twice, except to another lesson" {
   lesson = book.add_lesson("Names")
   _ = write(edit book, "ʻO ai?", lesson)
 }
+
+// None of these is a letter of its own, though Unicode counts several as letters.
+const marks_and_signs = ["ʻ", "'", "ʼ", "ʿ", "ˈ", "\u{a78c}", "\u{304}", " ", "-", "?"]
+
+type Sign = Int where 0 <= it < marks_and_signs.size
+
+test "a spelling that has only marks and signs is no spelling, but they may be among letters" (
+  signs: [Sign; 3],
+) {
+  typed = signs.map(at => marks_and_signs[at]).join("")
+  expect headword(typed) fails :no_spelling
+  expect headword("ʻa{typed}e") returns _
+}
