@@ -163,7 +163,9 @@ pub fn headword(typed: Str) -> Text {
 
   check_typed(typed)
   words = word.split(spelling.tidy(typed))
-  if words.is_empty() { fail Refusal.no_spelling }
+
+  // A glottal stop counts as a letter, but isn't a word by itself.
+  if words.is_empty() or word.split(spelling.loose(typed)).is_empty() { fail Refusal.no_spelling }
   whole = word.joined(words)
 
   // Anything else, such as an apostrophe, may have been meant as part of the word.
