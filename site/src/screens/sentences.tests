@@ -1,7 +1,7 @@
 import test_tabs { css, open_tab }
 import ../rules/book { Book, NewEntry }
 import ../rules/export
-import ../rules/helpers { approve_all, teach, write }
+import ../rules/helpers { approve_all, entry_id, teach, write }
 import ../rules/sample
 
 with test_tabs
@@ -195,4 +195,17 @@ test "Samoan that's been edited keeps its meanings when another tab rewrites the
   tab.store(:unsent, "book", export.to_file(book))
   expect tab.value(css("#sentence")) == "Tālofa lava, teine!" and tab.is_visible("Go on with mine")
   expect tab.texts(css("dialog .caption")) == ["hello", "very", "girl"]
+}
+
+test "new English is saved with another tab's correction, and isn't said to replace it" {
+  tab = open_tab("/sentences?find=igoa")
+  tab.click("Edit ʻO Sina loʻu igoa.")
+  tab.type("English", "I am Sina.")
+  var book = sample.course()
+  book.respell(entry_id(book, "Sina"), "Sīna")
+  tab.store(:unsent, "book", export.to_file(book), is_heard: each(true, false))
+  expect tab.texts(css("dialog [role=alert]")).is_empty()
+  tab.click("Save")
+  expect tab.count(css("dialog")) == 0 and tab.is_visible("Edit ʻO Sīna loʻu igoa.")
+  expect tab.texts(css(".translation")) == ["I am Sina."]
 }
