@@ -84,8 +84,7 @@ const changes_to_samoan: List<Change> = [
   :edit_sentence(example, "Lava i fale.", [], "A translation."),
 ]
 
-test "whatever is saved while its form is open, changing a sentence's English changes no Samoan" {
-  set_time_limit(180s)
+fn word_by_word_book() -> Book {
   var book = small_book()
   _ = (teach(edit book, "le", "the"), teach(edit book, "le fale", "home"))
   book.edit_sentence(
@@ -95,7 +94,12 @@ test "whatever is saved while its form is open, changing a sentence's English ch
     copy book.sentences[example].words,
   )
   book.split_phrase(example, 2)
+  book
+}
 
+test "whatever is saved while its form is open, changing a sentence's English changes no Samoan" {
+  set_time_limit(180s)
+  book = word_by_word_book()
   tab = open_tab("/sentences")
   is_heard = each(true, false)
   for change in changes_to_samoan {
@@ -112,6 +116,29 @@ test "whatever is saved while its form is open, changing a sentence's English ch
 
     saved = (saved_book(tab) else panic("it can't be read")).sentences[example]
     expect (saved.words, saved.translation) == (theirs.sentences[example].words, "Mine.")
+  }
+}
+
+test "a sentence's form says that it will replace a change just when going on does" {
+  set_time_limit(180s)
+  book = word_by_word_book()
+  tab = open_tab("/sentences")
+  (field, typed) = each(("English", "Mine."), (css("#sentence")[..], "Le."))
+  for change in changes_to_samoan + [:edit_sentence(example, "Lava i le fale.", [], "Theirs.")] {
+    tab.store(:unsent, "book", export.to_file(book))
+    tab.click("Edit Lava i le fale.")
+    tab.type(field, typed)
+    after = changed(book, change)
+    tab.store(:unsent, "book", export.to_file(after))
+    is_warned = tab.has_text(css("dialog"), "replace that change")
+    if tab.is_visible("Go on with mine") { tab.click("Go on with mine") }
+    tab.press_in("English", "enter")
+
+    (was, theirs) = (book.sentences[example], after.sentences[example])
+    saved = (saved_book(tab) else panic("it can't be read")).sentences[example]
+    expect is_warned
+      == ((theirs.words != was.words and saved.words != theirs.words)
+        or (theirs.translation != was.translation and saved.translation != theirs.translation))
   }
 }
 
