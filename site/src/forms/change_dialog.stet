@@ -40,6 +40,11 @@ pub view ChangeDialog(
       children()
       match @after {
         _ if meanwhile.would_overwrite(change, @seen, store.book) => <Clash
+          text="This has been changed since you opened the form. Cancel to see how, or go on and replace that change."
+          on.insist={@seen = store.book}
+        />
+        _ if meanwhile.translates_unseen(change, @seen, store.book) => <Clash
+          text="The Samoan has been changed since you opened the form, and will stay as it is now. Check that your English still fits."
           on.insist={@seen = store.book}
         />
         :book(after) => if shows_effects and after != store.book {
@@ -59,9 +64,9 @@ pub view ChangeDialog(
   </dialog.AlertDialog>
 }
 
-view Clash(on.insist) {
+view Clash(text: Str, on.insist) {
   <div class="alert warning row" role="alert">
-    "This has been changed since you opened the form. Cancel to see how, or go on and replace that change. "
+    "{text} "
     <button type="button" on.click={on.insist()}>"Go on with mine"</button>
   </div>
 }

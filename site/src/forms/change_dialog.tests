@@ -46,7 +46,7 @@ const their_changes: List<(Change, List<Editor>)> = [
   (:describe_entry(very, "much", :everyday, ""), [:description]),
   (:describe_entry(very, "very", :respectful, ""), [:description]),
   (:describe_entry(very, "very", :everyday, "A note."), [:description]),
-  (:respell(very, "lāva"), [:spelling, :sentence]),
+  (:respell(very, "lāva"), [:spelling]),
   (:move_entry(very, second), [:lesson]),
   (:edit_sentence(example, "Lava.", small_book().sentences[example].words, "Theirs."), [:sentence]),
   (:choose_meaning(example, 0, enough), [:sentence]),

@@ -2,6 +2,7 @@
 import ../parts/draft_reading { DraftReading }
 import ../parts/lesson_select { LessonSelect, RemovalNotice }
 import ../parts/samoan_field { SamoanField }
+import ../rules/change { Change }
 import ../rules/entry { LessonId }
 import ../rules/sentence { Sentence }
 import ../rules/word { Word }
@@ -40,6 +41,11 @@ pub view EditSentence(edited: Sentence) {
   }
 
   var started_from = edited.words
+  live change = if @draft.text == edited.text() and @draft.answered.is_empty() {
+    Change.translate(edited.id, @draft.translation)
+  } else {
+    Change.edit_sentence(edited.id, @draft.text, @draft.answered, @draft.translation)
+  }
 
   // Samoan that hasn't been touched here follows the book, so new English can't put it back. Once
   // it has been, it goes on being read as an edit of the text that it started from.
@@ -56,7 +62,7 @@ pub view EditSentence(edited: Sentence) {
 
   <ChangeDialog
     title="Edit the sentence"
-    change={:edit_sentence(edited.id, @draft.text, @draft.answered, @draft.translation)}
+    change={@change}
     accept="Save"
     done="Sentence saved, and sent for approval."
   >

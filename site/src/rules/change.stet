@@ -2,6 +2,7 @@
 // the same function, so the two can't disagree.
 import ./book as rules { Book, NewEntry }
 import ./entry { EntryId, LessonId, Register }
+import ./refusal { Refusal }
 import ./sentence { Sentence, SentenceId }
 import ./word { Word }
 
@@ -19,6 +20,7 @@ pub type Change =
   | unpair(one: EntryId, other: EntryId)
   | add_sentence(text: Text, earlier: List<Word>, translation: Text, lesson: LessonId?)
   | edit_sentence(id: SentenceId, text: Text, earlier: List<Word>, translation: Text)
+  | translate(id: SentenceId, translation: Text)
   | place_sentence(id: SentenceId, lesson: LessonId?)
   | remove_sentence(id: SentenceId)
   | choose_meaning(id: SentenceId, at: Int, meaning: EntryId)
@@ -41,7 +43,7 @@ pub fn changed(take book: Book, change: Change) -> Book {
     rules.keeps_requests(old book, result)
   }
 
-  claim if succeeds and change is not :respell(_, _) | :edit_sentence(_, _, _, _) {
+  claim if succeeds and change is not :respell(_, _) | :edit_sentence(_, _, _, _) | :translate(_, _) {
     rules.keeps_texts(old book, result)
   }
 
@@ -70,6 +72,10 @@ pub fn changed(take book: Book, change: Change) -> Book {
       _ = book.add_sentence(text, translation, lesson, earlier)
     :edit_sentence(id, text, earlier, translation) =>
       book.edit_sentence(id, text, translation, earlier)
+    :translate(id, translation) => {
+      text = (book.sentences.get(id) else fail Refusal.gone).text()
+      book.edit_sentence(id, text, translation)
+    }
     :place_sentence(id, lesson) => book.place_sentence(id, lesson)
     :remove_sentence(id) => book.remove_sentence(id)
     :choose_meaning(id, at, meaning) => book.choose_meaning(id, at, meaning)
@@ -109,6 +115,9 @@ pub spec fn is_done(change: Change, before: Book, after: Book) -> Bool {
     }
     :edit_sentence(id, text, earlier, translation) =>
       rules.is_saved_as(id, text, earlier, translation, before, after)
+    :translate(id, translation) => before.sentences.get(id) is some(was)
+      and rules.is_saved_as(id, was.text(), [], translation, before, after)
+      and after.sentences[id].words == was.words
     :place_sentence(id, lesson) => rules.is_placed(id, lesson, before, after)
     :remove_sentence(id) =>
       rules.only_sentence_differs(id, before, after) and not after.sentences.has(id)

@@ -13,7 +13,10 @@ pub fn changed_since(seen: Book, take book: Book, change: Change) -> Book {
 
   claim if succeeds { keeps_newer_wording(seen, old book, result) }
 
-  if would_overwrite(change, seen, book) { fail Refusal.changed_meanwhile }
+  if would_overwrite(change, seen, book) or translates_unseen(change, seen, book) {
+    fail Refusal.changed_meanwhile
+  }
+
   changed(book, change)
 }
 
@@ -47,11 +50,20 @@ pub fn would_overwrite(change: Change, seen: Book, book: Book) -> Bool {
     :edit_sentence(id, _, _, _) | :choose_meaning(id, _, _) | :split_phrase(id, _) =>
       seen.sentences.get(id)?.words != book.sentences.get(id)?.words
         or seen.sentences.get(id)?.translation != book.sentences.get(id)?.translation
+    :translate(id, _) => seen.sentences.get(id)?.translation != book.sentences.get(id)?.translation
     :add_lesson(_) | :add_entry(_, _) | :add_sentence(_, _, _, _) => false
     :remove_lesson(_) | :remove_entry(_) | :remove_sentence(_) => false
     :pair(_, _) | :unpair(_, _) | :place_sentence(_, _) | :join_phrase(_, _) => false
     :approve(_, _) | :approve_batch(_, _) | :ask_for_change(_, _, _) => false
   }
+}
+
+// Whether this is new English for Samoan that has since changed by more than a correction.
+pub fn translates_unseen(change: Change, seen: Book, book: Book) -> Bool {
+  change is :translate(id, _)
+    and seen.sentences.get(id) is some(was)
+    and book.sentences.get(id) is some(now)
+    and was.corrected(seen.entries, book.entries) != now.words
 }
 
 fn description(entry: Entry) -> (Text, Register, Text) {

@@ -1,5 +1,6 @@
 // An example sentence, and where it stands with the fluent speakers.
-import ./entry { EntryId, LessonId }
+import ./entry { EntryId, LessonId, WordList }
+import ./spelling
 import ./word { Word }
 
 pub type SentenceId = distinct Int
@@ -47,6 +48,16 @@ pub fn Sentence.uses(self, id: EntryId) -> Bool {
 }
 
 pub fn Sentence.is_all_linked(self) -> Bool { @words.all(each => each.entry is not none) }
+
+// Its words, which are linked to `before`, with the corrections that have been made in `after`.
+pub fn Sentence.corrected(self, before: WordList, after: WordList) -> List<Word> {
+  @words.map(each => {
+    id = each.entry else return each
+    (was, now) = (before[id].spelling, after.get(id)?.spelling else return each)
+    if was == now { return each }
+    Word { ..each, text: spelling.corrected(each.text, was: was, now: now) }
+  })
+}
 
 pub fn Sentence.reasons(self) -> List<Reason> {
   if @review is :waiting(reasons) { reasons } else { [] }

@@ -212,15 +212,7 @@ fn own_change(side: Side, seen: Sentence, now: Sentence, combined: Side) -> Reas
 
 // Whether the text differs by more than its corrections.
 fn is_rewritten(side: Side, seen: Sentence, now: Sentence, combined: Side) -> Bool {
-  corrected = seen.words.map(each => {
-    id = each.entry else return each
-    spelled = combined.entries.get(id)?.spelling else return each
-    Word {
-      ..each,
-      text: spelling.corrected(each.text, was: side.entries[id].spelling, now: spelled),
-    }
-  })
-
+  corrected = seen.corrected(side.entries, combined.entries)
   not spelling.same(word.written(corrected), now.text())
 }
 
