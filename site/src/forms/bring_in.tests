@@ -495,3 +495,68 @@ test "a link that's replaced or lost is told, and a sentence's other changes fol
     "ʻO Sina loʻu igoa. · igoa no longer means name",
   ]
 }
+
+// The cases of the ticket about work that's lost to copies and Undo.
+
+fn exchange(from: BrowserTab, to: BrowserTab) {
+  offer(to, download(from))
+  to.click("Bring it in")
+}
+
+fn reasons(tab: BrowserTab, text: Str) -> List<Text> {
+  tab.visit("/review")
+  shown = tab.texts(css("#waiting [aria-label='{text}'] .reasons li"))
+  tab.click("Backup")
+  shown
+}
+
+// Each of Review's lines, with its button and its sentences.
+fn lines(tab: BrowserTab) -> List<Text> {
+  tab.visit("/review")
+  if tab.is_visible(css(".batch summary")) { tab.click(css(".batch summary")) }
+  shown = tab.texts(css(".batch :is(summary, button, li [lang=sm])"))
+  tab.click("Backup")
+  shown
+}
+
+test "a comment is kept, and keeps its sentence out of a line, though the copy's correction isn't" {
+  set_time_limit(120s)
+  mine = open_tab("/backup")
+  _ = download(mine)
+  work_in(mine, (edit book) => correct(edit book, "Sina", "Sīna"))
+  theirs = opening(download(mine), "copy")
+  work_in(theirs, (edit book) => {
+    ask(edit book, "ʻO Sīna lou tina.", "This says wedge")
+    correct(edit book, "Sīna", "Sinā")
+  })
+
+  work_in(mine, (edit book) => correct(edit book, "Sīna", "Siina"))
+  exchange(theirs, mine)
+  exchange(mine, theirs)
+  for tab in [mine, theirs] {
+    expect reasons(tab, "ʻO Siina lou tina.").has("Mele said: This says wedge")
+    expect lines(tab) == [
+      "Siina a woman’s name · corrected from Sina to Siina",
+      "Tālofa lava, Siina!",
+      "ʻO Siina loʻu igoa.",
+      "Approve 2 sentences",
+    ]
+  }
+}
+
+test "a comment is kept, and named in the preview, though the copy's edit isn't" {
+  set_time_limit(120s)
+  (mine, theirs) = two_browsers()
+  work_in(theirs, (edit book) => {
+    ask(edit book, eating, "Name the chief")
+    rewrite(edit book, eating, "ʻO loʻo taumafa le aliʻi lenei.")
+  })
+
+  work_in(mine, (edit book) => rewrite(edit book, eating, "ʻO loʻo taumafa le tamā."))
+  offer(mine, download(theirs))
+  expect counts(mine) == "(0)(0)(0)(0)(0)(1)"
+  expect opened(mine, "Approvals and requests that won’t hold (1)")
+    == ["ʻO loʻo taumafa le aliʻi lenei. in the copy · Mele’s request: Name the chief"]
+  mine.click("Bring it in")
+  expect reasons(mine, "ʻO loʻo taumafa le tamā.").has("Mele said: Name the chief")
+}
