@@ -8,7 +8,7 @@ import ../rules/combining/words { LeftOut }
 import ../rules/comparison { Piece, Relink, compare }
 import ../rules/entry { Entry, EntryId, LessonId }
 import ../rules/past { Detail, Item }
-import ../rules/sentence { Sentence, SentenceId }
+import ../rules/sentence { Sentence, SentenceId, Verdict }
 import ../rules/summary { Summary }
 
 // One of the preview's counts, and what it opens to.
@@ -95,7 +95,7 @@ table label(detail: Detail) -> Str {
   :counterpart(_)                 => "counterpart"
   :samoan or :reading or :uses(_) => "Samoan"
   :english                        => "English"
-  :verdict                        => "request"
+  :verdict or :comment(_)         => "request"
 }
 
 fn value(side: Side, item: Item, detail: Detail) -> Text {
@@ -125,7 +125,7 @@ fn sentence_value(side: Side, sentence: Sentence, detail: Detail) -> Text {
   match detail {
     :english => sentence.translation
     :lesson => lesson_value(side, sentence.lesson)
-    :verdict => verdict(sentence)
+    :verdict => verdict(sentence.verdict())
     else => {
       meanings = sentence.words.map(each => each.entry.map(id => side.entries[id].meaning) else "?")
       "“{sentence.text()}” ({meanings.join(" · ")})"
@@ -139,8 +139,8 @@ fn lesson_value(side: Side, id: LessonId?) -> Text {
   "{number}. {side.lessons[number - 1].title}"
 }
 
-fn verdict(sentence: Sentence) -> Text {
-  match sentence.verdict() {
+fn verdict(given: Verdict?) -> Text {
+  match given {
     some(:approval(speaker)) => "{speaker}’s approval"
     some(:request(request)) => "{request.speaker}’s request: {request.text}"
     none => "No review"
@@ -190,9 +190,9 @@ fn differs(before: Side, after: Side, item: Item, detail: Detail) -> Bool {
 }
 
 fn review(before: Side, after: Side, id: SentenceId) -> Text {
-  line = "{name(after, :sentence(id))} · {verdict(after.sentences[id])}"
+  line = "{name(after, :sentence(id))} · {verdict(after.sentences[id].verdict())}"
   if before.sentences.get(id) is some(was) and was.verdict() is not none {
-    "{line} · in place of {verdict(was)}"
+    "{line} · in place of {verdict(was.verdict())}"
   } else {
     line
   }
@@ -200,7 +200,7 @@ fn review(before: Side, after: Side, id: SentenceId) -> Text {
 
 fn lapse(lapsed: Lapse) -> Text {
   place = if lapsed.party == :mine { "in this book" } else { "in the copy" }
-  "“{lapsed.seen.text()}” {place} · {verdict(lapsed.seen)}"
+  "“{lapsed.seen.text()}” {place} · {verdict(lapsed.verdict)}"
 }
 
 // What both sides did, which for a sentence may be that two speakers approved it.

@@ -43,7 +43,8 @@ pub fn changed(take book: Book, change: Change) -> Book {
     rules.keeps_requests(old book, result)
   }
 
-  claim if succeeds and change is not :respell(_, _) | :edit_sentence(_, _, _, _) | :translate(_, _) {
+  claim if succeeds
+      and change is not :respell(_, _) | :edit_sentence(_, _, _, _) | :translate(_, _) {
     rules.keeps_texts(old book, result)
   }
 

@@ -1,7 +1,7 @@
 // What a book remembers so that it can be combined with its copies. It keeps no earlier books, but
 // only which version last changed each detail, so it hardly grows with the number of exchanges.
 import ./entry { EntryId, LessonId }
-import ./sentence { SentenceId }
+import ./sentence { Request, SentenceId }
 
 // Stands for the work that one book did between two downloads, or in bringing in a copy. It's drawn
 // at random, since Undo or an old file can take a book back, and a count would then repeat itself.
@@ -25,6 +25,7 @@ pub type Detail =
   | uses(EntryId)
   | english
   | verdict
+  | comment(Request)  // One that's among a sentence's reasons, whether or not it still stands.
 
 // The details that someone changes by working on an item itself. Reviewing it isn't such work.
 pub fn Item.details(self) -> List<Detail> {
@@ -49,9 +50,14 @@ pub fn Trail.versions(self, detail: Detail) -> List<Version> {
   @marks.get(detail) else @unmarked(detail)
 }
 
-// A detail with no mark is as it was when its item was added, and a link has yet to be made.
+// A detail with no mark is as it was when its item was added, and a link has yet to be made. A
+// comment with none was made on an earlier page.
 fn Trail.unmarked(self, detail: Detail) -> List<Version> {
-  if detail is not :counterpart(_) and @names.first() is some((added, _)) { [added] } else { [] }
+  if detail is not :counterpart(_) | :comment(_) and @names.first() is some((added, _)) {
+    [added]
+  } else {
+    []
+  }
 }
 
 pub fn Trail.mark(edit self, detail: Detail, take versions: List<Version>) {

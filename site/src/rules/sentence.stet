@@ -70,6 +70,14 @@ pub fn Sentence.awaits_only_words(self) -> Bool {
 
 pub data Request { speaker: Text, text: Text }
 
+pub fn Sentence.comments(self) -> List<Request> {
+  @reasons().filter_map(reason => if reason is :comment(speaker, text) {
+    Request { speaker, text }
+  } else {
+    none
+  })
+}
+
 // The change that a speaker last asked for, unless the sentence itself has changed since.
 pub fn Sentence.request(self) -> Request? { request_in(@reasons()) }
 

@@ -3,7 +3,7 @@ import json
 import ./book { Book }
 import ./entry { Entry, LessonId }
 import ./past { Item, Past, Trail, Version }
-import ./sentence { Reason, Sentence }
+import ./sentence { Request, Sentence }
 import ./word { Word }
 
 // The book as it is `after` one change, or one step of Undo, with that noted in the past that it
@@ -44,15 +44,26 @@ pub fn sealed(take book: Book, version: Version) -> Book {
   var past = Past { ..book.past, changed: Map() }
   past.versions.add(version)
   for (item, id) in items(book) {
-    if not past.trails.has(item) { past.trails[item] = Trail { names: [(version, id)] } }
+    if past.trails.has(item) { continue }
+    past.trails[item] = Trail { names: [(version, id)] }
+    for comment in comments_on(book, item) { past.trails[item].mark(:comment(comment), [version]) }
   }
 
   for (item, detail) in book.past.changed.keys() {
-    if edit past.trails.get(item) is some(trail) { trail.mark(detail, [version]) }
+    if edit past.trails.get(item) is some(trail) {
+      trail.mark(detail, [version])
+      trail.marks.retain(
+        (each, _) => not (each is :comment(it) and not comments_on(book, item).has(it))
+      )
+    }
   }
 
   book.remember(past)
   book
+}
+
+fn comments_on(book: Book, item: Item) -> List<Request> {
+  if item is :sentence(id) and book.sentences.get(id) is some(it) { it.comments() } else { [] }
 }
 
 pub fn is_sealed(book: Book) -> Bool {
@@ -150,7 +161,7 @@ fn note_sentences(edit past: Past, before: Book, after: Book) {
     if now.words != was.words { note_samoan(edit past, was, now, is_by_hand) }
     past.note(item, :english, was.translation, now.translation)
     note_move(edit past, item, (was.lesson, now.lesson), before, after)
-    if is_reviewed(was, now) { past.touch(item, :verdict) }
+    note_review(edit past, was, now)
   }
 
   for id, _ in after.sentences {
@@ -172,11 +183,13 @@ fn with_links(words: [Word]) -> Text {
   words.map(each => "{each.before}{each.text}[{json.encode(each.entry)}]{each.after}").join("")
 }
 
-// Whether an approval or a request was given or has ended. Asking the same thing again counts.
-fn is_reviewed(was: Sentence, now: Sentence) -> Bool {
-  was.verdict() != now.verdict() or comments(was) != comments(now)
-}
-
-fn comments(sentence: Sentence) -> Int {
-  sentence.reasons().count(reason => reason is :comment(_, _))
+// Notes an approval or a request that was given or has ended. Asking the same thing again counts.
+fn note_review(edit past: Past, was: Sentence, now: Sentence) {
+  (item, earlier, comments) = (Item.sentence(was.id), was.comments(), now.comments())
+  if was.verdict() != now.verdict() or earlier.size != comments.size { past.touch(item, :verdict) }
+  for comment in comments {
+    if comments.count(it => it == comment) > earlier.count(it => it == comment) {
+      past.touch(item, :comment(comment))
+    }
+  }
 }

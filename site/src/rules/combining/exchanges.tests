@@ -182,16 +182,18 @@ fn check_exchange(found: Combination, file: Book) {
     expect was.verdict() is none
       or was.verdict() == now.verdict()
       or (listed.approved + listed.asked_for).has(id)
-      or found.notes.lapses.any(lapse => lapse.party == :mine and lapse.seen == was)
+      or found.notes.lapses.any(
+        lapse => lapse.party == :mine and lapse.seen == was and was.verdict() == lapse.verdict
+      )
   }
 
   // Nor does a new one of theirs.
   for id, seen in found.sides.theirs.sentences {
-    expect seen.verdict() is none
-      or not found.sides.is_new(:theirs, :sentence(id), :verdict)
+    verdict = seen.verdict() else continue
+    expect not found.sides.is_new(:theirs, :sentence(id), :verdict)
       or after.sentences.get(id)?.verdict() == seen.verdict()
       or found.agreed.has(:sentence(id))
-      or found.notes.lapses.has(Lapse { party: :theirs, seen })
+      or found.notes.lapses.has(Lapse { party: :theirs, seen, verdict })
   }
 
   check_wording(found, listed)

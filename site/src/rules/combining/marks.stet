@@ -50,6 +50,7 @@ fn details_of(item: Item, trails: [Trail], theirs: Side, combined: Side) -> List
   details.append(item.details())
   if item is :sentence(id) {
     details.extend([:reading, :verdict])
+    details.append(combined.sentences[id].comments().map(each => Detail.comment(each)))
     for each in combined.sentences[id].words {
       if each.entry is some(linked) { details.push(:uses(linked)) }
     }
@@ -66,7 +67,7 @@ fn details_of(item: Item, trails: [Trail], theirs: Side, combined: Side) -> List
 fn is_work(item: Item, detail: Detail, combined: Side) -> Bool {
   match (item, detail) {
     (:sentence(id), :verdict) => combined.sentences[id].verdict() is not none
-    else => detail is not :reading | :uses(_)
+    else => detail is not :reading | :uses(_) | :comment(_)
   }
 }
 
@@ -168,6 +169,9 @@ fn sentence_agrees(
     :english => own.translation == now.translation
     :lesson => own.lesson == now.lesson
     :verdict => (try Stand.of(sides, party, now, combined.entries)).has_verdict_of(now)
+    :comment(comment)
+      if own.comments().has(comment)
+        and not sides.of(party).versions(:sentence(id), detail).is_empty() => true
     else => none
   }
 }

@@ -7,8 +7,8 @@ import ../word { Word }
 import ./side { Side }
 import ./sides { Clash, Party, Sides }
 
-// An approval or a request that won't hold, with the sentence as its speaker saw it.
-pub data Lapse { party: Party, seen: Sentence }
+// An approval or a request that won't hold, with the sentence as that side has it.
+pub data Lapse { party: Party, seen: Sentence, verdict: Verdict }
 
 // One side's sentence, and how it compares with the combined one.
 pub data Stand {
@@ -16,8 +16,9 @@ pub data Stand {
   sentence: Sentence,
   // Whether the other side has yet to hear that its verdict was given, or has ended.
   is_new: Bool,
-  has_text: Bool,  // The same text, links and English, which is what a request is about.
-  has_form: Bool,  // That, and each word's spelling and lesson, which is what's approved.
+  has_new_comment: Bool,  // Even one whose request has ended.
+  has_text: Bool,         // The same text, links and English, which is what a request is about.
+  has_form: Bool,         // That, and each word's spelling and lesson, which is what's approved.
 }
 
 pub fn Stand.of(sides: Sides, party: Party, now: Sentence, combined: WordList) -> Stand? {
@@ -26,6 +27,7 @@ pub fn Stand.of(sides: Sides, party: Party, now: Sentence, combined: WordList) -
     party,
     sentence: seen,
     is_new: sides.is_new(party, :sentence(now.id), :verdict),
+    has_new_comment: not sides.new_comments(party, seen).is_empty(),
     has_text: has_text(seen, now),
     has_form: has_form(seen, sides.of(party).entries, now, combined),
   }
@@ -54,10 +56,15 @@ pub fn Stand.has_verdict_of(self, now: Sentence) -> Bool {
   @sentence.verdict() == now.verdict() and (now.verdict().map(it => @fits(it)) else true)
 }
 
-// A verdict that the other side has ended stays ended, unless what ended it isn't taken.
+// A verdict that the other side has ended stays ended, unless what ended it isn't taken. A comment
+// always is.
 fn Stand.holds(self, stands: [Stand]) -> Bool {
   verdict = @sentence.verdict() else return false
-  @fits(verdict) and (@is_new or not stands.any(other => other.is_new and other.fits(verdict)))
+  is_ended = stands.any(other => {
+    (other.is_new and other.fits(verdict)) or (other.has_new_comment and verdict is :approval(_))
+  })
+
+  @fits(verdict) and (@is_new or not is_ended)
 }
 
 // Whether a speaker on one side gave this `review` to the sentence just as it's `now`, with each of
@@ -101,8 +108,8 @@ pub fn combined_review(
   }
 
   for stand in stands {
-    if has_lapsed(stand, winner) {
-      lapses.push(Lapse { party: stand.party, seen: stand.sentence })
+    if stand.sentence.verdict() is some(verdict) and has_lapsed(stand, verdict, winner) {
+      lapses.push(Lapse { party: stand.party, seen: stand.sentence, verdict })
     }
   }
 
@@ -124,8 +131,7 @@ pub fn is_seconded(sides: Sides, now: Sentence, combined: WordList) -> Bool {
     and theirs.sentence.review != now.review
 }
 
-fn has_lapsed(stand: Stand, winner: Stand?) -> Bool {
-  verdict = stand.sentence.verdict() else return false
+fn has_lapsed(stand: Stand, verdict: Verdict, winner: Stand?) -> Bool {
   if winner is some(kept) {
     are_approvals = kept.sentence.is_approved() and stand.sentence.is_approved()
     if stand.fits(verdict) and (are_approvals or kept.sentence.verdict() == verdict) {
@@ -137,6 +143,19 @@ fn has_lapsed(stand: Stand, winner: Stand?) -> Bool {
   }
 
   stand.is_new or stand.party == :mine
+}
+
+// The new comments on one side's sentence that the preview has to name, as they won't stand. One
+// that comes in along with a change to its sentence is left for Review. `now` is none if it's gone.
+pub fn ended_comments(sides: Sides, party: Party, seen: Sentence, now: Sentence?) -> List<Request> {
+  sides.new_comments(party, seen).filter(comment => {
+    kept = now else return true
+    if not kept.comments().has(comment) { return true }
+    party == :theirs
+      and kept.request() != comment
+      and sides.mine.sentences.get(seen.id) is some(own)
+      and has_text(own, kept)
+  })
 }
 
 // What has happened to the sentence on both sides, and in combining them.
@@ -170,7 +189,7 @@ fn reasons_for(sides: Sides, stands: [Stand], now: Sentence, combined: Side) -> 
 // Whether the other side's reasons tell the whole story.
 fn is_outdated(stand: Stand, stands: [Stand]) -> Bool {
   other = stands.first_where(each => each.party != stand.party) else return false
-  if not other.has_form { return false }
+  if stand.has_new_comment or not other.has_form { return false }
   if stand.is_new {
     return stand.sentence.verdict() is none and not stand.has_form
   }
@@ -210,10 +229,15 @@ fn own_change(side: Side, seen: Sentence, now: Sentence, combined: Side) -> Reas
   :relinked(try relinked(seen.words, now.words))
 }
 
-// Whether the text differs by more than its corrections.
+// Whether the text differs by more than its corrections. They can leave a capital behind, so that
+// only counts if it has ended a request, which would otherwise have no reason to follow it.
 fn is_rewritten(side: Side, seen: Sentence, now: Sentence, combined: Side) -> Bool {
-  corrected = seen.corrected(side.entries, combined.entries)
-  not spelling.same(word.written(corrected), now.text())
+  corrected = word.written(seen.corrected(side.entries, combined.entries))
+  if seen.needs_a_change() {
+    corrected != now.text()
+  } else {
+    not spelling.same(corrected, now.text())
+  }
 }
 
 // The first word that has another link.

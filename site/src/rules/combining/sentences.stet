@@ -4,7 +4,7 @@ import ../past { Item }
 import ../sentence { Sentence, SentenceId }
 import ../word { Word }
 import ./reach { Reach }
-import ./reviews { Lapse, combined_review }
+import ./reviews { Lapse, combined_review, ended_comments }
 import ./samoan { combined_samoan }
 import ./side { Side }
 import ./sides { Clash, Party, Sides }
@@ -133,9 +133,15 @@ fn reviewed(sides: Sides, kept: Sentences, combined: Side, edit notes: Notes) ->
 
   for party in Party.all {
     for id, seen in sides.of(party).sentences {
-      is_lost = not kept.has(id) and seen.verdict() is not none
-      if is_lost and sides.is_new(party, :sentence(id), :verdict) {
-        notes.lapses.push(Lapse { party, seen })
+      if not kept.has(id)
+          and seen.verdict() is some(verdict)
+          and sides.is_new(party, :sentence(id), :verdict) {
+        notes.lapses.push(Lapse { party, seen, verdict })
+      }
+
+      for comment in ended_comments(sides, party, seen, sentences.get(id)) {
+        lapse = Lapse { party, seen, verdict: :request(comment) }
+        if not notes.lapses.has(lapse) { notes.lapses.push(lapse) }
       }
     }
   }

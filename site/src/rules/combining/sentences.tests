@@ -125,3 +125,60 @@ test "what a correction ended in the copy stands here, if the correction is left
   correct(edit theirs, "tina", "tinā")
   expect outcome(mine, theirs).side.sentences == mine.sentences
 }
+
+const sinas_mother = "ʻO Sina lou tina."
+
+test "a comment ends an old approval, even if the correction that followed it is left out" {
+  var (mine, theirs) = two_copies()
+  add_word(edit mine, "tinā", "mother")
+  ask(edit theirs, sinas_mother, "This says wedge")
+  correct(edit theirs, "tina", "tinā")
+  now = outcome(mine, theirs).sentence(sinas_mother)
+  expect now.verdict() is none and now.comments().map(each => each.text) == ["This says wedge"]
+}
+
+test "a comment that has ended is named if its sentence is deleted, or approved without seeing it" {
+  var (mine, theirs) = two_copies()
+  ask(edit theirs, sinas_mother, "This says wedge")
+  correct(edit theirs, "tina", "tinā")
+  correct(edit mine, "tina", "tinā")
+  if each(false, true) {
+    delete(edit mine, "ʻO Sina lou tinā.")
+  } else {
+    approve(edit mine, "ʻO Sina lou tinā.", "Sione")
+  }
+
+  for found in [outcome(mine, theirs), outcome(theirs, mine)] {
+    expect found.notes.lapses.map(each => each.verdict)
+      == [:request(Request { speaker: "Mele", text: "This says wedge" })]
+  }
+}
+
+test "a comment that a speaker saw before approving is answered, and isn't named" {
+  var (mine, theirs) = two_copies()
+  correct(edit mine, "tina", "tinā")
+  correct(edit theirs, "tina", "tinā")
+  approve(edit theirs, "ʻO loʻu tinā lenei.")
+  found = outcome(mine, theirs)
+  expect found.sentence("ʻO loʻu tinā lenei.").is_approved() and found.notes == Notes {}
+}
+
+test "a comment outlasts an approved edit that only changed a capital" {
+  var (mine, theirs) = two_copies()
+  rewrite(edit mine, goodbye, "Tōfā Soifua.")
+  approve(edit mine, "Tōfā Soifua.", "Sione")
+  move_word(edit mine, "soifua", 2)
+  ask(edit theirs, goodbye, "Too formal.")
+  expect outcome(mine, theirs).sentence("Tōfā Soifua.").comments().size == 1
+}
+
+test "a comment in a file from an earlier page is kept too" {
+  var (mine, theirs) = two_copies()
+  ask(edit theirs, eating, "Name the chief")
+  rewrite(edit theirs, eating, "ʻO loʻo taumafa le aliʻi lenei.")
+  rewrite(edit mine, eating, "ʻO loʻo taumafa le tamā.")
+  var past = copy theirs.past
+  past.changed.retain((key, _) => key.1 is not :comment(_))
+  theirs.remember(past)
+  expect outcome(mine, theirs).sentence("ʻO loʻo taumafa le tamā.").comments().size == 1
+}

@@ -1,6 +1,7 @@
 // Two books under the same ids, and which of them has its way where they differ.
 import ../entry { LessonId }
 import ../past { Detail, Item }
+import ../sentence { Request, Sentence }
 import ./side { Side }
 
 pub table Party | label: Str {
@@ -30,6 +31,18 @@ pub fn Sides.of(self, party: Party) -> read Side {
 pub fn Sides.is_new(self, party: Party, item: Item, detail: Detail) -> Bool {
   versions = @of(party).versions(item, detail)
   not versions.is_empty() and not versions.any(each => @of(party.other()).past.versions.has(each))
+}
+
+// The comments on this side's sentence that the other has yet to see. For one that an earlier page
+// saved, all that's known is whether anything has been said since.
+pub fn Sides.new_comments(self, party: Party, seen: Sentence) -> List<Request> {
+  item = Item.sentence(seen.id)
+  seen.comments().filter(comment => {
+    is_marked = not @of(party).versions(item, :comment(comment)).is_empty()
+    @is_new(party, item, if is_marked { :comment(comment) } else { :verdict })
+      and not (@of(party.other()).sentences.get(seen.id) is some(other)
+        and other.comments().has(comment))
+  })
 }
 
 // Whether neither side has touched a detail since they last had the same value for it.
