@@ -560,3 +560,87 @@ test "a comment is kept, and named in the preview, though the copy's edit isn't"
   mine.click("Bring it in")
   expect reasons(mine, "ʻO loʻo taumafa le tamā.").has("Mele said: Name the chief")
 }
+
+// Each brings in the download that the other made before hearing from them.
+fn cross(one: BrowserTab, other: BrowserTab) {
+  files = (download(one), download(other))
+  for (tab, file) in [(one, files.1), (other, files.0)] {
+    offer(tab, file)
+    tab.click("Bring it in")
+  }
+}
+
+type Crossing = correction | move | correction_and_english
+
+test "approvals that cross with a correction or a move have its line, in both books" {
+  set_time_limit(180s)
+  (sleeping, this) = ("ʻO loʻo moe le teine.", "ʻO le teine lenei.")
+  mine = open_tab("/backup")
+  _ = download(mine)
+  work_in(mine, (edit book) => {
+    add_sentence(edit book, sleeping, "The girl is sleeping.", 3)
+    add_sentence(edit book, this, "This is the girl.", 2)
+  })
+
+  theirs = opening(download(mine), "copy")
+  work_in(theirs, (edit book) => {
+    for text in [sleeping, this] { approve(edit book, text) }
+  })
+
+  done = each(Crossing.all)
+  work_in(mine, (edit book) => {
+    if done == :move {
+      move_word(edit book, "teine", 1)
+    } else {
+      correct(edit book, "teine", "tēine")
+    }
+
+    if done == :correction_and_english {
+      rewrite(edit book, "ʻO le tēine lenei.", "ʻO le tēine lenei.", "Here is the girl.")
+    }
+  })
+
+  cross(mine, theirs)
+  corrected = "tēine girl · corrected from teine to tēine"
+  (eats, sleeps) = ("ʻO loʻo ʻai le tēine.", "ʻO loʻo moe le tēine.")
+  expected: List<Text> = match done {
+    :correction => [corrected, eats, sleeps, "ʻO le tēine lenei.", "Approve 3 sentences"]
+    :correction_and_english => [corrected, eats, sleeps, "Approve 2 sentences"]
+    :move => [
+      "teine girl · moved to lesson 1. Greetings",
+      "ʻO loʻo ʻai le teine.",
+      sleeping,
+      this,
+      "Approve 3 sentences",
+    ]
+  }
+
+  for tab in [mine, theirs] {
+    expect lines(tab).sorted() == expected.sorted()
+    expect saved(tab).sentences.count((_, each) => not each.is_approved()) == 7
+  }
+}
+
+test "a press that crosses with another word's correction leaves just that word to judge" {
+  set_time_limit(120s)
+  mine = open_tab("/backup")
+  _ = download(mine)
+  work_in(mine, (edit book) => correct(edit book, "Sina", "Sīna"))
+  theirs = opening(download(mine), "copy")
+  theirs.visit("/review")
+  theirs.type("Your name", "Mele")
+  theirs.click("Approve 3 sentences")
+  theirs.click("Backup")
+  work_in(mine, (edit book) => correct(edit book, "ʻo", "o"))
+  cross(mine, theirs)
+  for tab in [mine, theirs] {
+    expect lines(tab) == [
+      "o noun marker · corrected from ʻo to o",
+      "O ai lou suafa?",
+      "O Sīna loʻu igoa.",
+      "O loʻu tamā lenei.",
+      "O Sīna lou tina.",
+      "Approve 4 sentences",
+    ]
+  }
+}
