@@ -502,3 +502,47 @@ fn check_comments(found: Combination, file: Book, edit shown: Set<Text>) {
     shown.add(text)
   }
 }
+
+type WordChange = correct(Spelling) | move(lesson: Pick) | both(Spelling, lesson: Pick)
+
+fn change_word(edit book: Book, word: Int, change: WordChange) {
+  if change is :correct(spelled) | :both(spelled, _) {
+    do_work(edit book, :respell(word % 6, spelled))
+  }
+
+  if change is :move(to) | :both(_, to) { do_work(edit book, :move_word(word % 6, to)) }
+}
+
+// Each sentence that a line could have, with the word that it waits for.
+fn causes(book: Book) -> List<Text> {
+  book.sentences.values()
+    .filter_map(each => {
+      Cause { word, was, is_moved } = try sole_cause(book, each)
+      "{each.text()} {name(book, word)} {was else ""} {is_moved}"
+    })
+    .sorted()
+}
+
+test "whatever came before, approvals that cross with a word's change give the lines that they would have given first" (
+  earlier: [Work; 6],
+  word: Pick,
+  change: WordChange,
+  is_passed_on: Bool,
+) {
+  set_time_limit(120s)
+  var mine = small_book()
+  for work in earlier { do_work(edit mine, work) }
+  var theirs = download(edit mine)
+  for each in theirs.sentences.values().filter(it => it.is_all_linked()) {
+    make(edit theirs, :approve(each, "Sione"))
+  }
+
+  file = download(edit theirs)
+  var in_turn = (preview(mine, file) catch :nothing_new { return }).after
+  change_word(edit in_turn, word, change)
+  change_word(edit mine, word, change)
+
+  _ = bring_in(edit theirs, edit mine) catch :nothing_new { return }
+  mine = preview(mine, if is_passed_on { download(edit theirs) } else { file }).after
+  expect causes(mine) == causes(in_turn) and causes(theirs) == causes(in_turn)
+}
