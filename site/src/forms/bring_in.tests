@@ -162,7 +162,7 @@ test "2: an approval holds if its speaker saw the sentence as it ends up, and a 
   lapsed = "Mele approved it without seeing what was changed in another copy."
   expected: List<Text> = match done {
     :english => ["New sentence.", "Edited. It was {eating} (The chief is eating.)", lapsed]
-    :move => ["New sentence.", "taumafa moved to the lesson At home.", lapsed]
+    :move => ["taumafa moved to the lesson At home.", lapsed]
     else => []
   }
 

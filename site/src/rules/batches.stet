@@ -70,7 +70,7 @@ pub fn sole_cause(book: Book, sentence: Sentence) -> Cause? {
   altered = try subject(book, try reasons.first(), words, reasons)
   if reasons[1..].any(reason => subject(book, reason, words, reasons) != altered) { return none }
 
-  earlier = reasons.filter_map(reason => correction(reason)?.was)
+  earlier = reasons.filter_map(reason => reason.correction()?.was)
   Cause {
     word: altered.id,
     was: earlier.first_where(was => was != altered.spelling),
@@ -83,7 +83,7 @@ pub fn sole_cause(book: Book, sentence: Sentence) -> Cause? {
 fn subject(book: Book, reason: Reason, words: [Entry], reasons: [Reason]) -> Entry? {
   claim if result is some(found) { words.has(found) }
 
-  name = if reason is :moved(moved, _) { moved } else { (try correction(reason)).now }
+  name = if reason is :moved(moved, _) { moved } else { (try reason.correction()).now }
   spellings = later_spellings(name, reasons)
   var fitting = words.filter(each => spellings.has(each.spelling))
   if fitting.size > 1 and reason is :moved(_, title) {
@@ -97,20 +97,11 @@ fn subject(book: Book, reason: Reason, words: [Entry], reasons: [Reason]) -> Ent
 // corrections in any order.
 fn later_spellings(first: Str, reasons: [Reason]) -> List<Text> {
   var spellings: List<Text> = [first]
-  corrections = reasons.filter_map(correction)
+  corrections = reasons.filter_map(each => each.correction())
   while corrections.first_where(each => spellings.has(each.was) and not spellings.has(each.now))
       is some(next) {
     spellings.push(next.now)
   }
 
   spellings
-}
-
-data Correction { was: Text, now: Text }
-
-fn correction(reason: Reason) -> Correction? {
-  match reason {
-    :respelled(was, now) | :recapitalized(was, now) => Correction { was, now }
-    else => none
-  }
 }

@@ -1,6 +1,6 @@
 import ./combining/work { add_sentence, add_word, approve, ask, bring_in, choose, correct, lesson }
-import ./combining/work { make, move_word, remove_word, rewrite, two_copies }
-import ./helpers { approve_all, entry_id, teach, write }
+import ./combining/work { download, make, move_word, remove_word, rewrite, two_copies }
+import ./helpers { approve_all, entry_id, sentence_id, teach, write }
 import ./sample
 
 fn lines(book: Book) -> List<Text> {
@@ -149,7 +149,71 @@ test "a correction that a speaker's approvals didn't see has a line once they co
   make(edit theirs, :approve_batch(batches(theirs)[0].sentences, "Mele"))
   correct(edit mine, "Siina", "Sīna")
   _ = bring_in(edit mine, edit theirs)
-  expect lines(mine) == ["Sīna (a woman’s name) from Sina: 3"]
+  expect lines(mine) == ["Sīna (a woman’s name) from Siina: 3"]
+}
+
+// Both copies have two new sentences with "teine", and the copy's speaker has approved them.
+fn out_for_review() -> (Book, Book) {
+  var mine = sample.course()
+  for text in ["Le teine.", "Le teine!"] { add_sentence(edit mine, text) }
+  var theirs = download(edit mine)
+  for text in ["Le teine.", "Le teine!"] { approve(edit theirs, text) }
+  (mine, theirs)
+}
+
+type Aside = comment | english | other_word | capital
+
+test "an approval that crosses with a correction doesn't answer what its speaker never saw" {
+  var (mine, theirs) = out_for_review()
+  aside = each(Aside.all)
+  if aside == :comment { ask(edit mine, "Le teine!", "Too loud.", "Sione") }
+  if aside == :capital { rewrite(edit mine, "Le teine!", "Le Teine!") }
+  correct(edit mine, "teine", "tēine")
+  if aside == :english {
+    for english in ["Girl!", "English."] { rewrite(edit mine, "Le tēine!", "Le tēine!", english) }
+  }
+
+  if aside == :other_word {
+    for number in [1, 2] { move_word(edit mine, "le", number) }
+  }
+
+  _ = bring_in(edit mine, edit theirs)
+  expect sole_cause(
+    mine,
+    mine.sentences[sentence_id(mine, if aside == :capital { "Le Tēine!" } else { "Le tēine!" })],
+  ) is none
+  expect aside == :other_word or lines(mine) == ["tēine (girl) from teine: 2"]
+}
+
+test "crossing approvals still have their line if the word changes again on either side" {
+  var (mine, theirs) = out_for_review()
+  correct(edit mine, "teine", "tēine")
+  if each(false, true) { _ = bring_in(edit theirs, edit mine) }
+  if each(false, true) {
+    move_word(edit mine, "tēine", 1)
+  } else {
+    make(edit theirs, :move_entry(entry_id(mine, "tēine"), lesson(theirs, 1)))
+  }
+
+  _ = (bring_in(edit mine, edit theirs), bring_in(edit theirs, edit mine))
+  for book in [mine, theirs] { expect lines(book) == ["tēine (girl) from teine moved: 3"] }
+}
+
+test "a speaker's own correction and press leave just the word that was changed meanwhile" {
+  var (mine, theirs) = two_copies()
+  correct(edit theirs, "Sina", "Sīna")
+  make(edit theirs, :approve_batch(batches(theirs)[0].sentences, "Mele"))
+  correct(edit mine, "ʻo", "o")
+  _ = bring_in(edit mine, edit theirs)
+  expect lines(mine) == ["o (noun marker) from ʻo: 4"]
+}
+
+test "a request that a crossing approval has answered keeps no sentence out of the line" {
+  var (mine, theirs) = two_copies()
+  approve(edit theirs, "ʻO loʻu tina lenei.")
+  correct(edit mine, "tina", "tinā")
+  _ = bring_in(edit mine, edit theirs)
+  expect lines(mine) == ["tinā (mother) from tina: 2"]
 }
 
 test "a word that one side moved and the other corrected has one line in both books" {
@@ -246,4 +310,19 @@ test "a sentence is in a line just when one word's changes are all since it was 
         == if since.words.size == 1 and not since.is_edited { since.words.keys()[0] } else { none }
     }
   }
+}
+
+test "an earlier correction of that spelling, which the speaker saw, isn't taken for the one she missed" {
+  var mine = sample.course()
+  correct(edit mine, "Sina", "Sīna")
+  rewrite(edit mine, greeting, greeting, "Hi, Sina!")
+  correct(edit mine, "Sīna", "Sina")
+  var theirs = download(edit mine)
+  for each in theirs.sentences.values() {
+    if each.uses(entry_id(mine, "Sina")) { approve(edit theirs, each.text()) }
+  }
+
+  correct(edit mine, "Sina", "Siina")
+  _ = bring_in(edit mine, edit theirs)
+  expect lines(mine) == ["Siina (a woman’s name) from Sina: 3"]
 }

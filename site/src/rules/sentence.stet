@@ -25,6 +25,15 @@ pub fn Reason.is_word_change(self) -> Bool {
   self is :respelled(_, _) | :recapitalized(_, _) | :moved(_, _) | :lapsed(_)
 }
 
+pub data Correction { was: Text, now: Text }
+
+pub fn Reason.correction(self) -> Correction? {
+  match self {
+    :respelled(was, now) | :recapitalized(was, now) => Correction { was, now }
+    else => none
+  }
+}
+
 // A sentence that's waiting has all that has happened since it was last approved, oldest first.
 pub type Review = approved(speaker: Text) | waiting(reasons: List<Reason>)
 

@@ -51,9 +51,12 @@ fn Stand.fits(self, verdict: Verdict) -> Bool {
   if verdict is :approval(_) { @has_form } else { @has_text }
 }
 
-// Whether the combined sentence has this side's own verdict, or they both have none.
+// Whether the combined sentence has this side's own verdict, or they both have none. Then this side
+// has to know of each approval that didn't hold, since the reasons may go back to it.
 pub fn Stand.has_verdict_of(self, now: Sentence) -> Bool {
-  @sentence.verdict() == now.verdict() and (now.verdict().map(it => @fits(it)) else true)
+  if @sentence.verdict() != now.verdict() { return false }
+  if now.verdict() is some(verdict) { return @fits(verdict) }
+  now.reasons().all(reason => reason is not :lapsed(_) or @sentence.reasons().has(reason))
 }
 
 // A verdict that the other side has ended stays ended, unless what ended it isn't taken. A comment
@@ -160,6 +163,10 @@ pub fn ended_comments(sides: Sides, party: Party, seen: Sentence, now: Sentence?
 
 // What has happened to the sentence on both sides, and in combining them.
 fn reasons_for(sides: Sides, stands: [Stand], now: Sentence, combined: Side) -> List<Reason> {
+  if stands.filter_map(stand => since_approval(sides, stand, stands, now, combined)) is [only] {
+    return only
+  }
+
   var reasons = List<Reason>()
   for stand in stands {
     if not is_outdated(stand, stands) { add_missing(edit reasons, stand.sentence.reasons()) }
@@ -184,6 +191,43 @@ fn reasons_for(sides: Sides, stands: [Stand], now: Sentence, combined: Side) -> 
   }
 
   reasons
+}
+
+// An approval that the other side hadn't heard of answers that side's earlier reasons. This is
+// what's left to judge, if this side has one, and only corrections and moves set its sentence
+// apart.
+fn since_approval(
+  sides: Sides,
+  stand: Stand,
+  stands: [Stand],
+  now: Sentence,
+  combined: Side,
+) -> List<Reason>? {
+  other = try stands.first_where(each => each.party != stand.party)
+  (side, seen) = (sides.of(stand.party), stand.sentence)
+
+  // If both sides have news, this one's may only be the end of an approval that they shared.
+  is_latest =
+    stand.is_new and (seen.is_approved() or (seen.awaits_only_words() and not other.is_new))
+  if not is_latest or other.has_new_comment or seen.translation != now.translation { return none }
+  if seen.corrected(side.entries, combined.entries) != now.words { return none }
+
+  // What followed a change that the speaker missed is unanswered too, even if it was put back.
+  (missed, history) = (word_changes(side, seen, now, combined), other.sentence.reasons())
+  starts = missed.filter_map(each => history.find_last_where(reason => begins_alike(reason, each)))
+  var reasons = seen.reasons()
+  add_missing(edit reasons, history[(starts.min() else history.size)..])
+  if seen.review is :approved(speaker) and not stand.has_form {
+    add_missing(edit reasons, [:lapsed(speaker)])
+  }
+
+  add_missing(edit reasons, missed)
+  reasons
+}
+
+// Whether these are the same move, or corrections of the same spelling.
+fn begins_alike(one: Reason, other: Reason) -> Bool {
+  one == other or (one.correction() is some(first) and first.was == other.correction()?.was)
 }
 
 // Whether the other side's reasons tell the whole story.
