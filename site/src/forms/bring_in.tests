@@ -644,3 +644,43 @@ test "a press that crosses with another word's correction leaves just that word 
     ]
   }
 }
+
+fn correct_sina(tab: BrowserTab) {
+  tab.click("Course")
+  tab.click(css(".chips a", showing: "Sina"))
+  tab.click("Correct spelling")
+  tab.type(css("#spelling"), "Sīna")
+  tab.click("Correct it")
+  tab.click("Backup")
+}
+
+fn press(tab: BrowserTab, buttons: [Str]) {
+  for button in buttons {
+    wait(1s)
+    tab.click(button)
+  }
+}
+
+test "a correction that's undone reaches the copy, though Undo goes on past bringing that in" {
+  set_time_limit(180s)
+  (mine, theirs) = two_browsers()
+  work_in(theirs, (edit book) => add_word(edit book, "moa", "chicken"))
+  exchange(theirs, mine)
+  correct_sina(mine)
+  exchange(mine, theirs)
+  press(mine, ["Undo", "Undo"])
+  if each(false, true) { press(mine, ["Redo", "Redo", "Undo", "Undo"]) }
+  expect new_words(mine).is_empty() and sentence(mine, "ʻO Sina lou tina.").is_approved()
+
+  offer(theirs, download(mine))
+  expect clashes(theirs).is_empty() and counts(theirs) == "(0)(4)(0)(3)(0)(0)"
+  expect opened(theirs, "Changed (4)")[0] == "Sīna (a woman’s name) · spelling: Sīna → Sina"
+  theirs.click("Bring it in")
+
+  work_in(theirs, (edit book) => add_word(edit book, "lima", "hand"))
+  offer(mine, download(theirs))
+  expect clashes(mine).is_empty() and counts(mine) == "(2)(0)(0)(0)(0)(0)"
+  mine.click("Bring it in")
+  expect new_words(mine) == ["lima", "moa"] and course(mine)[1] == "Ready"
+  expect sentence(mine, "ʻO Sina lou tina.").is_approved()
+}
