@@ -1,6 +1,5 @@
 // The book that this browser keeps, and the only ways in which the page changes it.
 import storage
-import extra/undo
 import widgets/dialog
 import widgets/toasts
 import ./rules/book { Book }
@@ -12,6 +11,7 @@ import ./rules/past { Version }
 import ./rules/refusal { Refusal }
 import ./rules/sample
 import ./rules/tracking
+import ./rules/undoing { Steps }
 
 const storage_key = "book"
 
@@ -40,12 +40,7 @@ task note_failure {
   @text_at_failure = saved_text()
 }
 
-// An era ends when a whole book is put in place. Undo takes that back along with its past, which
-// within an era it has to keep, since a download may have gone out.
-data Step { book: Book, era: Int }
-
-var history = undo.History<Step>.new(max_steps: 50)
-var era = 0
+var history = Steps()
 var last_saved: Book? = none  // The book that the history leads back from.
 
 pub live book = @saved.value
@@ -62,11 +57,12 @@ pub fn save(seen: Book, change: Change, done: Str) {
     replace(edit newest, tracking.tracked(newest, changed_since(seen, copy newest, change)))
   })
 
-  if before != @book { record(before, done) }
+  if before == @book { return }
+  @history.record_change(before)
+  announce(done)
 }
 
-fn record(take before: Book, done: Str) {
-  @history.record(Step { book: before, era: @era })
+fn announce(done: Str) {
   @last_saved = @book
   offer_undo(done)
 }
@@ -88,8 +84,8 @@ pub fn replace_book(take other: Book, question: Str) {
   @saved.read_again()
   before = copy @book
   put(other)
-  record(before, "The book was replaced.")
-  @era += 1
+  @history.record_replacement(before)
+  announce("The book was replaced.")
 }
 
 // Saves a combination that was previewed when the book was as in `seen`, unless it no longer is.
@@ -100,8 +96,8 @@ pub fn bring_in(seen: Book, found: Combination) {
     newest = found.after
   })
 
-  record(found.before, "The copy was brought in.")
-  @era += 1
+  @history.record_copy(found)
+  announce("The copy was brought in.")
 }
 
 // The text to download. The book keeps its version, so that it will know a copy that comes back.
@@ -136,26 +132,21 @@ pub fn undo_change() {
 // This is only public so that the claim in app.stet can name it.
 pub fn step_back() {
   catch_up()
-  var earlier = Step { book: @book, era: @era }
-  if @history.undo(edit earlier) { go_to(earlier) }
+  if @history.undo(@book) is some(earlier) { put(earlier) }
 }
 
 pub fn redo_change() {
   offer_undo.stop()
   catch_up()
-  var later = Step { book: @book, era: @era }
-  if @history.redo(edit later) { go_to(later) }
-}
-
-fn go_to(step: Step) {
-  put(if step.era == @era { tracking.restored(@book, step.book) } else { step.book })
-  @era = step.era
-  @last_saved = @book
+  if @history.redo(@book) is some(later) { put(later) }
 }
 
 // After a failed save, the slot's `set` would write over what another tab has saved since, where
 // `change` fails again.
-fn put(whole: Book) { @saved.change(newest => newest = copy whole) }
+fn put(whole: Book) {
+  @saved.change(newest => newest = copy whole)
+  @last_saved = @book
+}
 
 // A download saves the book, but leaves no work for Undo to erase.
 fn hear_other_tab() {
@@ -177,5 +168,5 @@ fn catch_up() {
 
 fn end_history() {
   offer_undo.stop()
-  @history.clear()
+  @history = Steps()
 }
