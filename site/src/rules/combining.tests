@@ -196,3 +196,10 @@ test "two edits that were approved apart are among the reasons, though a move ca
     :edited("Tōfā soifua!", "Goodbye."),
   ]
 }
+
+test "a phrase that the copy spelled by a correction joins no words, and doesn't clash" {
+  var (mine, theirs) = two_copies()
+  add_word(edit theirs, "tofa soifua", "farewell", 1)
+  correct(edit theirs, "tofa soifua", "tōfā soifua")
+  expect bring_in(edit mine, edit theirs) == 0 and mine.sentences == theirs.sentences
+}
