@@ -418,6 +418,22 @@ test "each detail comes out as comparing both sides with the first download says
   }
 }
 
+// A word is added and then corrected, which is how a spelling comes to be listed but not linked.
+test "a copy that's the only one with any work is taken as it is, with no clash" (
+  added: Spelling,
+  corrected: Spelling,
+  works: [Work; 3],
+) {
+  set_time_limit(120s)
+  var mine = small_book()
+  var theirs = copy mine
+  do_work(edit theirs, :add_word(added, 2, 0, true))
+  do_work(edit theirs, :respell(3, corrected))
+  for work in works { do_work(edit theirs, work) }
+  clashes = bring_in(edit mine, edit theirs) catch :nothing_new { 0 }
+  expect clashes == 0 and contents(mine) == contents(theirs)
+}
+
 // A removal is taken or asked about, and is always asked about if the other side changed the item.
 fn check_presence<T: Equal + Copy>(found: Combination, item: Item, values: [T?]) {
   [base, mine, theirs, now] = values else panic("there are four books")
