@@ -1,6 +1,7 @@
 // Combines the Samoan of a sentence that both sides have. Only work on the sentence itself counts
 // as changing it, and not what a side's word list did to it.
 import ../entry { EntryId, WordList }
+import ../matching
 import ../past { Item }
 import ../word { Word }
 import ./sides { Clash, Party, Sides }
@@ -21,8 +22,18 @@ pub fn combined_samoan(
 
   reader = sides.changer(item, :reading)
   if word_by_word(sides, mine, theirs, reader, combined) is some(words) { return words }
+  if reader is none and unchanged(sides, item, combined) is some(words) { return words }
   winner = reader else sides.ask(Clash { item, detail: :samoan }, edit clashes)
   if winner == :mine { mine } else { theirs }
+}
+
+// The words that both sides have, if they still fit. A phrase that one side came to by a correction
+// is new to the other, but has joined nothing.
+fn unchanged(sides: Sides, item: Item, combined: WordList) -> List<Word>? {
+  :sentence(id) = item else return none
+  words = (try sides.mine.sentences.get(id)).words
+  is_shared = sides.theirs.sentences.get(id)?.words == words
+  if is_shared and matching.are_links_true(words, combined) { words } else { none }
 }
 
 // `reader` is the side whose word list has changed this sentence, if just one's has. This is none
