@@ -1,5 +1,7 @@
 # Reviews
 
+Bugs 1 to 6 below have been fixed. Bugs 7 and 8 are open.
+
 ## 9 January 2027, at a59a445
 
 I used the built page in Chromium, with two browsers passing downloads back and forth. I tried odd
