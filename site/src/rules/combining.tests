@@ -2,7 +2,7 @@
 import ./combining/sides { Party }
 import ./combining/work { add_sentence, add_word, approve, bring_in, correct, delete, download }
 import ./combining/work { make, move_word, preview, put_in_order, remove_word, reword, rewrite }
-import ./combining/work { describe, new_version, two_copies }
+import ./combining/work { ask, describe, new_version, two_copies }
 import ./helpers { entry_id, sentence_id }
 import ./sample
 
@@ -202,4 +202,19 @@ test "a phrase that the copy spelled by a correction joins no words, and doesn't
   add_word(edit theirs, "tofa soifua", "farewell", 1)
   correct(edit theirs, "tofa soifua", "tōfā soifua")
   expect bring_in(edit mine, edit theirs) == 0 and mine.sentences == theirs.sentences
+}
+
+test "a comment that gave way in a clash still keeps its sentence from a line, if nobody answered it" {
+  var (mine, theirs) = two_copies()
+  var third = copy mine
+  ask(edit theirs, "Tōfā soifua.", "Too formal.")
+  _ = bring_in(edit mine, edit theirs)
+  ask(edit third, "Tōfā soifua.", "Too short.", "Sione")
+  expect bring_in(edit mine, edit third) == 1
+
+  approve(edit theirs, "Tōfā soifua.")
+  move_word(edit theirs, "soifua", 2)
+  _ = bring_in(edit mine, edit theirs)
+  expect mine.sentences[sentence_id(mine, "Tōfā soifua.")].comments().map(each => each.text)
+    == ["Too short."]
 }
