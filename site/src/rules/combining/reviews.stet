@@ -16,9 +16,9 @@ pub data Stand {
   sentence: Sentence,
   // Whether the other side has yet to hear that its verdict was given, or has ended.
   is_new: Bool,
-  has_new_comment: Bool,  // Even one whose request has ended.
-  has_text: Bool,         // The same text, links and English, which is what a request is about.
-  has_form: Bool,         // That, and each word's spelling and lesson, which is what's approved.
+  new_comments: List<Request>,  // Even those whose request has ended.
+  has_text: Bool,  // The same text, links and English, which is what a request is about.
+  has_form: Bool,  // That, and each word's spelling and lesson, which is what's approved.
 }
 
 pub fn Stand.of(sides: Sides, party: Party, now: Sentence, combined: WordList) -> Stand? {
@@ -27,7 +27,7 @@ pub fn Stand.of(sides: Sides, party: Party, now: Sentence, combined: WordList) -
     party,
     sentence: seen,
     is_new: sides.is_new(party, :sentence(now.id), :verdict),
-    has_new_comment: not sides.new_comments(party, seen).is_empty(),
+    new_comments: sides.new_comments(party, seen),
     has_text: has_text(seen, now),
     has_form: has_form(seen, sides.of(party).entries, now, combined),
   }
@@ -45,6 +45,8 @@ pub fn has_form(seen: Sentence, before: WordList, now: Sentence, after: WordList
       and (was.spelling, was.lesson) == (entry.spelling, entry.lesson)
   })
 }
+
+fn Stand.has_new_comment(self) -> Bool { not @new_comments.is_empty() }
 
 // Whether this side has the sentence as such a verdict needs it.
 fn Stand.fits(self, verdict: Verdict) -> Bool {
@@ -64,7 +66,7 @@ pub fn Stand.has_verdict_of(self, now: Sentence) -> Bool {
 fn Stand.holds(self, stands: [Stand]) -> Bool {
   verdict = @sentence.verdict() else return false
   is_ended = stands.any(other => {
-    (other.is_new and other.fits(verdict)) or (other.has_new_comment and verdict is :approval(_))
+    (other.is_new and other.fits(verdict)) or (other.has_new_comment() and verdict is :approval(_))
   })
 
   @fits(verdict) and (@is_new or not is_ended)
@@ -121,7 +123,9 @@ pub fn combined_review(
   }
 
   request = winner?.sentence.request()
-  :waiting(with_request(reasons_for(sides, stands, now, combined), request))
+  unseen =
+    stands.flat_map(stand => stand.new_comments).map(it => Reason.comment(it.speaker, it.text))
+  :waiting(with_request(reasons_for(sides, stands, now, combined), request, unseen))
 }
 
 // Whether the copy has a new approval that would hold, but gives way to mine.
@@ -209,7 +213,7 @@ fn since_approval(
   // If both sides have news, this one's may only be the end of an approval that they shared.
   is_latest =
     stand.is_new and (seen.is_approved() or (seen.awaits_only_words() and not other.is_new))
-  if not is_latest or other.has_new_comment or seen.translation != now.translation { return none }
+  if not is_latest or other.has_new_comment() or seen.translation != now.translation { return none }
   if seen.corrected(side.entries, combined.entries) != now.words { return none }
 
   // What followed a change that the speaker missed is unanswered too, even if it was put back.
@@ -233,7 +237,7 @@ fn begins_alike(one: Reason, other: Reason) -> Bool {
 // Whether the other side's reasons tell the whole story.
 fn is_outdated(stand: Stand, stands: [Stand]) -> Bool {
   other = stands.first_where(each => each.party != stand.party) else return false
-  if stand.has_new_comment or not other.has_form { return false }
+  if stand.has_new_comment() or not other.has_form { return false }
   if stand.is_new {
     return stand.sentence.verdict() is none and not stand.has_form
   }
@@ -294,7 +298,8 @@ fn relinked(was: [Word], now: [Word]) -> Text? {
 }
 
 // A request is the last reason that's about the sentence itself, so any other comment goes earlier.
-fn with_request(take reasons: List<Reason>, request: Request?) -> List<Reason> {
+// If there's nothing to put it before, it has been answered, unless it's `unseen` and so stands.
+fn with_request(take reasons: List<Reason>, request: Request?, unseen: [Reason]) -> List<Reason> {
   if request is some(wanted) {
     if sentence.request_in(reasons) == wanted { return reasons }
     comment = Reason.comment(wanted.speaker, wanted.text)
@@ -303,7 +308,7 @@ fn with_request(take reasons: List<Reason>, request: Request?) -> List<Reason> {
 
   last = reasons.find_last_where(
     reason => not reason.is_indirect() and reason is not :comment(_, _)
-  ) else return reasons.filter(reason => reason.is_indirect())
+  ) else return reasons.filter(reason => reason.is_indirect() or unseen.has(reason))
   later = reasons[last..]
   reasons[..last]
     + later.filter(reason => reason is :comment(_, _))
