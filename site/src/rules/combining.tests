@@ -218,3 +218,17 @@ test "a comment that gave way in a clash still keeps its sentence from a line, i
   expect mine.sentences[sentence_id(mine, "Tōfā soifua.")].comments().map(each => each.text)
     == ["Too short."]
 }
+
+test "a comment that both sides have stays, though the side that ended its request loses a clash" {
+  var (mine, theirs) = two_copies()
+  ask(edit theirs, "Tōfā soifua.", "Too formal.")
+  _ = bring_in(edit mine, edit theirs)
+  for english in ["Bye.", "Goodbye."] {
+    rewrite(edit theirs, "Tōfā soifua.", "Tōfā soifua.", english)
+  }
+
+  move_word(edit theirs, "soifua", 3)
+  move_word(edit mine, "soifua", 2)
+  expect bring_in(edit mine, edit theirs) == 1
+  expect mine.sentences[sentence_id(mine, "Tōfā soifua.")].comments().size == 1
+}
