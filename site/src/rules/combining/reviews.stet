@@ -123,9 +123,14 @@ pub fn combined_review(
   }
 
   request = winner?.sentence.request()
-  unseen =
-    stands.flat_map(stand => stand.new_comments).map(it => Reason.comment(it.speaker, it.text))
-  :waiting(with_request(reasons_for(sides, stands, now, combined), request, unseen))
+  :waiting(with_request(reasons_for(sides, stands, now, combined), request, stands))
+}
+
+// Whether this is a comment that one side has seen, and no longer has.
+fn is_answered(reason: Reason, stands: [Stand]) -> Bool {
+  :comment(speaker, text) = reason else return false
+  stands.any(stand => not stand.sentence.reasons().has(reason))
+    and not stands.any(stand => stand.new_comments.has(Request { speaker, text }))
 }
 
 // Whether the copy has a new approval that would hold, but gives way to mine.
@@ -298,8 +303,8 @@ fn relinked(was: [Word], now: [Word]) -> Text? {
 }
 
 // A request is the last reason that's about the sentence itself, so any other comment goes earlier.
-// If there's nothing to put it before, it has been answered, unless it's `unseen` and so stands.
-fn with_request(take reasons: List<Reason>, request: Request?, unseen: [Reason]) -> List<Reason> {
+// If there's nothing to put it before, it stands, unless it has been answered.
+fn with_request(take reasons: List<Reason>, request: Request?, stands: [Stand]) -> List<Reason> {
   if request is some(wanted) {
     if sentence.request_in(reasons) == wanted { return reasons }
     comment = Reason.comment(wanted.speaker, wanted.text)
@@ -308,7 +313,7 @@ fn with_request(take reasons: List<Reason>, request: Request?, unseen: [Reason])
 
   last = reasons.find_last_where(
     reason => not reason.is_indirect() and reason is not :comment(_, _)
-  ) else return reasons.filter(reason => reason.is_indirect() or unseen.has(reason))
+  ) else return reasons.filter(reason => not is_answered(reason, stands))
   later = reasons[last..]
   reasons[..last]
     + later.filter(reason => reason is :comment(_, _))
