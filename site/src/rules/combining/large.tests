@@ -6,8 +6,9 @@ import ../export
 import ../helpers { approve_all }
 import ../sentence { Sentence, SentenceId }
 import ../tracking { tracked }
+import ../undoing { Steps }
 import ../word { Word }
-import ./work { bring_in, download, make }
+import ./work { bring_in, download, make, preview }
 import ../past
 
 const syllables = ["fa", "ʻe", "gi", "lō", "mu", "na", "pe", "sī", "to", "vu", "la", "tā"]
@@ -101,4 +102,20 @@ test "a common word's correction goes to a copy as one line, and its approvals a
   expect bring_in(edit mine, edit theirs) == 0
   expect mine.sentences.count((_, each) => each.review == :approved("Sione")) == line.sentences.size
   expect mine.sentences.all((_, each) => each.is_approved())
+}
+
+test "approvals of a whole book cross with a common word's correction, and Undo takes them back" {
+  set_time_limit(120s)
+  var mine = large_book()
+  var theirs = download(edit mine)
+  approve_all(edit theirs)
+  theirs = tracked(mine, theirs)
+  make(edit mine, :respell(EntryId(100), "fāfā"))
+  found = preview(mine, download(edit theirs))
+  [line] = batches(found.after) else panic("there isn't just one line")
+  expect line.sentences.size == mine.sentences.count((_, each) => each.uses(EntryId(100)))
+
+  var steps = Steps()
+  steps.record_copy(found)
+  expect steps.undo(found.after) == found.before and steps.redo(found.before) == found.after
 }
