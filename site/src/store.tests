@@ -1,5 +1,7 @@
 // Two tabs work on one book, while the storage fills up and has room again.
 import test_tabs { BrowserTab, css, open_tab, wait }
+import ./page_helpers { add_lesson, saved_book, saved_json, store_book }
+import ./rules/helpers { titles }
 
 with test_tabs
 
@@ -8,11 +10,7 @@ type Press = add | undo | redo | download | start_again
 fn press(tab: BrowserTab, pressed: Press, title: Str) {
   wait(1s)
   match pressed {
-    :add => {
-      tab.click("Add a lesson")
-      tab.paste("Title", title)
-      tab.press("enter")
-    }
+    :add => add_lesson(tab, title)
     :undo => if tab.is_enabled("Undo") { tab.click("Undo") }
     :redo => if tab.is_enabled("Redo") { tab.click("Redo") }
     :download | :start_again => {
@@ -24,15 +22,10 @@ fn press(tab: BrowserTab, pressed: Press, title: Str) {
   }
 }
 
-fn saved_titles(tab: BrowserTab) -> List<Text> {
-  kept = export.from_file(tab.stored(:unsent, "book") else "") else panic("no book is saved")
-  kept.lessons.map(lesson => lesson.title)
-}
-
 test "a tab whose save has failed never erases what another saves, and says that it isn't saving" {
   set_time_limit(180s)
   (first, second) = (open_tab("/"), open_tab("/"))
-  first.store(:unsent, "book", export.to_file(Book()))
+  store_book(first, Book())
   press(first, :add, "Saved")
   first.set_storage_full(true)
   press(first, each(Press.add, Press.undo, Press.download, Press.start_again), "Unsaved")
@@ -42,7 +35,7 @@ test "a tab whose save has failed never erases what another saves, and says that
   start = each(0..Press.all.size)
   for step in 0..Press.all.size {
     press(first, Press.all[(start + step) % Press.all.size], "Later")
-    expect saved_titles(second) == ["Saved", "Theirs"]
+    expect titles(saved_book(second)) == ["Saved", "Theirs"]
     expect second.texts(css("ol h2")) == ["Saved", "Theirs"]
     expect first.is_visible("Download the book now")
   }
@@ -50,16 +43,16 @@ test "a tab whose save has failed never erases what another saves, and says that
 
 test "nor does Undo or Redo in a tab that hasn't heard of the other's work" {
   tab = open_tab("/")
-  tab.store(:unsent, "book", export.to_file(Book()))
+  store_book(tab, Book())
   has_failed = each(false, true)
   tab.set_storage_full(has_failed)
   for pressed in [Press.add, Press.add, Press.undo] { press(tab, pressed, "Mine") }
   tab.set_storage_full(false)
   var theirs = Book()
   _ = (theirs.add_lesson("Mine"), theirs.add_lesson("Theirs"))
-  tab.store(:unsent, "book", export.to_file(theirs), is_heard: false)
+  store_book(tab, theirs, is_heard: false)
   press(tab, each(Press.undo, Press.redo), "")
-  expect saved_titles(tab) == ["Mine", "Theirs"]
+  expect titles(saved_book(tab)) == ["Mine", "Theirs"]
   expect tab.is_disabled("Undo") and tab.is_disabled("Redo")
   expect tab.is_visible("Download the book now") == has_failed
 }
@@ -72,15 +65,15 @@ test "a download in another tab doesn't end Undo in one whose save has failed" {
   press(second, :download, "")
   press(first, :undo, "")
   expect first.texts(css("ol h2")).last() == "One"
-  expect second.stored(:unsent, "book") == second.downloads()[0].text()
+  expect saved_json(second) == second.downloads()[0].text()
 }
 
 test "once there's room, Undo saves again, if no other tab has" {
   tab = open_tab("/")
-  tab.store(:unsent, "book", export.to_file(Book()))
+  store_book(tab, Book())
   tab.set_storage_full(true)
   for title in ["One", "Two"] { press(tab, :add, title) }
   tab.set_storage_full(false)
   press(tab, :undo, "")
-  expect saved_titles(tab) == ["One"] and not tab.is_visible("Download the book now")
+  expect titles(saved_book(tab)) == ["One"] and not tab.is_visible("Download the book now")
 }

@@ -1,30 +1,23 @@
 // The ticket's cases. Each side works on its book in storage, and the rest is done on the page.
 import test_tabs { BrowserTab, css, open_tab, wait }
+import ../page_helpers { add_lesson, correct_word, press_in_turn, saved_book, store_book, work_in }
 import ../rules/combining/work { add_sentence, add_word, approve, ask, choose, correct, delete }
 import ../rules/combining/work { describe, make, move_word, place, remove_word, reword, rewrite }
 import ../rules/book { NewEntry }
 import ../rules/export
-import ../rules/helpers { entry_id, gloss, sentence_id }
+import ../rules/helpers { entry_id, gloss, sentence_id, titles }
 import ../rules/sentence { Sentence }
 
 with test_tabs
 
-fn saved(tab: BrowserTab) -> Book {
-  export.from_file(tab.stored(:unsent, "book") else "") else panic("no book is saved")
-}
-
-fn work_in(tab: BrowserTab, work: fn(edit Book)) {
-  var book = saved(tab)
-  work(edit book)
-  tab.store(:unsent, "book", export.to_file(book))
-}
-
 fn download(tab: BrowserTab) -> Text {
+  tab.click("Backup")
   tab.click("Download the book")
   tab.downloads().last()?.text() else panic("nothing was downloaded")
 }
 
 fn give(tab: BrowserTab, button: Str, file: Str) {
+  tab.click("Backup")
   tab.add_file("copy.json", "application/json", file.bytes)
   tab.drop_files(button, ["copy.json"])
 }
@@ -64,15 +57,13 @@ fn notice(tab: BrowserTab) -> Text {
 const nothing_new = "“copy.json” wasn’t brought in. It has nothing new for this book."
 
 fn sentence(tab: BrowserTab, text: Str) -> Sentence {
-  book = saved(tab)
+  book = saved_book(tab)
   book.sentences[sentence_id(book, text)]
 }
 
 fn course(tab: BrowserTab) -> List<Text> {
   tab.click("Course")
-  lines = tab.texts(css("#summary, .lesson-heading .badge"))
-  tab.click("Backup")
-  lines
+  tab.texts(css("#summary, .lesson-heading .badge"))
 }
 
 const eating = "ʻO loʻo taumafa le aliʻi."
@@ -91,14 +82,14 @@ test "1: both sides' work is kept, one Undo takes it back, and it can be brought
     add_word(edit book, "pusi", "cat", 3)
   })
 
-  (file, before) = (download(theirs), saved(mine))
+  (file, before) = (download(theirs), saved_book(mine))
   for round in 0..2 {
     offer(mine, file)
     expect clashes(mine).is_empty() and counts(mine) == "(0)(1)(0)(2)(0)(0)"
     expect mine.texts(css("dialog .alert")) == ["“Food and drink” will be ready."]
     expect opened(mine, "Approved (2)")
       == ["{eating} · Mele’s approval", "{enough} · Mele’s approval"]
-    expect round == 1 or saved(mine) == before
+    expect round == 1 or saved_book(mine) == before
     mine.click("Bring it in")
     expect course(mine)
       == ["3 of 4 lessons ready · 40 words · 17 sentences", "Ready", "Not ready", "Ready", "Ready"]
@@ -115,9 +106,9 @@ test "1: both sides' work is kept, one Undo takes it back, and it can be brought
     ]
   }
 
-  after = saved(mine)
+  after = saved_book(mine)
   offer(mine, file)
-  expect notice(mine) == nothing_new and saved(mine) == after
+  expect notice(mine) == nothing_new and saved_book(mine) == after
 }
 
 const goodbye = "Tōfā soifua."
@@ -228,8 +219,8 @@ test "4: both sides' additions are kept, and only the same word becomes one" {
     "ʻO le lau lenei. · This is the leaf. · Not in a lesson",
   ]
   mine.click("Bring it in")
-  book = saved(mine)
-  expect book.lessons[4..].map(each => each.title) == ["Animals", "Travel"]
+  book = saved_book(mine)
+  expect titles(book)[4..] == ["Animals", "Travel"]
   expect book.entries.size == 44 and entry_id(book, "ava") != entry_id(book, "ʻava")
   expect sentence(mine, "ʻO loʻo moe le pusi.").uses(entry_id(book, "pusi"))
   expect gloss(book, sentence_id(book, "ʻO le lau lenei.")) == "noun marker | the | leaf | this"
@@ -275,7 +266,7 @@ test "5: each clash shows both versions, the preview follows the picks, and it's
   }
 
   mine.click("Bring it in")
-  book = saved(mine)
+  book = saved_book(mine)
   drink = book.entries[entry_id(book, "inu")]
   expect drink.lesson == book.lessons[3].id
   if is_theirs {
@@ -293,7 +284,11 @@ test "5: each clash shows both versions, the preview follows the picks, and it's
 }
 
 fn new_words(tab: BrowserTab) -> List<Text> {
-  saved(tab).entries.values().filter(each => Int(each.id) > 60).map(each => each.spelling).sorted()
+  saved_book(tab).entries
+    .values()
+    .filter(each => Int(each.id) > 60)
+    .map(each => each.spelling)
+    .sorted()
 }
 
 test "6: several copies come back in any order, and only new work counts" {
@@ -320,7 +315,7 @@ test "6: several copies come back in any order, and only new work counts" {
   expect clashes(theirs).is_empty() and opened(theirs, "Removed (1)") == ["maile (dog)"]
   theirs.click("Bring it in")
   for tab in [mine, theirs] {
-    expect saved(tab).entries.size == 41 and new_words(tab) == ["moa", "pusi"]
+    expect saved_book(tab).entries.size == 41 and new_words(tab) == ["moa", "pusi"]
   }
 
   offer(mine, first)
@@ -343,16 +338,16 @@ test "7: a correction that repeats an entry is left out, and another tab's work 
 
   // A tab that's frozen doesn't hear of the change until it tries to save.
   is_heard = each(true, false)
-  var book = saved(mine)
+  var book = saved_book(mine)
   add_word(edit book, "moa", "chicken")
-  mine.store(:unsent, "book", export.to_file(book), is_heard: is_heard)
+  store_book(mine, book, is_heard: is_heard)
   if not is_heard { mine.click("Bring it in") }
-  expect saved(mine) == book and mine.has_text(css("dialog [role=alert]"), "a new preview")
+  expect saved_book(mine) == book and mine.has_text(css("dialog [role=alert]"), "a new preview")
 
   wait(1s)
   mine.click("Bring it in")
   expect mine.count(css("dialog")) == 0 and new_words(mine) == ["moa", "tinā"]
-  expect saved(mine).entries.size == 41 and sentence(mine, "ʻO Sina lou tina.").is_approved()
+  expect saved_book(mine).entries.size == 41 and sentence(mine, "ʻO Sina lou tina.").is_approved()
 }
 
 const from_todays_page =
@@ -362,7 +357,7 @@ test "8: a file with no shared past is refused with the reason, and can still be
   set_time_limit(120s)
   mine = open_tab("/backup")
   _ = download(mine)
-  before = saved(mine)
+  before = saved_book(mine)
   stranger = download(open_tab("/backup", browser: "stranger"))
   for (file, reason) in [
     (stranger[..], "don’t go back to the same download"),
@@ -370,13 +365,13 @@ test "8: a file with no shared past is refused with the reason, and can still be
     ("Tālofa", "isn’t a word book"),
   ] {
     offer(mine, file)
-    expect notice(mine).contains(reason) and saved(mine) == before and mine.is_disabled("Undo")
+    expect notice(mine).contains(reason) and saved_book(mine) == before and mine.is_disabled("Undo")
   }
 
   for file in [stranger[..], from_todays_page] {
     give(mine, "Open a file", file)
     mine.click("Replace it")
-    expect saved(mine) == export.from_file(file)
+    expect saved_book(mine) == export.from_file(file)
   }
 
   // It can be shared from its next download.
@@ -404,30 +399,17 @@ test "what's undone after a download stays undone when the copy comes back" {
   theirs = opening(download(mine), "copy")
   mine.click("Undo")
   add_lesson(mine, "Animals")
-  theirs.click("Course")
   add_lesson(theirs, "Church")
 
   offer(mine, download(theirs))
   expect clashes(mine).is_empty()
   mine.click("Bring it in")
-  expect saved(mine).lessons[4..].map(each => each.title) == ["Animals", "Church"]
+  expect titles(saved_book(mine))[4..] == ["Animals", "Church"]
 
-  for button in ["Undo", "Undo", "Redo", "Redo"] {
-    wait(1s)
-    mine.click(button)
-  }
-
-  expect saved(mine).lessons[4..].map(each => each.title) == ["Animals", "Church"]
+  press_in_turn(mine, ["Undo", "Undo", "Redo", "Redo"])
+  expect titles(saved_book(mine))[4..] == ["Animals", "Church"]
   offer(mine, download(theirs))
   expect notice(mine) == nothing_new
-}
-
-fn add_lesson(tab: BrowserTab, title: Str) {
-  tab.click("Course")
-  tab.click("Add a lesson")
-  tab.type("Title", title)
-  tab.press("enter")
-  tab.click("Backup")
 }
 
 // Case 6 of the ticket for approving in one press.
@@ -441,13 +423,11 @@ test "a correction's line reaches a speaker in a file, and their press comes bac
   for tab in [mine, theirs] {
     tab.visit("/review")
     expect tab.texts(css(".batch summary")) == ["Sīna a woman’s name · corrected from Sina to Sīna"]
-    tab.click("Backup")
   }
 
   theirs.visit("/review")
   theirs.type("Your name", "Mele")
   theirs.click("Approve 3 sentences")
-  theirs.click("Backup")
   offer(mine, download(theirs))
   expect clashes(mine).is_empty() and counts(mine) == "(0)(0)(0)(3)(0)(0)"
   mine.click("Bring it in")
@@ -505,18 +485,14 @@ fn exchange(from: BrowserTab, to: BrowserTab) {
 
 fn reasons(tab: BrowserTab, text: Str) -> List<Text> {
   tab.visit("/review")
-  shown = tab.texts(css("#waiting [aria-label='{text}'] .reasons li"))
-  tab.click("Backup")
-  shown
+  tab.texts(css("#waiting [aria-label='{text}'] .reasons li"))
 }
 
 // Each of Review's lines, with its button and its sentences.
 fn lines(tab: BrowserTab) -> List<Text> {
   tab.visit("/review")
   if tab.is_visible(css(".batch summary")) { tab.click(css(".batch summary")) }
-  shown = tab.texts(css(".batch :is(summary, button, li [lang=sm])"))
-  tab.click("Backup")
-  shown
+  tab.texts(css(".batch :is(summary, button, li [lang=sm])"))
 }
 
 test "a comment is kept, and keeps its sentence out of a line, though the copy's correction isn't" {
@@ -617,7 +593,7 @@ test "approvals that cross with a correction or a move have its line, in both bo
 
   for tab in [mine, theirs] {
     expect lines(tab).sorted() == expected.sorted()
-    expect saved(tab).sentences.count((_, each) => not each.is_approved()) == 7
+    expect saved_book(tab).sentences.count((_, each) => not each.is_approved()) == 7
   }
 }
 
@@ -630,7 +606,6 @@ test "a press that crosses with another word's correction leaves just that word 
   theirs.visit("/review")
   theirs.type("Your name", "Mele")
   theirs.click("Approve 3 sentences")
-  theirs.click("Backup")
   work_in(mine, (edit book) => correct(edit book, "ʻo", "o"))
   cross(mine, theirs)
   for tab in [mine, theirs] {
@@ -645,31 +620,15 @@ test "a press that crosses with another word's correction leaves just that word 
   }
 }
 
-fn correct_sina(tab: BrowserTab) {
-  tab.click("Course")
-  tab.click(css(".chips a", showing: "Sina"))
-  tab.click("Correct spelling")
-  tab.type(css("#spelling"), "Sīna")
-  tab.click("Correct it")
-  tab.click("Backup")
-}
-
-fn press(tab: BrowserTab, buttons: [Str]) {
-  for button in buttons {
-    wait(1s)
-    tab.click(button)
-  }
-}
-
 test "a correction that's undone reaches the copy, though Undo goes on past bringing that in" {
   set_time_limit(180s)
   (mine, theirs) = two_browsers()
   work_in(theirs, (edit book) => add_word(edit book, "moa", "chicken"))
   exchange(theirs, mine)
-  correct_sina(mine)
+  correct_word(mine, "Sina", "Sīna")
   exchange(mine, theirs)
-  press(mine, ["Undo", "Undo"])
-  if each(false, true) { press(mine, ["Redo", "Redo", "Undo", "Undo"]) }
+  press_in_turn(mine, ["Undo", "Undo"])
+  if each(false, true) { press_in_turn(mine, ["Redo", "Redo", "Undo", "Undo"]) }
   expect new_words(mine).is_empty() and sentence(mine, "ʻO Sina lou tina.").is_approved()
 
   offer(theirs, download(mine))

@@ -1,8 +1,8 @@
 // Each form that's filled in from the book, against each change that can be made while it's open.
 import test_tabs { BrowserTab, css, open_tab }
+import ../page_helpers { saved_book, store_book }
 import ../rules/book { NewEntry }
 import ../rules/entry { EntryId, LessonId }
-import ../rules/export
 import ../rules/helpers { teach, write }
 import ../rules/sentence { SentenceId }
 
@@ -33,11 +33,9 @@ table Editor  | address: Str | button: Str {
 }
 
 fn open_form(tab: BrowserTab, editor: Editor) {
-  tab.store(:unsent, "book", export.to_file(small_book()))
+  store_book(tab, small_book())
   tab.click(editor.button)
 }
-
-fn saved_book(tab: BrowserTab) -> Book? { export.from_file(try tab.stored(:unsent, "book")) }
 
 // Each comes with the forms whose fields it puts out of date.
 const their_changes: List<(Change, List<Editor>)> = [
@@ -60,7 +58,7 @@ test "a form leaves alone whatever was saved while it was open, and says so if t
   for (change, outdated) in their_changes {
     open_form(tab, editor)
     theirs = changed(small_book(), change)
-    tab.store(:unsent, "book", export.to_file(theirs))
+    store_book(tab, theirs)
     tab.click(css("dialog footer .primary"))
     expect saved_book(tab) == theirs
     expect tab.is_visible(css("dialog .alert[role=alert]")) == outdated.has(editor)
@@ -103,18 +101,18 @@ test "whatever is saved while its form is open, changing a sentence's English ch
   tab = open_tab("/sentences")
   is_heard = each(true, false)
   for change in changes_to_samoan {
-    tab.store(:unsent, "book", export.to_file(book))
+    store_book(tab, book)
     tab.click("Edit Lava i le fale.")
     tab.type("English", "Mine.")
     theirs = changed(book, change)
-    tab.store(:unsent, "book", export.to_file(theirs), is_heard: is_heard)
+    store_book(tab, theirs, is_heard: is_heard)
     tab.press_in("English", "enter")
     if tab.is_visible("Go on with mine") {
       tab.click("Go on with mine")
       tab.press_in("English", "enter")
     }
 
-    saved = (saved_book(tab) else panic("it can't be read")).sentences[example]
+    saved = saved_book(tab).sentences[example]
     expect (saved.words, saved.translation) == (theirs.sentences[example].words, "Mine.")
   }
 }
@@ -125,17 +123,17 @@ test "a sentence's form says that it will replace a change just when going on do
   tab = open_tab("/sentences")
   (field, typed) = each(("English", "Mine."), (css("#sentence")[..], "Le."))
   for change in changes_to_samoan + [:edit_sentence(example, "Lava i le fale.", [], "Theirs.")] {
-    tab.store(:unsent, "book", export.to_file(book))
+    store_book(tab, book)
     tab.click("Edit Lava i le fale.")
     tab.type(field, typed)
     after = changed(book, change)
-    tab.store(:unsent, "book", export.to_file(after))
+    store_book(tab, after)
     is_warned = tab.has_text(css("dialog"), "replace that change")
     if tab.is_visible("Go on with mine") { tab.click("Go on with mine") }
     tab.press_in("English", "enter")
 
     (was, theirs) = (book.sentences[example], after.sentences[example])
-    saved = (saved_book(tab) else panic("it can't be read")).sentences[example]
+    saved = saved_book(tab).sentences[example]
     expect is_warned
       == ((theirs.words != was.words and saved.words != theirs.words)
         or (theirs.translation != was.translation and saved.translation != theirs.translation))
@@ -146,7 +144,7 @@ test "after a clash, what was typed is still there, and can be saved on purpose"
   tab = open_tab(Editor.title.address)
   open_form(tab, :title)
   tab.type("Title", "Mine")
-  tab.store(:unsent, "book", export.to_file(changed(small_book(), :rename_lesson(first, "Theirs"))))
+  store_book(tab, changed(small_book(), :rename_lesson(first, "Theirs")))
   tab.double_click("Save")
   expect tab.texts(css("h1")) == ["1 Theirs"]
 
@@ -159,7 +157,7 @@ test "a form finds a clash that its tab hadn't heard of" {
   tab = open_tab(Editor.title.address)
   open_form(tab, :title)
   theirs = changed(small_book(), :rename_lesson(first, "Theirs"))
-  tab.store(:unsent, "book", export.to_file(theirs), is_heard: false)
+  store_book(tab, theirs, is_heard: false)
   tab.click("Save")
   expect saved_book(tab) == theirs and tab.is_visible("Go on with mine")
 }

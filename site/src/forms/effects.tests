@@ -1,12 +1,12 @@
 import test_tabs { BrowserTab, css, open_tab }
-import ../rules/export
+import ../page_helpers { store_book }
 import ../rules/helpers { approve_all, teach, write }
 
 with test_tabs
 
 fn open_book(book: Book, address: Str) -> BrowserTab {
   tab = open_tab(address)
-  tab.store(:unsent, "book", export.to_file(book), is_heard: false)
+  store_book(tab, book, is_heard: false)
   tab.reload()
   tab
 }

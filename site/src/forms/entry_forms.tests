@@ -1,4 +1,5 @@
 import test_tabs { css, open_tab }
+import ../page_helpers { store_text }
 
 with test_tabs
 
@@ -71,7 +72,7 @@ const with_lone_stop =
 
 test "a book that has such a spelling still opens, and it can be corrected" {
   tab = open_tab("/words/1")
-  tab.store(:unsent, "book", with_lone_stop)
+  store_text(tab, with_lone_stop)
   expect tab.texts(css("h1")) == ["ʻ"]
   tab.click("Correct spelling")
   tab.type(css("#spelling"), "ʻo")

@@ -1,6 +1,6 @@
 import test_tabs { BrowserTab, css, open_tab }
+import ../page_helpers { store_book }
 import ../rules/book { Book }
-import ../rules/export
 import ../rules/helpers { teach, write }
 
 with test_tabs
@@ -32,7 +32,7 @@ test "whatever is added to the word list, a draft is read just as its saved twin
   book.choose_meaning(write(edit book, "A e i, o u."), 0, chosen)
 
   tab = open_tab("/sentences")
-  tab.store(:unsent, "book", export.to_file(book))
+  store_book(tab, book)
   tab.click("Add a sentence")
   tab.paste(css("#sentence"), "A e i, o u.")
   tab.click(css("dialog .note button", showing: "another"))
@@ -40,7 +40,7 @@ test "whatever is added to the word list, a draft is read just as its saved twin
   start = each(0..spellings.size)
   for step in 0..2 * spellings.size {
     _ = teach(edit book, spellings[(start + step) % spellings.size], "new {step}")
-    tab.store(:unsent, "book", export.to_file(book))
+    store_book(tab, book)
     expect tab.texts(css("dialog .word")) == tab.texts(css(".sentence .word"))
   }
 }
@@ -52,13 +52,13 @@ test "a phrase's second meaning doesn't join its words in a sentence that's bein
   book.split_phrase(write(edit book, "A e, a e i."), 0)
 
   tab = open_tab("/sentences")
-  tab.store(:unsent, "book", export.to_file(book))
+  store_book(tab, book)
   tab.click("Edit A e, a e i.")
   tab.type(css("#sentence"), "A e, a e i!")
   is_answered = each(false, true)
   if is_answered { tab.click(css("dialog .note button", showing: "that")) }
   _ = teach(edit book, "a e", "either")
-  tab.store(:unsent, "book", export.to_file(book))
+  store_book(tab, book)
   expect tab.texts(css("dialog .caption"))
     == ["one", "two", "which?", if is_answered { "that" } else { "which?" }]
 }

@@ -1,5 +1,5 @@
 import test_tabs { css, open_tab }
-import ../rules/export
+import ../page_helpers { store_book }
 
 with test_tabs
 
@@ -10,7 +10,7 @@ test "a message sets off the whole of what it quotes, wherever that has quotatio
   for second in pieces {
     var book = Book()
     _ = book.add_lesson("{first}, {second}")
-    tab.store(:unsent, "book", export.to_file(book))
+    store_book(tab, book)
     if tab.count(css("dialog")) == 0 { tab.click("Remove") }
     expect tab.texts(css("dialog h2")) == ["Remove {first}, {second}?"]
     expect tab.texts(css("dialog .quoted")) == ["{first}, {second}"]

@@ -1,8 +1,8 @@
 import test_tabs { BrowserTab, css, open_tab }
+import ../page_helpers { saved_book, store_book }
 import ../rules/book { Book, NewEntry }
 import ../rules/change { Change, changed }
 import ../rules/entry { EntryId, LessonId }
-import ../rules/export
 import ../rules/helpers { teach, write }
 
 with test_tabs
@@ -91,15 +91,15 @@ test "whichever lesson is removed, a form shows the one that it'll save, and say
   for (removed, shown, is_heard) in [
     (1, "1", true), (2, "0", true), (2, "0", false), (3, "2", true),
   ] {
-    tab.store(:unsent, "book", export.to_file(four_lessons()))
+    store_book(tab, four_lessons())
     fill_in(tab, picker)
     theirs = changed(four_lessons(), :remove_lesson(LessonId(removed)))
-    tab.store(:unsent, "book", export.to_file(theirs), is_heard: is_heard)
+    store_book(tab, theirs, is_heard: is_heard)
 
     // A tab that missed the removal finds out as it saves, and has to show that first.
     if not is_heard {
       tab.click(css("dialog footer .primary"))
-      expect export.from_file(tab.stored(:unsent, "book") else "") == theirs
+      expect saved_book(tab) == theirs
     }
 
     is_gone = LessonId(removed) == picked
@@ -107,7 +107,6 @@ test "whichever lesson is removed, a form shows the one that it'll save, and say
     if picker is :word | :move { expect tab.texts(css(".effects li p")) == ["Le pusi."] }
     tab.click(css("dialog footer .primary"))
     expect tab.count(css("dialog")) == 0
-    expect export.from_file(tab.stored(:unsent, "book") else "")
-      == changed(theirs, meant(picker, if is_gone { none } else { picked }))
+    expect saved_book(tab) == changed(theirs, meant(picker, if is_gone { none } else { picked }))
   }
 }

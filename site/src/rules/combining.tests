@@ -3,12 +3,10 @@ import ./combining/sides { Party }
 import ./combining/work { add_sentence, add_word, approve, bring_in, correct, delete, download }
 import ./combining/work { make, move_word, preview, put_in_order, remove_word, reword, rewrite }
 import ./combining/work { ask, describe, new_version, two_copies }
-import ./helpers { entry_id, sentence_id }
+import ./helpers { entry_id, sentence_id, titles }
 import ./sample
 
 fn meaning(book: Book, spelling: Str) -> Text { book.entries[entry_id(book, spelling)].meaning }
-
-fn titles(book: Book) -> List<Text> { book.lessons.map(lesson => lesson.title) }
 
 test "a file needs a shared past, and work that this book hasn't had" {
   var (mine, theirs) = two_copies()

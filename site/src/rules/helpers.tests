@@ -39,3 +39,5 @@ pub fn sentence_id(book: Book, text: Str) -> SentenceId {
   [only] = found else panic("there isn't just one sentence that reads {text}")
   only.id
 }
+
+pub fn titles(book: Book) -> List<Text> { book.lessons.map(lesson => lesson.title) }

@@ -1,4 +1,5 @@
 import test_tabs { BrowserTab, css, open_tab, wait }
+import ../page_helpers { saved_book, saved_json, store_text }
 
 with test_tabs
 
@@ -45,7 +46,7 @@ test "a file is damaged if it has a sentence with no words, or a next_id that's 
 
 test "a book uses its last id, then refuses to add with a message, and still opens" {
   tab = open_tab("/")
-  tab.store(:unsent, "book", out_of_ids.replace("807", "805"))
+  store_text(tab, out_of_ids.replace("807", "805"))
   for title in ["Last", "One too many"] {
     tab.click("Add a lesson")
     tab.type("Title", title)
@@ -82,7 +83,7 @@ test "starting an empty book can be declined or undone, and each screen then say
 
 test "a saved book that can't be read is reported, and can be downloaded" {
   tab = open_tab("/")
-  tab.store(:unsent, "book", "damaged", is_heard: false)
+  store_text(tab, "damaged", is_heard: false)
   tab.reload()
   tab.click("Download what was saved")
   expect tab.downloads()[0].text() == "damaged"
@@ -121,7 +122,7 @@ test "while nothing can be saved, Undo and Redo still go one step at a time" {
 
 test "a book that can't be read can still be downloaded after the sample has been changed" {
   tab = open_tab("/lessons/1")
-  tab.store(:unsent, "book", "damaged")
+  store_text(tab, "damaged")
   tab.click("Delete Tōfā soifua.")
   tab.click("Backup")
   tab.click("Download what was saved")
@@ -134,7 +135,7 @@ test "whatever takes an unreadable book's place, Backup offers that book, and on
   tab = open_tab("/backup")
   expect not tab.is_visible("Download what was saved")
   unreadable = each("damaged", `{"lessons":"of a later version"}`)
-  tab.store(:unsent, "book", unreadable)
+  store_text(tab, unreadable)
   match each(Successor.all) {
     :changed_sample => {
       tab.visit("/lessons/1")
@@ -166,7 +167,7 @@ test "a download is nothing to undo, in this tab or another, and Undo doesn't fo
   sent = export.from_file(downloader.downloads()[0].text()) else panic("it didn't open")
 
   tab.click("Undo")
-  kept = export.from_file(tab.stored(:unsent, "book") else "") else panic("it wasn't saved")
+  kept = saved_book(tab)
   expect kept.sentences.size == 17 and tab.is_disabled("Undo")
   expect kept.past.versions == sent.past.versions and sent.past.versions.size == 1
 }
@@ -178,8 +179,8 @@ fn add_word(tab: BrowserTab, spelling: Str, meaning: Str) {
   tab.click("Add it")
 }
 
-fn has_word(file: Str?, spelling: Str) -> Bool {
-  opened = export.from_file(file else "") else panic("it isn't a book")
+fn has_word(file: Str, spelling: Str) -> Bool {
+  opened = export.from_file(file) else panic("it isn't a book")
   opened.entries.any((_, each) => each.spelling == spelling)
 }
 
@@ -202,7 +203,7 @@ test "Undo in a tab that couldn't save leaves what another tab has saved since" 
     wait(1s)
     first.click(button)
     second.reload()
-    expect has_word(second.stored(:unsent, "book"), "lima")
+    expect has_word(saved_json(second), "lima")
   }
 
   first.click("Download the book now")

@@ -1,4 +1,5 @@
 import test_tabs { BrowserTab, css, open_tab, wait }
+import ../page_helpers { saved_json, store_text }
 
 with test_tabs
 
@@ -90,10 +91,8 @@ test "Undo goes back fifty changes" {
   expect tab.texts(css("h1")) == ["1 Title 1"] and tab.is_disabled("Undo")
 }
 
-// A tab that's frozen in the background, or kept for the Back button, misses writes like this.
 fn rename_unheard(tab: BrowserTab) {
-  saved = tab.stored(:unsent, "book") else panic("nothing is saved")
-  tab.store(:unsent, "book", saved.replace("Greetings", "Theirs"), is_heard: false)
+  store_text(tab, saved_json(tab).replace("Greetings", "Theirs"), is_heard: false)
 }
 
 test "Undo and Redo don't erase work that their tab hadn't heard of" {

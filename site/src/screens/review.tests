@@ -1,4 +1,5 @@
 import test_tabs { BrowserTab, css, open_tab, wait }
+import ../page_helpers { correct_word, open_review, open_word, saved_book, saved_json, store_book }
 import ../rules/combining/work
 import ../rules/export
 
@@ -125,29 +126,12 @@ test "the speaker is shown what an edited sentence was, quotation marks and all"
 
 // The rest is about approving in one press. Cases 1 to 5 of its ticket have their numbers.
 
-fn open_word(tab: BrowserTab, spelling: Str) {
-  tab.click("Words")
-  tab.type("Search words", spelling)
-  tab.click(css("tbody tr:first-child a"))
-}
-
-fn correct(tab: BrowserTab, was: Str, now: Str) {
-  open_word(tab, was)
-  tab.click("Correct spelling")
-  tab.type(css("#spelling"), now)
-  tab.click("Correct it")
-  open_review(tab)
-}
-
 fn move_word(tab: BrowserTab, spelling: Str, lesson: Str) {
   open_word(tab, spelling)
   tab.click("Move")
   tab.type("Teach it in", lesson)
   tab.click("Move it")
-  open_review(tab)
 }
-
-fn open_review(tab: BrowserTab) { tab.click(css("nav a[href='/review']")) }
 
 fn lines(tab: BrowserTab) -> List<Text> { tab.texts(css(".batch :is(summary, button)")) }
 
@@ -165,7 +149,8 @@ const sina = "Sīna a woman’s name · corrected from Sina to Sīna"
 test "1: a correction has a line, whose button approves its sentences, and one Undo takes that back" {
   set_time_limit(120s)
   tab = open_tab("/review")
-  correct(tab, "Sina", "Sīna")
+  correct_word(tab, "Sina", "Sīna")
+  open_review(tab)
   expect waiting(tab) == "6" and ready_lessons(tab).is_empty()
   expect lines(tab) == [sina, "Approve 3 sentences"]
   tab.reload()
@@ -178,7 +163,7 @@ test "1: a correction has a line, whose button approves its sentences, and one U
       "ʻO Sīna lou tina.", "Sina is your mother.",
     ]
 
-  before = tab.stored(:unsent, "book")
+  before = saved_json(tab)
   tab.type("Your name", "Mele")
   tab.click("Approve 3 sentences")
   expect tab.count(css("#batches")) == 0 and tab.is_focused(css("#waiting"))
@@ -187,7 +172,7 @@ test "1: a correction has a line, whose button approves its sentences, and one U
   expect tab.texts(css(".sentence .badge")) == List.filled(3, "Approved by Mele")
 
   tab.click("Undo")
-  expect tab.texts(css("h1")) == ["Sīna"] and tab.stored(:unsent, "book") == before
+  expect tab.texts(css("h1")) == ["Sīna"] and saved_json(tab) == before
   open_review(tab)
   expect waiting(tab) == "6" and lines(tab) == [sina, "Approve 3 sentences"]
 }
@@ -197,7 +182,8 @@ test "2: the largest line comes first, and a press, even a double one, leaves th
   tab = open_tab("/review")
   move_word(tab, "lelei", "3. At home")
   move_word(tab, "i", "2. Family")
-  correct(tab, "Sina", "Sīna")
+  correct_word(tab, "Sina", "Sīna")
+  open_review(tab)
   (i, lelei) = ("i in · moved to lesson 2. Family", "lelei good · moved to lesson 3. At home")
   expect waiting(tab) == "10"
     and lines(tab)
@@ -213,7 +199,8 @@ test "2: the largest line comes first, and a press, even a double one, leaves th
 test "3: the button asks for a name, and approving singly lowers its count until the line goes" {
   set_time_limit(120s)
   tab = open_tab("/review")
-  correct(tab, "Sina", "Sīna")
+  correct_word(tab, "Sina", "Sīna")
+  open_review(tab)
   tab.click("Approve 3 sentences")
   expect waiting(tab) == "6" and tab.is_focused("Your name")
   expect tab.is_visible("Type your name first, so that the others know who to ask.")
@@ -231,6 +218,7 @@ test "4: there's no line for the sample, or for a move that sends back one sente
   tab = open_tab("/review")
   expect tab.count(css("#batches")) == 0
   move_word(tab, "fale", "2. Family")
+  open_review(tab)
   expect waiting(tab) == "4" and tab.count(css("#batches")) == 0
 }
 
@@ -249,21 +237,23 @@ test "5: a move's button makes its lesson ready again" {
 test "a word that's corrected and moved has one line, which names both" {
   set_time_limit(120s)
   tab = open_tab("/review")
-  correct(tab, "Sina", "Sīna")
+  correct_word(tab, "Sina", "Sīna")
   move_word(tab, "Sīna", "Not in a lesson")
+  open_review(tab)
   expect lines(tab) == ["{sina}, and no longer in a lesson", "Approve 3 sentences"]
 }
 
 test "a press approves nothing if another tab has just asked for a change to one of its sentences" {
   set_time_limit(120s)
   tab = open_tab("/review")
-  correct(tab, "Sina", "Sīna")
+  correct_word(tab, "Sina", "Sīna")
+  open_review(tab)
   tab.type("Your name", "Mele")
-  var book = export.from_file(tab.stored(:unsent, "book") else "") else panic("no book is saved")
+  var book = saved_book(tab)
   work.ask(edit book, "ʻO Sīna lou tina.", "It’s tinā.", "Sione")
-  tab.store(:unsent, "book", export.to_file(book), is_heard: false)
+  store_book(tab, book, is_heard: false)
   tab.click("Approve 3 sentences")
   expect tab.is_visible("That has just been changed in another tab. Please look at it again.")
-  expect tab.stored(:unsent, "book") == export.to_file(book)
+  expect saved_json(tab) == export.to_file(book)
   expect lines(tab) == [sina, "Approve 2 sentences"]
 }

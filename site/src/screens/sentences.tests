@@ -1,6 +1,6 @@
 import test_tabs { css, open_tab }
+import ../page_helpers { store_book }
 import ../rules/book { Book, NewEntry }
-import ../rules/export
 import ../rules/helpers { approve_all, entry_id, teach, write }
 import ../rules/sample
 
@@ -29,7 +29,7 @@ test "a search finds a sentence across its punctuation" {
 test "a search for punctuation alone is a blank one" {
   tab = open_tab("/sentences?find=%3F")
   expect tab.texts(css("[role=tab]")).first() == "All (17)"
-  tab.store(:unsent, "book", export.to_file(Book()))
+  store_book(tab, Book())
   expect tab.is_visible("There are no sentences yet.")
   tab.visit("/words?find=%3F")
   expect tab.is_visible("There are no words yet.")
@@ -129,7 +129,7 @@ test "editing only the English keeps a word that a correction left in single quo
   approve_all(edit book)
 
   tab = open_tab("/sentences")
-  tab.store(:unsent, "book", export.to_file(book))
+  store_book(tab, book)
   tab.click("Edit ‘ai’")
   tab.type("English", "Who?")
   expect tab.texts(css("dialog .caption")) == ["who"]
@@ -144,7 +144,7 @@ test "editing only the English keeps a link that another tab has just vouched fo
   tab.click("Edit ʻO Sina lou tina.")
   var book = sample.course()
   _ = book.add_entry(NewEntry { spelling: "tina", meaning: "wedge" }, keeps_links: true)
-  tab.store(:unsent, "book", export.to_file(book))
+  store_book(tab, book)
   tab.type("English", "Sina is your mother!")
   tab.click("Save")
   expect tab.texts(css(".caption")) == ["noun marker", "a woman’s name", "your", "mother"]
@@ -192,7 +192,7 @@ test "Samoan that's been edited keeps its meanings when another tab rewrites the
   tab.type(css("#sentence"), "Tālofa lava, teine!")
   var book = sample.course()
   book.edit_sentence(book.sentences.keys()[0], "Manuia!", "Hello, Sina!")
-  tab.store(:unsent, "book", export.to_file(book))
+  store_book(tab, book)
   expect tab.value(css("#sentence")) == "Tālofa lava, teine!" and tab.is_visible("Go on with mine")
   expect tab.texts(css("dialog .caption")) == ["hello", "very", "girl"]
 }
@@ -203,7 +203,7 @@ test "new English is saved with another tab's correction, and isn't said to repl
   tab.type("English", "I am Sina.")
   var book = sample.course()
   book.respell(entry_id(book, "Sina"), "Sīna")
-  tab.store(:unsent, "book", export.to_file(book), is_heard: each(true, false))
+  store_book(tab, book, is_heard: each(true, false))
   expect tab.texts(css("dialog [role=alert]")).is_empty()
   tab.click("Save")
   expect tab.count(css("dialog")) == 0 and tab.is_visible("Edit ʻO Sīna loʻu igoa.")

@@ -1,21 +1,14 @@
 import test_tabs { BrowserTab, css, open_tab }
+import ../page_helpers { correct_word, open_word, store_book }
 import ../rules/book { Book }
-import ../rules/export
 import ../rules/helpers { approve_all, teach, write }
 import ../rules/sample
 
 with test_tabs
 
-// Opens the page of the first word that a search finds.
-fn open_word(typed: Str) -> BrowserTab {
-  tab = open_tab("/words")
-  tab.type("Search words", typed)
-  tab.click(css("tbody tr:first-child a"))
-  tab
-}
-
 test "a correction is previewed, and then made in every sentence that uses the word" {
-  tab = open_word("tina")
+  tab = open_tab("/words")
+  open_word(tab, "tina")
   tab.click("Correct spelling")
   tab.type(css("#spelling"), "tinā")
   expect tab.texts(css(".effects del")) == ["ʻO Sina lou tina.", "ʻO loʻu tina lenei."]
@@ -30,7 +23,8 @@ test "a correction is previewed, and then made in every sentence that uses the w
 }
 
 test "a correction leaves another meaning of the same spelling alone" {
-  tab = open_word("tōfā")
+  tab = open_tab("/words")
+  open_word(tab, "tōfā")
   expect tab.texts(css("#confusable li")) == ["tōfā sleep"]
   tab.click("Correct spelling")
   tab.type(css("#spelling"), "tofā")
@@ -47,7 +41,8 @@ test "a correction leaves another meaning of the same spelling alone" {
 }
 
 test "a blank correction is refused" {
-  tab = open_word("tina")
+  tab = open_tab("/words")
+  open_word(tab, "tina")
   tab.click("Correct spelling")
   tab.type(css("#spelling"), " ")
   tab.click("Correct it")
@@ -55,7 +50,8 @@ test "a blank correction is refused" {
 }
 
 test "a counterpart is linked from one word, and can be unlinked from the other" {
-  tab = open_word("inu")
+  tab = open_tab("/words")
+  open_word(tab, "inu")
   tab.type("Link a counterpart", "tau")
   tab.press("enter")
   expect tab.texts(css("#counterparts li b")) == ["taumafa"]
@@ -67,14 +63,16 @@ test "a counterpart is linked from one word, and can be unlinked from the other"
 }
 
 test "the search for a counterpart takes punctuation for spaces" {
-  tab = open_word("inu")
+  tab = open_tab("/words")
+  open_word(tab, "inu")
   tab.type("Link a counterpart", "Taumafa!")
   tab.press("enter")
   expect tab.texts(css("#counterparts li b")) == ["taumafa"]
 }
 
 test "rewording a meaning shows in the sentences, which stay approved" {
-  tab = open_word("teine")
+  tab = open_tab("/words")
+  open_word(tab, "teine")
   tab.click("Edit")
   tab.type("Meaning", "young woman")
   tab.click("Save")
@@ -83,7 +81,8 @@ test "rewording a meaning shows in the sentences, which stay approved" {
 }
 
 test "removing a word is previewed, and closes a form that another tab has open for it" {
-  (one, other) = (open_word("manuia"), open_word("manuia"))
+  (one, other) = (open_tab("/words"), open_tab("/words"))
+  for tab in [one, other] { open_word(tab, "manuia") }
   other.click("Correct spelling")
   one.click("Remove")
   expect one.texts(css(".effects .alert")) == ["“Greetings” will no longer be ready."]
@@ -95,10 +94,8 @@ test "removing a word is previewed, and closes a form that another tab has open 
 test "a sentence's form that was open during a correction doesn't put the old spelling back" {
   one = open_tab("/sentences?find=your+mother")
   one.click("Edit ʻO Sina lou tina.")
-  other = open_word("tina")
-  other.click("Correct spelling")
-  other.type(css("#spelling"), "tinā")
-  other.click("Correct it")
+  other = open_tab("/words")
+  correct_word(other, "tina", "tinā")
 
   one.type("English", "Sina is your mother!")
   one.click("Save")
@@ -107,7 +104,8 @@ test "a sentence's form that was open during a correction doesn't put the old sp
 }
 
 test "a word's form doesn't erase a note that was written while it was open" {
-  (one, other) = (open_word("tina"), open_word("tina"))
+  (one, other) = (open_tab("/words"), open_tab("/words"))
+  for tab in [one, other] { open_word(tab, "tina") }
   one.click("Edit")
   other.click("Edit")
   other.type("Note (optional)", "Also an aunt.")
@@ -128,7 +126,7 @@ test "a correction tells of the phrase that it leaves misspelled, and the word's
   approve_all(edit book)
 
   tab = open_tab("/words/{Int(thanks)}")
-  tab.store(:unsent, "book", export.to_file(book))
+  store_book(tab, book)
   tab.click("Correct spelling")
   tab.type(css("#spelling"), "faʻafetai")
   expect tab.texts(css(".containing summary"))
@@ -147,7 +145,8 @@ test "a correction tells of the phrase that it leaves misspelled, and the word's
 }
 
 test "a correction counts each phrase's sentences" {
-  tab = open_word("ʻo")
+  tab = open_tab("/words")
+  open_word(tab, "ʻo")
   tab.click("Correct spelling")
   expect tab.texts(css(".containing summary"))
     == ["ʻo is also in 2 phrases, and is left alone there."]
@@ -157,7 +156,8 @@ test "a correction counts each phrase's sentences" {
 }
 
 test "a word's other meaning is in the same notice, and isn't called a phrase" {
-  tab = open_word("lava")
+  tab = open_tab("/words")
+  open_word(tab, "lava")
   tab.click("Correct spelling")
   expect tab.texts(css(".containing summary"))
     == ["lava is also in 1 phrase and 1 other entry, and is left alone there."]
@@ -167,8 +167,9 @@ test "a correction doesn't count a phrase that has a look-alike, or a longer wor
   (typed, notices) = each(("lē", 1), ("le", 0), ("ai", 0))
   var book = sample.course()
   _ = teach(edit book, "lē lelei", "bad")
-  tab = open_word(typed)
-  tab.store(:unsent, "book", export.to_file(book))
+  tab = open_tab("/words")
+  open_word(tab, typed)
+  store_book(tab, book)
   tab.click("Correct spelling")
   expect tab.texts(css(".containing summary"))
     == ["{typed} is also in 1 phrase, and is left alone there."].first_items(notices)
@@ -203,7 +204,7 @@ test "of all spellings of up to three words, just those that have an entry's wor
   var book = Book()
   for at, pieces in spellings { _ = teach(edit book, spelled(pieces), "{at}") }
   tab = open_tab("/")
-  tab.store(:unsent, "book", export.to_file(book))
+  store_book(tab, book)
 
   corrected: List<List<Piece>> = [[:plain], [:stop], [:ending], [:capital, :long], [:plain, :plain]]
   for own in corrected {

@@ -1,5 +1,5 @@
 import test_tabs { css, open_tab }
-import ../rules/export
+import ../page_helpers { store_book }
 import ../rules/helpers { approve_all, teach, write }
 
 with test_tabs
@@ -102,7 +102,7 @@ test "a phrase's second meaning asks only where it's read as that phrase" {
   approve_all(edit book)
 
   tab = open_tab("/words")
-  tab.store(:unsent, "book", export.to_file(book))
+  store_book(tab, book)
   tab.click("Add a word")
   tab.type(css("#spelling"), "ʻo le ā")
   tab.type("Meaning", "shall")
