@@ -1,0 +1,46 @@
+// How the preview words a sentence that has changed.
+import test_tabs { css }
+import ../../page_helpers { work_in }
+import ../../rules/combining/work { choose, correct, remove_word, rewrite }
+import ./browsers { download, enough, goodbye, offer, opened, two_browsers }
+
+with test_tabs
+
+test "changed Samoan is shown once as it was and once as it is, with only the new meanings" {
+  set_time_limit(120s)
+  (mine, theirs) = two_browsers()
+  work_in(theirs, (edit book) => {
+    correct(edit book, "tina", "tinā")
+    choose(edit book, enough, 1, "enough")
+  })
+
+  offer(mine, download(theirs))
+  expect opened(mine, "Changed (4)") == [
+    "tina (mother) · spelling: tina → tinā",
+    "ʻO Sina lou tina. → ʻO Sina lou tinā.",
+    "ʻO loʻu tina lenei. → ʻO loʻu tinā lenei.",
+    "{enough} · lava now means enough",
+  ]
+  mine.click(css("summary", text: "Changed (4)"))
+  expect mine.texts(css("details[open] mark")) == ["tina", "tinā", "tina", "tinā", "lava"]
+}
+
+test "a link that's replaced or lost is told, and a sentence's other changes follow its Samoan" {
+  set_time_limit(120s)
+  (mine, theirs) = two_browsers()
+  work_in(theirs, (edit book) => {
+    choose(edit book, "Tālofa lava, Sina!", 1, "enough")
+    rewrite(edit book, "ʻO ā mai ʻoe?", "ʻO ā mai ʻoe?", "How do you do?")
+    rewrite(edit book, goodbye, "Tōfā soifua, Sina ma Pele.", "Goodbye, both.")
+    remove_word(edit book, "igoa")
+  })
+
+  offer(mine, download(theirs))
+  expect opened(mine, "Changed (4)") == [
+    "Tālofa lava, Sina! · lava now means enough, in place of very",
+    "ʻO ā mai ʻoe? · English: How are you? → How do you do?",
+    "{goodbye} → Tōfā soifua, Sina ma Pele. · Sina now means a woman’s name · ma has no meaning yet"
+      + " · Pele has no meaning yet · English: Goodbye. → Goodbye, both.",
+    "ʻO Sina loʻu igoa. · igoa no longer means name",
+  ]
+}
