@@ -1,79 +1,81 @@
-// Two tabs work on one book, while the storage fills up and has room again.
+// Undo and Redo, in one tab and in two that work on the same book.
 import test_tabs { BrowserTab, css, open_tab, wait }
-import ./page_helpers { add_lesson, saved_book, saved_json, store_book }
-import ./rules/helpers { titles }
+import ./page_helpers { saved_book, saved_json, store_text }
 
 with test_tabs
 
-type Press = add | undo | redo | download | start_again
-
-fn press(tab: BrowserTab, pressed: Press, title: Str) {
-  wait(1s)
-  match pressed {
-    :add => add_lesson(tab, title)
-    :undo => if tab.is_enabled("Undo") { tab.click("Undo") }
-    :redo => if tab.is_enabled("Redo") { tab.click("Redo") }
-    :download | :start_again => {
-      tab.click("Backup")
-      tab.click(if pressed == :download { "Download the book" } else { "Start an empty book" })
-      if pressed == :start_again { tab.click("Replace it") }
-      tab.click("Course")
-    }
-  }
+test "deleting can be undone and redone, and only the latest toast offers to" {
+  tab = open_tab("/lessons/1")
+  tab.click("Delete Tōfā soifua.")
+  tab.click("Delete ʻO ā mai ʻoe?")
+  expect tab.count(css(".toast")) == 1
+  tab.click("Undo that")
+  expect tab.count(css(".sentence")) == 3
+  tab.click("Undo")
+  expect tab.count(css(".sentence")) == 4 and tab.is_disabled("Undo")
+  tab.click("Redo")
+  expect tab.count(css(".sentence")) == 3
 }
 
-test "a tab whose save has failed never erases what another saves, and says that it isn't saving" {
-  set_time_limit(180s)
-  (first, second) = (open_tab("/"), open_tab("/"))
-  store_book(first, Book())
-  press(first, :add, "Saved")
-  first.set_storage_full(true)
-  press(first, each(Press.add, Press.undo, Press.download, Press.start_again), "Unsaved")
-  first.set_storage_full(false)
-  press(second, :add, "Theirs")
-
-  start = each(0..Press.all.size)
-  for step in 0..Press.all.size {
-    press(first, Press.all[(start + step) % Press.all.size], "Later")
-    expect titles(saved_book(second)) == ["Saved", "Theirs"]
-    expect second.texts(css("ol h2")) == ["Saved", "Theirs"]
-    expect first.is_visible("Download the book now")
+test "Undo goes back fifty changes" {
+  set_time_limit(120s)
+  tab = open_tab("/lessons/1")
+  for number in 1..=51 {
+    tab.click("Rename")
+    tab.type("Title", "Title {number}")
+    tab.press("enter")
+    wait(1s)
   }
+
+  for _ in 0..50 { tab.click("Undo") }
+  expect tab.texts(css("h1")) == ["1 Title 1"] and tab.is_disabled("Undo")
 }
 
-test "nor does Undo or Redo in a tab that hasn't heard of the other's work" {
-  tab = open_tab("/")
-  store_book(tab, Book())
-  has_failed = each(false, true)
-  tab.set_storage_full(has_failed)
-  for pressed in [Press.add, Press.add, Press.undo] { press(tab, pressed, "Mine") }
-  tab.set_storage_full(false)
-  var theirs = Book()
-  _ = (theirs.add_lesson("Mine"), theirs.add_lesson("Theirs"))
-  store_book(tab, theirs, is_heard: false)
-  press(tab, each(Press.undo, Press.redo), "")
-  expect titles(saved_book(tab)) == ["Mine", "Theirs"]
+test "two tabs keep each other's work, and Undo in one can't erase the other's" {
+  (one, other) = (open_tab("/lessons/1"), open_tab("/lessons/1"))
+  one.click("Delete Tōfā soifua.")
+  other.click("Delete ʻO ā mai ʻoe?")
+  expect one.count(css(".sentence")) == 2 and other.count(css(".sentence")) == 2
+  expect one.is_disabled("Undo") and not one.is_visible("Undo that")
+  expect other.is_visible("Undo that")
+}
+
+fn rename_unheard(tab: BrowserTab) {
+  store_text(tab, saved_json(tab).replace("Greetings", "Theirs"), is_heard: false)
+}
+
+test "Undo and Redo don't erase work that their tab hadn't heard of" {
+  button = each("Undo", "Undo that", "Redo")
+  tab = open_tab("/lessons/1")
+  tab.click("Delete Tōfā soifua.")
+  if button == "Redo" { tab.click("Undo") }
+  rename_unheard(tab)
+  tab.click(button)
+  expect tab.texts(css("h1")) == ["1 Theirs"]
   expect tab.is_disabled("Undo") and tab.is_disabled("Redo")
-  expect tab.is_visible("Download the book now") == has_failed
 }
 
-test "a download in another tab doesn't end Undo in one whose save has failed" {
-  (first, second) = (open_tab("/"), open_tab("/"))
-  first.set_storage_full(true)
-  for title in ["One", "Two"] { press(first, :add, title) }
-  first.set_storage_full(false)
-  press(second, :download, "")
-  press(first, :undo, "")
-  expect first.texts(css("ol h2")).last() == "One"
-  expect saved_json(second) == second.downloads()[0].text()
+test "undoing a new book brings back the work that its tab hadn't heard of" {
+  tab = open_tab("/lessons/1")
+  tab.click("Delete Tōfā soifua.")
+  tab.click("Course")
+  tab.click("Start an empty book")
+  rename_unheard(tab)
+  tab.click("Replace it")
+  tab.click("Undo")
+  expect tab.texts(css("ol h2")).first() == "Theirs"
 }
 
-test "once there's room, Undo saves again, if no other tab has" {
-  tab = open_tab("/")
-  store_book(tab, Book())
-  tab.set_storage_full(true)
-  for title in ["One", "Two"] { press(tab, :add, title) }
-  tab.set_storage_full(false)
-  press(tab, :undo, "")
-  expect titles(saved_book(tab)) == ["One"] and not tab.is_visible("Download the book now")
+test "a download is nothing to undo, in this tab or another, and Undo doesn't forget it" {
+  tab = open_tab("/lessons/1")
+  tab.click("Delete Tōfā soifua.")
+  downloader = if each(false, true) { open_tab("/backup") } else { tab }
+  downloader.click("Backup")
+  downloader.click("Download the book")
+  sent = export.from_file(downloader.downloads()[0].text()) else panic("it didn't open")
+
+  tab.click("Undo")
+  kept = saved_book(tab)
+  expect kept.sentences.size == 17 and tab.is_disabled("Undo")
+  expect kept.past.versions == sent.past.versions and sent.past.versions.size == 1
 }

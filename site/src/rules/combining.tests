@@ -1,4 +1,4 @@
-// Copies that go back and forth. The ticket's own cases are in forms/bring_in.tests.
+// Copies that go back and forth. The same is tried on the page in forms/bring_in.tests.
 import ./combining/sides { Party }
 import ./combining/work { add_sentence, add_word, approve, bring_in, correct, delete, download }
 import ./combining/work { make, move_word, preview, put_in_order, remove_word, reword, rewrite }

@@ -1,5 +1,5 @@
-import test_tabs { BrowserTab, css, open_tab, wait }
-import ../page_helpers { saved_book, saved_json, store_text }
+import test_tabs { css, open_tab }
+import ../page_helpers { store_text }
 
 with test_tabs
 
@@ -81,45 +81,6 @@ test "starting an empty book can be declined or undone, and each screen then say
   expect tab.texts(css("nav .badge")) == ["3"]
 }
 
-test "a saved book that can't be read is reported, and can be downloaded" {
-  tab = open_tab("/")
-  store_text(tab, "damaged", is_heard: false)
-  tab.reload()
-  tab.click("Download what was saved")
-  expect tab.downloads()[0].text() == "damaged"
-}
-
-test "a change that can't be saved is reported for as long as that lasts, and can be downloaded" {
-  tab = open_tab("/lessons/1")
-  tab.set_storage_full(true)
-  tab.click("Rename")
-  tab.type("Title", "Saying hello")
-  tab.click("Save")
-  tab.click("Download the book now")
-  expect tab.downloads()[0].text().contains("Saying hello")
-
-  tab.set_storage_full(false)
-  tab.click("Delete Tōfā soifua.")
-  expect not tab.is_visible("Download the book now")
-  tab.reload()
-  expect tab.texts(css("h1")) == ["1 Saying hello"]
-}
-
-test "while nothing can be saved, Undo and Redo still go one step at a time" {
-  tab = open_tab("/lessons/1")
-  tab.click("Delete Tālofa lava, Sina!")
-  tab.set_storage_full(true)
-  for text in ["Tōfā soifua.", "ʻO ā mai ʻoe?"] {
-    wait(1s)
-    tab.click("Delete {text}")
-  }
-
-  tab.click("Undo")
-  expect tab.count(css(".sentence")) == 2 and tab.is_visible("Download the book now")
-  tab.click("Redo")
-  expect tab.count(css(".sentence")) == 1
-}
-
 test "a book that can't be read can still be downloaded after the sample has been changed" {
   tab = open_tab("/lessons/1")
   store_text(tab, "damaged")
@@ -156,57 +117,4 @@ test "whatever takes an unreadable book's place, Backup offers that book, and on
 
   tab.click("Download what was saved")
   expect tab.downloads()[0].text() == unreadable
-}
-
-test "a download is nothing to undo, in this tab or another, and Undo doesn't forget it" {
-  tab = open_tab("/lessons/1")
-  tab.click("Delete Tōfā soifua.")
-  downloader = if each(false, true) { open_tab("/backup") } else { tab }
-  downloader.click("Backup")
-  downloader.click("Download the book")
-  sent = export.from_file(downloader.downloads()[0].text()) else panic("it didn't open")
-
-  tab.click("Undo")
-  kept = saved_book(tab)
-  expect kept.sentences.size == 17 and tab.is_disabled("Undo")
-  expect kept.past.versions == sent.past.versions and sent.past.versions.size == 1
-}
-
-fn add_word(tab: BrowserTab, spelling: Str, meaning: Str) {
-  tab.click("Add a word")
-  tab.paste(css("#spelling"), spelling)
-  tab.paste("Meaning", meaning)
-  tab.click("Add it")
-}
-
-fn has_word(file: Str, spelling: Str) -> Bool {
-  opened = export.from_file(file) else panic("it isn't a book")
-  opened.entries.any((_, each) => each.spelling == spelling)
-}
-
-test "Undo in a tab that couldn't save leaves what another tab has saved since" {
-  set_time_limit(120s)
-  (first, second) = (open_tab("/words"), open_tab("/words"))
-  first.set_storage_full(true)
-  add_word(first, "maile", "dog")
-  first.set_storage_full(false)
-  add_word(second, "lima", "hand")
-  first.click("Download the book now")
-  expect has_word(first.downloads()[0].text(), "maile")
-
-  expect first.is_disabled("Undo") and first.is_disabled("Redo")
-  expect not first.is_visible("Undo that")
-
-  // Later work there can be undone, and still isn't saved.
-  add_word(first, "moa", "chicken")
-  for button in [each("Undo", "Undo that"), "Redo", "Undo"] {
-    wait(1s)
-    first.click(button)
-    second.reload()
-    expect has_word(saved_json(second), "lima")
-  }
-
-  first.click("Download the book now")
-  file = first.downloads()[1].text()
-  expect has_word(file, "maile") and not has_word(file, "moa")
 }

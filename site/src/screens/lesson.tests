@@ -1,5 +1,4 @@
-import test_tabs { BrowserTab, css, open_tab, wait }
-import ../page_helpers { saved_json, store_text }
+import test_tabs { css, open_tab }
 
 with test_tabs
 
@@ -49,70 +48,8 @@ test "a spare sentence is offered to the earliest lesson that it fits" {
   expect tab.texts(css("#spare .translation")) == ["The water isn’t good."]
 }
 
-test "deleting can be undone and redone, and only the latest toast offers to" {
-  tab = open_tab("/lessons/1")
-  tab.click("Delete Tōfā soifua.")
-  tab.click("Delete ʻO ā mai ʻoe?")
-  expect tab.count(css(".toast")) == 1
-  tab.click("Undo that")
-  expect tab.count(css(".sentence")) == 3
-  tab.click("Undo")
-  expect tab.count(css(".sentence")) == 4 and tab.is_disabled("Undo")
-  tab.click("Redo")
-  expect tab.count(css(".sentence")) == 3
-}
-
-test "two tabs keep each other's work, and Undo in one can't erase the other's" {
-  (one, other) = (open_tab("/lessons/1"), open_tab("/lessons/1"))
-  one.click("Delete Tōfā soifua.")
-  other.click("Delete ʻO ā mai ʻoe?")
-  expect one.count(css(".sentence")) == 2 and other.count(css(".sentence")) == 2
-  expect one.is_disabled("Undo") and not one.is_visible("Undo that")
-  expect other.is_visible("Undo that")
-}
-
 test "a double click deletes one sentence, and not the one that takes its place" {
   tab = open_tab("/lessons/1")
   tab.double_click("Delete Tālofa lava, Sina!")
   expect tab.count(css(".sentence")) == 3
-}
-
-test "Undo goes back fifty changes" {
-  set_time_limit(120s)
-  tab = open_tab("/lessons/1")
-  for number in 1..=51 {
-    tab.click("Rename")
-    tab.type("Title", "Title {number}")
-    tab.press("enter")
-    wait(1s)
-  }
-
-  for _ in 0..50 { tab.click("Undo") }
-  expect tab.texts(css("h1")) == ["1 Title 1"] and tab.is_disabled("Undo")
-}
-
-fn rename_unheard(tab: BrowserTab) {
-  store_text(tab, saved_json(tab).replace("Greetings", "Theirs"), is_heard: false)
-}
-
-test "Undo and Redo don't erase work that their tab hadn't heard of" {
-  button = each("Undo", "Undo that", "Redo")
-  tab = open_tab("/lessons/1")
-  tab.click("Delete Tōfā soifua.")
-  if button == "Redo" { tab.click("Undo") }
-  rename_unheard(tab)
-  tab.click(button)
-  expect tab.texts(css("h1")) == ["1 Theirs"]
-  expect tab.is_disabled("Undo") and tab.is_disabled("Redo")
-}
-
-test "undoing a new book brings back the work that its tab hadn't heard of" {
-  tab = open_tab("/lessons/1")
-  tab.click("Delete Tōfā soifua.")
-  tab.click("Course")
-  tab.click("Start an empty book")
-  rename_unheard(tab)
-  tab.click("Replace it")
-  tab.click("Undo")
-  expect tab.texts(css("ol h2")).first() == "Theirs"
 }

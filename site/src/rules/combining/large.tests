@@ -1,4 +1,4 @@
-// A book of the ticket's size: 1,500 words, and 2,000 sentences of eight words each.
+// A book as large as the page is meant for: 1,500 words, and 2,000 sentences of eight words each.
 import ../batches { batches }
 import ../book { Book }
 import ../entry { Entry, EntryId, Lesson, LessonId }
