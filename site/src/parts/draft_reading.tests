@@ -152,3 +152,20 @@ test "selecting a sentence without typing over it keeps its meanings" {
   tab.visit("/sentences?find=very.")
   expect tab.texts(css("[aria-label='Lava'] .caption")) == ["very"]
 }
+
+test "a sentence fits no lesson while one of its words is taught in none" {
+  tab = open_tab("/")
+  tab.type(css("#trial"), "E lelei le i'a.")
+  expect tab.texts(css(".track b")) == ["No lesson fits until each word is taught"]
+  tab.click(css(".word:last-child"))
+  expect tab.texts(css(".note > span")) == ["iʻa (fish) isn’t taught in any lesson."]
+}
+
+test "a spelling that's used twice is asked about twice, by its place" {
+  tab = open_tab("/")
+  tab.type(css("#trial"), "Lava, lava.")
+  expect tab.texts(css(".note > span")) == [
+    "Which meaning does Lava (word 1) have here?",
+    "Which meaning does lava (word 2) have here?",
+  ]
+}

@@ -118,3 +118,13 @@ test "whatever takes an unreadable book's place, Backup offers that book, and on
   tab.click("Download what was saved")
   expect tab.downloads()[0].text() == unreadable
 }
+
+test "the word list downloads as a spreadsheet, with a heading row" {
+  tab = open_tab("/backup")
+  tab.click("Word list as a spreadsheet")
+  sheet = tab.downloads()[0]
+  rows = sheet.text().lines().map(row => "{row}")
+  expect sheet.name == "samoan-word-book-2027-03-01.csv" and rows.size == 40
+  expect rows[..2] == ["Samoan,Meaning,Used as,Counterparts,Lesson,Note", "ai,who,Everyday,,2,"]
+  expect sheet.body.starts_with("\u{feff}")
+}

@@ -53,3 +53,12 @@ test "a double click deletes one sentence, and not the one that takes its place"
   tab.double_click("Delete Tālofa lava, Sina!")
   expect tab.count(css(".sentence")) == 3
 }
+
+test "a lesson links to those on either side of it, and an address that no lesson has says so" {
+  tab = open_tab("/lessons/2")
+  expect tab.texts(css(".neighbors a")) == ["Greetings", "At home"]
+  tab.visit("/lessons/4")
+  expect tab.texts(css(".neighbors a")) == ["At home"]
+  tab.visit("/lessons/99")
+  expect tab.texts(css("h1")) == ["There’s no such lesson"]
+}

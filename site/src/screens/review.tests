@@ -1,5 +1,6 @@
 // Reviewing one sentence at a time. The tests of approving in one press are in review_lines.tests.
 import test_tabs { css, open_tab }
+import ../page_helpers { open_review, open_word, press_in_turn }
 
 with test_tabs
 
@@ -120,4 +121,30 @@ test "the speaker is shown what an edited sentence was, quotation marks and all"
 
   expect tab.texts(css(`[aria-label="Tālofa."] .reasons li`)).last()
     == "Edited. It was Sina: “Tālofa.” (There is enough water.)"
+}
+
+// This is README.md's example.
+test "a correction answers a speaker's request, and her approvals make its lesson ready" {
+  set_time_limit(120s)
+  tab = open_tab("/")
+  open_word(tab, "tina")
+  tab.click("Correct spelling")
+  tab.type(css("#spelling"), "tin")
+  tab.click("Long a")
+  expect tab.texts(css(".effects h3")) == ["This affects 2 sentences"]
+  expect tab.texts(css(".effects li :is(p, .badge)")) == [
+    "ʻO Sina lou tinā.",
+    "Goes back for approval",
+    "ʻO loʻu tinā lenei.",
+    "Still needs approval",
+  ]
+  tab.click("Correct it")
+
+  open_review(tab)
+  expect tab.texts(css("h2")) == ["Waiting for a speaker (5)"]
+  tab.type("Your name", "Mele")
+  press_in_turn(tab, ["Approve ʻO Sina lou tinā.", "Approve ʻO loʻu tinā lenei."])
+  tab.click("Course")
+  expect tab.texts(css("#summary")) == ["2 of 4 lessons ready · 39 words · 17 sentences"]
+  expect tab.texts(css(".lesson-heading:has(.badge.success) h2")) == ["Greetings", "Family"]
 }

@@ -1,5 +1,5 @@
 import test_tabs { css, open_tab }
-import ../page_helpers { store_book }
+import ../page_helpers { press_in_turn, store_book }
 import ../rules/book { Book, NewEntry }
 import ../rules/helpers { approve_all, entry_id, teach, write }
 import ../rules/sample
@@ -208,4 +208,22 @@ test "new English is saved with another tab's correction, and isn't said to repl
   tab.click("Save")
   expect tab.count(css("dialog")) == 0 and tab.is_visible("Edit ʻO Sīna loʻu igoa.")
   expect tab.texts(css(".translation")) == ["I am Sina."]
+}
+
+test "new English is saved with another tab's edit, once the form has asked that it be checked" {
+  tab = open_tab("/sentences?find=igoa")
+  tab.click("Edit ʻO Sina loʻu igoa.")
+  tab.type("English", "I am Sina.")
+  other = open_tab("/sentences?find=igoa")
+  other.click("Edit ʻO Sina loʻu igoa.")
+  other.type(css("#sentence"), "ʻO Sina lou igoa.")
+  other.click("Save")
+  expect tab.texts(css("dialog [role=alert]")) == [
+    "The Samoan has been changed since you opened the form, and will stay as it is now. "
+      + "Check that your English still fits. Go on with mine",
+  ]
+
+  press_in_turn(tab, ["Go on with mine", "Save"])
+  expect tab.texts(css("[aria-label='ʻO Sina lou igoa.'] :is(.translation, .badge)"))
+    == ["I am Sina.", "Waiting for a speaker"]
 }

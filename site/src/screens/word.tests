@@ -226,3 +226,18 @@ test "of all spellings of up to three words, just those that have an entry's wor
     expect tab.texts(css(".containing li b")).sorted() == named.sorted()
   }
 }
+
+test "removing one of two meanings doesn't give the other to a word that was asking" {
+  tab = open_tab("/words")
+  open_word(tab, "enough")
+  tab.click("Remove")
+  tab.click("Remove it")
+  tab.visit("/sentences?find=enough")
+  expect tab.texts(css(".caption")) == ["is now", "which?", "the", "water"]
+  expect tab.texts(css(".note > *"))
+    == ["Is this what lava means here?", "lava very", "Another meaning…"]
+}
+
+test "an address that no word has says so" {
+  expect open_tab("/words/99").texts(css("h1")) == ["There’s no such word"]
+}

@@ -123,3 +123,11 @@ test "a new search begins at the first page" {
   tab.type("Search words", "e")
   expect tab.texts(css("tbody b")).first() == "e"
 }
+
+test "the meanings that a spelling already has are pointed out" {
+  tab = open_tab("/words")
+  tab.click("Add a word")
+  tab.type(css("#spelling"), "lava")
+  expect tab.texts(css(".similar"))
+    == ["Already listed: lava (very) and lava (enough). This will be a separate meaning."]
+}
