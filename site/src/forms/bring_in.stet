@@ -5,7 +5,7 @@ import widgets/dialog
 import ../parts/labels { Message }
 import ../rules/book { Book }
 import ../rules/combining { Combination, Incoming, combined }
-import ../rules/combining/sentences { Notes }
+import ../rules/combining/notes { Notes }
 import ../rules/combining/sides { Clash, Party, Sides }
 import ../rules/comparison { Piece }
 import ../rules/refusal { Refusal }

@@ -1,10 +1,10 @@
 // Puts into words what bringing in a copy would do. Each text is for `Message` to draw.
 import ../rules/book { Pair }
 import ../rules/combining { Combination }
+import ../rules/combining/notes { LeftOut }
 import ../rules/combining/reviews { Lapse }
 import ../rules/combining/side { Side }
 import ../rules/combining/sides { Clash, Party, Sides }
-import ../rules/combining/words { LeftOut }
 import ../rules/comparison { Piece, Relink, compare }
 import ../rules/entry { Entry, EntryId, LessonId }
 import ../rules/past { Detail, Item }

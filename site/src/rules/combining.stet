@@ -1,9 +1,10 @@
 // Bringing in a copy: the book that has both sides' work, and what it took to make it.
 import ./book as rules { Book, Pair }
-import ./combining/lessons { combined_lessons }
+import ./combining/lessons { combine_lessons }
 import ./combining/lining_up { line_up }
 import ./combining/marks { combined_past }
-import ./combining/sentences { Notes, combine_sentences }
+import ./combining/notes { Notes }
+import ./combining/sentences { combine_sentences }
 import ./combining/side { Side }
 import ./combining/sides { Clash, Sides }
 import ./combining/words { combine_words }
@@ -53,10 +54,10 @@ pub fn combined(book: Book, incoming: Incoming) -> Combination {
   theirs = Side.of(file).renumbered(lined_up.ids)
   var sides = Sides { mine: Side.of(before), theirs, picks: incoming.picks }
   var both = Side {}, notes = Notes {}, agreed = Set<Item>()
-  both.lessons = combined_lessons(sides, edit notes.clashes)
-  combine_words(sides, edit both, edit notes.clashes, edit notes.left_out)
+  combine_lessons(sides, edit both, edit notes)
+  combine_words(sides, edit both, edit notes)
   combine_sentences(edit sides, edit both, edit notes)
-  both.past = combined_past(sides, both, notes.clashes, incoming.versions.1, edit agreed)
+  both.past = combined_past(sides, both, notes, incoming.versions.1, edit agreed)
   Combination { before, after: as_book(both, lined_up.next_id), sides, notes, agreed }
 }
 

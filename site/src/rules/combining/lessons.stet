@@ -1,20 +1,23 @@
 // Combines two sides' lessons.
 import ../entry { Lesson, LessonId }
+import ../past { Item }
+import ./notes { Notes }
 import ./side { Side }
 import ./sides { Clash, Sides }
 
-pub fn combined_lessons(sides: Sides, edit clashes: Set<Clash>) -> List<Lesson> {
+pub fn combine_lessons(sides: Sides, edit combined: Side, edit notes: Notes) {
   var titles = Map<LessonId, Text>()
   for lesson in sides.mine.lessons + sides.theirs.lessons {
-    if titles.has(lesson.id) or not sides.keeps(:lesson(lesson.id), edit clashes) { continue }
+    item = Item.lesson(lesson.id)
+    if titles.has(lesson.id) or not sides.keeps(item, edit notes.clashes) { continue }
     theirs = sides.theirs.lesson(lesson.id) else lesson
-    titles[lesson.id] =
-      sides.merged(:lesson(lesson.id), :title, lesson.title, theirs.title, edit clashes)
+    titles[lesson.id] = sides.merged(item, :title, lesson.title, theirs.title, edit notes.clashes)
   }
 
   mine = sides.mine.lessons.map(each => each.id).filter(id => titles.has(id))
   theirs = sides.theirs.lessons.map(each => each.id).filter(id => titles.has(id))
-  in_order(sides, mine, theirs, edit clashes).map(id => Lesson { id, title: titles[id] })
+  order = in_order(sides, mine, theirs, edit notes.clashes)
+  combined.lessons = order.map(id => Lesson { id, title: titles[id] })
 }
 
 // The lessons that both sides have are put in order first. Each of the others goes just before the

@@ -4,11 +4,11 @@ import ./work { add_word, lined_up, make, move_word, put_in_order, two_copies }
 
 // The lessons' first letters, and how many clashes there were.
 fn outcome(mine: Book, theirs: Book, picks: Party = :mine) -> (Text, Int) {
-  var sides = lined_up(mine, theirs), clashes = Set<Clash>()
-  _ = combined_lessons(sides, edit clashes)
-  if picks == :theirs { sides.picks = copy clashes }
-  lessons = combined_lessons(sides, edit clashes)
-  (lessons.map(each => "{each.title[..2]}").join(" "), clashes.size)
+  var sides = lined_up(mine, theirs), combined = Side {}, notes = Notes {}
+  combine_lessons(sides, edit combined, edit notes)
+  if picks == :theirs { sides.picks = copy notes.clashes }
+  combine_lessons(sides, edit combined, edit notes)
+  (combined.lessons.map(each => "{each.title[..2]}").join(" "), notes.clashes.size)
 }
 
 test "a title, the order and each side's new lessons are combined, with theirs last" {

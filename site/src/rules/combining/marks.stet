@@ -2,6 +2,7 @@
 import ../entry { EntryId }
 import ../past { Detail, Item, Past, Trail, Version }
 import ../sentence { SentenceId }
+import ./notes { Notes }
 import ./reviews { Stand, is_seconded }
 import ./side { Side, link }
 import ./sides { Clash, Party, Sides }
@@ -11,7 +12,7 @@ import ./sides { Clash, Party, Sides }
 pub fn combined_past(
   sides: Sides,
   combined: Side,
-  clashes: Set<Clash>,
+  notes: Notes,
   version: Version,
   edit agreed: Set<Item>,
 ) -> Past {
@@ -23,7 +24,7 @@ pub fn combined_past(
     trails = Party.all.filter_map(party => sides.of(party).past.trails.get(item))
     var trail = Trail { names: Set.of(trails.flat_map(each => each.names)).keys() }
     for detail in details_of(item, trails, sides.theirs, combined) {
-      source = source_of(sides, combined, clashes, item, detail)
+      source = source_of(sides, combined, notes.clashes, item, detail)
       trail.mark(detail, match source {
         :side(party) => sides.of(party).versions(item, detail)
         :both => sides.mine.versions(item, detail) + sides.theirs.versions(item, detail)

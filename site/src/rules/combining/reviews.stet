@@ -4,8 +4,9 @@ import ../entry { WordList }
 import ../sentence { Reason, Request, Review, Sentence, Verdict }
 import ../spelling
 import ../word { Word }
+import ./notes { Notes }
 import ./side { Side }
-import ./sides { Clash, Party, Sides }
+import ./sides { Party, Sides }
 
 // An approval or a request that won't hold, with the sentence as that side has it.
 pub data Lapse { party: Party, seen: Sentence, verdict: Verdict }
@@ -87,13 +88,7 @@ spec fn is_seen_in(side: Side, now: Sentence, review: Review, entries: WordList)
 }
 
 // `now` is the combined sentence, apart from its review.
-pub fn combined_review(
-  sides: Sides,
-  now: Sentence,
-  combined: Side,
-  edit clashes: Set<Clash>,
-  edit lapses: List<Lapse>,
-) -> Review {
+pub fn combined_review(sides: Sides, now: Sentence, combined: Side, edit notes: Notes) -> Review {
   claim if result is :approved(_) { was_seen(sides, now, result, combined.entries) }
 
   stands = Party.all.filter_map(party => Stand.of(sides, party, now, combined.entries))
@@ -102,7 +97,7 @@ pub fn combined_review(
     [mine, theirs] if mine.sentence.request() != theirs.sentence.request() => if sides.winner(
       :sentence(now.id),
       :verdict,
-      edit clashes,
+      edit notes.clashes,
     ) == :mine {
       mine
     } else {
@@ -114,7 +109,7 @@ pub fn combined_review(
 
   for stand in stands {
     if stand.sentence.verdict() is some(verdict) and has_lapsed(stand, verdict, winner) {
-      lapses.push(Lapse { party: stand.party, seen: stand.sentence, verdict })
+      notes.lapses.push(Lapse { party: stand.party, seen: stand.sentence, verdict })
     }
   }
 

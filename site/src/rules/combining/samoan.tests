@@ -1,10 +1,11 @@
 import ../book { Book }
 import ../helpers { sentence_id }
 import ../sample
-import ./lessons { combined_lessons }
+import ./lessons { combine_lessons }
+import ./notes { Notes }
 import ./reach { Reach }
 import ./side { Side }
-import ./words { LeftOut, combine_words }
+import ./words { combine_words }
 import ./work {
   add_word, choose, correct, lined_up, make, remove_word, reword, rewrite, two_copies,
 }
@@ -12,14 +13,14 @@ import ./work {
 // What becomes of the sample's sentence, its words' meanings, and whether its Samoan clashes.
 fn outcome(mine: Book, theirs: Book, text: Str) -> (Text, Text, Bool) {
   (sides, id) = (lined_up(mine, theirs), sentence_id(sample.course(), text))
-  var combined = Side {}, clashes = Set<Clash>(), left_out = List<LeftOut>()
-  combined.lessons = combined_lessons(sides, edit clashes)
-  combine_words(sides, edit combined, edit clashes, edit left_out)
+  var combined = Side {}, notes = Notes {}
+  combine_lessons(sides, edit combined, edit notes)
+  combine_words(sides, edit combined, edit notes)
   own = Reach(sides.mine, combined.entries).apply(sides.mine.sentences[id].words)
   other = Reach(sides.theirs, combined.entries).apply(sides.theirs.sentences[id].words)
-  words = combined_samoan(sides, :sentence(id), own, other, combined.entries, edit clashes)
+  words = combined_samoan(sides, :sentence(id), own, other, combined.entries, edit notes.clashes)
   meanings = words.map(each => each.entry.map(it => combined.entries[it].meaning) else "?")
-  (word.written(words), meanings.join(" | "), clashes.any(each => each.detail == :samoan))
+  (word.written(words), meanings.join(" | "), notes.clashes.any(each => each.detail == :samoan))
 }
 
 fn expect_both_ways(one: Book, other: Book, text: Str, now: Str, meanings: Str) {

@@ -3,19 +3,12 @@ import ../entry { LessonId, WordList }
 import ../past { Item }
 import ../sentence { Sentence, SentenceId }
 import ../word { Word }
+import ./notes { LeftOut, Notes }
 import ./reach { Reach }
 import ./reviews { Lapse, combined_review, ended_comments }
 import ./samoan { combined_samoan }
 import ./side { Side }
 import ./sides { Clash, Party, Sides }
-import ./words { LeftOut }
-
-// What the preview has to tell, beyond how the book will differ.
-pub data Notes {
-  clashes: Set<Clash> = Set(),
-  left_out: List<LeftOut> = [],
-  lapses: List<Lapse> = [],
-}
 
 pub type Sentences = Map<SentenceId, Sentence>
 
@@ -127,7 +120,7 @@ fn reviewed(sides: Sides, kept: Sentences, combined: Side, edit notes: Notes) ->
 
   var sentences = Sentences()
   for id, now in kept {
-    review = combined_review(sides, now, combined, edit notes.clashes, edit notes.lapses)
+    review = combined_review(sides, now, combined, edit notes)
     sentences[id] = Sentence { ..now, review }
   }
 

@@ -1,6 +1,6 @@
 import ../book { Book }
 import ../sentence { Request }
-import ./lessons { combined_lessons }
+import ./lessons { combine_lessons }
 import ./words { combine_words }
 import ./work { add_sentence, add_word, approve, ask, choose, correct, delete, lined_up, move_word }
 import ./work { place, remove_word, rewrite, two_copies }
@@ -9,8 +9,8 @@ data Outcome { side: Side = Side {}, notes: Notes = Notes {} }
 
 fn outcome(mine: Book, theirs: Book, picks: Set<Clash> = Set()) -> Outcome {
   var it = Outcome {}, sides = lined_up(mine, theirs, picks)
-  it.side.lessons = combined_lessons(sides, edit it.notes.clashes)
-  combine_words(sides, edit it.side, edit it.notes.clashes, edit it.notes.left_out)
+  combine_lessons(sides, edit it.side, edit it.notes)
+  combine_words(sides, edit it.side, edit it.notes)
   combine_sentences(edit sides, edit it.side, edit it.notes)
   it
 }

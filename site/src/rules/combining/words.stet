@@ -4,31 +4,24 @@ import ../entry { Entry, EntryId, WordList }
 import ../past { Detail, Item }
 import ../refusal { Refusal }
 import ../spelling
+import ./notes { LeftOut, Notes }
 import ./side { Link, Side }
 import ./sides { Clash, Party, Sides }
 
-// A change of theirs that isn't made. It's an addition if its detail is `:presence`.
-pub data LeftOut { item: Item, detail: Detail, refusal: Refusal }
-
 // Gives `combined`, which has its lessons, its entries and their counterpart links.
-pub fn combine_words(
-  sides: Sides,
-  edit combined: Side,
-  edit clashes: Set<Clash>,
-  edit left_out: List<LeftOut>,
-) {
+pub fn combine_words(sides: Sides, edit combined: Side, edit notes: Notes) {
   for id in Set.of(sides.mine.entries.keys() + sides.theirs.entries.keys()) {
-    if sides.keeps(:word(id), edit clashes) {
-      combined.entries[id] = combined_entry(sides, id, combined, edit clashes)
+    if sides.keeps(:word(id), edit notes.clashes) {
+      combined.entries[id] = combined_entry(sides, id, combined, edit notes.clashes)
     }
   }
 
-  leave_out_repeats(sides.mine.entries, edit combined.entries, edit left_out)
+  leave_out_repeats(sides.mine.entries, edit combined.entries, edit notes.left_out)
   combined.links = sides.mine.links.union(sides.theirs.links).filter(link => {
-    has_ends(combined, link) and is_linked(sides, link, edit clashes)
+    has_ends(combined, link) and is_linked(sides, link, edit notes.clashes)
   })
 
-  leave_out_mismatches(sides.mine, edit combined, edit left_out)
+  leave_out_mismatches(sides.mine, edit combined, edit notes.left_out)
 }
 
 fn combined_entry(sides: Sides, id: EntryId, combined: Side, edit clashes: Set<Clash>) -> Entry {

@@ -1,22 +1,22 @@
 import ../book { Book }
 import ../helpers { entry_id }
-import ./lessons { combined_lessons }
+import ./lessons { combine_lessons }
 import ./work { add_word, correct, describe, lined_up, link_words, make, move_word }
 import ./work { remove_word, reword, two_copies }
 
-data Outcome { side: Side = Side {}, clashes: Set<Clash> = Set(), left_out: List<LeftOut> = [] }
+data Outcome { side: Side = Side {}, notes: Notes = Notes {} }
 
 fn outcome(mine: Book, theirs: Book, picks: Set<Clash> = Set()) -> Outcome {
   sides = lined_up(mine, theirs, picks)
   var it = Outcome {}
-  it.side.lessons = combined_lessons(sides, edit it.clashes)
-  combine_words(sides, edit it.side, edit it.clashes, edit it.left_out)
+  combine_lessons(sides, edit it.side, edit it.notes)
+  combine_words(sides, edit it.side, edit it.notes)
   it
 }
 
-fn Outcome.clashing(self) -> List<Detail> { @clashes.map(each => each.detail) }
+fn Outcome.clashing(self) -> List<Detail> { @notes.clashes.map(each => each.detail) }
 
-fn Outcome.refused(self) -> List<Detail> { @left_out.map(each => each.detail) }
+fn Outcome.refused(self) -> List<Detail> { @notes.left_out.map(each => each.detail) }
 
 test "a word's details are combined one by one" {
   var (mine, theirs) = two_copies()
@@ -36,7 +36,7 @@ test "a word's details are combined one by one" {
   }
 
   for found in [outcome(mine, theirs), outcome(theirs, mine)] {
-    expect found.side.entries[drink] == both and found.clashes.is_empty()
+    expect found.side.entries[drink] == both and found.notes.clashes.is_empty()
   }
 }
 
@@ -53,13 +53,14 @@ test "a removed word that's kept gets its links back, and a removed lesson its w
   (polite, house) = (entry_id(mine, "maota"), entry_id(mine, "fale"))
   remove_word(edit mine, "maota")
   make(edit mine, :remove_lesson(mine.lessons[2].id))
-  expect outcome(mine, theirs).clashes.is_empty() and outcome(theirs, mine).side.links.size == 4
+  expect outcome(mine, theirs).notes.clashes.is_empty()
+    and outcome(theirs, mine).side.links.size == 4
 
   reword(edit theirs, "maota", "residence")
   make(edit theirs, :rename_lesson(theirs.lessons[2].id, "Indoors"))
   removed = outcome(mine, theirs)
   expect removed.clashing() == [:presence, :presence] and removed.side.entries[house].lesson is none
-  kept = outcome(mine, theirs, removed.clashes).side
+  kept = outcome(mine, theirs, removed.notes.clashes).side
   expect kept.entries == theirs.entries and kept.counterparts(polite) == [house]
 }
 
