@@ -1,8 +1,7 @@
 // Puts into words what bringing in a copy would do. Each text is for `Message` to draw.
 import ../rules/book { Pair }
 import ../rules/combining { Combination }
-import ../rules/combining/notes { LeftOut }
-import ../rules/combining/reviews { Lapse }
+import ../rules/combining/notes { LeftOut, Loss }
 import ../rules/combining/side { Side }
 import ../rules/combining/sides { Clash, Party, Sides }
 import ../rules/comparison { Piece, Relink, compare }
@@ -43,7 +42,7 @@ pub fn groups(found: Combination, listed: Summary) -> List<Group> {
     },
     Group {
       title: "Approvals and requests that won’t hold",
-      lines: plain(found.notes.lapses.map(lapse)),
+      lines: plain(found.notes.losses.map(each => loss(found.sides, each))),
     },
   ]
 }
@@ -198,9 +197,9 @@ fn review(before: Side, after: Side, id: SentenceId) -> Text {
   }
 }
 
-fn lapse(lapsed: Lapse) -> Text {
-  place = if lapsed.party == :mine { "in this book" } else { "in the copy" }
-  "“{lapsed.seen.text()}” {place} · {verdict(lapsed.verdict)}"
+fn loss(sides: Sides, lost: Loss) -> Text {
+  place = if lost.party == :mine { "in this book" } else { "in the copy" }
+  "{name(sides.of(lost.party), :sentence(lost.sentence))} {place} · {verdict(lost.verdict)}"
 }
 
 // What both sides did, which for a sentence may be that two speakers approved it.

@@ -1,6 +1,6 @@
 // What bringing in a copy would do to this book, found by comparing the book before and after.
 import ./book { Book, Pair }
-import ./combining/reviews { has_form, has_text }
+import ./combining/stands { has_form, has_text }
 import ./entry { EntryId, LessonId }
 import ./sentence { Sentence, SentenceId }
 

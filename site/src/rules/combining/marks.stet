@@ -1,11 +1,11 @@
 // Works out the combined book's past, so that what's settled here stays settled.
 import ../entry { EntryId }
 import ../past { Detail, Item, Past, Trail, Version }
-import ../sentence { SentenceId }
+import ../sentence { Sentence, SentenceId }
 import ./notes { Notes }
-import ./reviews { Stand, is_seconded }
 import ./side { Side, link }
 import ./sides { Clash, Party, Sides }
+import ./stands { Stand }
 
 // `version` stands for what was decided in combining them. `agreed` gains the items that both sides
 // had changed in the same way, or approved.
@@ -38,10 +38,20 @@ pub fn combined_past(
   }
 
   for id, now in combined.sentences {
-    if is_seconded(sides, now, combined.entries) { agreed.add(:sentence(id)) }
+    if is_seconded(sides, now, combined) { agreed.add(:sentence(id)) }
   }
 
   past
+}
+
+// Whether the copy has a new approval that would hold, but gives way to mine.
+fn is_seconded(sides: Sides, now: Sentence, combined: Side) -> Bool {
+  theirs = Stand.of(sides, :theirs, now, combined) else return false
+  now.is_approved()
+    and theirs.seen.is_approved()
+    and theirs.is_new
+    and theirs.has_form
+    and theirs.seen.review != now.review
 }
 
 // Of an item that's gone, only that is remembered.
@@ -169,10 +179,19 @@ fn sentence_agrees(
     :uses(entry) => own.uses(entry)
     :english => own.translation == now.translation
     :lesson => own.lesson == now.lesson
-    :verdict => (try Stand.of(sides, party, now, combined.entries)).has_verdict_of(now)
+    :verdict => verdict_agrees(try Stand.of(sides, party, now, combined))
     :comment(comment)
       if own.comments().has(comment)
         and not sides.of(party).versions(:sentence(id), detail).is_empty() => true
     else => none
   }
+}
+
+// Whether the combined sentence has this side's own verdict, or they both have none. Then this side
+// has to know of each approval that didn't hold, since the reasons may go back to it.
+fn verdict_agrees(stand: Stand) -> Bool {
+  (seen, now) = (stand.seen, stand.now)
+  if seen.verdict() != now.verdict() { return false }
+  if now.verdict() is some(verdict) { return stand.fits(verdict) }
+  now.reasons().all(reason => reason is not :lapsed(_) or seen.reasons().has(reason))
 }

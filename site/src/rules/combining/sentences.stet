@@ -3,12 +3,13 @@ import ../entry { LessonId, WordList }
 import ../past { Item }
 import ../sentence { Sentence, SentenceId }
 import ../word { Word }
+import ./losses { note_unseen_news }
 import ./notes { LeftOut, Notes }
 import ./reach { Reach }
-import ./reviews { Lapse, combined_review, ended_comments }
+import ./reviews { combined_review }
 import ./samoan { combined_samoan }
 import ./side { Side }
-import ./sides { Clash, Party, Sides }
+import ./sides { Clash, Sides }
 
 pub type Sentences = Map<SentenceId, Sentence>
 
@@ -114,7 +115,6 @@ fn combined_text(
   }
 }
 
-// A new verdict on a sentence that isn't `kept` goes with it.
 fn reviewed(sides: Sides, kept: Sentences, combined: Side, edit notes: Notes) -> Sentences {
   claim are_approvals_seen(sides, result, combined.entries)
 
@@ -124,20 +124,6 @@ fn reviewed(sides: Sides, kept: Sentences, combined: Side, edit notes: Notes) ->
     sentences[id] = Sentence { ..now, review }
   }
 
-  for party in Party.all {
-    for id, seen in sides.of(party).sentences {
-      if not kept.has(id)
-          and seen.verdict() is some(verdict)
-          and sides.is_new(party, :sentence(id), :verdict) {
-        notes.lapses.push(Lapse { party, seen, verdict })
-      }
-
-      for comment in ended_comments(sides, party, seen, sentences.get(id)) {
-        lapse = Lapse { party, seen, verdict: :request(comment) }
-        if not notes.lapses.has(lapse) { notes.lapses.push(lapse) }
-      }
-    }
-  }
-
+  note_unseen_news(sides, sentences, edit notes)
   sentences
 }

@@ -1,6 +1,7 @@
 import ../book { Book }
 import ../sentence { Request }
 import ./lessons { combine_lessons }
+import ./sides { Party }
 import ./words { combine_words }
 import ./work { add_sentence, add_word, approve, ask, choose, correct, delete, lined_up, move_word }
 import ./work { place, remove_word, rewrite, two_copies }
@@ -20,7 +21,7 @@ fn Outcome.sentence(self, text: Str) -> Sentence {
   only
 }
 
-fn Outcome.lapsed(self) -> List<Party> { @notes.lapses.map(each => each.party) }
+fn Outcome.losers(self) -> List<Party> { @notes.losses.map(each => each.party) }
 
 const eating = "ʻO loʻo taumafa le aliʻi."
 const goodbye = "Tōfā soifua."
@@ -65,7 +66,7 @@ test "reviewing a sentence doesn't clash with deleting it, and is told of" {
   if each(false, true) { approve(edit theirs, eating) } else { ask(edit theirs, eating, "No.") }
   found = outcome(mine, theirs)
   expect found.side.sentences.size == 16 and found.notes.clashes.is_empty()
-  expect found.lapsed() == [:theirs] and outcome(theirs, mine).lapsed() == [:mine]
+  expect found.losers() == [:theirs] and outcome(theirs, mine).losers() == [:mine]
 }
 
 test "of two new approvals mine stays, a new request beats either, and two requests clash" {
@@ -78,7 +79,7 @@ test "of two new approvals mine stays, a new request beats either, and two reque
   hers = Request { speaker: "Mele", text: "Too formal." }
   expect outcome(mine, theirs).sentence(eating).request() == hers
   expect outcome(theirs, mine).sentence(eating).request() == hers
-  expect outcome(mine, theirs).lapsed() == [:mine]
+  expect outcome(mine, theirs).losers() == [:mine]
 
   ask(edit mine, eating, "Too short.", "Sione")
   found = outcome(mine, theirs)
@@ -97,7 +98,7 @@ test "a request ends if the other side changed the text, links or English, and i
 
   for found in [outcome(mine, theirs), outcome(theirs, mine)] {
     now = found.side.sentences.values().first_where(each => each.text().starts_with("Tōfā"))
-    expect now?.verdict() is none and found.lapsed().size == 1
+    expect now?.verdict() is none and found.losers().size == 1
     expect now is some(it) and it.reasons().has(:comment("Mele", "Too formal."))
   }
 }
@@ -149,7 +150,7 @@ test "a comment that has ended is named if its sentence is deleted, or approved 
   }
 
   for found in [outcome(mine, theirs), outcome(theirs, mine)] {
-    expect found.notes.lapses.map(each => each.verdict)
+    expect found.notes.losses.map(each => each.verdict)
       == [:request(Request { speaker: "Mele", text: "This says wedge" })]
   }
 }

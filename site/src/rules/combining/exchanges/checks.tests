@@ -7,7 +7,7 @@ import ../../export
 import ../../past { Item }
 import ../../sentence { Sentence }
 import ../../summary { Summary, summary }
-import ../reviews { Lapse }
+import ../notes { Loss }
 import ../sides { Party }
 import ../work { bring_in, download, make, preview }
 
@@ -79,12 +79,10 @@ pub fn check_exchange(found: Combination, file: Book) {
   listed = summary(before, after)
   for id, was in before.sentences {
     now = after.sentences.get(id) else continue
-    expect was.verdict() is none
-      or was.verdict() == now.verdict()
+    verdict = was.verdict() else continue
+    expect now.verdict() == verdict
       or (listed.approved + listed.asked_for).has(id)
-      or found.notes.lapses.any(
-        lapse => lapse.party == :mine and lapse.seen == was and was.verdict() == lapse.verdict
-      )
+      or found.notes.losses.has(Loss { party: :mine, sentence: id, verdict })
   }
 
   // Nor does a new one of theirs.
@@ -93,7 +91,7 @@ pub fn check_exchange(found: Combination, file: Book) {
     expect not found.sides.is_new(:theirs, :sentence(id), :verdict)
       or after.sentences.get(id)?.verdict() == seen.verdict()
       or found.agreed.has(:sentence(id))
-      or found.notes.lapses.has(Lapse { party: :theirs, seen, verdict })
+      or found.notes.losses.has(Loss { party: :theirs, sentence: id, verdict })
   }
 
   check_wording(found, listed)
@@ -106,7 +104,7 @@ pub fn check_exchange(found: Combination, file: Book) {
   make(edit later, :remove_lesson(later.lessons[later.lessons.size - 1].id))
   again = preview(after, download(edit later))
   expect again.notes.clashes.is_empty() and again.notes.left_out.is_empty()
-  expect again.notes.lapses.is_empty() and contents(again.after) == contents(after)
+  expect again.notes.losses.is_empty() and contents(again.after) == contents(after)
 }
 
 // All of it can be put into words, and the two versions in a clash can be told apart.
