@@ -1,7 +1,6 @@
 // An example sentence, and where it stands with the fluent speakers.
 import ./entry { EntryId, LessonId, WordList }
-import ./spelling
-import ./word { Word }
+import ./word { Correction, Word }
 
 pub type SentenceId = distinct Int
 
@@ -24,8 +23,6 @@ pub fn Reason.is_indirect(self) -> Bool { self is :moved(_, _) | :recapitalized(
 pub fn Reason.is_word_change(self) -> Bool {
   self is :respelled(_, _) | :recapitalized(_, _) | :moved(_, _) | :lapsed(_)
 }
-
-pub data Correction { was: Text, now: Text }
 
 pub fn Reason.correction(self) -> Correction? {
   match self {
@@ -63,8 +60,7 @@ pub fn Sentence.corrected(self, before: WordList, after: WordList) -> List<Word>
   @words.map(each => {
     id = each.entry else return each
     (was, now) = (before[id].spelling, after.get(id)?.spelling else return each)
-    if was == now { return each }
-    Word { ..each, text: spelling.corrected(each.text, was: was, now: now) }
+    if was == now { each } else { each.corrected(Correction { was, now }) }
   })
 }
 

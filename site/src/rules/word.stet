@@ -146,6 +146,14 @@ pub fn Word.parts(self) -> List<Word> {
   split("{@before}{@text}{@after}")
 }
 
+// An entry's spelling, before and after it was corrected.
+pub data Correction { was: Text, now: Text }
+
+// This word, which is linked to the entry that was corrected, as it's now written.
+pub fn Word.corrected(self, correction: Correction) -> Word {
+  Word { ..self, text: spelling.corrected(@text, was: correction.was, now: correction.now) }
+}
+
 pub fn Word.is_phrase(self) -> Bool { is_several_words(@text) }
 
 pub fn is_several_words(text: Str) -> Bool { split(text).size > 1 }

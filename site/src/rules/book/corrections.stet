@@ -82,7 +82,7 @@ fn correct(edit sentence: Sentence, was: Entry, now: Entry) {
     == if sentence.words == old sentence.words { (old sentence).request() } else { none }
 
   if not sentence.uses(was.id) { return }
-  words = respelled(sentence.words, was.id, was.spelling, now.spelling)
+  words = respelled(sentence.words, was.id, Correction { was: was.spelling, now: now.spelling })
   if words == sentence.words {
     sentence.send_back(:recapitalized(was.spelling, now.spelling))
   } else {
@@ -104,21 +104,18 @@ proof fn links_stay_true(
   claim matching.are_links_true(now.words, after)
 }
 
-fn respelled(words: [Word], id: EntryId, wrong: Str, correct: Str) -> List<Word> {
+fn respelled(words: [Word], id: EntryId, correction: Correction) -> List<Word> {
   claim result.size == words.size
   claim every at, word in words {
     if word.entry == id {
       result[at] == Word { ..word, text: result[at].text }
-        and spelling.same(correct, result[at].text)
+        and spelling.same(correction.now, result[at].text)
     } else {
       result[at] == word
     }
   }
 
-  words.map(word => {
-    if word.entry != id { return word }
-    Word { ..word, text: spelling.corrected(word.text, was: wrong, now: correct) }
-  })
+  words.map(word => if word.entry == id { word.corrected(correction) } else { word })
 }
 
 // Has an entry taught in another lesson, or in none. The sentences stay in their lessons.

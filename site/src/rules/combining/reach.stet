@@ -3,7 +3,7 @@ import ../book { repeat_key }
 import ../entry { EntryId, WordList }
 import ../matching
 import ../spelling { Key }
-import ../word { Word }
+import ../word { Correction, Word }
 import ./side { Side }
 
 // How a side's word list differs from the combined one. It's worked out once for all its sentences.
@@ -16,8 +16,6 @@ pub type Reach {
   // The phrases among those, without their capitals, in the order that they were added.
   phrases: Set<Text> = Set(),
 }
-
-data Correction { was: Text, now: Text }
 
 pub fn Reach.new(side: Side, combined: WordList) -> Reach {
   var reach = Reach {}, known = Set<Key>()
@@ -71,6 +69,5 @@ pub fn Reach.apply(self, words: [Word]) -> List<Word> {
 fn Reach.followed(self, linked: Word) -> Word {
   id = linked.entry else return linked
   if @removals.get(id) is some(successor) { return Word { ..linked, entry: successor } }
-  Correction { was, now } = @corrections.get(id) else return linked
-  Word { ..linked, text: spelling.corrected(linked.text, was: was, now: now) }
+  linked.corrected(@corrections.get(id) else return linked)
 }
