@@ -9,6 +9,7 @@ import ../rules/entry { Entry, EntryId, LessonId }
 import ../rules/past { Detail, Item }
 import ../rules/sentence { Sentence, SentenceId, Verdict }
 import ../rules/summary { Summary }
+import ../rules/syllabus
 
 // One of the preview's counts, and what it opens to.
 pub data Group { key title: Text, lines: List<Line> }
@@ -70,7 +71,8 @@ fn either_name(sides: Sides, item: Item) -> Text {
 fn in_full(side: Side, item: Item) -> Text {
   details: List<Text> = match item {
     :course => []
-    :lesson(id) => side.number(id).map(number => ["lesson {number}"].list()) else []
+    :lesson(id) =>
+      syllabus.number(side.lessons, id).map(number => ["lesson {number}"].list()) else []
     :word(id) => [value(side, item, :register), value(side, item, :lesson), side.entries[id].note]
     :sentence(_) => [value(side, item, :english), value(side, item, :lesson)]
   }
@@ -100,7 +102,8 @@ table label(detail: Detail) -> Str {
 fn value(side: Side, item: Item, detail: Detail) -> Text {
   match item {
     :course => side.lessons.map(each => each.title).join(", ")
-    :lesson(id) => side.lesson(id)?.title else panic("this side has no such lesson")
+    :lesson(id) =>
+      syllabus.lesson(side.lessons, id)?.title else panic("this side has no such lesson")
     :word(id) => word_value(side, side.entries[id], detail)
     :sentence(id) => sentence_value(side, side.sentences[id], detail)
   }
@@ -111,7 +114,7 @@ fn word_value(side: Side, entry: Entry, detail: Detail) -> Text {
     :spelling => "“{entry.spelling}”"
     :meaning => entry.meaning
     :register => entry.register.label
-    :lesson => lesson_value(side, entry.lesson)
+    :lesson => syllabus.lesson_name(side.lessons, entry.lesson)
     :counterpart(other) => {
       is_linked = side.counterparts(entry.id).has(other)
       "{if is_linked { "Linked" } else { "Not linked" }} to {name(side, :word(other))}"
@@ -123,19 +126,13 @@ fn word_value(side: Side, entry: Entry, detail: Detail) -> Text {
 fn sentence_value(side: Side, sentence: Sentence, detail: Detail) -> Text {
   match detail {
     :english => sentence.translation
-    :lesson => lesson_value(side, sentence.lesson)
+    :lesson => syllabus.lesson_name(side.lessons, sentence.lesson)
     :verdict => verdict(sentence.verdict())
     else => {
       meanings = sentence.words.map(each => each.entry.map(id => side.entries[id].meaning) else "?")
       "“{sentence.text()}” ({meanings.join(" · ")})"
     }
   }
-}
-
-// The sides may number their lessons differently.
-fn lesson_value(side: Side, id: LessonId?) -> Text {
-  number = side.number(id) else return "Not in a lesson"
-  "{number}. {side.lessons[number - 1].title}"
 }
 
 fn verdict(given: Verdict?) -> Text {

@@ -1,7 +1,6 @@
 // Small pieces that name a word or a lesson in the same way on every screen.
 import icons { Icon }
-import ../rules/book { Book }
-import ../rules/entry { Entry, LessonId }
+import ../rules/entry { Entry }
 import ../rules/readiness { Standing }
 import ../store
 
@@ -63,11 +62,6 @@ pub fn explain(standing: Standing) -> Text {
 
 pub fn names(entries: [Entry], between: Str) -> Text {
   entries.map(entry => "{entry.spelling} ({entry.meaning})").join(between)
-}
-
-pub fn lesson_name(book: Book, lesson: LessonId?) -> Text {
-  number = book.lesson_number(lesson) else return "Not in a lesson"
-  "{number}. {book.lessons[number - 1].title}"
 }
 
 pub view EntryLink(entry: Entry) {

@@ -1,5 +1,6 @@
 import test_tabs { css, open_tab }
 import ../page_helpers { store_book }
+import ../rules/book { Book }
 
 with test_tabs
 

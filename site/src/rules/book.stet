@@ -8,6 +8,7 @@ import ./past { Past }
 import ./refusal { Refusal, longest_sentence }
 import ./sentence { Reason, Request, Sentence, SentenceId }
 import ./spelling { uncapitalized }
+import ./syllabus
 import ./word { Correction, Word, in_full }
 
 part book/approval, book/corrections, book/counterparts, book/entries, book/lessons, book/sentences

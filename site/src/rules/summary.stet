@@ -3,6 +3,7 @@ import ./book { Book, Pair }
 import ./combining/stands { has_form, has_text }
 import ./entry { EntryId, LessonId }
 import ./sentence { Sentence, SentenceId }
+import ./syllabus
 
 pub data Differences<T> { added: List<T>, changed: List<T>, removed: List<T> }
 
@@ -58,7 +59,7 @@ pub fn summary(before: Book, after: Book) -> Summary {
 
   Summary {
     lessons: lesson_differences(before, after),
-    is_reordered: before.order_in(after) != after.order_in(before),
+    is_reordered: not syllabus.is_same_order(before.lessons, after.lessons),
     words: word_differences(before, after),
     links: Differences {
       added: after.pairs.filter(pair => not before.pairs.has(pair)),

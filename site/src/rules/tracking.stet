@@ -4,6 +4,7 @@ import ./book { Book }
 import ./entry { Entry, LessonId }
 import ./past { Item, Past, Trail, Version }
 import ./sentence { Request, Sentence }
+import ./syllabus
 import ./word { Word }
 
 // The book as it is `after` one change, or one step of Undo, with that noted in the past that it
@@ -97,7 +98,8 @@ fn note_lessons(edit past: Past, before: Book, after: Book) {
     if before.lesson(now.id) is none { past.note(:lesson(now.id), :presence, "false", "true") }
   }
 
-  (from, to) = (before.order_in(after), after.order_in(before))
+  from = syllabus.shared_order(before.lessons, after.lessons)
+  to = syllabus.shared_order(after.lessons, before.lessons)
   past.note(:course, :order, json.encode(from), json.encode(to))
 }
 

@@ -11,6 +11,7 @@ import ../rules/entry { Entry }
 import ../rules/lists
 import ../rules/refusal { Refusal }
 import ../rules/sentence { Reason, Sentence }
+import ../rules/syllabus
 import ../store
 
 live speaker = storage.slot<Text>("speaker", "")
@@ -109,7 +110,7 @@ fn describe_cause(cause: Cause, word: Entry) -> Text {
   if cause.is_moved and store.book.lesson(word.lesson) is none {
     changes.push("no longer in a lesson")
   } else if cause.is_moved {
-    changes.push("moved to lesson {labels.lesson_name(store.book, word.lesson)}")
+    changes.push("moved to lesson {syllabus.lesson_name(store.book.lessons, word.lesson)}")
   }
 
   changes.join(", and ")

@@ -8,6 +8,7 @@ import ../parts/sentence_card { SentenceList }
 import ../rules/entry { Entry, EntryId }
 import ../rules/lists
 import ../rules/search
+import ../rules/syllabus
 import ../store
 
 view WordScreen(id: Int) at "/words/{id}" in Layout {
@@ -40,7 +41,7 @@ view Heading(shown: Entry) {
         "{shown.register.label} · "
         if store.book.lesson(shown.lesson) is some(lesson) {
           <a href="/lessons/{Int(lesson.id)}">
-            "Lesson {labels.lesson_name(store.book, lesson.id)}"
+            "Lesson {syllabus.lesson_name(store.book.lessons, lesson.id)}"
           </a>
         } else {
           "Not taught yet"

@@ -10,6 +10,7 @@ import ../rules/entry { Register }
 import ../rules/lists
 import ../rules/search
 import ../rules/spelling
+import ../rules/syllabus
 import ../store
 
 // The table sorts the first column by `unmarked`, so that ʻai comes among the a's.
@@ -35,7 +36,7 @@ fn rows(book: Book, typed: Str) -> List<Row> {
     meaning: entry.meaning,
     register: entry.register.label,
     counterparts: book.counterparts(entry.id).map(each => each.spelling).join(", "),
-    lesson: labels.lesson_name(book, entry.lesson),
+    lesson: syllabus.lesson_name(book.lessons, entry.lesson),
     sentences: uses.get(entry.id) else 0,
   })
 }

@@ -1,6 +1,5 @@
 part of book
 
-// Lessons are numbered from 1, in the order that they're taught.
 pub fn Book.lesson_number(self, id: LessonId?) -> Int? {
   claim if result is some(number) {
     1 <= number <= @lessons.size and id == @lessons[number - 1].id
@@ -8,17 +7,10 @@ pub fn Book.lesson_number(self, id: LessonId?) -> Int? {
 
   claim (result is none) == every lesson in @lessons { id != lesson.id }
 
-  1 + (try @lessons.find_where(lesson => id == lesson.id))
+  syllabus.number(@lessons, id)
 }
 
-pub fn Book.lesson(self, id: LessonId?) -> Lesson? {
-  @lessons.first_where(lesson => id == lesson.id)
-}
-
-// The order of the lessons that `other` has too.
-pub fn Book.order_in(self, other: Book) -> List<LessonId> {
-  @lessons.filter_map(lesson => other.lesson(lesson.id)?.id)
-}
+pub fn Book.lesson(self, id: LessonId?) -> Lesson? { syllabus.lesson(@lessons, id) }
 
 // A word or a sentence may be left out of every lesson, but can't go in one that has been removed.
 fn Book.check_lesson(self, id: LessonId?) {

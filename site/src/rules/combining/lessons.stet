@@ -1,6 +1,7 @@
 // Combines two sides' lessons.
 import ../entry { Lesson, LessonId }
 import ../past { Item }
+import ../syllabus
 import ./notes { Notes }
 import ./side { Side }
 import ./sides { Clash, Sides }
@@ -10,7 +11,7 @@ pub fn combine_lessons(sides: Sides, edit combined: Side, edit notes: Notes) {
   for lesson in sides.mine.lessons + sides.theirs.lessons {
     item = Item.lesson(lesson.id)
     if titles.has(lesson.id) or not sides.keeps(item, edit notes.clashes) { continue }
-    theirs = sides.theirs.lesson(lesson.id) else lesson
+    theirs = syllabus.lesson(sides.theirs.lessons, lesson.id) else lesson
     titles[lesson.id] = sides.merged(item, :title, lesson.title, theirs.title, edit notes.clashes)
   }
 

@@ -2,6 +2,7 @@
 import ../entry { EntryId }
 import ../past { Detail, Item, Past, Trail, Version }
 import ../sentence { Sentence, SentenceId }
+import ../syllabus
 import ./notes { Notes }
 import ./side { Side, link }
 import ./sides { Clash, Party, Sides }
@@ -140,8 +141,8 @@ fn agrees(
   }
 
   match item {
-    :course => side.order_in(combined) == combined.order_in(side)
-    :lesson(id) => (try side.lesson(id)) == combined.lesson(id)
+    :course => syllabus.is_same_order(side.lessons, combined.lessons)
+    :lesson(id) => (try syllabus.lesson(side.lessons, id)) == syllabus.lesson(combined.lessons, id)
     :word(id) => word_agrees(side, combined, id, detail)
     // The word list may have changed either side's Samoan since, so only a pick tells them apart.
     :sentence(id) if detail == :samoan and side.sentences.has(id) => {

@@ -1,6 +1,7 @@
 // Rebuilds the reasons of a sentence that waits for a speaker in the combined book.
 import ../sentence { Reason, Request }
 import ../spelling
+import ../syllabus
 import ../word { Word }
 import ./stands { Stand, Stands }
 
@@ -117,7 +118,8 @@ fn word_changes(stand: Stand) -> List<Reason> {
     }
 
     if entry.lesson != was.lesson {
-      reasons.push(:moved(entry.spelling, stand.combined.lesson(entry.lesson)?.title))
+      title = syllabus.lesson(stand.combined.lessons, entry.lesson)?.title
+      reasons.push(:moved(entry.spelling, title))
     }
   }
 

@@ -2,6 +2,7 @@
 import ../entry { LessonId, WordList }
 import ../past { Item }
 import ../sentence { Sentence, SentenceId }
+import ../syllabus
 import ../word { Word }
 import ./losses { note_unseen_news }
 import ./notes { LeftOut, Notes }
@@ -66,7 +67,7 @@ fn reached(side: Side, combined: Side) -> Sentences {
 type Wording = (Text, Text, LessonId?)
 
 fn wording(sentence: Sentence, combined: Side) -> Wording {
-  (sentence.text(), sentence.translation, combined.lesson(sentence.lesson)?.id)
+  (sentence.text(), sentence.translation, syllabus.lesson(combined.lessons, sentence.lesson)?.id)
 }
 
 // The sentences that a side has never had.

@@ -30,17 +30,6 @@ pub fn Side.of(book: Book) -> Side {
   }
 }
 
-pub fn Side.lesson(self, id: LessonId?) -> Lesson? { @lessons.first_where(each => id == each.id) }
-
-pub fn Side.number(self, id: LessonId?) -> Int? {
-  1 + (try @lessons.find_where(each => id == each.id))
-}
-
-// The order of the lessons that `other` has too.
-pub fn Side.order_in(self, other: Side) -> List<LessonId> {
-  @lessons.filter_map(each => other.lesson(each.id)?.id)
-}
-
 pub fn Side.has(self, item: Item) -> Bool {
   match item {
     :course => true

@@ -2,6 +2,7 @@
 import ../entry { LessonId }
 import ../past { Detail, Item }
 import ../sentence { Request, Sentence }
+import ../syllabus
 import ./side { Side }
 
 pub table Party | label: Str {
@@ -140,8 +141,10 @@ pub fn Sides.lesson_for(
   combined: Side,
   edit clashes: Set<Clash>,
 ) -> LessonId? {
-  if mine is not none and combined.lesson(mine) is none { return combined.lesson(theirs)?.id }
-  if theirs is not none and combined.lesson(theirs) is none { return mine }
+  my_kept = syllabus.lesson(combined.lessons, mine)?.id
+  their_kept = syllabus.lesson(combined.lessons, theirs)?.id
+  if my_kept != mine { return their_kept }
+  if their_kept != theirs { return mine }
 
   // One side removed the lesson, which has been kept after all.
   if mine is none and @is_untouched(item, :lesson) { return theirs }
