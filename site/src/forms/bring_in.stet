@@ -3,7 +3,6 @@
 import page
 import widgets/dialog
 import ../parts/labels { Message }
-import ../rules/book { Book }
 import ../rules/combining { Combination, Incoming, combined }
 import ../rules/combining/notes { Notes }
 import ../rules/combining/sides { Clash, Party, Sides }
@@ -14,16 +13,17 @@ import ../rules/tracking
 import ../store
 import ./copy_wording { Group, Line, plain }
 import ./effects { ReadinessNotices }
+import ./outcome { outcome_of }
 
 pub view BringIn(name: Str, start: Incoming, on.close) {
   var picks = Set<Clash>()
   var opened_with = store.book
-  live outcome = outcome_for(store.book, Incoming { ..start, picks: @picks })
+  live outcome = outcome_of(() => combined(store.book, Incoming { ..start, picks: @picks }))
   live has_changed =
     store.book != @opened_with and not tracking.is_download_of(store.book, @opened_with)
 
   fn confirm() {
-    :combined(found) = @outcome else return
+    :allowed(found) = @outcome else return
     store.bring_in(copy store.book, found) catch _ { return }
     on.close()
   }
@@ -32,7 +32,7 @@ pub view BringIn(name: Str, start: Incoming, on.close) {
     <form on.submit={confirm()}>
       <h2 tabindex="-1" autofocus><Message text="Bring in “{name}”"/></h2>
       match @outcome {
-        :combined(found) => <Preview
+        :allowed(found) => <Preview
           found={found}
           has_changed={@has_changed}
           picks={edit @picks}
@@ -151,10 +151,4 @@ view Samoan(pieces: [Piece]) {
       if piece.is_marked { <mark>{piece.text}</mark> } else { {piece.text} }
     }
   </b>
-}
-
-type Outcome = combined(Combination) | refused(message: Text)
-
-fn outcome_for(book: Book, incoming: Incoming) -> Outcome {
-  Outcome.combined(combined(book, incoming)) catch refusal { Outcome.refused(refusal.message()) }
 }

@@ -2,12 +2,12 @@
 // and saves nothing until it's submitted.
 import widgets/dialog
 import ../parts/labels { Message }
-import ../rules/book { Book }
 import ../rules/change { Change, changed }
 import ../rules/meanwhile
 import ../store
 import ./effects { Effects }
 import ./forms
+import ./outcome { outcome_of }
 
 // `unaffected` is what it says when the change would touch no sentence. `done` announces the
 // change.
@@ -24,7 +24,7 @@ pub view ChangeDialog(
 ) {
   var has_tried = false
   var seen = store.book  // What the form was filled in from.
-  live after = outcome(store.book, change)
+  live after = outcome_of(() => changed(store.book, change))
 
   fn submit() {
     @has_tried = true
@@ -47,7 +47,7 @@ pub view ChangeDialog(
           text="The Samoan has been changed since you opened the form, and will stay as it is now. Check that your English still fits."
           on.insist={@seen = store.book}
         />
-        :book(after) => if shows_effects and after != store.book {
+        :allowed(after) => if shows_effects and after != store.book {
           <Effects after={after} unaffected={unaffected}/>
         }
         :refused(message) => if @has_tried {
@@ -69,10 +69,4 @@ view Clash(text: Str, on.insist) {
     "{text} "
     <button type="button" on.click={on.insist()}>"Go on with mine"</button>
   </div>
-}
-
-type Outcome = book(Book) | refused(message: Text)
-
-fn outcome(before: Book, change: Change) -> Outcome {
-  Outcome.book(changed(before, change)) catch refusal { Outcome.refused(refusal.message()) }
 }

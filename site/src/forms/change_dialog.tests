@@ -1,7 +1,7 @@
 // Each form that's filled in from the book, against each change that can be made while it's open.
 import test_tabs { BrowserTab, css, open_tab }
 import ../page_helpers { saved_book, store_book }
-import ../rules/book { NewEntry }
+import ../rules/book { Book, NewEntry }
 import ../rules/entry { EntryId, LessonId }
 import ../rules/helpers { teach, write }
 import ../rules/sentence { SentenceId }
