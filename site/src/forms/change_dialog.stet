@@ -39,11 +39,11 @@ pub view ChangeDialog(
       <h2><Message text={title}/></h2>
       children()
       match @after {
-        _ if meanwhile.would_overwrite(change, @seen, store.book) => <Clash
+        _ if meanwhile.would_overwrite(change, @seen, store.book) => <ChangedMeanwhile
           text="This has been changed since you opened the form. Cancel to see how, or go on and replace that change."
           on.insist={@seen = store.book}
         />
-        _ if meanwhile.translates_unseen(change, @seen, store.book) => <Clash
+        _ if meanwhile.translates_unseen(change, @seen, store.book) => <ChangedMeanwhile
           text="The Samoan has been changed since you opened the form, and will stay as it is now. Check that your English still fits."
           on.insist={@seen = store.book}
         />
@@ -64,7 +64,8 @@ pub view ChangeDialog(
   </dialog.AlertDialog>
 }
 
-view Clash(text: Str, on.insist) {
+// Stops a form whose subject was changed while it was open, until the person insists.
+view ChangedMeanwhile(text: Str, on.insist) {
   <div class="alert warning row" role="alert">
     "{text} "
     <button type="button" on.click={on.insist()}>"Go on with mine"</button>

@@ -51,7 +51,7 @@ const their_changes: List<(Change, List<Editor>)> = [
   (:place_sentence(example, second), []),
 ]
 
-test "a form leaves alone whatever was saved while it was open, and says so if they clash" {
+test "a form leaves alone whatever was saved while it was open, and says so if that makes it out of date" {
   set_time_limit(180s)
   editor = each(Editor.all)
   tab = open_tab(editor.address)
@@ -140,7 +140,7 @@ test "a sentence's form says that it will replace a change just when going on do
   }
 }
 
-test "after a clash, what was typed is still there, and can be saved on purpose" {
+test "after that warning, what was typed is still there, and can be saved on purpose" {
   tab = open_tab(Editor.title.address)
   open_form(tab, :title)
   tab.type("Title", "Mine")
@@ -153,7 +153,7 @@ test "after a clash, what was typed is still there, and can be saved on purpose"
   expect tab.texts(css("h1")) == ["1 Mine"]
 }
 
-test "a form finds a clash that its tab hadn't heard of" {
+test "a form finds a change that its tab hadn't heard of" {
   tab = open_tab(Editor.title.address)
   open_form(tab, :title)
   theirs = changed(small_book(), :rename_lesson(first, "Theirs"))

@@ -23,7 +23,7 @@ pub fn groups(found: Combination, listed: Summary) -> List<Group> {
   (before, after) = (found.sides.mine, Side.of(found.after))
   (lessons, words, sentences) = (listed.lessons, listed.words, listed.sentences)
   reordered: List<Item> = if listed.is_reordered { [:course] } else { [] }
-  added = items(lessons.added, words.added, sentences.added).map(item => in_full(after, item))
+  added = items(lessons.added, words.added, sentences.added).map(item => name_and_details(after, item))
   changed = reordered + items(lessons.changed, words.changed, sentences.changed)
   removed = items(lessons.removed, words.removed, sentences.removed).map(item => name(before, item))
   [
@@ -68,7 +68,7 @@ fn either_name(sides: Sides, item: Item) -> Text {
   name(if sides.mine.has(item) { sides.mine } else { sides.theirs }, item)
 }
 
-fn in_full(side: Side, item: Item) -> Text {
+fn name_and_details(side: Side, item: Item) -> Text {
   details: List<Text> = match item {
     :course => []
     :lesson(id) =>
@@ -229,7 +229,7 @@ pub fn version(sides: Sides, party: Party, clash: Clash) -> Text {
   if clash.detail != :presence { return value(side, item, clash.detail) }
   if not side.has(item) { return "Removed" }
   users = sides.new_users(party, item).map(user => name(side, user))
-  kept = "Kept: {in_full(side, item)}"
+  kept = "Kept: {name_and_details(side, item)}"
   if users.is_empty() { kept } else { "{kept} · now used by {users.join(", ")}" }
 }
 

@@ -70,7 +70,8 @@ pub data Past {
   versions: Set<Version> = Set(),
   // An item's trail outlasts it, so that a removal can be told from another book's addition.
   trails: Map<Item, Trail> = Map(),
-  // The details that have changed since the last version, each with what it was then.
+  // The details that have changed since the last version, each with what it was then. That's kept
+  // as text, so that one map holds every kind, and it's only read to see if a detail is put back.
   changed: Map<(Item, Detail), Text> = Map(),
 }
 
@@ -80,8 +81,21 @@ pub fn Past.note(edit self, item: Item, detail: Detail, was: Str, now: Str) {
   if @changed.get_or_insert((item, detail), was) == now { @changed.swap_remove((item, detail)) }
 }
 
+// The same for a detail that's there or not, such as a link. It has just come or gone. Saved books
+// have these as "true" and "false".
+pub fn Past.note_switch(edit self, item: Item, detail: Detail, is_there: Bool) {
+  @note(item, detail, was: "{not is_there}", now: "{is_there}")
+}
+
+pub fn Past.note_added(edit self, item: Item) { @note_switch(item, :presence, is_there: true) }
+
+pub fn Past.note_removed(edit self, item: Item) { @note_switch(item, :presence, is_there: false) }
+
+// A verdict or a comment can't be put back as it was, so what it was needn't be kept.
+const not_kept = ""
+
 // Notes a change that counts even if it's taken back.
-pub fn Past.touch(edit self, item: Item, detail: Detail) { @changed[(item, detail)] = "" }
+pub fn Past.touch(edit self, item: Item, detail: Detail) { @changed[(item, detail)] = not_kept }
 
 pub fn Item.id(self) -> Int {
   match self {

@@ -15,12 +15,13 @@ pub type Reason =
   | recapitalized(was: Text, now: Text)  // A correction that left this sentence's text as it was.
   | lapsed(speaker: Text)  // An approval that was given in one copy, while another changed it.
 
-// Whether this happened to a word in the word list, and didn't change the sentence itself.
-pub fn Reason.is_indirect(self) -> Bool { self is :moved(_, _) | :recapitalized(_, _) }
+// Whether a speaker's request still stands after this (README.md's rule 8). It happened to a word
+// in the word list, and left the sentence's text, links and English alone.
+pub fn Reason.keeps_request(self) -> Bool { self is :moved(_, _) | :recapitalized(_, _) }
 
-// Whether this tells of a correction or a move. A lapse only says that the other reasons went
-// unseen.
-pub fn Reason.is_word_change(self) -> Bool {
+// Whether a sentence that has this reason can still be in one of Review's lines (rule 15). That's a
+// correction or a move, or a lapse, which only says that the other reasons went unseen.
+pub fn Reason.allows_batch(self) -> Bool {
   self is :respelled(_, _) | :recapitalized(_, _) | :moved(_, _) | :lapsed(_)
 }
 
@@ -70,7 +71,7 @@ pub fn Sentence.reasons(self) -> List<Reason> {
 
 // Whether it was approved, and corrections and moves are all that has happened to it since.
 pub fn Sentence.awaits_only_words(self) -> Bool {
-  @review is :waiting(reasons) and reasons.all(reason => reason.is_word_change())
+  @review is :waiting(reasons) and reasons.all(reason => reason.allows_batch())
 }
 
 pub data Request { speaker: Text, text: Text }
@@ -87,7 +88,7 @@ pub fn Sentence.comments(self) -> List<Request> {
 pub fn Sentence.request(self) -> Request? { request_in(@reasons()) }
 
 pub fn request_in(reasons: [Reason]) -> Request? {
-  latest = try reasons.last_where(reason => not reason.is_indirect())
+  latest = try reasons.last_where(reason => not reason.keeps_request())
   if latest is :comment(speaker, text) { Request { speaker, text } } else { none }
 }
 
@@ -120,7 +121,7 @@ pub fn Sentence.send_back(edit self, reason: Reason) {
   }
 
   claim @awaits_only_words()
-    == (reason.is_word_change() and ((old self).is_approved() or (old self).awaits_only_words()))
+    == (reason.allows_batch() and ((old self).is_approved() or (old self).awaits_only_words()))
 
   @review = :waiting(@reasons() + [reason])
 }

@@ -90,12 +90,12 @@ fn note_lessons(edit past: Past, before: Book, after: Book) {
     if after.lesson(was.id) is some(now) {
       past.note(:lesson(was.id), :title, was.title, now.title)
     } else {
-      past.note(:lesson(was.id), :presence, "true", "false")
+      past.note_removed(:lesson(was.id))
     }
   }
 
   for now in after.lessons {
-    if before.lesson(now.id) is none { past.note(:lesson(now.id), :presence, "false", "true") }
+    if before.lesson(now.id) is none { past.note_added(:lesson(now.id)) }
   }
 
   from = syllabus.shared_order(before.lessons, after.lessons)
@@ -107,7 +107,7 @@ fn note_words(edit past: Past, before: Book, after: Book) {
   for id, was in before.entries {
     item = Item.word(id)
     now = after.entries.get(id) else {
-      past.note(item, :presence, "true", "false")
+      past.note_removed(item)
       continue
     }
 
@@ -120,11 +120,11 @@ fn note_words(edit past: Past, before: Book, after: Book) {
   }
 
   for id, _ in after.entries {
-    if not before.entries.has(id) { past.note(:word(id), :presence, "false", "true") }
+    if not before.entries.has(id) { past.note_added(:word(id)) }
   }
 
-  note_links(edit past, before, after, "true", "false")
-  note_links(edit past, after, before, "false", "true")
+  note_links(edit past, before, after, is_there: false)
+  note_links(edit past, after, before, is_there: true)
 }
 
 // What leaves a lesson because that's removed wasn't moved by anyone. That's only noted if it
@@ -137,14 +137,15 @@ fn note_move(edit past: Past, item: Item, move: (LessonId?, LessonId?), before: 
   }
 }
 
-// Notes the links that only `book` has. Again, one that goes with its word isn't noted.
-fn note_links(edit past: Past, book: Book, other: Book, was: Str, now: Str) {
+// Notes the links that only `book` has, as being there now or not. Again, one that goes with its
+// word isn't noted.
+fn note_links(edit past: Past, book: Book, other: Book, is_there: Bool) {
   shared = Set.of(other.pairs)
   for pair in book.pairs {
     (one, another) = (pair.everyday, pair.respectful)
     if not shared.has(pair) and other.entries.has(one) and other.entries.has(another) {
-      past.note(:word(one), :counterpart(another), was, now)
-      past.note(:word(another), :counterpart(one), was, now)
+      past.note_switch(:word(one), :counterpart(another), is_there)
+      past.note_switch(:word(another), :counterpart(one), is_there)
     }
   }
 }
@@ -155,7 +156,7 @@ fn note_sentences(edit past: Past, before: Book, after: Book) {
   for id, was in before.sentences {
     item = Item.sentence(id)
     now = after.sentences.get(id) else {
-      past.note(item, :presence, "true", "false")
+      past.note_removed(item)
       continue
     }
 
@@ -167,7 +168,7 @@ fn note_sentences(edit past: Past, before: Book, after: Book) {
   }
 
   for id, _ in after.sentences {
-    if not before.sentences.has(id) { past.note(:sentence(id), :presence, "false", "true") }
+    if not before.sentences.has(id) { past.note_added(:sentence(id)) }
   }
 }
 
@@ -176,7 +177,7 @@ fn note_samoan(edit past: Past, was: Sentence, now: Sentence, is_by_hand: Bool) 
   past.note(item, :reading, from, to)
   if is_by_hand { past.note(item, :samoan, from, to) }
   for id in Set.of((was.words + now.words).filter_map(each => each.entry)) {
-    past.note(item, :uses(id), "{was.uses(id)}", "{now.uses(id)}")
+    if was.uses(id) != now.uses(id) { past.note_switch(item, :uses(id), now.uses(id)) }
   }
 }
 

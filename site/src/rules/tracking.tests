@@ -64,3 +64,15 @@ test "a word that's moved to a lesson is back where it was once that's removed" 
   expect noted([:move_entry(entry_id(book, "inu"), food)]) == [:lesson]
   expect not noted([:move_entry(entry_id(book, "inu"), food), :remove_lesson(food)]).has(:lesson)
 }
+
+// A saved book has these texts, and taking a change back has to match them.
+test "what a removed item, a broken link and an ended approval were is saved as it always has been" {
+  book = sample.course()
+  (house, polite) = (entry_id(book, "fale"), entry_id(book, "maota"))
+  id = sentence_id(book, "Tōfā soifua.")
+  past = after([:unpair(house, polite), :remove_entry(entry_id(book, "soifua"))]).past
+  expect past.changed[(:word(entry_id(book, "soifua")), :presence)] == "true"
+  expect past.changed[(:word(house), :counterpart(polite))] == "true"
+  expect past.changed[(:sentence(id), :verdict)] == ""
+  expect after([:add_lesson("Travel")]).past.changed.values() == ["false"]
+}

@@ -79,7 +79,7 @@ fn pooled(stands: [Stand]) -> List<Reason> {
   var reasons = List<Reason>()
   for stand in stands { add_missing(edit reasons, stand.seen.reasons()) }
 
-  could_join_a_batch = reasons.all(reason => reason.is_word_change())
+  could_join_a_batch = reasons.all(reason => reason.allows_batch())
   for stand in stands {
     if stand.has_form { continue }
     add_missing(edit reasons, lapse(stand))
@@ -168,7 +168,7 @@ fn with_request(take reasons: List<Reason>, request: Request) -> List<Reason> {
 // If no request holds, the comments go before the last reason that ends one. If there's no such
 // reason, they do make a request, so those that have been answered are dropped.
 fn with_no_request(reasons: [Reason], stands: Stands) -> List<Reason> {
-  ending = reasons.find_last_where(reason => not reason.is_indirect() and not is_comment(reason))
+  ending = reasons.find_last_where(reason => not reason.keeps_request() and not is_comment(reason))
     else return reasons.filter(reason => not is_answered(reason, stands))
   later = reasons[ending..]
   reasons[..ending] + later.filter(is_comment) + later.filter(reason => not is_comment(reason))
