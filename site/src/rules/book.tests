@@ -395,10 +395,11 @@ test "removing an entry leaves its sentences asking, and doesn't give them anoth
 test "lessons can be put in any order" {
   var book = Book()
   ids = ["A", "B", "C"].map(title => book.add_lesson(title))
-  book.move_lesson(ids[0], ids[2])
+  book.order_lessons([ids[1], ids[0], ids[2]])
   expect book.lessons.map(lesson => lesson.title) == ["B", "A", "C"]
-  book.move_lesson(ids[1], none)
-  book.move_lesson(ids[2], ids[0])
+
+  // A lesson that the order leaves out comes first.
+  book.order_lessons([ids[0], ids[1]])
   expect book.lessons.map(lesson => lesson.title) == ["C", "A", "B"]
 }
 

@@ -57,27 +57,25 @@ pub spec fn is_renamed(id: LessonId, title: Str, before: Book, after: Book) -> B
     }
 }
 
-// Puts a lesson just before another, or last. Its words and sentences go with it.
-pub fn Book.move_lesson(edit self, id: LessonId, before: LessonId?) {
+// Its words and sentences go with it.
+fn Book.put_last(edit self, id: LessonId) {
   claim only_lessons_differ(old self, self) and is_permutation(@lessons, old @lessons)
-  claim if succeeds and before is none {
+  claim if succeeds {
     any at, moved in old @lessons {
       moved.id == id and @lessons == (old @lessons).without(at) + [moved]
     }
   }
 
-  @check_lesson(before)
   from = @lesson_number(id) else fail Refusal.gone
-  if before == id { return }
   lesson = @lessons.remove(from - 1)
-  @lessons.insert(@lessons.find_where(each => before == each.id) else @lessons.size, lesson)
+  @lessons.push(lesson)
 }
 
 // Any lessons that `order` leaves out, such as one that another tab has just added, come first.
 pub fn Book.order_lessons(edit self, order: [LessonId]) {
   claim if succeeds { is_ordered(order, old self, self) }
 
-  for id in order { @move_lesson(id, before: none) }
+  for id in order { @put_last(id) }
 }
 
 pub spec fn is_ordered(order: [LessonId], before: Book, after: Book) -> Bool {
