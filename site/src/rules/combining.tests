@@ -2,7 +2,7 @@
 import ./combining/sides { Party }
 import ./combining/work { add_sentence, add_word, approve, bring_in, correct, delete, download }
 import ./combining/work { make, move_word, preview, put_in_order, remove_word, reword, rewrite }
-import ./combining/work { ask, describe, new_version, two_copies }
+import ./combining/work { ask, describe, new_version, two_copies, undone }
 import ./helpers { entry_id, sentence_id, titles }
 import ./sample
 
@@ -162,7 +162,7 @@ test "a word's lesson stays settled, even if removals and Undo hid that it was m
   move_word(edit theirs, "moe", 3)
   earlier = copy theirs
   make(edit theirs, :remove_lesson(theirs.lessons[2].id))
-  theirs = tracking.restored(download(edit theirs), earlier)
+  theirs = undone(download(edit theirs), earlier)
   move_word(edit mine, "inu", 3)
   _ = bring_in(edit mine, edit theirs)
   expect bring_in(edit theirs, edit mine) == 0 and theirs.entries == mine.entries

@@ -28,15 +28,6 @@ pub spec fn has_same_contents(a: Book, b: Book) -> Bool {
     and a.pairs == b.pairs
 }
 
-// Undo and Redo can't call back a file that has been downloaded, so past one they're new changes.
-pub fn restored(now: Book, take other: Book) -> Book {
-  claim has_same_contents(result, old other)
-
-  if other.past.versions == now.past.versions { return other }
-  other.skip_ids_of(now)
-  tracked(now, other)
-}
-
 // The book with all its work in a version. `version` is only used if there's work that isn't.
 pub fn sealed(take book: Book, version: Version) -> Book {
   claim has_same_contents(result, old book)

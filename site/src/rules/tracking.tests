@@ -49,15 +49,6 @@ test "what follows from a change isn't taken for work on the word or the sentenc
     == [:reading, :samoan, :uses(enough)]
 }
 
-test "undoing what has been downloaded is a change, and its id isn't used again" {
-  downloaded = sealed(after([:add_lesson("Travel")]), second)
-  travel = downloaded.lessons[4].id
-  undone = restored(downloaded, after([]))
-  expect undone.past.changed.keys() == [(:lesson(travel), :presence)]
-  expect changed(undone, :add_lesson("Animals")).lessons[4].id != travel
-  expect restored(after([:add_lesson("Travel")]), after([])) == after([])
-}
-
 test "a word that's moved to a lesson is back where it was once that's removed" {
   book = sample.course()
   food = book.lessons[3].id

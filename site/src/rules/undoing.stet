@@ -1,4 +1,4 @@
-// The books that Undo and Redo lead to.
+// The books that Undo and Redo lead to, and what each step does to the past.
 import extra/undo
 import ./book { Book }
 import ./combining { Combination }
@@ -49,16 +49,30 @@ pub fn Steps.redo(edit self, now: Book) -> Book? {
   if @history.redo(edit later) { @go_to(later, now) } else { none }
 }
 
+// A step crosses a change, a copy that was brought in, or a book that was put in this one's place.
+// That last has a past of its own, so the other book comes back just as it was.
 fn Steps.go_to(edit self, step: Step, now: Book) -> Book {
   claim tracking.has_same_contents(result, step.book)
 
   from = replace(edit @era, step.era)
-  if step.era == from { return tracking.restored(now, step.book) }
+  if step.era == from { return across_change(now, step.book) }
   intake = @intakes.get(max(from, step.era)) else return step.book
-  var book = copy step.book
-  book.skip_ids_of(now)
-  book.remember(intake.crossed(now.past, step.book.past))
-  book
+  across_copy(now, step.book, intake)
+}
+
+// Undo and Redo can't call back a file that has been downloaded, so past one they're new changes.
+fn across_change(now: Book, take other: Book) -> Book {
+  claim tracking.has_same_contents(result, old other)
+
+  if other.past.versions == now.past.versions { return other }
+  other.skip_ids_of(now)
+  tracking.tracked(now, other)
+}
+
+fn across_copy(now: Book, take other: Book, intake: Intake) -> Book {
+  other.skip_ids_of(now)
+  other.remember(intake.crossed(now.past, other.past))
+  other
 }
 
 // What bringing in a copy did to the past.

@@ -1,5 +1,19 @@
-import ./combining/work { ask, bring_in, add_word, correct, download, preview, reword, two_copies }
+import ./combining/work { add_word, ask, bring_in, correct, download, make, preview, reword }
+import ./combining/work { two_copies, undone }
 import ./helpers { entry_id, sentence_id }
+
+test "undoing what has been downloaded is a change, and its id isn't used again" {
+  (earlier, _) = two_copies()
+  var book = copy earlier
+  make(edit book, :add_lesson("Travel"))
+  expect undone(book, earlier) == earlier
+
+  travel = book.lessons[4].id
+  book = undone(download(edit book), earlier)
+  expect book.past.changed.keys() == [(:lesson(travel), :presence)]
+  make(edit book, :add_lesson("Animals"))
+  expect book.lessons[4].id != travel
+}
 
 // I bring in the copy, do some `work` that she then brings in, and undo both.
 fn undo_past_copy(edit mine: Book, edit theirs: Book, work: fn(edit Book)) -> Steps {

@@ -1,10 +1,9 @@
 // Three volunteers work at random on a small book, and pass files around. exchanges/ has the
 // generators, the shared checks, and such tests of details, lines, comments and Undo.
 import ../book { Book }
-import ../tracking { restored }
 import ./exchanges/checks { check_end_up_equal, check_exchange, contents }
 import ./exchanges/generators { Pick, Spelling, Who, Work, do_work, small_book, with_picks }
-import ./work { bring_in, download }
+import ./work { bring_in, download, undone }
 
 type Step =
   | work(Who, [Work; 2])
@@ -25,7 +24,7 @@ test "whatever is done and passed around, the rules hold, and an exchange ends w
         earlier = copy books[who]
         do_work(edit books[who], work)
         files.insert(0, download(edit books[who]))
-        books[who] = restored(books[who], earlier)
+        books[who] = undone(books[who], earlier)
       }
       :send(who) => files.insert(0, download(edit books[who]))
       :open(who, at) => books[who] = files.get(at) else continue

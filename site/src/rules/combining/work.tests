@@ -9,6 +9,7 @@ import ../helpers { entry_id, sentence_id }
 import ../past { Version }
 import ../sample
 import ../tracking { sealed, tracked }
+import ../undoing { Steps }
 import ./lining_up { line_up }
 import ./side { Side }
 import ./sides { Clash, Party, Sides }
@@ -31,6 +32,13 @@ pub fn two_copies() -> (Book, Book) {
 }
 
 pub fn make(edit book: Book, change: Change) { book = tracked(book, changed(book, change)) }
+
+// What Undo makes of a book, if it was `earlier` before its last change.
+pub fn undone(book: Book, earlier: Book) -> Book {
+  var steps = Steps()
+  steps.record_change(earlier)
+  steps.undo(book) else panic("there's no step to undo")
+}
 
 // What bringing in a file would do. `picks` is the side that's picked for every clash.
 pub fn preview(book: Book, file: Book, picks: Party = :mine) -> Combination {
