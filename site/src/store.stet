@@ -15,8 +15,8 @@ import ./rules/undoing { Steps }
 
 const storage_key = "book"
 
-// Undo would erase another tab's work, so that work ends the history here. A frozen tab doesn't
-// hear of it, so this is read again before a whole book is put in its place.
+// A frozen tab doesn't hear of another's work, so this is read again before a whole book is put in
+// its place.
 live saved = storage.slot(
   storage_key,
   sample.course(),
@@ -30,18 +30,10 @@ live unread = storage.slot<Text>("book.unread", "", from_text: verbatim, area: :
 
 fn verbatim(text: Str) -> Text? { text }
 
-// While a save has failed, the slot keeps this tab's book, and hears of no other tab's work.
-var text_at_failure = ""
-live other_tabs = storage.watch(storage_key, on.outside_change: catch_up())
-
-task note_failure {
-  run while @saved.has_failed
-
-  @text_at_failure = saved_text()
-}
+live other_tabs = storage.watch(storage_key, on.outside_change: check_other_tabs())
 
 var history = Steps()
-var last_saved: Book? = none  // The book that the history leads back from.
+var last_stored = Stored.text("")  // What storage held when this tab last saved, or heard another.
 
 pub live book = @saved.value
 pub live is_unreadable = @saved.is_unreadable
@@ -53,17 +45,12 @@ pub live can_redo = @history.can_redo()
 // Saves a change and announces it as `done`, or else fails with the book's refusal. `seen` is the
 // book that the person was going by.
 pub fn save(seen: Book, change: Change, done: Str) {
-  before = @saved.change(newest => {
+  before = write(newest => {
     replace(edit newest, tracking.tracked(newest, changed_since(seen, copy newest, change)))
   })
 
   if before == @book { return }
   @history.record_change(before)
-  announce(done)
-}
-
-fn announce(done: Str) {
-  @last_saved = @book
   offer_undo(done)
 }
 
@@ -85,19 +72,19 @@ pub fn replace_book(take other: Book, question: Str) {
   before = copy @book
   put(other)
   @history.record_replacement(before)
-  announce("The book was replaced.")
+  offer_undo("The book was replaced.")
 }
 
 // Saves a combination that was previewed when the book was as in `seen`, unless it no longer is.
 pub fn bring_in(seen: Book, found: Combination) {
   @saved.read_again()
-  @saved.change(newest => {
+  write(newest => {
     if newest != seen { fail Refusal.changed_meanwhile }
     newest = found.after
   })
 
   @history.record_copy(found)
-  announce("The copy was brought in.")
+  offer_undo("The copy was brought in.")
 }
 
 // The text to download. The book keeps its version, so that it will know a copy that comes back.
@@ -105,8 +92,7 @@ pub fn book_file() -> Text {
   @saved.read_again()
   if not tracking.is_sealed(@book) {
     version = new_version()
-    @saved.change(newest => newest = tracking.sealed(newest, version))
-    @last_saved = @book
+    write(newest => newest = tracking.sealed(newest, version))
   }
 
   export.to_file(@book)
@@ -131,42 +117,59 @@ pub fn undo_change() {
 
 // This is only public so that the claim in app.stet can name it.
 pub fn step_back() {
-  catch_up()
+  check_other_tabs()
   if @history.undo(@book) is some(earlier) { put(earlier) }
 }
 
 pub fn redo_change() {
   offer_undo.stop()
-  catch_up()
+  check_other_tabs()
   if @history.redo(@book) is some(later) { put(later) }
 }
 
 // After a failed save, the slot's `set` would write over what another tab has saved since, where
 // `change` fails again.
-fn put(whole: Book) {
-  @saved.change(newest => newest = copy whole)
-  @last_saved = @book
+fn put(whole: Book) { write(newest => newest = copy whole) }
+
+// Every save goes through here, so that it isn't taken for another tab's.
+fn write<R: Owned, E>(make_change: pure fn(edit Book) -> R fails E) -> R fails E {
+  had_failed = @saved.has_failed
+  result = @saved.change(make_change)
+
+  // A save that fails again has neither changed storage nor looked at it.
+  if not (had_failed and @saved.has_failed) { @last_stored = stored() }
+  result
 }
 
-// A download saves the book, but leaves no work for Undo to erase.
-fn hear_other_tab() {
-  if @last_saved is some(own) and tracking.is_download_of(@book, own) { return }
-  end_history()
+// What's in storage. While saves fail, the slot has this tab's own book, so there's only the text.
+type Stored = book(Frozen<Book>) | text(Text)
+
+fn stored() -> Stored {
+  if @saved.has_failed { :text(saved_text()) } else { :book(Frozen.of(@book)) }
 }
 
-// Undoing all of the unsaved work would put the other tab's book in its place, with no way back.
-fn catch_up() {
+fn Stored.opened(self) -> Frozen<Book> {
+  match self {
+    :book(kept) => kept
+    :text(text) => Frozen.of(export.from_file(text) else sample.course())
+  }
+}
+
+// The slot calls `hear_other_tab` itself, except while saves fail. A frozen tab isn't told of
+// another's save, so this is also called before Undo and Redo.
+fn check_other_tabs() {
   @saved.read_again()
-  if not @saved.has_failed or saved_text() == @text_at_failure { return }
-  earlier = export.from_file(replace(edit @text_at_failure, saved_text())) else sample.course()
-  if export.from_file(@text_at_failure) is some(now) and tracking.is_download_of(now, earlier) {
-    return
+  if @saved.has_failed and stored() != @last_stored { hear_other_tab() }
+}
+
+// Undo would erase another tab's work, so that work ends the history here. A download saves the
+// book too, but leaves nothing for Undo to erase.
+fn hear_other_tab() {
+  now = stored()
+  if not tracking.is_download_of(now.opened(), @last_stored.opened()) {
+    offer_undo.stop()
+    @history = Steps()
   }
 
-  end_history()
-}
-
-fn end_history() {
-  offer_undo.stop()
-  @history = Steps()
+  @last_stored = now
 }

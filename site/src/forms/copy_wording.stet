@@ -23,7 +23,8 @@ pub fn groups(found: Combination, listed: Summary) -> List<Group> {
   (before, after) = (found.sides.mine, Side.of(found.after))
   (lessons, words, sentences) = (listed.lessons, listed.words, listed.sentences)
   reordered: List<Item> = if listed.is_reordered { [:course] } else { [] }
-  added = items(lessons.added, words.added, sentences.added).map(item => name_and_details(after, item))
+  added =
+    items(lessons.added, words.added, sentences.added).map(item => name_and_details(after, item))
   changed = reordered + items(lessons.changed, words.changed, sentences.changed)
   removed = items(lessons.removed, words.removed, sentences.removed).map(item => name(before, item))
   [
