@@ -7,7 +7,8 @@ import widgets/dialog
 import widgets/toasts
 import widgets/tooltips
 import ./forms/forms { OpenForm }
-import ./screens/backup { StorageNotice }
+import ./parts/storage_notice { StorageNotice }
+import ./screens/backup
 import ./screens/course
 import ./screens/lesson
 import ./screens/review

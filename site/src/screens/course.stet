@@ -3,6 +3,7 @@ import icons { Icon }
 import extra/sortable
 import ../app { Layout }
 import ../forms/forms
+import ../parts/empty_book_button { EmptyBookButton }
 import ../parts/labels { EntryLink, LessonNumber, ReadyBadge, RespectfulMark }
 import ../parts/trial { Trial }
 import ../rules/entry { EntryId, Lesson }
@@ -10,7 +11,6 @@ import ../rules/lists
 import ../rules/readiness
 import ../rules/sample
 import ../store
-import ./backup { EmptyBookButton }
 
 view Course() at "/" in Layout {
   live lessons = store.book.lessons
